@@ -1,0 +1,16 @@
+// Paths below the root, such as hamlet/act1/cape. The root itself is the empty path.
+
+pub fn folder_of(path: Str) -> Str {
+  (folder, some(_)) = path.cut_last('/') else return ""
+  folder
+}
+
+// Whether `path` is `folder` or lies below it.
+pub fn is_within(path: Str, folder: Str) -> Bool {
+  rest = path.strip_prefix(folder) else return false
+  folder.is_empty() or rest.is_empty() or rest.starts_with("/")
+}
+
+expect folder_of("hamlet/act1/cape") == "hamlet/act1" and folder_of("hamlet") == ""
+expect is_within("lear/cape", "lear") and is_within("lear", "lear") and is_within("lear", "")
+expect not is_within("lear2/cape", "lear") and not is_within("lear", "lear/cape")
