@@ -1,0 +1,43 @@
+// How the names of one file have to divide.
+import ./boundaries { Area }
+
+pub data Name { path: Text, area: Area }
+
+pub fn is_common(names: [Name]) -> Bool { names.any(name => name.area.is_common) }
+
+// Returns the shows that need a copy of their own, each with the names that move to it. All other
+// names keep the original. `links` counts every name of the file, so it's more than `names.size` if
+// some are outside every area.
+pub fn divide(names: [Name], links: Int) -> Map<Area, List<Name>> {
+  // A common file stays whole.
+  claim if any name in names { name.area.is_common } { result.is_empty() }
+
+  // Any other original is left to one show at most, and to none if it has names outside.
+  claim if every name in names { not name.area.is_common } {
+    every a in names {
+      every b in names { a.area == b.area or result.has(a.area) or result.has(b.area) }
+    }
+  }
+
+  claim if links > names.size and every name in names { not name.area.is_common } {
+    every name in names { result.has(name.area) }
+  }
+
+  // A copy takes all of one show's names, and nobody else's.
+  claim every show, moved in result {
+    every name in moved { name.area == show and names.has(name) }
+  }
+
+  claim every show, moved in result {
+    every name in names { name.area != show or moved.has(name) }
+  }
+
+  // No copy is wasted: each has a name, and so does the original.
+  claim every _, moved in result { not moved.is_empty() }
+  claim if 0 < links <= names.size { not result.has(names[0].area) }
+
+  if names.is_empty() or is_common(names) { return Map() }
+  var copies = names.group_by(name => name.area)
+  if links <= names.size { copies.retain((show, _) => show != names[0].area) }
+  copies
+}
