@@ -1,0 +1,29 @@
+// Helpers that build and inspect a tree in the folder `shop`, on a fake disk.
+import file_details
+import io
+import unix { Metadata }
+import ./boundaries { Boundaries }
+import ./names
+
+pub fn root() -> io.Folder { io.Folder.open_or_create("shop") }
+
+// Each folder directly in the root is a show.
+pub fn top_level_shows() -> Boundaries { Boundaries { show_parents: Set.of([""]) } }
+
+// Makes one file with all of these names, which have spaces between them.
+pub fn add_file(paths: Str, contents: [u8], mode: Int = 0o644) {
+  shop = root()
+  all = paths.words().list()
+  for path in all {
+    if path.contains("/") { shop.make_folders(names.folder_of(path)) }
+  }
+
+  shop.save(all[0], contents)
+  file_details.set_metadata(shop, all[0], mode: mode)
+  for path in all[1..] { file_details.make_hard_link_in(shop, all[0], path) }
+  shop.sync_tree()
+}
+
+pub fn metadata(path: Str) -> Metadata {
+  file_details.metadata_in(root(), path) else panic("{path} is missing")
+}

@@ -1,0 +1,67 @@
+// Finds the files that have several names.
+import file_trees
+import io
+import system
+import tasks
+import unix { Metadata }
+import ./boundaries { Boundaries }
+import ./division { Name }
+import ./names
+
+pub data FileKey { device: Int, inode: Int }
+
+// `names` has those that are in a show or a common folder. The link count tells of any others.
+pub data LinkedFile { metadata: Metadata, names: List<Name> = [] }
+
+fn key_of(metadata: Metadata) -> FileKey {
+  FileKey { device: metadata.device, inode: metadata.inode }
+}
+
+pub fn LinkedFile.has_outside_names(self) -> Bool { @metadata.links > @names.size }
+
+// Fails if any part of an area can't be read, since a name that's missed would be taken for an
+// outside one, and be cut off from the rest of its show.
+pub fn linked_files(root: io.Folder, boundaries: Boundaries) -> List<LinkedFile> {
+  var files = walk(root, boundaries)
+
+  // A folder that's renamed during a walk can be missed, so look twice for names that aren't found.
+  if files.any((_, file) => file.has_outside_names()) {
+    for key, again in walk(root, boundaries) {
+      edit file = files.get_or_insert(key, LinkedFile { metadata: again.metadata })
+      if again.names.size > file.names.size { file = again }
+    }
+  }
+
+  files.values()
+}
+
+fn walk(root: io.Folder, boundaries: Boundaries) -> Map<FileKey, LinkedFile> {
+  var files = Map<FileKey, LinkedFile>()
+  var unseen = Set.of(boundaries.declared().filter(folder => not folder.is_empty()))
+  file_trees.walk_in(root, entry => {
+    path = system.decode_file_name(entry.relative_path)
+    match entry.event {
+      :failed(reason) => if boundaries.needs_reading(path) { fail root.error(path, reason) }
+      :found(:folder) => {
+        if not tasks.yield_now() { fail root.error(path, :canceled) }
+        _ = unseen.swap_remove(path)
+        if not boundaries.needs_reading(path) { return :skip }
+      }
+      :found(_) => {
+        area = boundaries.area_of(names.folder_of(path)) else return :skip
+        metadata = file_trees.metadata_of(entry) else return :skip
+        if metadata.links > 1 and metadata.kind is not :folder {
+          edit file = files.get_or_insert(key_of(metadata), LinkedFile { metadata })
+          file.names.push(Name { path, area })
+        }
+      }
+      :leaving(..) => {}
+    }
+
+    :enter
+  })
+
+  // Going on without a common folder would separate what should stay shared.
+  if unseen.keys().first() is some(folder) { fail root.error(folder, :missing) }
+  files
+}
