@@ -1,0 +1,55 @@
+// The command line.
+import cli
+import file_details
+import ./boundaries { Boundaries, Role }
+
+// Breaks the hard links between shows, and keeps those within each show.
+// Each DIR is relative to ROOT. Unless you name the shows, each folder directly in ROOT is one.
+pub data Options {
+  command: Command,
+  shows: List<Text>,         // DIR is a show
+  show_parents: List<Text>,  // each folder directly in DIR is a show
+  common: List<Text>,        // a file that has a name in DIR stays shared
+  skipped: List<Text>,       // DIR is in no show, and is neither read nor changed
+  verbose: Bool,             // list how the names of each file divide
+}
+
+pub type Command =
+  | plan(root: cli.File)  // report what's shared, and change nothing
+
+pub Options is cli.Cli {
+  command as "COMMAND",
+  shows as "--show DIR",
+  show_parents as "--shows-in DIR",
+  common as "--common DIR",
+  skipped as "--skip DIR",
+  verbose as "-v --verbose"
+}
+
+pub data TwoRoles { folder: Text }
+
+pub TwoRoles is Shown {
+  fn text(self) -> LogLine { "{@folder} can only be one of --show, --common and --skip" }
+}
+
+pub fn Options.boundaries(self, root: Path) -> Boundaries {
+  var declared = Boundaries {}
+  declare(edit declared, root, @shows, :show)
+  declare(edit declared, root, @common, :common)
+  declare(edit declared, root, @skipped, :skipped)
+  for parent in @show_parents { declared.show_parents.add(resolve(root, parent)) }
+  if @shows.is_empty() and @show_parents.is_empty() { declared.show_parents.add("") }
+  declared
+}
+
+fn declare(edit declared: Boundaries, root: Path, arguments: [Text], role: Role) {
+  for argument in arguments {
+    folder = resolve(root, argument)
+    if declared.roles.get_or_insert(folder, role) != role { fail TwoRoles { folder } }
+  }
+}
+
+// Spells a folder as the survey will find it, with no `.`, `..` or symbolic link.
+fn resolve(root: Path, argument: Str) -> Text {
+  file_details.resolve_inside_text(root, argument, :follow)
+}

@@ -1,0 +1,70 @@
+// The text that the user reads.
+import printf
+import system
+import unicode
+import ./plan { Plan, Split }
+import ./survey { LinkedFile }
+
+// A path, escaped so that it can't add a line to the report or act on the terminal.
+pub fn shown(path: Str) -> Text {
+  if path.is_empty() { "." } else { "{system.unquoted_line(path)}" }
+}
+
+fn size_text(bytes: Int) -> Text { printf.format_size(bytes, :binary) }
+
+// Everyone who sees an edit of this file.
+fn sharers(file: LinkedFile) -> List<Text> {
+  var all =
+    Set.of(file.names.map(name => name.area.folder)).keys().sorted().map(folder => shown(folder))
+  if file.has_outside_names() { all.push("(outside)") }
+  all
+}
+
+// Lists each set of sharers once, with those that share the most files first.
+fn sharing(heading: Str, sharers_by_file: [List<Text>]) -> Text {
+  var counts = Map<List<Text>, Int>()
+  for group in sharers_by_file {
+    if group.size > 1 { counts.increment(group) }
+  }
+
+  if counts.is_empty() { return "" }
+  rows: List<List<Text>> = counts.entry_list()
+    .sorted_by(row => -row.value)
+    .map(row => ["", row.value.with_noun("file", "files"), row.key.join(" + ")])
+  "{heading}\n{unicode.format_table(rows, [])}\n"
+}
+
+fn division_of(split: Split) -> Text {
+  var rows = List<List<Text>>(), number = 0
+  for name in split.file.names {
+    if not split.copies.has(name.area) { rows.push(["", "original", shown(name.path)]) }
+  }
+
+  if split.file.has_outside_names() {
+    count = split.file.metadata.links - split.file.names.size
+    rows.push(["", "original", "({count.with_noun("name", "names")} outside)"])
+  }
+
+  for _, moved in split.copies {
+    number += 1
+    for name in moved { rows.push(["", "copy {number}", shown(name.path)]) }
+  }
+
+  "A file of {size_text(split.file.metadata.size)} divides:\n{unicode.format_table(rows, [])}\n"
+}
+
+pub fn of_plan(plan: Plan, lists_names: Bool) -> Text {
+  var text = ""
+  if lists_names {
+    for split in plan.splits { text += division_of(split) }
+  }
+
+  text += sharing("Edits have been leaking between:", plan.splits.map(split => sharers(split.file)))
+  text += sharing("Declared common, so these stay shared:", plan.common.map(sharers))
+  if plan.splits.is_empty() { return text + "Nothing needs separating.\n" }
+
+  files = plan.splits.size.with_noun("file", "files")
+  copies = plan.splits.sum(split => split.copies.size).with_noun("copy", "copies")
+  moved = plan.splits.sum(split => split.moved_name_count()).with_noun("name", "names")
+  text + "To separate {files}: {copies} to make, {moved} to switch.\n"
+}
