@@ -4,6 +4,7 @@ import io
 import ./options { Options }
 import ./plan { Plan }
 import ./report
+import ./space
 import ./survey
 
 const could_not_start: u8 = 2
@@ -13,7 +14,8 @@ fn print_plan(options: Options, path: Path) -> u8 {
 
   root = io.Folder.open_to_read(path)
   plan = Plan.of(survey.linked_files(root, options.boundaries(path)))
-  io.write_stdout(report.of_plan(plan, options.verbose))
+  needs = space.needs(path, plan.splits)
+  io.write_stdout(report.of_plan(plan, options.verbose) + report.of_space(needs))
   0
 }
 

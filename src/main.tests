@@ -33,6 +33,7 @@ const costumes_plan = """
     1 file  hamlet + lear + stock
 
   To separate 4 files: 5 copies to make, 6 names to switch.
+  Space: 2.5 KiB needed, 953.7 MiB free.
 
   """
 

@@ -3,6 +3,7 @@ import printf
 import system
 import unicode
 import ./plan { Plan, Split }
+import ./space { Need }
 import ./survey { LinkedFile }
 
 // A path, escaped so that it can't add a line to the report or act on the terminal.
@@ -67,4 +68,17 @@ pub fn of_plan(plan: Plan, lists_names: Bool) -> Text {
   copies = plan.splits.sum(split => split.copies.size).with_noun("copy", "copies")
   moved = plan.splits.sum(split => split.moved_name_count()).with_noun("name", "names")
   text + "To separate {files}: {copies} to make, {moved} to switch.\n"
+}
+
+pub fn of_space(needs: [Need]) -> Text {
+  var text = ""
+  for need in needs {
+    text += if needs.size > 1 { "Space on the disk of {shown(need.folder)}" } else { "Space" }
+    text += ": {size_text(need.bytes)} needed"
+    if need.disk.total > 0 { text += ", {size_text(need.disk.available)} free" }
+    if need.lacks_files() { text += ", but only {need.disk.files_free} inodes" }
+    text += if need.fits() { ".\n" } else { ". That isn't enough.\n" }
+  }
+
+  text
 }

@@ -1,0 +1,40 @@
+// The room that the copies need, on each disk.
+import io
+import unix { DiskSpace, Metadata }
+import ./names
+import ./plan { Split }
+
+// What the copies take on the disk that holds `folder`.
+pub data Need { folder: Text, bytes: Int, files: Int, disk: DiskSpace }
+
+// A copy keeps a sparse file's holes, so it takes about as many blocks as the original does.
+pub fn bytes_on_disk(file: Metadata) -> Int { file.blocks * 512 }
+
+pub fn bytes_to_copy(split: Split) -> Int { bytes_on_disk(split.file.metadata) * split.copies.size }
+
+// A disk that has no fixed size, or no fixed number of files, gives its total as 0.
+pub fn Need.lacks_bytes(self) -> Bool { @disk.total > 0 and @bytes > @disk.available }
+pub fn Need.lacks_files(self) -> Bool { @disk.files > 0 and @files > @disk.files_free }
+pub fn Need.fits(self) -> Bool { not @lacks_bytes() and not @lacks_files() }
+
+pub fn needs(root: Path, splits: [Split]) -> List<Need> {
+  var by_device = Map<Int, Need>()
+  for split in splits {
+    edit need = by_device.get_or_insert_by(split.file.metadata.device, () => {
+      folder = names.folder_of(split.file.names[0].path)
+      Need { folder, bytes: 0, files: 0, disk: disk_space(root.inside(folder) else root) }
+    })
+
+    need.bytes += bytes_to_copy(split)
+    need.files += split.copies.size
+  }
+
+  by_device.values()
+}
+
+fn disk_space(folder: Path) -> DiskSpace {
+  match FileInfo.disk_space(folder) {
+    :ok(space) => space
+    :failed(reason) => fail io.error(folder, reason)
+  }
+}
