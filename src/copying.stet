@@ -1,0 +1,148 @@
+// Makes a faithful copy of one file, and notices if the file changes meanwhile.
+import file_details
+import io
+import system
+import unix { Metadata }
+import ./problems { Trouble }
+
+const chunk_bytes = 1 << 20
+const hole_bytes = 4096
+
+// Fails unless `path` is still the file that was surveyed, and nobody is in the middle of an edit.
+// This goes by the change time too, which a program can't put back.
+pub fn check_unchanged(folder: io.Folder, path: Str, surveyed: Metadata) {
+  if folder.is_open_for_writing(path) == true { fail Trouble.being_written }
+  now = file_details.metadata_in(folder, path) else fail Trouble.changed
+  if not is_unchanged(now, surveyed) { fail Trouble.changed }
+}
+
+fn is_unchanged(now: Metadata, surveyed: Metadata) -> Bool {
+  // A read may change the access time, and the system's writing back may change the block count.
+  Metadata { ..now, accessed: surveyed.accessed, blocks: surveyed.blocks } == surveyed
+}
+
+// Copies `name` to `new_name` in the same folder, without syncing. A failure may leave part of a
+// copy, for the caller to remove.
+pub fn make_copy(folder: io.Folder, name: Str, new_name: Str, surveyed: Metadata) {
+  check_unchanged(folder, name, surveyed)
+  match surveyed.kind {
+    :file => copy_file(folder, name, new_name, surveyed)
+    else => fail Trouble.special_file
+  }
+
+  made = file_details.metadata_in(folder, new_name) else fail Trouble.changed
+  if (made.mode, made.user, made.group) != (surveyed.mode, surveyed.user, surveyed.group) {
+    fail Trouble.not_faithful
+  }
+
+  check_unchanged(folder, name, surveyed)
+}
+
+fn copy_file(folder: io.Folder, name: Str, new_name: Str, surveyed: Metadata) {
+  source = folder.open(name)
+  target = folder.create_new(new_name, replacing: name)
+
+  // If another file had taken the name, its owner could read what we write.
+  if not is_unchanged(file_details.metadata_of(source), surveyed) { fail Trouble.changed }
+  set_owner(target, "", surveyed)
+
+  copy_bytes(source, target, surveyed)
+  if not have_same_bytes(source, target, surveyed.size) { fail Trouble.changed }
+
+  // These come last, since a write clears capabilities and the set-user-ID bit.
+  copy_attributes(source, target)
+  file_details.set_metadata(
+    target,
+    mode: surveyed.mode,
+    modified: surveyed.modified,
+    accessed: surveyed.accessed,
+  )
+  target.close()
+}
+
+fn set_owner(at: any file_details.Opened, path: Str, like: Metadata) {
+  file_details.set_metadata(
+    at,
+    path,
+    user: like.user,
+    group: like.group,
+  ) catch io.Error { reason: :denied, .. } {
+    fail Trouble.not_faithful
+  }
+}
+
+fn copy_bytes(source: io.File, target: io.File, surveyed: Metadata) {
+  is_sparse = surveyed.blocks * 512 < surveyed.size
+  var buffer = List.filled(min(surveyed.size, chunk_bytes), u8(0))
+  for at in 0..surveyed.size by chunk_bytes {
+    size = min(surveyed.size - at, chunk_bytes)
+    if source.read_at(at, edit buffer[..size]) < size { fail Trouble.changed }
+    if is_sparse {
+      write_with_holes(target, at, buffer[..size])
+    } else {
+      target.write_at(at, buffer[..size])
+    }
+  }
+
+  if is_sparse { target.resize(surveyed.size) }
+}
+
+// Writes each run of blocks that aren't all zeros.
+fn write_with_holes(target: io.File, at: Int, bytes: [u8]) {
+  zeros = [u8(0); hole_bytes]
+  var run_start = 0
+  for start in 0..bytes.size by hole_bytes {
+    end = min(start + hole_bytes, bytes.size)
+    if bytes[start..end] != zeros[..end - start] { continue }
+    if run_start < start { target.write_at(at + run_start, bytes[run_start..start]) }
+    run_start = end
+  }
+
+  if run_start < bytes.size { target.write_at(at + run_start, bytes[run_start..]) }
+}
+
+// Reading both again catches a write that left the times alone, as one through a mapping can.
+fn have_same_bytes(source: io.File, target: io.File, size: Int) -> Bool {
+  var expected = List.filled(min(size, chunk_bytes), u8(0))
+  var found = List.filled(expected.size, u8(0))
+  for at in 0..size by chunk_bytes {
+    count = source.read_at(at, edit expected)
+    if target.read_at(at, edit found) != count or expected[..count] != found[..count] {
+      return false
+    }
+  }
+
+  true
+}
+
+// Extended attributes, which include the access control list.
+fn attributes_of(file: io.File) -> Map<Text, List<u8>> {
+  var values = Map<Text, List<u8>>()
+  raw_names = file_details.attributes(file) catch io.Error { reason: :unsupported, .. } {
+    return values
+  }
+
+  for raw_name in raw_names {
+    name = system.decode_file_name(raw_name)
+    match FileInfo.get_attribute(file.handle, name) {
+      :ok(value) => values[name] = value
+      :failed(reason) => fail file.error(reason)
+    }
+  }
+
+  values
+}
+
+// The new file was created with most of them.
+fn copy_attributes(source: io.File, target: io.File) {
+  wanted = attributes_of(source)
+  present = attributes_of(target)
+  for name, value in wanted {
+    if present.get(name) == value { continue }
+    match FileControl.set_attribute(target.handle, name, value) {
+      :done => {}
+      :failed(:denied) => fail Trouble.not_faithful
+      :failed(reason) => fail target.error(reason)
+    }
+  }
+}

@@ -1,0 +1,73 @@
+import system { FakeDisk, FileTime }
+import ./shop
+
+with Fs, Disk, FileInfo, FileControl = FakeDisk.new()
+
+test "a copy has the same bytes, mode and time" (contents: List<u8>) {
+  mode = each(0o644, 0o400, 0o6755)
+  shop.add_file("cape", contents, mode)
+  file_details.set_metadata(shop.root(), "cape", modified: FileTime.from_seconds(1000, 7))
+  make_copy(shop.root(), "cape", "new", shop.metadata("cape"))
+
+  made = shop.metadata("new")
+  expect shop.root().read("new") == contents and made.links == 1
+  expect made.mode == mode and made.modified == FileTime.from_seconds(1000, 7)
+}
+
+test "a copy has the same owner and attributes" {
+  shop.add_file("cape", "cape")
+  expect FileControl.set_attribute(shop.root().open_to_write("cape").handle, "user.cloth", "silk")
+    is :done
+  file_details.chown("shop/cape", 12, 34)
+  make_copy(shop.root(), "cape", "new", shop.metadata("cape"))
+
+  expect shop.metadata("new") is Metadata { user: 12, group: 34, .. }
+  expect attributes_of(shop.root().open("new")) == attributes_of(shop.root().open("cape"))
+  expect attributes_of(shop.root().open("new")).has("user.cloth")
+}
+
+test "a file is copied whole where it meets the end of a chunk" {
+  contents = List.filled_by(chunk_bytes + each(-1, 0, 1), at => u8(at % 251))
+  shop.add_file("cape", contents)
+  make_copy(shop.root(), "cape", "new", shop.metadata("cape"))
+  expect shop.root().read("new") == contents
+}
+
+test "only blocks of zeros are left out" (has_data: [Bool; 5], trimmed: u8) {
+  var bytes = List.filled(5 * hole_bytes - Int(trimmed), u8(0))
+  for block, is_set in has_data {
+    if is_set { bytes[block * hole_bytes + 99] = 1 }
+  }
+
+  target = shop.root().create_new("new", replacing: none)
+  write_with_holes(target, 0, bytes)
+  target.resize(bytes.size)
+  expect target.read_all() == bytes
+  expect Disk.write_at.calls.sum(call => call.args.data.size)
+    <= has_data.count(is_set => is_set) * hole_bytes
+}
+
+test "a change since the survey is noticed" {
+  shop.add_file("cape", "cape")
+  surveyed = shop.metadata("cape")
+  match each(0..4) {
+    0 => shop.root().open_to_write("cape").write_at(0, "t")
+    1 => file_details.chmod("shop/cape", 0o600)
+    2 => file_details.make_hard_link("shop/cape", "shop/cloak")
+    else => shop.root().save("cape", "cape")
+  }
+
+  expect make_copy(shop.root(), "cape", "new", surveyed) fails Trouble.changed
+}
+
+test "a file that's open for writing isn't copied" {
+  shop.add_file("cape", "cape")
+  _writer = shop.root().open_to_write("cape")
+  expect make_copy(shop.root(), "cape", "new", shop.metadata("cape")) fails Trouble.being_written
+}
+
+test "bytes that differ are noticed" {
+  shop.add_file("cape", "cape")
+  shop.add_file("other", each("capo", "cap"))
+  expect not have_same_bytes(shop.root().open("cape"), shop.root().open("other"), 4)
+}
