@@ -5,6 +5,16 @@ pub fn folder_of(path: Str) -> Str {
   folder
 }
 
+pub fn last_of(path: Str) -> Str {
+  (_, some(last)) = path.cut_last('/') else return path
+  last
+}
+
+// The path of `name` in the folder that holds `path`.
+pub fn beside(path: Str, name: Str) -> Text {
+  if path.contains("/") { "{folder_of(path)}/{name}" } else { "{name}" }
+}
+
 // Whether `path` is `folder` or lies below it.
 pub fn is_within(path: Str, folder: Str) -> Bool {
   rest = path.strip_prefix(folder) else return false
@@ -12,5 +22,7 @@ pub fn is_within(path: Str, folder: Str) -> Bool {
 }
 
 expect folder_of("hamlet/act1/cape") == "hamlet/act1" and folder_of("hamlet") == ""
+expect last_of("hamlet/act1/cape") == "cape" and last_of("hamlet") == "hamlet"
+expect beside("lear/cape", "hat") == "lear/hat" and beside("cape", "hat") == "hat"
 expect is_within("lear/cape", "lear") and is_within("lear", "lear") and is_within("lear", "")
 expect not is_within("lear2/cape", "lear") and not is_within("lear", "lear/cape")

@@ -1,7 +1,21 @@
 // The reasons why a file wasn't separated, or needs its owner's attention.
 import io
 
-pub type Trouble = changed | being_written | not_faithful | special_file | failed(io.Error)
+pub type Trouble =
+  | changed
+  | being_written
+  | not_faithful
+  | special_file
+  | diverged
+  | failed(io.Error)
+
+// Some failures only mean that the tree is no longer as it was surveyed.
+pub fn Trouble.of(cause: io.Error) -> Trouble {
+  match cause.reason {
+    :missing | :link | :not_folder | :is_folder | :not_file | :changed | :busy => :changed
+    else => :failed(cause)
+  }
+}
 
 pub fn Trouble.message(self) -> Text {
   match self {
@@ -9,6 +23,7 @@ pub fn Trouble.message(self) -> Text {
     :being_written => "a program has it open for writing"
     :not_faithful => "a copy couldn't be given the same owner, mode and attributes"
     :special_file => "this kind of file can't be copied"
+    :diverged => "it was edited while its names were being switched, so compare them by hand"
     :failed(cause) => cause.unquoted()
   }
 }

@@ -27,3 +27,17 @@ pub fn add_file(paths: Str, contents: [u8], mode: Int = 0o644) {
 pub fn metadata(path: Str) -> Metadata {
   file_details.metadata_in(root(), path) else panic("{path} is missing")
 }
+
+// Every file in the tree, as its names and then its contents: "a/cape b/cape=silk".
+pub fn files() -> List<Text> {
+  shop = root()
+  entries = shop.walk(enter: _ => true).filter(entry => entry.stat.kind is :file)
+  entries.group_by(entry => entry.stat.inode).map((_, group) => {
+    "{group.map(entry => entry.name).join(" ")}={shop.read(group[0].name).utf8_lossy()}"
+  })
+}
+
+// Changes the first bytes of a file in place, so that all of its names see the edit.
+pub fn overwrite(path: Str, text: Str) {
+  root().open_to_write(path, create: false).write_at(0, text)
+}

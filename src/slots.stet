@@ -1,0 +1,51 @@
+// A name is switched by exchanging it with a hidden spare name beside it. Before that the spare
+// leads to the copy, and afterward to the original, so the switch can be undone.
+import file_details
+import file_trees
+import io
+import system
+import unix { Metadata }
+import ./names
+
+type Tag = Int where it >= 0
+
+// The tag is random, so that the spare can't be the name of anyone's file.
+pub data Slot { name: Text, tag: Tag }
+
+pub fn Slot.new(name: Str) -> Slot { Slot { name, tag: Random.below(Int.max_value()) } }
+
+pub fn Slot.spare(self) -> Text { names.beside(@name, ".unpick-{@tag.hex(16)}") }
+
+// Returns none if nothing is at `path`, as when a link has taken the place of a folder above it.
+pub fn look(root: io.Folder, path: Str) -> Metadata? {
+  file_details.metadata_in(root, path) catch io.Error { reason: :link, .. } { none }
+}
+
+pub fn leads_to(root: io.Folder, path: Str, inode: Int) -> Bool { look(root, path)?.inode == inode }
+
+pub fn Slot.exchange(self, root: io.Folder) {
+  if not root.swap(@spare(), @name, durable: false) { fail root.error(@name, :unsupported) }
+}
+
+// Returns the slots as they're named now. If someone has moved a slot's folder, it's found again by
+// its spare.
+pub fn follow_moves(root: io.Folder, take slots: List<Slot>) -> List<Slot> {
+  var lost = Map<Text, Int>()
+  for index, slot in slots {
+    if look(root, slot.spare()) is none and look(root, slot.name) is none {
+      lost[names.last_of(slot.spare())] = index
+    }
+  }
+
+  if lost.is_empty() { return slots }
+  file_trees.walk_in(root, entry => {
+    path = system.decode_file_name(entry.relative_path)
+    if lost.swap_remove(names.last_of(path)) is some(index) {
+      slots[index].name = names.beside(path, names.last_of(slots[index].name))
+    }
+
+    if lost.is_empty() { :stop } else { :enter }
+  })
+
+  slots
+}

@@ -1,0 +1,89 @@
+// Switches one show's names from a file to its copy, all or none, while people may be using them.
+import io
+import system { FileTime }
+import unix { Metadata }
+import ./problems { Trouble }
+import ./slots { Slot, leads_to, look }
+
+// What tells one state of a file from another. It leaves out the change time, which our own renames
+// move, and the device number, which can be different after a restart.
+pub data Version { inode: Int, size: Int, modified: FileTime, mode: Int, user: Int, group: Int }
+
+pub data Stamp { version: Version, links: Int }
+
+pub fn Stamp.of(file: Metadata) -> Stamp {
+  Metadata { inode, size, modified, mode, user, group, links, .. } = file
+  Stamp { version: Version { inode, size, modified, mode, user, group }, links }
+}
+
+// The stamps are from when the two files were known to be alike.
+pub data Move { original: Stamp, duplicate: Stamp, slots: List<Slot> }
+
+// After a Trouble the move is settled: the names are back on the original, unless it's `diverged`.
+// After an io.Error they may be half switched, so the spares have to stay for `resume`.
+pub fn switch(root: io.Folder, move: Move) {
+  advance(root, move) catch cause {
+    was_undone = undo(root, Move { ..move, slots: slots.follow_moves(root, move.slots) })
+    match cause {
+      Trouble(trouble) => fail if was_undone { trouble } else { Trouble.diverged }
+      io.Error(failure) => if was_undone { fail Trouble.of(failure) } else { fail failure }
+    }
+  }
+}
+
+fn advance(root: io.Folder, move: Move) {
+  if not is_intact(root, move.slots, move.original) { fail Trouble.changed }
+  if not turn_all(root, move.slots, move.original, move.duplicate) { fail Trouble.changed }
+
+  // An edit that came through one of these names a moment ago would be missing from the copy.
+  if not is_intact(root, move.slots, move.original) { fail Trouble.changed }
+}
+
+// Returns whether every name is back. It leaves them if that would drop an edit of the copy.
+fn undo(root: io.Folder, move: Move) -> Bool {
+  if not move.slots.any(slot => has_turned(root, slot, move.original, move.duplicate)) {
+    return true
+  }
+
+  is_intact(root, move.slots, move.duplicate)
+    and turn_all(root, move.slots, move.duplicate, move.original)
+}
+
+// Whether the file is still as it was stamped, with no new name and no writer.
+fn is_intact(root: io.Folder, among: [Slot], stamp: Stamp) -> Bool {
+  for slot in among {
+    for path in [slot.spare(), slot.name] {
+      file = look(root, path) else continue
+      if file.inode != stamp.version.inode { continue }
+
+      // The writer is asked for first, since one that has gone by then has left its mark.
+      if root.is_open_for_writing(path) == true { return false }
+      now = Stamp.of(look(root, path) else return false)
+      return now.version == stamp.version and now.links <= stamp.links
+    }
+  }
+
+  false
+}
+
+fn has_turned(root: io.Folder, slot: Slot, from: Stamp, to: Stamp) -> Bool {
+  leads_to(root, slot.spare(), from.version.inode) or leads_to(root, slot.name, to.version.inode)
+}
+
+// Turns every name that it can, and returns whether that was all of them.
+fn turn_all(root: io.Folder, all: [Slot], from: Stamp, to: Stamp) -> Bool {
+  all.count(slot => turn(root, slot, from, to)) == all.size
+}
+
+fn turn(root: io.Folder, slot: Slot, from: Stamp, to: Stamp) -> Bool {
+  is_ready =
+    leads_to(root, slot.spare(), to.version.inode) and leads_to(root, slot.name, from.version.inode)
+  if not is_ready { return has_turned(root, slot, from, to) }
+
+  slot.exchange(root)
+  if leads_to(root, slot.spare(), from.version.inode) { return true }
+
+  // An editor saved a new file under the name just before the exchange, so give that back.
+  slot.exchange(root)
+  false
+}

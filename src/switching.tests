@@ -1,0 +1,76 @@
+import system { FakeDisk }
+import ./shop
+
+with Fs, Disk, FileInfo, FileControl = FakeDisk.new()
+
+const x = Slot { name: "b/x", tag: 1 }
+const y = Slot { name: "b/y", tag: 2 }
+
+// A move of show b's two names, whose copy is ready.
+fn staged() -> Move {
+  shop.add_file("a/x b/x b/y", "wool")
+  shop.add_file("{x.spare()} {y.spare()}", "wool")
+  Move {
+    original: Stamp.of(shop.metadata("a/x")),
+    duplicate: Stamp.of(shop.metadata(x.spare())),
+    slots: [x, y],
+  }
+}
+
+fn without_spares() -> List<Text> {
+  for slot in slots.follow_moves(shop.root(), [x, y]) { shop.root().remove(slot.spare()) }
+  shop.files()
+}
+
+test "all of a show's names move to the copy" {
+  switch(shop.root(), staged())
+  expect without_spares() == ["a/x=wool", "b/x b/y=wool"]
+}
+
+test "the names go back if the original was edited" {
+  move = staged()
+  if each(false, true) { x.exchange(shop.root()) }
+  shop.overwrite("b/y", "silk")
+  expect switch(shop.root(), move) fails Trouble.changed
+  expect without_spares() == ["a/x b/x b/y=silk"]
+}
+
+test "the rest of the names follow if the copy was edited" {
+  move = staged()
+  x.exchange(shop.root())
+  shop.overwrite("b/x", "silk")
+  switch(shop.root(), move)
+  expect without_spares() == ["a/x=wool", "b/x b/y=silk"]
+}
+
+test "both edits are kept and reported if both were edited" {
+  move = staged()
+  x.exchange(shop.root())
+  shop.overwrite("b/x", "silk")
+  shop.overwrite("b/y", "lace")
+  expect switch(shop.root(), move) fails Trouble.diverged
+  expect without_spares() == ["a/x b/y=lace", "b/x=silk"]
+}
+
+test "a file that has taken one of the names is left there" {
+  move = staged()
+  shop.root().save("b/y", "silk")
+  expect switch(shop.root(), move) fails Trouble.changed
+  expect without_spares() == ["a/x b/x=wool", "b/y=silk"]
+}
+
+test "the names go back even if their folder has moved" {
+  move = staged()
+  x.exchange(shop.root())
+  shop.root().rename("b", "c")
+  expect switch(shop.root(), move) fails Trouble.changed
+  expect without_spares() == ["a/x c/x c/y=wool"]
+}
+
+test "the first name goes back if the second can't be switched" {
+  move = staged()
+  root = shop.root()
+  Fs.failing_changes = [1]
+  expect switch(root, move) fails Trouble.failed(_)
+  expect without_spares() == ["a/x b/x b/y=wool"]
+}
