@@ -1,12 +1,15 @@
 // The reasons why a file wasn't separated, or needs its owner's attention.
 import io
 
+pub data Problem { paths: List<Text>, trouble: Trouble }
+
 pub type Trouble =
   | changed
   | being_written
   | not_faithful
   | special_file
   | diverged
+  | stranded
   | failed(io.Error)
 
 // Some failures only mean that the tree is no longer as it was surveyed.
@@ -24,6 +27,7 @@ pub fn Trouble.message(self) -> Text {
     :not_faithful => "a copy couldn't be given the same owner, mode and attributes"
     :special_file => "this kind of file can't be copied"
     :diverged => "it was edited while its names were being switched, so compare them by hand"
+    :stranded => "this temporary file was kept, since it may hold an edit that no other file has"
     :failed(cause) => cause.unquoted()
   }
 }

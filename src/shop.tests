@@ -4,6 +4,8 @@ import io
 import unix { Metadata }
 import ./boundaries { Boundaries }
 import ./names
+import ./slots { Slot }
+import ./switching { Move, Stamp }
 
 pub fn root() -> io.Folder { io.Folder.open_or_create("shop") }
 
@@ -40,4 +42,18 @@ pub fn files() -> List<Text> {
 // Changes the first bytes of a file in place, so that all of its names see the edit.
 pub fn overwrite(path: Str, text: Str) {
   root().open_to_write(path, create: false).write_at(0, text)
+}
+
+pub const x = Slot { name: "b/x", tag: 1 }
+pub const y = Slot { name: "b/y", tag: 2 }
+
+// A move of show b's two names, whose copy is ready.
+pub fn staged() -> Move {
+  add_file("a/x b/x b/y", "wool")
+  add_file("{x.spare()} {y.spare()}", "wool")
+  Move {
+    original: Stamp.of(metadata("a/x")),
+    duplicate: Stamp.of(metadata(x.spare())),
+    slots: [x, y],
+  }
 }

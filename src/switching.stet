@@ -31,6 +31,44 @@ pub fn switch(root: io.Folder, move: Move) {
   }
 }
 
+// Settles a move that was interrupted. One that hadn't begun is left for a new survey.
+pub fn resume(root: io.Folder, move: Move) {
+  for slot in move.slots {
+    // If the spare is someone else's file, `turn` was about to give it back.
+    spare = look(root, slot.spare()) else continue
+    named = look(root, slot.name) else continue
+    if move.stamp_for(spare) is none and move.stamp_for(named) is not none { slot.exchange(root) }
+  }
+
+  has_begun = move.slots.any(slot => has_turned(root, slot, move.original, move.duplicate))
+  is_unfinished = move.slots.any(slot => has_turned(root, slot, move.duplicate, move.original))
+  if has_begun and is_unfinished { switch(root, move) }
+}
+
+// Removes a settled move's spares, and returns those that it keeps because they may hold an edit.
+pub fn remove_spares(root: io.Folder, move: Move) -> List<Text> {
+  var kept = List<Text>()
+  for slot in move.slots {
+    file = look(root, slot.spare()) else continue
+    if move.stamp_for(file) is some(stamp) and (file.links > 1 or is_intact(root, [slot], stamp)) {
+      root.remove(slot.spare(), durable: false)
+    } else {
+      kept.push(slot.spare())
+    }
+  }
+
+  kept
+}
+
+// Returns none if the file is neither the original nor the copy.
+fn Move.stamp_for(self, file: Metadata) -> Stamp? {
+  for stamp in [@original, @duplicate] {
+    if stamp.version.inode == file.inode { return stamp }
+  }
+
+  none
+}
+
 fn advance(root: io.Folder, move: Move) {
   if not is_intact(root, move.slots, move.original) { fail Trouble.changed }
   if not turn_all(root, move.slots, move.original, move.duplicate) { fail Trouble.changed }

@@ -1,21 +1,7 @@
 import system { FakeDisk }
-import ./shop
+import ./shop { staged, x, y }
 
 with Fs, Disk, FileInfo, FileControl = FakeDisk.new()
-
-const x = Slot { name: "b/x", tag: 1 }
-const y = Slot { name: "b/y", tag: 2 }
-
-// A move of show b's two names, whose copy is ready.
-fn staged() -> Move {
-  shop.add_file("a/x b/x b/y", "wool")
-  shop.add_file("{x.spare()} {y.spare()}", "wool")
-  Move {
-    original: Stamp.of(shop.metadata("a/x")),
-    duplicate: Stamp.of(shop.metadata(x.spare())),
-    slots: [x, y],
-  }
-}
 
 fn without_spares() -> List<Text> {
   for slot in slots.follow_moves(shop.root(), [x, y]) { shop.root().remove(slot.spare()) }

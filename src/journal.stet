@@ -1,0 +1,98 @@
+// The record of the spares that exist, from which the next run can settle an interrupted one.
+import bytes { Bytes }
+import io
+import ./names
+import ./problems { Problem, Trouble }
+import ./slots { Slot }
+import ./switching { Move }
+
+const file_name = ".unpick-journal"
+
+pub data Journal {
+  drafts: List<Slot> = [],  // Their copies may be unfinished, and no name has been switched.
+  moves: List<Move> = [],  // Their copies are durable, and any of the names may have been switched.
+}
+
+pub Journal is Bytes { is_saved = true }
+
+pub data Damaged { path: Text }
+
+pub Damaged is Shown {
+  fn text(self) -> LogLine { "{@path} is damaged, so an earlier run can't be finished" }
+}
+
+pub fn exists(root: io.Folder) -> Bool { root.exists(file_name) }
+
+// It's private, because it may name what's in private folders.
+pub fn save(root: io.Folder, journal: Journal) {
+  root.save(file_name, bytes.encode(journal), mode: 0o600)
+}
+
+// Finishes or undoes each move that was left half done, and clears up.
+pub fn recover(root: io.Folder, edit found: List<Problem>) {
+  saved = root.read(file_name) catch io.Error { reason: :missing, .. } { return }
+  journal = followed(root, bytes.try_decode<Journal>(saved)
+    else fail Damaged { path: root.name_of(file_name) })
+  for move in journal.moves {
+    switching.resume(root, move) catch Trouble(trouble) {
+      found.push(Problem { paths: move.slots.map(slot => slot.name), trouble })
+    }
+  }
+
+  close(root, journal, edit found)
+}
+
+// Removes the spares and then the journal. Every move has to be settled first.
+pub fn close(root: io.Folder, recorded: Journal, edit found: List<Problem>) {
+  journal = followed(root, recorded)
+
+  // Otherwise a power cut could undo a switch, and yet keep the removal of its spare.
+  sync(root, folders_of(journal.slots()))
+  remove_drafts(root, journal.drafts)
+  for move in journal.moves {
+    for spare in switching.remove_spares(root, move) {
+      found.push(Problem { paths: [spare], trouble: :stranded })
+    }
+  }
+
+  sync(root, folders_of(journal.slots()))
+  root.remove(file_name)
+}
+
+pub fn remove_drafts(root: io.Folder, drafts: [Slot]) {
+  for slot in drafts {
+    // A read-only disk refuses to remove even what isn't there.
+    if slots.look(root, slot.spare()) is not none { root.remove(slot.spare(), durable: false) }
+  }
+}
+
+fn Journal.slots(self) -> List<Slot> { @drafts + @moves.flat_map(move => move.slots) }
+
+// The journal with the names that its slots have now. It takes one search for all of them.
+fn followed(root: io.Folder, take journal: Journal) -> Journal {
+  now = Map.of(slots.follow_moves(root, journal.slots()), slot => (slot.tag, slot))
+  for edit slot in journal.drafts { slot = now[slot.tag] }
+  for edit move in journal.moves {
+    for edit slot in move.slots { slot = now[slot.tag] }
+  }
+
+  journal
+}
+
+pub fn folders_of(all: [Slot]) -> List<Text> {
+  var folders = Set<Text>()
+  for slot in all { folders.add(names.folder_of(slot.name)) }
+  folders.keys()
+}
+
+pub fn sync(root: io.Folder, paths: [Text]) {
+  // Many paths share one sync of the root's whole disk, which wouldn't cover another disk.
+  device = slots.look(root, "")?.device
+  var on_root_disk = List<Text>()
+  for path in paths {
+    file = slots.look(root, path) else continue
+    if file.device == device { on_root_disk.push(path) } else { root.sync(path) }
+  }
+
+  root.sync_all(on_root_disk)
+}

@@ -1,0 +1,66 @@
+import system { FakeDisk }
+import ./shop { staged, x, y }
+
+with Fs, Disk, FileInfo, FileControl = FakeDisk.new()
+
+// Leaves the tree as a kill would, after these names were switched.
+fn interrupt_after(switched: [Slot]) {
+  save(shop.root(), Journal { moves: [staged()] })
+  for slot in switched { slot.exchange(shop.root()) }
+}
+
+fn recovered() -> List<Problem> {
+  var found = List<Problem>()
+  recover(shop.root(), edit found)
+  found
+}
+
+test "copies that no name was switched to are removed" {
+  move = staged()
+  save(shop.root(), each(Journal { drafts: [x, y] }, Journal { moves: [move] }))
+  expect recovered().is_empty()
+  expect shop.files() == ["a/x b/x b/y=wool"]
+}
+
+test "a half-done move is finished, even if the show has been renamed" {
+  interrupt_after([x])
+  shop.root().rename("b", "c")
+  expect recovered().is_empty()
+  expect shop.files() == ["a/x=wool", "c/x c/y=wool"]
+}
+
+test "a finished move stands, though the original has been edited since" {
+  interrupt_after([x, y])
+  shop.overwrite("a/x", "silk")
+  expect recovered().is_empty()
+  expect shop.files() == ["a/x=silk", "b/x b/y=wool"]
+}
+
+test "names that were both edited while they were apart are reported" {
+  interrupt_after([x])
+  shop.overwrite("b/x", "silk")
+  shop.overwrite("b/y", "lace")
+  expect recovered() == [Problem { paths: ["b/x", "b/y"], trouble: :diverged }]
+  expect shop.files() == ["a/x b/y=lace", "b/x=silk"]
+}
+
+test "a file that was exchanged by mistake gets its name back" {
+  interrupt_after([])
+  shop.root().save("b/x", "silk")
+  x.exchange(shop.root())
+  expect recovered().is_empty()
+  expect shop.files() == ["a/x b/y=wool", "b/x=silk"]
+}
+
+test "a spare that's the last name of an edit is kept" {
+  interrupt_after([])
+  shop.overwrite(x.spare(), "silk")
+  expect recovered() == [Problem { paths: [y.spare()], trouble: :stranded }]
+  expect shop.files() == ["a/x b/x b/y=wool", "{y.spare()}=silk"]
+}
+
+test "a damaged journal is refused, and kept" {
+  shop.root().save(file_name, "nonsense")
+  expect recovered() fails Damaged { .. }
+  expect exists(shop.root())
+}
