@@ -31,3 +31,11 @@ pub fn Trouble.message(self) -> Text {
     :failed(cause) => cause.unquoted()
   }
 }
+
+// Runs work whose failure concerns one file alone, so that only a cancel comes out as an io.Error.
+pub fn of_one_file<T: Owned>(work: fn() -> T fails Trouble | io.Error) -> T {
+  work() catch io.Error(cause) {
+    if cause.reason is :canceled { fail cause }
+    fail Trouble.of(cause)
+  }
+}

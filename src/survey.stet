@@ -13,7 +13,7 @@ pub data FileKey { device: Int, inode: Int }
 // `names` has those that are in a show or a common folder. The link count tells of any others.
 pub data LinkedFile { metadata: Metadata, names: List<Name> = [] }
 
-fn key_of(metadata: Metadata) -> FileKey {
+pub fn key_of(metadata: Metadata) -> FileKey {
   FileKey { device: metadata.device, inode: metadata.inode }
 }
 

@@ -1,0 +1,136 @@
+// Separates a batch of files, which share one journal and its few syncs.
+import file_details
+import io
+import unix { Metadata }
+import ./copying
+import ./journal { Journal }
+import ./names
+import ./plan { Split }
+import ./problems { Problem, Trouble }
+import ./slots { Slot }
+import ./space
+import ./survey { FileKey }
+import ./switching { Move, Stamp }
+
+// A larger batch would be quicker, but gives its files longer to change before they're switched.
+const full_batch_names = 1000
+const full_batch_bytes = 256 << 20
+
+// What a run has done so far. `left` has the troubles of each file's latest attempt.
+pub data Progress {
+  copies: Int = 0,
+  names: Int = 0,
+  left: Map<FileKey, List<Problem>> = Map(),
+  warnings: List<Problem> = [],
+}
+
+// One copy to make.
+data Job { file: Metadata, slots: List<Slot> }
+
+// One copy that has been made.
+data Ready { job: Job, move: Move }
+
+// How many of `splits` the next batch should take.
+pub fn next_size(splits: [Split]) -> Int {
+  claim if not splits.is_empty() { 1 <= result <= splits.size }
+
+  var name_count = 0, bytes = 0
+  for index, split in splits {
+    name_count += split.moved_name_count()
+    bytes += space.bytes_to_copy(split)
+    if name_count >= full_batch_names or bytes >= full_batch_bytes { return index + 1 }
+  }
+
+  splits.size
+}
+
+// A trouble with one file goes in `progress`. After a failure, the journal has to be recovered.
+pub fn separate(root: io.Folder, splits: [Split], edit progress: Progress) {
+  jobs = splits.flat_map(split => split.copies.map((_, moved) => {
+    Job { file: split.file.metadata, slots: moved.map(name => Slot.new(name.path)) }
+  }))
+
+  journal.save(root, Journal { drafts: jobs.flat_map(job => job.slots) })
+  copies = make_copies(root, jobs, edit progress)
+
+  recorded = Journal { moves: copies.map(ready => ready.move) }
+  journal.save(root, recorded)
+  for _, of_one_file in copies.group_by(ready => survey.key_of(ready.job.file)) {
+    switch_file(root, of_one_file, edit progress)
+  }
+
+  journal.close(root, recorded, edit progress.warnings)
+}
+
+// Returns the copies that were made. They're durable, and so is the removal of any that failed.
+fn make_copies(root: io.Folder, jobs: [Job], edit progress: Progress) -> List<Ready> {
+  var copies = List<Ready>(), abandoned = List<Slot>()
+  for job in jobs {
+    copies.push(Ready {
+      job,
+      move: problems.of_one_file(() => stage(root, job)),
+    }) catch Trouble(trouble) {
+      progress.note(job, trouble)
+      abandoned.extend(job.slots)
+    }
+  }
+
+  abandoned = slots.follow_moves(root, abandoned)
+  journal.remove_drafts(root, abandoned)
+  folders = journal.folders_of(copies.flat_map(ready => ready.job.slots) + abandoned)
+  journal.sync(root, copies.map(ready => ready.job.slots[0].spare()) + folders)
+  copies
+}
+
+// Makes the copy, with a spare name beside each name that will move to it.
+fn stage(root: io.Folder, job: Job) -> Move {
+  first = job.slots[0]
+  root.with_parent(first.name, (folder, name) => {
+    copying.make_copy(folder, name, names.last_of(first.spare()), job.file)
+  })
+
+  for slot in job.slots[1..] {
+    file_details.make_hard_link_in(root, first.spare(), slot.spare())
+  }
+
+  made = slots.look(root, first.spare()) else fail Trouble.changed
+  Move { original: Stamp.of(job.file), duplicate: Stamp.of(made), slots: job.slots }
+}
+
+fn switch_file(root: io.Folder, copies: [Ready], edit progress: Progress) {
+  problems.of_one_file(() => check_as_surveyed(root, copies)) catch Trouble(trouble) {
+    for ready in copies { progress.note(ready.job, trouble) }
+    return
+  }
+
+  for ready in copies {
+    switching.switch(root, ready.move) catch Trouble(trouble) {
+      progress.note(ready.job, trouble)
+      continue
+    }
+
+    progress.copies += 1
+    progress.names += ready.job.slots.size
+  }
+}
+
+// This is checked once for all of a file's copies, since the first switch moves its change time.
+fn check_as_surveyed(root: io.Folder, copies: [Ready]) {
+  Job { file, slots: first_slots } = copies[0].job
+  for ready in copies {
+    if not ready.job.slots.all(slot => slots.leads_to(root, slot.name, file.inode)) {
+      fail Trouble.changed
+    }
+  }
+
+  copying.check_unchanged(root, first_slots[0].name, file)
+}
+
+fn Progress.note(edit self, job: Job, trouble: Trouble) {
+  problem = Problem { paths: job.slots.map(slot => slot.name), trouble }
+  if trouble is :diverged {
+    @warnings.push(problem)  // No later attempt can mend this.
+  } else {
+    @left.get_or_insert(survey.key_of(job.file), []).push(problem)
+  }
+}
