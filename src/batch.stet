@@ -129,7 +129,7 @@ fn check_as_surveyed(root: io.Folder, copies: [Ready]) {
 fn Progress.note(edit self, job: Job, trouble: Trouble) {
   problem = Problem { paths: job.slots.map(slot => slot.name), trouble }
   if trouble is :diverged {
-    @warnings.push(problem)  // No later attempt can mend this.
+    problems.warn(edit @warnings, problem)  // No later attempt can mend this.
   } else {
     @left.get_or_insert(survey.key_of(job.file), []).push(problem)
   }

@@ -29,21 +29,23 @@ pub fn save(root: io.Folder, journal: Journal) {
 }
 
 // Finishes or undoes each move that was left half done, and clears up.
-pub fn recover(root: io.Folder, edit found: List<Problem>) {
+pub fn recover(root: io.Folder, edit warnings: List<Problem>) {
   saved = root.read(file_name) catch io.Error { reason: :missing, .. } { return }
   journal = followed(root, bytes.try_decode<Journal>(saved)
     else fail Damaged { path: root.name_of(file_name) })
   for move in journal.moves {
     switching.resume(root, move) catch Trouble(trouble) {
-      found.push(Problem { paths: move.slots.map(slot => slot.name), trouble })
+      // After any other trouble the names are back on the original, where a survey will find them.
+      if trouble is not :diverged { continue }
+      problems.warn(edit warnings, Problem { paths: move.slots.map(slot => slot.name), trouble })
     }
   }
 
-  close(root, journal, edit found)
+  close(root, journal, edit warnings)
 }
 
 // Removes the spares and then the journal. Every move has to be settled first.
-pub fn close(root: io.Folder, recorded: Journal, edit found: List<Problem>) {
+pub fn close(root: io.Folder, recorded: Journal, edit warnings: List<Problem>) {
   journal = followed(root, recorded)
 
   // Otherwise a power cut could undo a switch, and yet keep the removal of its spare.
@@ -51,7 +53,7 @@ pub fn close(root: io.Folder, recorded: Journal, edit found: List<Problem>) {
   remove_drafts(root, journal.drafts)
   for move in journal.moves {
     for spare in switching.remove_spares(root, move) {
-      found.push(Problem { paths: [spare], trouble: :stranded })
+      problems.warn(edit warnings, Problem { paths: [spare], trouble: :stranded })
     }
   }
 

@@ -1,27 +1,67 @@
 // unpick: breaks the hard links that cross from one show's folder to another's.
 import cli
 import io
+import ./attempts
+import ./batch { Progress }
+import ./journal
 import ./options { Options }
 import ./plan { Plan }
 import ./report
 import ./space
 import ./survey
 
+const needs_attention: u8 = 1
 const could_not_start: u8 = 2
 
 fn print_plan(options: Options, path: Path) -> u8 {
   claim never uses files except [files.read]
 
   root = io.Folder.open_to_read(path)
+  if journal.exists(root) {
+    Log.line("unpick: a run is unfinished, so this plan may count its temporary files")
+  }
+
   plan = Plan.of(survey.linked_files(root, options.boundaries(path)))
   needs = space.needs(path, plan.splits)
   io.write_stdout(report.of_plan(plan, options.verbose) + report.of_space(needs))
   0
 }
 
+fn apply(options: Options, path: Path, retries: Size) -> u8 {
+  root = io.Folder.open_to_edit(path)
+  _lock = root.lock(0s) catch io.Error { reason: :busy, .. } {
+    return io.report(could_not_start, "unpick: another run is at work in {root.name}")
+  }
+
+  var progress = Progress {}
+  boundaries = options.boundaries(path)
+  journal.recover(root, edit progress.warnings)
+
+  // The report comes first, because afterward nothing can tell who was sharing with whom.
+  plan = Plan.of(survey.linked_files(root, boundaries))
+  needs = space.needs(path, plan.splits)
+  io.write_stdout(report.of_plan(plan, options.verbose) + report.of_space(needs))
+  if not needs.all(need => need.fits()) {
+    return io.report(could_not_start, "unpick: the copies wouldn't fit, so none was made")
+  }
+
+  if plan.splits.is_empty() {
+    return if progress.warnings.is_empty() { 0 } else { needs_attention }
+  }
+
+  {
+    left = attempts.separate_all(root, boundaries, plan, retries, edit progress)
+    io.write_stdout(report.of_outcome(progress, left))
+    if left.is_empty() and progress.warnings.is_empty() { 0 } else { needs_attention }
+  } catch e {
+    io.report(needs_attention, "unpick: stopped early, so run it again: {e}")
+  }
+}
+
 fn run(options: Options) -> u8 {
   match options.command {
     :plan(root) => print_plan(options, root.path())
+    :apply(root, how) => apply(options, root.path(), how.retries)
   }
 }
 

@@ -3,16 +3,18 @@ import server/scenarios { CommandResult, main_host, run_command }
 import ./shop
 
 // Starts with a file for each list of names, which holds that list as its contents.
-fn with_shop(files: [Text], scene: fn()) {
+fn with_shop(groups: [Text], scene: fn()) {
   scenarios.run(main, autostart: false, () => {
     main_host().run_function(() => {
       _ = shop.root()
-      for paths in files { shop.add_file(paths, paths) }
+      for paths in groups { shop.add_file(paths, paths) }
     })
 
     scene()
   })
 }
+
+fn files() -> List<Text> { main_host().run_function(() => shop.files()) }
 
 const costumes: List<Text> = [
   "hamlet/cape hamlet/act1/cape lear/cape lear/act1/cape tosca/cape",
@@ -67,5 +69,50 @@ test "a boundary that makes no sense is refused" with scenarios {
     )
     ended = run_command("plan {arguments}")
     expect ended.exit_code == 2 and ended.stdout == "" and ended.stderr.contains(message)
+  })
+}
+
+test "apply separates the shows, and a second run finds nothing to do" with scenarios {
+  with_shop(costumes, () => {
+    outcome =
+      "Made 5 copies and switched 6 names.\nNo file crosses a boundary now, unless it's common.\n"
+    expect run_command("apply shop --common stock")
+      == CommandResult { stdout: costumes_plan + outcome }
+    expect files().map(file => copy file.cut('=').0) == [
+      "fan",
+      "hamlet/act1/cape hamlet/cape",
+      "hamlet/bodice lear/bodice stock/bodice",
+      "hamlet/hat",
+      "hamlet/wig",
+      "lear/act1/cape lear/cape",
+      "lear/hat",
+      "lear/wig",
+      "tosca/cape",
+      "tosca/fan",
+      "tosca/spare-veil tosca/veil",
+    ]
+
+    again = run_command("apply shop --common stock")
+    expect again.exit_code == 0 and again.stdout.ends_with("Nothing needs separating.\n")
+  })
+}
+
+test "nothing changes if the copies wouldn't fit" with scenarios {
+  with_shop(costumes, () => {
+    before = files()
+    main_host().edit_disk(disk => { disk.free_bytes = 2000 })
+    ended = run_command("apply shop --common stock")
+    expect ended.exit_code == 2 and ended.stdout.ends_with("That isn't enough.\n")
+    expect files() == before
+  })
+}
+
+test "a file that stays open for writing is reported" with scenarios {
+  with_shop(["a/x b/x", "a/y b/y"], () => {
+    _writer = main_host().run_function(() => shop.root().open_to_write("b/x"))
+    ended = run_command("apply shop")
+    expect ended.exit_code == 1
+    expect ended.stdout.ends_with("Still shared:\n  b/x: a program has it open for writing\n")
+    expect files() == ["a/x b/x=a/x b/x", "a/y=a/y b/y", "b/y=a/y b/y"]
   })
 }

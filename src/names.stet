@@ -1,4 +1,5 @@
 // Paths below the root, such as hamlet/act1/cape. The root itself is the empty path.
+import system
 
 pub fn folder_of(path: Str) -> Str {
   (folder, some(_)) = path.cut_last('/') else return ""
@@ -19,6 +20,11 @@ pub fn beside(path: Str, name: Str) -> Text {
 pub fn is_within(path: Str, folder: Str) -> Bool {
   rest = path.strip_prefix(folder) else return false
   folder.is_empty() or rest.is_empty() or rest.starts_with("/")
+}
+
+// A path, escaped so that it can't add a line to the report or act on the terminal.
+pub fn shown(path: Str) -> Text {
+  if path.is_empty() { "." } else { "{system.unquoted_line(path)}" }
 }
 
 expect folder_of("hamlet/act1/cape") == "hamlet/act1" and folder_of("hamlet") == ""

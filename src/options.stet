@@ -10,12 +10,19 @@ pub data Options {
   shows: List<Text>,         // DIR is a show
   show_parents: List<Text>,  // each folder directly in DIR is a show
   common: List<Text>,        // a file that has a name in DIR stays shared
-  skipped: List<Text>,       // DIR is in no show, and is neither read nor changed
+  skipped: List<Text>,       // DIR is in no show, so its files are left as they are
   verbose: Bool,             // list how the names of each file divide
 }
 
 pub type Command =
-  | plan(root: cli.File)  // report what's shared, and change nothing
+  | plan(root: cli.File)          // report what's shared, and change nothing
+  | apply(root: cli.File, Apply)  // report what's shared, and separate it
+
+pub data Apply {
+  retries: Size = 3,  // how many more times to try a file that changes
+}
+
+pub Apply is cli.Cli
 
 pub Options is cli.Cli {
   command as "COMMAND",

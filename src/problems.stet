@@ -1,5 +1,6 @@
 // The reasons why a file wasn't separated, or needs its owner's attention.
 import io
+import ./names
 
 pub data Problem { paths: List<Text>, trouble: Trouble }
 
@@ -8,6 +9,7 @@ pub type Trouble =
   | being_written
   | not_faithful
   | special_file
+  | newly_linked
   | diverged
   | stranded
   | failed(io.Error)
@@ -20,16 +22,28 @@ pub fn Trouble.of(cause: io.Error) -> Trouble {
   }
 }
 
-pub fn Trouble.message(self) -> Text {
+fn Trouble.message(self) -> Text {
   match self {
     :changed => "it kept changing while it was being copied"
     :being_written => "a program has it open for writing"
     :not_faithful => "a copy couldn't be given the same owner, mode and attributes"
     :special_file => "this kind of file can't be copied"
+    :newly_linked => "it was linked across a boundary during this run"
     :diverged => "it was edited while its names were being switched, so compare them by hand"
     :stranded => "this temporary file was kept, since it may hold an edit that no other file has"
     :failed(cause) => cause.unquoted()
   }
+}
+
+pub fn Problem.line(self) -> Text {
+  "{@paths.map(path => names.shown(path)).join(", ")}: {@trouble.message()}"
+}
+
+// Reports what no later survey would find. It's printed at once, so that a kill can't lose it.
+pub fn warn(edit warnings: List<Problem>, problem: Problem) {
+  if warnings.has(problem) { return }
+  io.print_error("unpick: {problem.line()}")
+  warnings.push(problem)
 }
 
 // Runs work whose failure concerns one file alone, so that only a cancel comes out as an io.Error.

@@ -1,15 +1,12 @@
 // The text that the user reads.
 import printf
-import system
 import unicode
+import ./batch { Progress }
+import ./names { shown }
 import ./plan { Plan, Split }
+import ./problems { Problem }
 import ./space { Need }
 import ./survey { LinkedFile }
-
-// A path, escaped so that it can't add a line to the report or act on the terminal.
-pub fn shown(path: Str) -> Text {
-  if path.is_empty() { "." } else { "{system.unquoted_line(path)}" }
-}
 
 fn size_text(bytes: Int) -> Text { printf.format_size(bytes, :binary) }
 
@@ -80,5 +77,17 @@ pub fn of_space(needs: [Need]) -> Text {
     text += if need.fits() { ".\n" } else { ". That isn't enough.\n" }
   }
 
+  text
+}
+
+pub fn of_outcome(progress: Progress, left: [Problem]) -> Text {
+  copies = progress.copies.with_noun("copy", "copies")
+  var text = "Made {copies} and switched {progress.names.with_noun("name", "names")}.\n"
+  if left.is_empty() {
+    return text + "No file crosses a boundary now, unless it's common.\n"
+  }
+
+  text += "\nStill shared:\n"
+  for problem in left { text += "  {problem.line()}\n" }
   text
 }

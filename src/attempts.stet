@@ -1,0 +1,79 @@
+// Carries out a plan, and tries again for the files that changed meanwhile.
+import io
+import tasks
+import unix { Metadata }
+import ./batch { Progress }
+import ./boundaries { Boundaries }
+import ./journal
+import ./plan { Plan, Split }
+import ./problems { Problem }
+import ./survey
+
+const pause_before_retry = 1s
+
+// Returns why each file that's still shared is so. That comes from a last survey, and not from what
+// we believe we did.
+pub fn separate_all(
+  root: io.Folder,
+  boundaries: Boundaries,
+  take plan: Plan,
+  retries: Size,
+  edit progress: Progress,
+) -> List<Problem> {
+  for attempt in 0..=retries {
+    due = plan.splits.filter(split => is_worth_trying(problems_of(split, progress)))
+    if due.is_empty() { break }
+
+    attempt_once(root, due, edit progress)
+    if attempt < retries and progress.left.any((_, found) => is_worth_trying(found)) {
+      _ = tasks.sleep(pause_before_retry)
+    }
+
+    plan = Plan.of(survey.linked_files(root, boundaries))
+  }
+
+  plan.splits.flat_map(split => problems_of(split, progress))
+}
+
+fn problems_of(split: Split, progress: Progress) -> List<Problem> {
+  if progress.left.get(survey.key_of(split.file.metadata)) is some(found) and not found.is_empty() {
+    return found
+  }
+
+  [Problem { paths: split.file.names.map(name => name.path), trouble: :newly_linked }]
+}
+
+fn is_worth_trying(found: [Problem]) -> Bool {
+  found.any(problem => problem.trouble is :changed | :being_written | :newly_linked)
+}
+
+fn attempt_once(root: io.Folder, splits: [Split], edit progress: Progress) {
+  for split in splits {
+    _ = progress.left.swap_remove(survey.key_of(split.file.metadata))
+  }
+
+  now = Clock.now()
+  _ = tasks.sleep(splits.map(split => time_to_settle(split.file.metadata, now)).max() else 0s)
+
+  var rest = splits
+  while not rest.is_empty() {
+    size = batch.next_size(rest)
+    batch.separate(root, rest[..size], edit progress) catch failure {
+      // If this fails too, the journal stays for the next run.
+      tasks.uncanceled(forever, () => journal.recover(root, edit progress.warnings)) catch e {
+        Log.line("unpick: couldn't clear up: {e}")
+      }
+
+      fail failure
+    }
+
+    rest = rest[size..]
+  }
+}
+
+// An edit in the same tick of the disk's clock as the one before leaves the file's times alone. So
+// a file that has only just changed isn't copied until that tick is over.
+fn time_to_settle(file: Metadata, now: Moment) -> Duration {
+  tick = if file.changed.subsecond_nanos == 0 { 2s } else { 20ms }
+  if now - file.changed.moment() < tick { tick } else { 0s }
+}
