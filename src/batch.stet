@@ -75,9 +75,8 @@ fn make_copies(root: io.Folder, jobs: [Job], edit progress: Progress) -> List<Re
     }
   }
 
-  abandoned = slots.follow_moves(root, abandoned)
-  journal.remove_drafts(root, abandoned)
-  folders = journal.folders_of(copies.flat_map(ready => ready.job.slots) + abandoned)
+  journal.remove_spares(root, Journal { drafts: abandoned }, edit progress.warnings)
+  folders = journal.folders_of(copies.flat_map(ready => ready.job.slots))
   journal.sync(root, copies.map(ready => ready.job.slots[0].spare()) + folders)
   copies
 }

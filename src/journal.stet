@@ -30,7 +30,11 @@ pub fn save(root: io.Folder, journal: Journal) {
 
 // Finishes or undoes each move that was left half done, and clears up.
 pub fn recover(root: io.Folder, edit warnings: List<Problem>) {
-  saved = root.read(file_name) catch io.Error { reason: :missing, .. } { return }
+  saved = root.read(file_name) catch io.Error { reason: :missing, .. } {
+    root.sync()  // The run that removed it may have been killed before that was durable.
+    return
+  }
+
   journal = followed(root, bytes.try_decode<Journal>(saved)
     else fail Damaged { path: root.name_of(file_name) })
   for move in journal.moves {
@@ -45,27 +49,38 @@ pub fn recover(root: io.Folder, edit warnings: List<Problem>) {
 }
 
 // Removes the spares and then the journal. Every move has to be settled first.
-pub fn close(root: io.Folder, recorded: Journal, edit warnings: List<Problem>) {
-  journal = followed(root, recorded)
+pub fn close(root: io.Folder, journal: Journal, edit warnings: List<Problem>) {
+  remove_spares(root, journal, edit warnings)
+  root.remove(file_name)
+}
 
+// Removes the spares durably, even from a folder that someone moves meanwhile.
+pub fn remove_spares(root: io.Folder, take journal: Journal, edit warnings: List<Problem>) {
+  loop {
+    remove_spares_in_place(root, journal, edit warnings)
+    moved = followed(root, journal)
+    if moved == journal { return }
+    journal = moved
+  }
+}
+
+fn remove_spares_in_place(root: io.Folder, journal: Journal, edit warnings: List<Problem>) {
   // Otherwise a power cut could undo a switch, and yet keep the removal of its spare.
-  sync(root, folders_of(journal.slots()))
-  remove_drafts(root, journal.drafts)
+  folders = folders_of(journal.slots())
+  sync(root, folders)
+
+  for slot in journal.drafts {
+    // A read-only disk refuses to remove even what isn't there.
+    if slots.look(root, slot.spare()) is not none { root.remove(slot.spare(), durable: false) }
+  }
+
   for move in journal.moves {
     for spare in switching.remove_spares(root, move) {
       problems.warn(edit warnings, Problem { paths: [spare], trouble: :stranded })
     }
   }
 
-  sync(root, folders_of(journal.slots()))
-  root.remove(file_name)
-}
-
-pub fn remove_drafts(root: io.Folder, drafts: [Slot]) {
-  for slot in drafts {
-    // A read-only disk refuses to remove even what isn't there.
-    if slots.look(root, slot.spare()) is not none { root.remove(slot.spare(), durable: false) }
-  }
+  sync(root, folders)
 }
 
 fn Journal.slots(self) -> List<Slot> { @drafts + @moves.flat_map(move => move.slots) }

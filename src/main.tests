@@ -1,5 +1,7 @@
 // These tests run the real main on a simulated machine.
-import server/scenarios { CommandResult, main_host, run_command }
+import file_details
+import sim
+import server/scenarios { CommandResult, check_concurrent, main_host, run_command }
 import ./shop
 
 // Starts with a file for each list of names, which holds that list as its contents.
@@ -15,6 +17,8 @@ fn with_shop(groups: [Text], scene: fn()) {
 }
 
 fn files() -> List<Text> { main_host().run_function(() => shop.files()) }
+
+fn contents_of(path: Str) -> Text { main_host().run_function(() => shop.root().read_text(path)) }
 
 const costumes: List<Text> = [
   "hamlet/cape hamlet/act1/cape lear/cape lear/act1/cape tosca/cape",
@@ -114,5 +118,124 @@ test "a file that stays open for writing is reported" with scenarios {
     expect ended.exit_code == 1
     expect ended.stdout.ends_with("Still shared:\n  b/x: a program has it open for writing\n")
     expect files() == ["a/x b/x=a/x b/x", "a/y=a/y b/y", "b/y=a/y b/y"]
+  })
+}
+
+// Where a generated name can be, and whose it is under `model_options`.
+table Place   | folder: Str   | owner: Str {
+  hamlet      | "hamlet"      | "hamlet"
+  hamlet_act  | "hamlet/act1" | "hamlet"
+  lear        | "lear"        | "lear"
+  lear_tour   | "lear/tour"   | "tour"
+  lear_blocks | "lear/blocks" | "common"
+  backup      | "backup"      | "nobody"
+}
+
+const model_options = "--shows-in . --show lear/tour --common lear/blocks --skip backup"
+
+type FileNumber = Int where 0 <= it < 4
+
+test "two names stay linked only if one show has both, or the file is common" (
+  drawn: List<(Place, FileNumber)>,
+) with scenarios {
+  paths = List.filled_by(drawn.size, at => "{drawn[at].0.folder}/{at}")
+  var by_file = Map<Int, List<Text>>()
+  for at, (_, file) in drawn { by_file.get_or_insert(file, []).push(paths[at]) }
+
+  with_shop(
+    Place.all.map(place => "{place.folder}/notes") + by_file.map((_, all) => all.join(" ")),
+    () => {
+      expect run_command("apply shop {model_options}").exit_code == 0
+      inodes = main_host().run_function(() => paths.map(path => shop.metadata(path).inode))
+      for a, (place, file) in drawn {
+        expect contents_of(paths[a]) == by_file[file].join(" ")
+        is_common = drawn.has((Place.lear_blocks, file))
+        for b, (other_place, other_file) in drawn {
+          expect (inodes[a] == inodes[b])
+            == (file == other_file and (is_common or place.owner == other_place.owner))
+        }
+      }
+    },
+  )
+}
+
+const cape = "a/x b/x b/z/x c/x"
+
+test "whatever fails, every name keeps its bytes and mode, and a second run finishes"
+    with scenarios {
+  with_shop([cape], () => {
+    main_host().run_function(() => shop.chmod("a/x", 0o750))
+    first = simulate(() => run_command("apply shop"))
+    for path in cape.words() {
+      expect contents_of(path) == cape
+      expect main_host().run_function(() => shop.metadata(path)).mode == 0o750
+    }
+
+    if first.exit_code != 0 { expect run_command("apply shop").exit_code == 0 }
+    scenarios.power_loss()
+    expect files() == ["a/x={cape}", "b/x b/z/x={cape}", "c/x={cape}"]
+  })
+}
+
+// What someone in show b may do during a run, and what b's files have to be afterward.
+table Meddling   | expected: Str {
+  edit_first     | "b/x b/z/x=NEW b/x b/z/x c/x"
+  edit_second    | "b/x b/z/x=NEW b/x b/z/x c/x"
+  replace_first  | "b/x=NEW, b/z/x=a/x b/x b/z/x c/x"
+  replace_second | "b/x=a/x b/x b/z/x c/x, b/z/x=NEW"
+  change_mode    | "b/x b/z/x=a/x b/x b/z/x c/x"
+  remove_name    | "b/x=a/x b/x b/z/x c/x"
+  add_name       | "b/w b/x b/z/x=a/x b/x b/z/x c/x"
+  rename_file    | "b/w b/x=a/x b/x b/z/x c/x"
+  rename_folder  | "b/w/x b/x=a/x b/x b/z/x c/x"
+}
+
+fn meddle(how: Meddling) {
+  match how {
+    :edit_first => shop.overwrite("b/x", "NEW")
+    :edit_second => shop.overwrite("b/z/x", "NEW")
+    :replace_first => shop.root().save("b/x", "NEW")
+    :replace_second => shop.root().save("b/z/x", "NEW")
+    :change_mode => shop.chmod("b/z/x", 0o600)
+    :remove_name => shop.root().remove("b/z/x")
+    :add_name => file_details.make_hard_link_in(shop.root(), "b/z/x", "b/w")
+    :rename_file => shop.root().rename("b/z/x", "b/w")
+    :rename_folder => shop.root().rename("b/z", "b/w")
+  }
+}
+
+// More than a run on `cape` makes. The tests check that, so that none is left out.
+const most_operations = 260
+
+test "a change is kept, whenever it comes" with scenarios {
+  set_time_limit(300s)
+  with_shop([cape], () => {
+    how = each(Meddling.all)
+    operation = each(1..=most_operations)
+    (ended, meddled) = sim.pause_at_file_operation(
+      operation,
+      1m,
+      () => run_command("apply shop"),
+      _ => main_host().run_function(() => meddle(how)),
+    )
+    if meddled is none { return }
+
+    expect operation < most_operations and ended.exit_code == 0
+    after = files()
+    expect after[0].starts_with("a/x=") and after[after.size - 1].starts_with("c/x=")
+    expect after[1..after.size - 1].join(", ") == how.expected
+    mode = main_host().run_function(() => shop.metadata("b/x")).mode
+    expect mode == if how is :change_mode { 0o600 } else { 0o644 }
+  })
+}
+
+test "two runs at once act as if one ran after the other" with scenarios {
+  with_shop([cape], () => {
+    check_concurrent(
+      "apply shop",
+      "apply shop",
+      reads: ["plan shop -v --show b/z --shows-in ."],
+      busy: ["another run"],
+    )
   })
 }

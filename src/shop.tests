@@ -57,3 +57,8 @@ pub fn staged() -> Move {
     slots: [x, y],
   }
 }
+
+pub fn chmod(path: Str, mode: Int) {
+  file_details.set_metadata(root(), path, mode: mode)
+  root().sync(path)
+}
