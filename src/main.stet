@@ -1,6 +1,7 @@
 // unpick: breaks the hard links that cross from one show's folder to another's.
 import cli
 import io
+import sockets
 import ./attempts
 import ./batch { Progress }
 import ./journal
@@ -12,6 +13,9 @@ import ./survey
 
 const needs_attention: u8 = 1
 const could_not_start: u8 = 2
+
+// How long a run may take to clear up after a signal. After that, the next run does it.
+const grace = 30s
 
 fn print_plan(options: Options, path: Path) -> u8 {
   claim never uses files except [files.read]
@@ -67,5 +71,10 @@ fn run(options: Options) -> u8 {
 
 fn main() -> u8 {
   options = cli.read<Options>("unpick") catch e { return cli.report(e) }
-  run(options) catch e { io.report(could_not_start, "unpick: {e}") }
+  (exit_code, received) = sockets.until_signal([:int, :term, :hup], grace, () => {
+    run(options) catch e { io.report(could_not_start, "unpick: {e}") }
+  })
+
+  if received is some(signal) { Signals.exit_with_signal(signal) }
+  exit_code
 }

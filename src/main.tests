@@ -1,7 +1,7 @@
 // These tests run the real main on a simulated machine.
 import file_details
 import sim
-import server/scenarios { CommandResult, check_concurrent, main_host, run_command }
+import server/scenarios { CommandResult, check_concurrent, main_host, run_command, start_command }
 import ./shop
 
 // Starts with a file for each list of names, which holds that list as its contents.
@@ -226,6 +226,20 @@ test "a change is kept, whenever it comes" with scenarios {
     expect after[1..after.size - 1].join(", ") == how.expected
     mode = main_host().run_function(() => shop.metadata("b/x")).mode
     expect mode == if how is :change_mode { 0o600 } else { 0o644 }
+  })
+}
+
+test "Ctrl-C leaves no show half switched, and no temporary file" with scenarios {
+  with_shop([cape], () => {
+    process = start_command("apply shop")
+    _ = sim.pause_at_file_operation(
+      each(1..=most_operations),
+      1m,
+      () => process.wait_for_exit(2m),
+      _ => process.signal(:int),
+    )
+    expect files().map(file => copy file.cut('=').0).join(", ") is "a/x b/x b/z/x c/x"
+      | "a/x, b/x b/z/x, c/x"
   })
 }
 
