@@ -4,9 +4,11 @@ import io
 import system
 import unix { Metadata }
 import ./problems { Trouble }
+import ./slots
 
 const chunk_bytes = 1 << 20
 const hole_bytes = 4096
+const name_in_workroom = "copy"
 
 // Fails unless `path` is still the file that was surveyed, and nobody is in the middle of an edit.
 // This goes by the change time too, which a program can't put back.
@@ -22,11 +24,12 @@ fn is_unchanged(now: Metadata, surveyed: Metadata) -> Bool {
 }
 
 // Copies `name` to `new_name` in the same folder, without syncing. A failure may leave part of a
-// copy, for the caller to remove.
+// copy, for `remove_copy`.
 pub fn make_copy(folder: io.Folder, name: Str, new_name: Str, surveyed: Metadata) {
   check_unchanged(folder, name, surveyed)
   match surveyed.kind {
     :file => copy_file(folder, name, new_name, surveyed)
+    :link | :pipe => copy_link_or_pipe(folder, name, new_name, surveyed)
     else => fail Trouble.special_file
   }
 
@@ -36,6 +39,42 @@ pub fn make_copy(folder: io.Folder, name: Str, new_name: Str, surveyed: Metadata
   }
 
   check_unchanged(folder, name, surveyed)
+}
+
+// Removes a copy, however far it got.
+pub fn remove_copy(folder: io.Folder, path: Str) {
+  // Each is looked for first, since a read-only disk refuses to remove even what isn't there.
+  for made in [path, "{workroom_of(path)}/{name_in_workroom}", workroom_of(path)] {
+    if slots.look(folder, made) is not none { folder.remove(made, durable: false) }
+  }
+}
+
+fn workroom_of(path: Str) -> Text { "{path}.d" }
+
+// These can only be given an owner by their name. So they're made in a private folder, where nobody
+// can put another file under that name and have root give it away.
+fn copy_link_or_pipe(folder: io.Folder, name: Str, new_name: Str, surveyed: Metadata) {
+  folder.make_folders(workroom_of(new_name), mode: 0o700, durable: false)
+  workroom = folder.subfolder(workroom_of(new_name))
+  opened = file_details.metadata_of(workroom)
+  if opened.user != Process.user() or (opened.mode & 0o077) != 0 { fail Trouble.not_faithful }
+
+  if surveyed.kind is :link {
+    target = file_details.link_target_in(folder, name)
+    if FileControl.any_link_in(target, workroom.handle, name_in_workroom) is :failed(reason) {
+      fail folder.error(name, reason)
+    }
+  } else {
+    if FileControl.make_pipe_in(workroom.handle, name_in_workroom, 0o600) is :failed(reason) {
+      fail folder.error(name, reason)
+    }
+  }
+
+  set_owner(workroom, name_in_workroom, surveyed)
+  mode = if surveyed.kind is :link { none } else { some(surveyed.mode) }
+  file_details.set_metadata(workroom, name_in_workroom, mode, surveyed.modified, surveyed.accessed)
+  workroom.rename(name_in_workroom, new_name, durable: false, into: folder)
+  folder.remove(workroom_of(new_name), durable: false)
 }
 
 fn copy_file(folder: io.Folder, name: Str, new_name: Str, surveyed: Metadata) {

@@ -71,3 +71,24 @@ test "bytes that differ are noticed" {
   shop.add_file("other", each("capo", "cap"))
   expect not have_same_bytes(shop.root().open("cape"), shop.root().open("other"), 4)
 }
+
+test "a symbolic link or a named pipe is made anew" with Process = unix.FakeProcess.new() {
+  root = shop.root()
+  is_link = each(true, false)
+  if is_link {
+    file_details.make_symlink_below(root, "old", "nowhere")
+  } else {
+    file_details.make_pipe("shop/old", 0o640)
+  }
+
+  file_details.chown("shop/old", 12, 34)
+  before = shop.metadata("old")
+  make_copy(root, "old", "new", before)
+
+  made = shop.metadata("new")
+  expect Metadata { ..made, inode: before.inode, changed: before.changed } == before
+  expect root.list_names() == ["new", "old"]
+  if is_link {
+    expect file_details.link_target_in(root, "new") == "nowhere".bytes
+  }
+}

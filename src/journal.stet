@@ -1,6 +1,7 @@
 // The record of the spares that exist, from which the next run can settle an interrupted one.
 import bytes { Bytes }
 import io
+import ./copying
 import ./names
 import ./problems { Problem, Trouble }
 import ./slots { Slot }
@@ -69,11 +70,7 @@ fn remove_spares_in_place(root: io.Folder, journal: Journal, edit warnings: List
   folders = folders_of(journal.slots())
   sync(root, folders)
 
-  for slot in journal.drafts {
-    // A read-only disk refuses to remove even what isn't there.
-    if slots.look(root, slot.spare()) is not none { root.remove(slot.spare(), durable: false) }
-  }
-
+  for slot in journal.drafts { copying.remove_copy(root, slot.spare()) }
   for move in journal.moves {
     for spare in switching.remove_spares(root, move) {
       problems.warn(edit warnings, Problem { paths: [spare], trouble: :stranded })
@@ -103,13 +100,33 @@ pub fn folders_of(all: [Slot]) -> List<Text> {
 }
 
 pub fn sync(root: io.Folder, paths: [Text]) {
-  // Many paths share one sync of the root's whole disk, which wouldn't cover another disk.
-  device = slots.look(root, "")?.device
-  var on_root_disk = List<Text>()
+  root_device = slots.look(root, "")?.device
+  var on_root_disk = List<Text>(), synced_devices = Set<Int>()
   for path in paths {
     file = slots.look(root, path) else continue
-    if file.device == device { on_root_disk.push(path) } else { root.sync(path) }
+    if file.kind is :link | :pipe {
+      // Neither can be opened, to be synced by itself.
+      if not synced_devices.has(file.device) { sync_disk_of(root, path) }
+      synced_devices.add(file.device)
+    } else if file.device == root_device {
+      on_root_disk.push(path)
+    } else {
+      root.sync(path)
+    }
   }
 
+  // Many paths share one sync of the root's whole disk, which wouldn't cover another disk.
   root.sync_all(on_root_disk)
+}
+
+fn sync_disk_of(root: io.Folder, path: Str) {
+  root.with_parent(path, (folder, _) => {
+    match FileControl.sync_filesystem(folder.handle) {
+      :done => {}
+      :failed(:invalid) => {}  // On such a disk, syncing the folder is all that can be done.
+      :failed(reason) => fail root.error(path, reason)
+      :canceled => fail root.error(path, :canceled)
+      :timed_out | :malformed => fail root.error(path, :other)
+    }
+  })
 }

@@ -177,6 +177,23 @@ test "whatever fails, every name keeps its bytes and mode, and a second run fini
   })
 }
 
+test "whatever fails, a second run separates a symbolic link" with scenarios {
+  with_shop(["a/x", "b/x"], () => {
+    main_host().run_function(() => {
+      file_details.make_symlink_below(shop.root(), "a/link", "x")
+      file_details.make_hard_link_in(shop.root(), "a/link", "b/link")
+      shop.root().sync_tree()
+    })
+
+    _ = simulate(() => run_command("apply shop"))
+    expect run_command("apply shop").exit_code == 0
+    main_host().run_function(() => {
+      expect shop.root().list_names("b") == ["link", "x"] and shop.metadata("b/link").links == 1
+      expect io.read_text("shop/b/link") == "b/x"
+    })
+  })
+}
+
 // What someone in show b may do during a run, and what b's files have to be afterward.
 table Meddling   | expected: Str {
   edit_first     | "b/x b/z/x=NEW b/x b/z/x c/x"
