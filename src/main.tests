@@ -165,6 +165,8 @@ test "whatever fails, every name keeps its bytes and mode, and a second run fini
     with scenarios {
   with_shop([cape], () => {
     main_host().run_function(() => shop.chmod("a/x", 0o750))
+    can_swap = each(true, false)
+    main_host().edit_disk(disk => { disk.supports_swaps = can_swap })
     first = simulate(() => run_command("apply shop"))
     for path in cape.words() {
       expect contents_of(path) == cape

@@ -7,6 +7,8 @@ import system
 import unix { Metadata }
 import ./names
 
+const aside_suffix = ".old"
+
 type Tag = Int where it >= 0
 
 // The tag is random, so that the spare can't be the name of anyone's file.
@@ -23,9 +25,23 @@ pub fn look(root: io.Folder, path: Str) -> Metadata? {
 
 pub fn leads_to(root: io.Folder, path: Str, inode: Int) -> Bool { look(root, path)?.inode == inode }
 
+// After a failure, call `mend` before you look at the slot again.
 pub fn Slot.exchange(self, root: io.Folder) {
-  if not root.swap(@spare(), @name, durable: false) { fail root.error(@name, :unsupported) }
+  if root.swap(@spare(), @name, durable: false) { return }
+
+  // Some disks, such as NFS, can't do it in one step. The name is still there throughout.
+  file_details.make_hard_link_in(root, @name, @aside())
+  root.rename(@spare(), @name)
+  root.rename(@aside(), @spare())
 }
+
+// Finishes or undoes an exchange that stopped between its steps.
+pub fn Slot.mend(self, root: io.Folder) {
+  if look(root, @aside()) is none { return }
+  if look(root, @spare()) is none { root.rename(@aside(), @spare()) } else { root.remove(@aside()) }
+}
+
+fn Slot.aside(self) -> Text { @spare() + aside_suffix }
 
 // Returns the slots as they're named now. If someone has moved a slot's folder, it's found again by
 // its spare.
@@ -40,7 +56,7 @@ pub fn follow_moves(root: io.Folder, take slots: List<Slot>) -> List<Slot> {
   if lost.is_empty() { return slots }
   file_trees.walk_in(root, entry => {
     path = system.decode_file_name(entry.relative_path)
-    if lost.swap_remove(names.last_of(path)) is some(index) {
+    if lost.swap_remove(names.last_of(path).trim_suffix(aside_suffix)) is some(index) {
       slots[index].name = names.beside(path, names.last_of(slots[index].name))
     }
 

@@ -34,6 +34,8 @@ pub fn switch(root: io.Folder, move: Move) {
 // Settles a move that was interrupted. One that hadn't begun is left for a new survey.
 pub fn resume(root: io.Folder, move: Move) {
   for slot in move.slots {
+    slot.mend(root)
+
     // If the spare is someone else's file, `turn` was about to give it back.
     spare = look(root, slot.spare()) else continue
     named = look(root, slot.name) else continue
@@ -79,6 +81,7 @@ fn advance(root: io.Folder, move: Move) {
 
 // Returns whether every name is back. It leaves them if that would drop an edit of the copy.
 fn undo(root: io.Folder, move: Move) -> Bool {
+  for slot in move.slots { slot.mend(root) }
   if not move.slots.any(slot => has_turned(root, slot, move.original, move.duplicate)) {
     return true
   }
