@@ -1,7 +1,6 @@
 // Makes a faithful copy of one file, and notices if the file changes meanwhile.
 import file_details
 import io
-import system
 import unix { Metadata }
 import ./problems { Trouble }
 import ./slots
@@ -9,6 +8,16 @@ import ./slots
 const chunk_bytes = 1 << 20
 const hole_bytes = 4096
 const name_in_workroom = "copy"
+const acl_attribute = "system.posix_acl_access"
+
+// The access control list that's the same as mode 600: its version, and then the entries of the
+// owner, the group and everyone else. Linux stores such a list by removing the one that was there.
+const private_acl: List<u8> = concat([
+  [2, 0, 0, 0],
+  [0x01, 0, 6, 0, 255, 255, 255, 255],
+  [0x04, 0, 0, 0, 255, 255, 255, 255],
+  [0x20, 0, 0, 0, 255, 255, 255, 255],
+])
 
 // Fails unless `path` is still the file that was surveyed, and nobody is in the middle of an edit.
 // This goes by the change time too, which a program can't put back.
@@ -79,10 +88,8 @@ fn copy_link_or_pipe(folder: io.Folder, name: Str, new_name: Str, surveyed: Meta
 
 fn copy_file(folder: io.Folder, name: Str, new_name: Str, surveyed: Metadata) {
   source = folder.open(name)
-  target = folder.create_new(new_name, replacing: name)
-
-  // If another file had taken the name, its owner could read what we write.
   if not is_unchanged(file_details.metadata_of(source), surveyed) { fail Trouble.changed }
+  target = folder.create_new(new_name, replacing: none, mode: 0o600)
   set_owner(target, "", surveyed)
 
   copy_bytes(source, target, surveyed)
@@ -162,7 +169,7 @@ fn attributes_of(file: io.File) -> Map<Text, List<u8>> {
   }
 
   for raw_name in raw_names {
-    name = system.decode_file_name(raw_name)
+    name = raw_name.utf8() else fail Trouble.not_faithful  // There's no way to ask for it.
     match FileInfo.get_attribute(file.handle, name) {
       :ok(value) => values[name] = value
       :failed(reason) => fail file.error(reason)
@@ -172,16 +179,26 @@ fn attributes_of(file: io.File) -> Map<Text, List<u8>> {
   values
 }
 
-// The new file was created with most of them.
 fn copy_attributes(source: io.File, target: io.File) {
-  wanted = attributes_of(source)
-  present = attributes_of(target)
+  var wanted = attributes_of(source)
+  inherited = attributes_of(target)
+  acl = wanted.swap_remove(acl_attribute)
   for name, value in wanted {
-    if present.get(name) == value { continue }
-    match FileControl.set_attribute(target.handle, name, value) {
-      :done => {}
-      :failed(:denied) => fail Trouble.not_faithful
-      :failed(reason) => fail target.error(reason)
-    }
+    if inherited.get(name) != value { set_attribute(target, name, value) }
+  }
+
+  // This comes last, since it may take away our right to set the others.
+  if acl is some(entries) {
+    set_attribute(target, acl_attribute, entries)
+  } else if inherited.has(acl_attribute) {
+    set_attribute(target, acl_attribute, private_acl)
+  }
+}
+
+fn set_attribute(file: io.File, name: Str, value: [u8]) {
+  match FileControl.set_attribute(file.handle, name, value) {
+    :done => {}
+    :failed(:denied) => fail Trouble.not_faithful
+    :failed(reason) => fail file.error(reason)
   }
 }

@@ -1,0 +1,150 @@
+#!/usr/bin/env python3
+"""Tries the built program, $PROGRAM, on what only a real disk shows. It runs in an empty folder."""
+import errno
+import mmap
+import os
+import stat
+import struct
+import subprocess
+import time
+from pathlib import Path
+
+PROGRAM = os.environ["PROGRAM"]
+
+
+def apply(*options, exit_code=0):
+    ended = subprocess.run([PROGRAM, "apply", ".", *options], capture_output=True, text=True)
+    assert (ended.returncode, ended.stderr) == (exit_code, ""), ended
+    return ended.stdout
+
+
+def clone(*shows):
+    for show in shows:
+        subprocess.run(["cp", "-al", "hamlet", show], check=True)
+
+
+def files_in(show):
+    """The names of each inode in a show."""
+    files = {}
+    for folder, _, names in os.walk(show):
+        for name in names:
+            path = os.path.join(folder, name)
+            files.setdefault(os.lstat(path).st_ino, []).append(path)
+    return files
+
+
+def describe(path):
+    found = os.lstat(path)
+    facts = [found.st_mode, found.st_uid, found.st_gid, found.st_mtime_ns]
+    if stat.S_ISLNK(found.st_mode):
+        facts.append(os.readlink(path))
+    if stat.S_ISREG(found.st_mode):
+        facts.append(Path(path).read_bytes())
+        facts.append({name: os.getxattr(path, name) for name in os.listxattr(path)})
+    return facts
+
+
+def seen_within(shows):
+    """All that has to stay the same: which of a show's names are linked, and what they lead to."""
+    groups = [paths for show in shows for paths in files_in(show).values()]
+    return {frozenset(paths): describe(paths[0]) for paths in groups}
+
+
+def check_separation(run=apply):
+    shows = ["hamlet", "lear", "tosca"]
+    clone(*shows[1:])
+    before = seen_within(shows)
+    run()
+    assert seen_within(shows) == before
+    assert len({inode for show in shows for inode in files_in(show)}) == len(before)
+    assert sorted(os.listdir()) == shows
+
+
+def access_list(user):
+    """A POSIX ACL, as Linux stores it, that lets one more user read and write."""
+    entries = [(0x01, 6, -1), (0x02, 6, user), (0x04, 4, -1), (0x10, 6, -1), (0x20, 0, -1)]
+    return struct.pack("<I", 2) + b"".join(struct.pack("<HHi", *entry) for entry in entries)
+
+
+def test_modes_owners_and_attributes():
+    for name, mode in [("plain", 0o666), ("locked", 0o400), ("tool", 0o6755), ("listed", 0o640)]:
+        Path("hamlet", name).write_text(name)
+        if os.geteuid() == 0:
+            os.chown(f"hamlet/{name}", 1234, 5678)
+        os.chmod(f"hamlet/{name}", mode)
+    try:
+        os.setxattr("hamlet/plain", "user.cloth", b"silk")
+        os.setxattr("hamlet/listed", "system.posix_acl_access", access_list(41))
+        os.setxattr("hamlet", "system.posix_acl_default", access_list(42))  # No copy may inherit it.
+    except OSError as failure:
+        if failure.errno != errno.ENOTSUP:
+            raise
+    check_separation()
+
+
+def test_odd_names_and_kinds():
+    for name in [b"line\nbreak", b"\xff\xfe", b"-rf", b"n" * 255]:
+        Path(os.fsdecode(b"hamlet/" + name)).write_bytes(name)
+    Path("hamlet/empty").touch()
+    os.mkdir(b"hamlet/act \xe9")
+    os.link(b"hamlet/-rf", b"hamlet/act \xe9/again")
+    os.symlink("/nowhere/./at/all", "hamlet/link")
+    os.mkfifo("hamlet/pipe", 0o640)
+    check_separation()
+
+
+def test_folder_that_everyone_can_write():
+    Path("hamlet/cape").write_text("cape")
+    os.link("hamlet/cape", "hamlet/cloak")
+    os.chmod("hamlet", 0o1777)
+    check_separation()
+
+
+def test_holes_are_kept():
+    with open("hamlet/scan", "wb") as scan:
+        scan.seek(5_000_000)
+        scan.write(b"hem" * 5000)
+        scan.truncate(20_000_000)
+    check_separation()
+    assert os.stat("lear/scan").st_blocks <= os.stat("hamlet/scan").st_blocks
+
+
+def test_mapped_file_is_reported():
+    Path("hamlet/cape").write_text("cape")
+    clone("lear")
+    with open("lear/cape", "r+b") as cape, mmap.mmap(cape.fileno(), 0):
+        report = apply("--retries", "0", exit_code=1)
+    assert report.endswith("Still shared:\n  lear/cape: a program has it open for writing\n")
+    assert os.path.samefile("hamlet/cape", "lear/cape")
+
+
+def test_socket_is_reported():
+    os.mknod("hamlet/socket", stat.S_IFSOCK | 0o600)
+    clone("lear")
+    assert apply(exit_code=1).endswith("lear/socket: this kind of file can't be copied\n")
+
+
+def test_many_files_with_kills():
+    for number in range(2000):
+        folder = Path(f"hamlet/{number % 50}")
+        folder.mkdir(exist_ok=True)
+        (folder / str(number)).write_text(str(number))
+        os.link(folder / str(number), f"hamlet/also-{number}")
+
+    def run_with_kills():
+        for step in range(1, 12):
+            process = subprocess.Popen([PROGRAM, "apply", "."], stdout=subprocess.DEVNULL)
+            time.sleep(0.02 * step)
+            process.kill()
+            process.wait()
+        apply()
+
+    check_separation(run_with_kills)
+
+
+top = os.getcwd()
+for title, test in list(globals().items()):
+    if title.startswith("test_"):
+        os.makedirs(f"{top}/{title}/hamlet")
+        os.chdir(f"{top}/{title}")
+        test()
