@@ -69,6 +69,8 @@ test "a boundary that makes no sense is refused" with scenarios {
       ("nowhere", "no such file or folder"),
       ("shop --common stokc", "no such file or folder"),
       ("shop --show ..", "denied"),
+      ("shop --common=", "isn't a path relative to ROOT"),
+      ("shop --common /stock", "isn't a path relative to ROOT"),
       ("shop --show stock --common stock/", "can only be one of"),
     )
     ended = run_command("plan {arguments}")

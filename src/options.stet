@@ -33,10 +33,15 @@ pub Options is cli.Cli {
   verbose as "-v --verbose"
 }
 
-pub data TwoRoles { folder: Text }
+pub type BadFolder = not_relative(Text) | two_roles(Text)
 
-pub TwoRoles is Shown {
-  fn text(self) -> LogLine { "{@folder} can only be one of --show, --common and --skip" }
+pub BadFolder is Shown {
+  fn text(self) -> LogLine {
+    match self {
+      :not_relative(folder) => "{folder} isn't a path relative to ROOT"
+      :two_roles(folder) => "{folder} can only be one of --show, --common and --skip"
+    }
+  }
 }
 
 pub fn Options.boundaries(self, root: Path) -> Boundaries {
@@ -52,11 +57,12 @@ pub fn Options.boundaries(self, root: Path) -> Boundaries {
 fn declare(edit declared: Boundaries, root: Path, arguments: [Text], role: Role) {
   for argument in arguments {
     folder = resolve(root, argument)
-    if declared.roles.get_or_insert(folder, role) != role { fail TwoRoles { folder } }
+    if declared.roles.get_or_insert(folder, role) != role { fail BadFolder.two_roles(argument) }
   }
 }
 
 // Spells a folder as the survey will find it, with no `.`, `..` or symbolic link.
 fn resolve(root: Path, argument: Str) -> Text {
+  if argument.is_empty() or argument.starts_with("/") { fail BadFolder.not_relative(argument) }
   file_details.resolve_inside_text(root, argument, :follow)
 }

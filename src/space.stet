@@ -21,7 +21,7 @@ pub fn needs(root: Path, splits: [Split]) -> List<Need> {
   var by_device = Map<Int, Need>()
   for split in splits {
     edit need = by_device.get_or_insert_by(split.file.metadata.device, () => {
-      folder = names.folder_of(split.file.names[0].path)
+      folder = top_of_disk(root, split.file.names[0].path, split.file.metadata.device)
       Need { folder, bytes: 0, files: 0, disk: disk_space(root.inside(folder) else root) }
     })
 
@@ -30,6 +30,17 @@ pub fn needs(root: Path, splits: [Split]) -> List<Need> {
   }
 
   by_device.values()
+}
+
+// The highest folder above `path` that's on `device`.
+fn top_of_disk(root: Path, path: Str, device: Int) -> Text {
+  var folder = ""
+  for name in names.folder_of(path).split('/') {
+    if io.stat(root.inside(folder) else root)?.device == device { break }
+    folder = if folder.is_empty() { "{name}" } else { "{folder}/{name}" }
+  }
+
+  folder
 }
 
 fn disk_space(folder: Path) -> DiskSpace {

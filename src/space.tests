@@ -14,8 +14,8 @@ test "each disk is charged for its own copies" {
   var boundaries = shop.top_level_shows()
   boundaries.show_parents.add("old")
   found = needs("shop", Plan.of(survey.linked_files(shop.root(), boundaries)).splits)
-  expect found.map(need => "{need.folder} {need.bytes} {need.files}")
-    == ["a 16384 2", "old/a 4096 1"]
+  expect found.map(need => "{names.shown(need.folder)} {need.bytes} {need.files}")
+    == [". 16384 2", "old 4096 1"]
 }
 
 test "copies fit if there are enough bytes and inodes, or the disk doesn't say" {

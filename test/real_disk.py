@@ -100,6 +100,20 @@ def test_folder_that_everyone_can_write():
     check_separation()
 
 
+def test_path_longer_than_the_system_takes():
+    shop = os.getcwd()
+    Path("hamlet/cape").write_text("cape")
+    for folder in ["lear"] + ["d" * 60] * 100:
+        os.mkdir(folder)
+        os.chdir(folder)
+    os.link(f"{shop}/hamlet/cape", "cape")
+    bottom = os.open(".", os.O_RDONLY)
+    os.chdir(shop)
+    apply()
+    assert os.stat("cape", dir_fd=bottom).st_nlink == 1
+    subprocess.run(["rm", "-r", "lear"], check=True)  # Few other tools could remove it.
+
+
 def test_holes_are_kept():
     with open("hamlet/scan", "wb") as scan:
         scan.seek(5_000_000)
