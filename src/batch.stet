@@ -46,6 +46,13 @@ pub fn next_size(splits: [Split]) -> Int {
 
 // A trouble with one file goes in `progress`. After a failure, the journal has to be recovered.
 pub fn separate(root: io.Folder, splits: [Split], edit progress: Progress) {
+  // No name is switched until the copies have been synced, and the journal of them saved.
+  claim before switching.switch(_, _) {
+    make_copies returned _ and (last journal.save(_, saved) returned _ and saved.drafts.is_empty())
+  }
+
+  claim before copying.make_copy(_, _, _, _) { journal.save returned _ }
+
   jobs = splits.flat_map(split => split.copies.map((_, moved) => {
     Job { file: split.file.metadata, slots: moved.map(name => Slot.new(name.path)) }
   }))
@@ -64,6 +71,8 @@ pub fn separate(root: io.Folder, splits: [Split], edit progress: Progress) {
 
 // Returns the copies that were made. They're durable, and so is the removal of any that failed.
 fn make_copies(root: io.Folder, jobs: [Job], edit progress: Progress) -> List<Ready> {
+  claim if succeeds { last io.Folder.sync_all returned _ }
+
   var copies = List<Ready>(), abandoned = List<Slot>()
   for job in jobs {
     copies.push(Ready {

@@ -32,6 +32,13 @@ fn print_plan(options: Options, path: Path) -> u8 {
 }
 
 fn apply(options: Options, path: Path, retries: Size) -> u8 {
+  // No copy is begun unless every disk that gives its size has room for what we worked out.
+  claim before attempts.separate_all(_, _, _, _, _) {
+    any space.needs(_, _) returned found {
+      every need in found { need.disk.total <= 0 or need.bytes <= need.disk.available }
+    }
+  }
+
   root = io.Folder.open_to_edit(path)
   _lock = root.lock(0s) catch io.Error { reason: :busy, .. } {
     return io.report(could_not_start, "unpick: another run is at work in {root.name}")
