@@ -123,6 +123,18 @@ test "a file that stays open for writing is reported" with scenarios {
   })
 }
 
+test "a file is tried again only as often as --retries says" with scenarios {
+  with_shop(["a/x b/x"], () => {
+    (retries, exit_code) = each((0, 1), (1, 1), (2, 0))
+    writer = main_host().run_function(() => shop.root().open_to_write("b/x"))
+    process = start_command("apply shop --retries {retries}")
+    scenarios.wait(1.5s)
+    main_host().run_function(() => writer.write_at(0, "NEW"))
+    _ = take writer
+    expect process.wait_for_exit(1m) == exit_code and contents_of("b/x") == "NEW b/x"
+  })
+}
+
 // Where a generated name can be, and whose it is under `model_options`.
 table Place   | folder: Str   | owner: Str {
   hamlet      | "hamlet"      | "hamlet"
