@@ -47,7 +47,7 @@ pub fn next_size(splits: [Split]) -> Int {
 // A trouble with one file goes in `progress`. After a failure, the journal has to be recovered.
 pub fn separate(root: io.Folder, splits: [Split], edit progress: Progress) {
   // No name is switched until the copies have been synced, and the journal of them saved.
-  claim before switching.switch(_, _) {
+  claim before Slot.exchange(_, _) {
     make_copies returned _ and (last journal.save(_, saved) returned _ and saved.drafts.is_empty())
   }
 

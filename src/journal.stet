@@ -36,8 +36,8 @@ pub fn recover(root: io.Folder, edit warnings: List<Problem>) {
     return
   }
 
-  journal = followed(root, bytes.try_decode<Journal>(saved)
-    else fail Damaged { path: root.name_of(file_name) })
+  recorded = bytes.try_decode<Journal>(saved) else fail Damaged { path: root.name_of(file_name) }
+  journal = followed(root, recorded)
   for move in journal.moves {
     switching.resume(root, move) catch Trouble(trouble) {
       // After any other trouble the names are back on the original, where a survey will find them.

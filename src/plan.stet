@@ -9,6 +9,16 @@ pub data Split { file: LinkedFile, copies: Map<Area, List<Name>> }
 pub data Plan { splits: List<Split>, common: List<LinkedFile> }
 
 pub fn Plan.of(files: [LinkedFile]) -> Plan {
+  // Each file that needs a copy is in the plan, divided as `divide` says.
+  claim every split in result.splits {
+    identical(split.copies, division.divide(split.file.names, split.file.metadata.links))
+  }
+
+  claim every file in files {
+    division.divide(file.names, file.metadata.links).is_empty()
+      or any split in result.splits { identical(split.file, file) }
+  }
+
   // With nothing to split, every file is common or has all of its names in one show.
   claim if result.splits.is_empty() {
     every file in files {

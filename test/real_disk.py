@@ -75,7 +75,8 @@ def test_modes_owners_and_attributes():
     try:
         os.setxattr("hamlet/plain", "user.cloth", b"silk")
         os.setxattr("hamlet/listed", "system.posix_acl_access", access_list(41))
-        os.setxattr("hamlet", "system.posix_acl_default", access_list(42))  # No copy may inherit it.
+        # No copy may inherit this one.
+        os.setxattr("hamlet", "system.posix_acl_default", access_list(42))
     except OSError as failure:
         if failure.errno != errno.ENOTSUP:
             raise
