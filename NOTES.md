@@ -17,3 +17,26 @@
 4. No edit of mine is lost: a file that changes while it's being copied is retried or reported.
 5. After a kill, a power cut or a disk error, running it again finishes the job and leaves no litter.
 6. A plan changes nothing, and neither does a run whose copies wouldn't fit.
+
+## Other rules
+- Boundaries can nest, and the nearest one above a name decides whose it is.
+- A file's outside names keep the original. If it has none, the first show in name order keeps it.
+- A declared folder that's missing, or a folder of a show or a common area that can't be read, stops
+  the run. Going on could cut links that were meant to stay.
+- A copy also keeps its owner, group, access and modification times, extended attributes, ACL and
+  holes. Flags set by chattr aren't copied, and the folders that hold switched names get a new time.
+- Symbolic links aren't followed. Those and named pipes are separated like files, without their
+  extended attributes. A shared socket or device is reported and left.
+- A file that's open for writing counts as changing. Retries are a second apart.
+- If one of a show's names for a file can't be switched, as in a read-only folder, none of them is.
+  The other shows and files go ahead.
+- An edit that's made before its show has been switched still reaches the other shows.
+- If a show's names are edited differently while they're half switched, as after a crash, both
+  versions are kept, unlinked, and reported once on standard error. That's rule 4 winning over rule 2.
+- After a crash, a switch stands if all of its names were exchanged. Any edit of the original is then
+  taken to be for those who still have it, even one that came in the instant before the exchange.
+- A temporary file that may be the only holder of an edit is kept and reported in the same way.
+- The space needed is the original's blocks for each copy, on each disk, and one inode. Root's
+  reserve doesn't count as free. `plan` exits with 0 even if the copies wouldn't fit.
+- `apply` settles an interrupted run before it checks the space. It has to be able to write in the
+  root, for its journal, and refuses to run beside another `apply` on the same root.
