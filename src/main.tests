@@ -2,23 +2,8 @@
 import file_details
 import sim
 import server/scenarios { CommandResult, check_concurrent, main_host, run_command, start_command }
+import ./scene { contents_of, files, linked_names, metadata_of, most_operations, with_shop }
 import ./shop
-
-// Starts with a file for each list of names, which holds that list as its contents.
-fn with_shop(groups: [Text], scene: fn()) {
-  scenarios.run(main, autostart: false, () => {
-    main_host().run_function(() => {
-      _ = shop.root()
-      for paths in groups { shop.add_file(paths, paths) }
-    })
-
-    scene()
-  })
-}
-
-fn files() -> List<Text> { main_host().run_function(() => shop.files()) }
-
-fn contents_of(path: Str) -> Text { main_host().run_function(() => shop.root().read_text(path)) }
 
 const costumes: List<Text> = [
   "hamlet/cape hamlet/act1/cape lear/cape lear/act1/cape tosca/cape",
@@ -84,7 +69,7 @@ test "apply separates the shows, and a second run finds nothing to do" with scen
       "Made 5 copies and switched 6 names.\nNo file crosses a boundary now, unless it's common.\n"
     expect run_command("apply shop --common stock")
       == CommandResult { stdout: costumes_plan + outcome }
-    expect files().map(file => copy file.cut('=').0) == [
+    expect linked_names() == [
       "fan",
       "hamlet/act1/cape hamlet/cape",
       "hamlet/bodice lear/bodice stock/bodice",
@@ -184,7 +169,7 @@ test "whatever fails, every name keeps its bytes and mode, and a second run fini
     first = simulate(() => run_command("apply shop"))
     for path in cape.words() {
       expect contents_of(path) == cape
-      expect main_host().run_function(() => shop.metadata(path)).mode == 0o750
+      expect metadata_of(path).mode == 0o750
     }
 
     if first.exit_code != 0 { expect run_command("apply shop").exit_code == 0 }
@@ -210,58 +195,6 @@ test "whatever fails, a second run separates a symbolic link" with scenarios {
   })
 }
 
-// What someone in show b may do during a run, and what b's files have to be afterward.
-table Meddling   | expected: Str {
-  edit_first     | "b/x b/z/x=NEW b/x b/z/x c/x"
-  edit_second    | "b/x b/z/x=NEW b/x b/z/x c/x"
-  replace_first  | "b/x=NEW, b/z/x=a/x b/x b/z/x c/x"
-  replace_second | "b/x=a/x b/x b/z/x c/x, b/z/x=NEW"
-  change_mode    | "b/x b/z/x=a/x b/x b/z/x c/x"
-  remove_name    | "b/x=a/x b/x b/z/x c/x"
-  add_name       | "b/w b/x b/z/x=a/x b/x b/z/x c/x"
-  rename_file    | "b/w b/x=a/x b/x b/z/x c/x"
-  rename_folder  | "b/w/x b/x=a/x b/x b/z/x c/x"
-}
-
-fn meddle(how: Meddling) {
-  match how {
-    :edit_first => shop.overwrite("b/x", "NEW")
-    :edit_second => shop.overwrite("b/z/x", "NEW")
-    :replace_first => shop.root().save("b/x", "NEW")
-    :replace_second => shop.root().save("b/z/x", "NEW")
-    :change_mode => shop.chmod("b/z/x", 0o600)
-    :remove_name => shop.root().remove("b/z/x")
-    :add_name => file_details.make_hard_link_in(shop.root(), "b/z/x", "b/w")
-    :rename_file => shop.root().rename("b/z/x", "b/w")
-    :rename_folder => shop.root().rename("b/z", "b/w")
-  }
-}
-
-// More than a run on `cape` makes. The tests check that, so that none is left out.
-const most_operations = 260
-
-test "a change is kept, whenever it comes" with scenarios {
-  set_time_limit(300s)
-  with_shop([cape], () => {
-    how = each(Meddling.all)
-    operation = each(1..=most_operations)
-    (ended, meddled) = sim.pause_at_file_operation(
-      operation,
-      1m,
-      () => run_command("apply shop"),
-      _ => main_host().run_function(() => meddle(how)),
-    )
-    if meddled is none { return }
-
-    expect operation < most_operations and ended.exit_code == 0
-    after = files()
-    expect after[0].starts_with("a/x=") and after[after.size - 1].starts_with("c/x=")
-    expect after[1..after.size - 1].join(", ") == how.expected
-    mode = main_host().run_function(() => shop.metadata("b/x")).mode
-    expect mode == if how is :change_mode { 0o600 } else { 0o644 }
-  })
-}
-
 test "Ctrl-C leaves no show half switched, and no temporary file" with scenarios {
   with_shop([cape], () => {
     process = start_command("apply shop")
@@ -271,8 +204,7 @@ test "Ctrl-C leaves no show half switched, and no temporary file" with scenarios
       () => process.wait_for_exit(2m),
       _ => process.signal(:int),
     )
-    expect files().map(file => copy file.cut('=').0).join(", ") is "a/x b/x b/z/x c/x"
-      | "a/x, b/x b/z/x, c/x"
+    expect linked_names().join(", ") is "a/x b/x b/z/x c/x" | "a/x, b/x b/z/x, c/x"
   })
 }
 

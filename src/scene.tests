@@ -1,0 +1,32 @@
+// Helpers that run the real main on a simulated machine, which has a tree in the folder `shop`.
+import unix { Metadata }
+import server/scenarios { main_host }
+import ./main
+import ./shop
+
+// Starts with a file for each list of names, which holds that list as its contents.
+pub fn with_shop(groups: [Text], scene: fn()) {
+  scenarios.run(main.main, autostart: false, () => {
+    main_host().run_function(() => {
+      _ = shop.root()
+      for paths in groups { shop.add_file(paths, paths) }
+    })
+
+    scene()
+  })
+}
+
+pub fn files() -> List<Text> { main_host().run_function(() => shop.files()) }
+
+// The names of each file: "a/cape b/cape".
+pub fn linked_names() -> List<Text> { files().map(file => copy file.cut('=').0) }
+
+pub fn contents_of(path: Str) -> Text {
+  main_host().run_function(() => shop.root().read_text(path))
+}
+
+pub fn metadata_of(path: Str) -> Metadata { main_host().run_function(() => shop.metadata(path)) }
+
+// More file operations than a run on one small file makes. The tests that pause at each of them
+// check that, so that none is left out.
+pub const most_operations = 260
