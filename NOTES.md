@@ -33,8 +33,9 @@
 - An edit that's made before its show has been switched still reaches the other shows.
 - If a show's names are edited differently while they're half switched, as after a crash, both
   versions are kept, unlinked, and reported once on standard error. That's rule 4 winning over rule 2.
-- After a crash, a switch stands if all of its names were exchanged. Any edit of the original is then
-  taken to be for those who still have it, even one that came in the instant before the exchange.
+- After a crash, a switch stands if all of its names were exchanged. If the original has changed and
+  the switch wasn't cleared up yet, nothing tells whose edit that was. It stays with those who still
+  have the original, and the switched names are reported in the same way.
 - A temporary file that may be the only holder of an edit is kept and reported in the same way.
 - The space needed is the original's blocks for each copy, on each disk, and one inode. Root's
   reserve doesn't count as free. `plan` exits with 0 even if the copies wouldn't fit.

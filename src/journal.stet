@@ -1,5 +1,6 @@
 // The record of the spares that exist, from which the next run can settle an interrupted one.
 import bytes { Bytes }
+import file_trees
 import io
 import ./copying
 import ./names
@@ -31,6 +32,7 @@ pub fn save(root: io.Folder, journal: Journal) {
 
 // Finishes or undoes each move that was left half done, and clears up.
 pub fn recover(root: io.Folder, edit warnings: List<Problem>) {
+  remove_unfinished_saves(root)
   saved = root.read(file_name) catch io.Error { reason: :missing, .. } {
     root.sync()  // The run that removed it may have been killed before that was durable.
     return
@@ -38,15 +40,27 @@ pub fn recover(root: io.Folder, edit warnings: List<Problem>) {
 
   recorded = bytes.try_decode<Journal>(saved) else fail Damaged { path: root.name_of(file_name) }
   journal = followed(root, recorded)
+
+  // These all come first, since an exchange that's half done adds a name to another move's
+  // original.
+  for slot in journal.moves.flat_map(move => move.slots) { slot.mend(root) }
   for move in journal.moves {
     switching.resume(root, move) catch Trouble(trouble) {
       // After any other trouble the names are back on the original, where a survey will find them.
-      if trouble is not :diverged { continue }
+      if trouble is not :diverged | :may_lack_edit { continue }
       problems.warn(edit warnings, Problem { paths: move.slots.map(slot => slot.name), trouble })
     }
   }
 
   close(root, journal, edit warnings)
+}
+
+// A crash during `save` leaves its temporary file. The next save would remove that, but there's no
+// next save if nothing is left to separate.
+fn remove_unfinished_saves(root: io.Folder) {
+  for name in root.list_names() {
+    if name.starts_with(".{file_name}.") and file_trees.is_unfinished(name) { root.remove(name) }
+  }
 }
 
 // Removes the spares and then the journal. Every move has to be settled first.

@@ -29,11 +29,25 @@ test "a half-done move is finished, even if the show has been renamed" {
   expect shop.files() == ["a/x=wool", "c/x c/y=wool"]
 }
 
-test "a finished move stands, though the original has been edited since" {
-  interrupt_after([x, y])
-  shop.overwrite("a/x", "silk")
-  expect recovered().is_empty()
+test "a finished move stands, and is reported if the original has been edited" {
+  interrupt_after([x])
+  is_late = each(true, false)
+  if not is_late { shop.overwrite("b/y", "silk") }
+  y.exchange(shop.root())
+  if is_late { shop.overwrite("a/x", "silk") }
+
+  expect recovered() == [Problem { paths: ["b/x", "b/y"], trouble: :may_lack_edit }]
   expect shop.files() == ["a/x=silk", "b/x b/y=wool"]
+}
+
+test "a finished move isn't reported if the original is as it was, or its spares are gone" {
+  interrupt_after([x, y])
+  if each(true, false) {
+    for slot in [x, y] { shop.root().remove(slot.spare()) }
+    shop.overwrite("a/x", "silk")
+  }
+
+  expect recovered().is_empty()
 }
 
 test "names that were both edited while they were apart are reported" {
@@ -57,6 +71,15 @@ test "a spare that's the last name of an edit is kept" {
   shop.overwrite(x.spare(), "silk")
   expect recovered() == [Problem { paths: [y.spare()], trouble: :stranded }]
   expect shop.files() == ["a/x b/x b/y=wool", "{y.spare()}=silk"]
+}
+
+test "a journal that was being saved is removed, and nobody else's unfinished save" {
+  for name in ["..unpick-journal.6c7df3aec8a24c59.saving~", ".notes.6c7df3aec8a24c59.saving~"] {
+    _ = shop.root().create_new(name, replacing: none)
+  }
+
+  expect recovered().is_empty()
+  expect shop.root().list_names() == [".notes.6c7df3aec8a24c59.saving~"]
 }
 
 test "a damaged journal is refused, and kept" {

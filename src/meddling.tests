@@ -75,12 +75,13 @@ fn expect_change_kept(who: Meddler, how: Meddling) {
 
 // Each other show has a file of its own, as it was just after the change. Only a change that was
 // made to the original may reach it later, when a switch is undone.
-fn expect_others_apart(who: Meddler, how: Meddling, aftermath: Aftermath) {
+fn expect_others_apart(who: Meddler, how: Meddling, aftermath: Aftermath, warnings: Str = "") {
   rest = files().filter(file => not file.contains("{who.show}/"))
   expect rest.map(file => copy file.cut('=').0) == aftermath.others.keys()
 
   may_spread = aftermath.was_on_original and how is :edit_first | :edit_second | :change_mode
   for path, look in aftermath.others {
+    if warnings.contains(path) { continue }
     expect look_at(path) == look or (may_spread and look_at(path) == look_at("{who.show}/x"))
   }
 }
@@ -103,4 +104,46 @@ test "a change is kept, whenever it comes and through whichever show" with scena
     expect_change_kept(who, how)
     expect_others_apart(who, how, aftermath)
   })
+}
+
+// A power cut has a seed, which chooses what's lost.
+type Crash = kill | power_cut(u8)
+
+// Makes the change before this file operation, lets the run make `gap` more changes to the disk,
+// and then runs again on the disk as a crash at that point would have left it.
+fn check_with_crash(who: Meddler, how: Meddling, operation: Int, gap: Int, crash: Crash) {
+  with_wool(who, original => {
+    (first, meddled) = sim.pause_at_file_operation(
+      operation,
+      1m,
+      () => run_command("apply shop"),
+      _ => {
+        aftermath = meddle(who, how, original)
+        main_host().edit_disk(disk => { disk.snapshot_at = gap })
+        aftermath
+      },
+    )
+    aftermath = meddled else return
+    expect first.stderr == ""
+    main_host().edit_disk(disk => {
+      disk = disk.at_snapshot()
+      if crash is :power_cut(seed) { disk.restart(seed) }
+    })
+
+    second = run_command("apply shop")
+    expect second.exit_code == if second.stderr.is_empty() { 0 } else { 1 }
+    expect_others_apart(who, how, aftermath, second.stderr)
+    if second.stderr.contains("{who.show}/") {
+      expect files().any(file => file.ends_with("=silk")) == how.expected.contains("silk")
+    } else {
+      expect_change_kept(who, how)
+    }
+  })
+}
+
+test "a change is kept or reported if a kill comes with it" with scenarios {
+  set_time_limit(300s)
+  who = each(Meddler.all)
+  how = each(Meddling.all)
+  check_with_crash(who, how, each(1..=most_operations), each(0, 1), :kill)
 }

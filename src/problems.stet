@@ -11,6 +11,7 @@ pub type Trouble =
   | special_file
   | newly_linked
   | diverged
+  | may_lack_edit
   | stranded
   | failed(io.Error)
 
@@ -30,6 +31,8 @@ fn Trouble.message(self) -> Text {
     :special_file => "this kind of file can't be copied"
     :newly_linked => "it was linked across a boundary during this run"
     :diverged => "it was edited while its names were being switched, so compare them by hand"
+    :may_lack_edit =>
+      "the file that it was copied from has changed, so check if that was meant for it"
     :stranded => "this temporary file was kept, since it may hold an edit that no other file has"
     :failed(cause) => cause.unquoted()
   }

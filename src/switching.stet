@@ -31,11 +31,10 @@ pub fn switch(root: io.Folder, move: Move) {
   }
 }
 
-// Settles a move that was interrupted. One that hadn't begun is left for a new survey.
+// Settles a move that was interrupted, once its slots are mended. One that hadn't begun is left for
+// a new survey.
 pub fn resume(root: io.Folder, move: Move) {
   for slot in move.slots {
-    slot.mend(root)
-
     // If the spare is someone else's file, `turn` was about to give it back.
     spare = look(root, slot.spare()) else continue
     named = look(root, slot.name) else continue
@@ -44,7 +43,12 @@ pub fn resume(root: io.Folder, move: Move) {
 
   has_begun = move.slots.any(slot => has_turned(root, slot, move.original, move.duplicate))
   is_unfinished = move.slots.any(slot => has_turned(root, slot, move.duplicate, move.original))
-  if has_begun and is_unfinished { switch(root, move) }
+  if has_begun and is_unfinished { return switch(root, move) }
+
+  // The crash may have come before `advance` looked for a last edit. Nothing tells such an edit
+  // from one that another show has made since, so undoing the move could leak that one.
+  has_spare = move.slots.any(slot => leads_to(root, slot.spare(), move.original.version.inode))
+  if has_spare and not is_intact(root, move.slots, move.original) { fail Trouble.may_lack_edit }
 }
 
 // Removes a settled move's spares, and returns those that it keeps because they may hold an edit.
