@@ -53,7 +53,10 @@ fn meddle(who: Meddler, how: Meddling, original: Int) -> Aftermath {
     :replace_second => shop.root().save(second, "silk")
     :change_mode => shop.chmod(second, 0o600)
     :remove_name => shop.root().remove(second)
-    :add_name => file_details.make_hard_link_in(shop.root(), second, "{who.show}/w")
+    :add_name => {
+      file_details.make_hard_link_in(shop.root(), second, "{who.show}/w")
+      shop.root().sync(who.show)
+    }
     :rename_file => shop.root().rename(second, "{who.show}/w")
     :rename_folder => shop.root().rename("{who.show}/z", "{who.show}/w")
   })
@@ -146,4 +149,12 @@ test "a change is kept or reported if a kill comes with it" with scenarios {
   who = each(Meddler.all)
   how = each(Meddling.all)
   check_with_crash(who, how, each(1..=most_operations), each(0, 1), :kill)
+}
+
+test "a change is kept or reported if a kill or a power cut comes later" (
+  who: Meddler,
+  crash: Crash,
+) with scenarios {
+  set_time_limit(300s)
+  check_with_crash(who, each(Meddling.all), 1 + Sim.below(most_operations), Sim.below(12), crash)
 }

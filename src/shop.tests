@@ -41,7 +41,9 @@ pub fn files() -> List<Text> {
 
 // Changes the first bytes of a file in place, so that all of its names see the edit.
 pub fn overwrite(path: Str, text: Str) {
-  root().open_to_write(path, create: false).write_at(0, text)
+  file = root().open_to_write(path, create: false)
+  file.write_at(0, text)
+  file.sync()
 }
 
 pub const x = Slot { name: "b/x", tag: 1 }
