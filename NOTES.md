@@ -40,4 +40,7 @@
 - The space needed is the original's blocks for each copy, on each disk, and one inode. Root's
   reserve doesn't count as free. `plan` exits with 0 even if the copies wouldn't fit.
 - `apply` settles an interrupted run before it checks the space. It has to be able to write in the
-  root, for its journal, and refuses to run beside another `apply` on the same root.
+  root, for its journal, and refuses to run beside another `apply` on the same root, above it or
+  below it. Folders above the root that this user can't read aren't locked.
+- Both commands refuse a root while a run on a folder above it, or on one that they read below it, is
+  unfinished. They name that folder, where `apply` has to be run again first.

@@ -8,7 +8,7 @@ import ./problems { Problem, Trouble }
 import ./slots { Slot }
 import ./switching { Move }
 
-const file_name = ".unpick-journal"
+pub const file_name = ".unpick-journal"
 
 pub data Journal {
   drafts: List<Slot> = [],  // Their copies may be unfinished, and no name has been switched.

@@ -5,6 +5,7 @@ import sockets
 import ./attempts
 import ./batch { Progress }
 import ./journal
+import ./nesting
 import ./options { Options }
 import ./plan { Plan }
 import ./report
@@ -21,6 +22,7 @@ fn print_plan(options: Options, path: Path) -> u8 {
   claim never uses files except [files.read]
 
   root = io.Folder.open_to_read(path)
+  nesting.check_none_unfinished_above(path)
   if journal.exists(root) {
     Log.line("unpick: a run is unfinished, so this plan may count its temporary files")
   }
@@ -40,9 +42,8 @@ fn apply(options: Options, path: Path, retries: Size) -> u8 {
   }
 
   root = io.Folder.open_to_edit(path)
-  _lock = root.lock(0s) catch io.Error { reason: :busy, .. } {
-    return io.report(could_not_start, "unpick: another run is at work in {root.name}")
-  }
+  _locks = nesting.lock(root, path)
+  nesting.check_none_unfinished_above(path)
 
   var progress = Progress {}
   boundaries = options.boundaries(path)

@@ -127,7 +127,7 @@ fn check_with_crash(who: Meddler, how: Meddling, operation: Int, gap: Int, crash
       },
     )
     aftermath = meddled else return
-    expect first.stderr == ""
+    expect operation < most_operations and first.stderr == ""
     main_host().edit_disk(disk => {
       disk = disk.at_snapshot()
       if crash is :power_cut(seed) { disk.restart(seed) }

@@ -6,7 +6,9 @@ import tasks
 import unix { Metadata }
 import ./boundaries { Boundaries }
 import ./division { Name }
+import ./journal
 import ./names
+import ./nesting { Overlap }
 
 pub data FileKey { device: Int, inode: Int }
 
@@ -20,7 +22,8 @@ pub fn key_of(metadata: Metadata) -> FileKey {
 pub fn LinkedFile.has_outside_names(self) -> Bool { @metadata.links > @names.size }
 
 // Fails if any part of an area can't be read, since a name that's missed would be taken for an
-// outside one, and be cut off from the rest of its show.
+// outside one, and be cut off from the rest of its show. It fails too at the journal of a run on a
+// folder below the root.
 pub fn linked_files(root: io.Folder, boundaries: Boundaries) -> List<LinkedFile> {
   var files = walk(root, boundaries)
 
@@ -48,6 +51,10 @@ fn walk(root: io.Folder, boundaries: Boundaries) -> Map<FileKey, LinkedFile> {
         if not boundaries.needs_reading(path) { return :skip }
       }
       :found(_) => {
+        if names.last_of(path) == journal.file_name and path != journal.file_name {
+          fail Overlap.unfinished(root.name_of(names.folder_of(path)))
+        }
+
         area = boundaries.area_of(names.folder_of(path)) else return :skip
         metadata = file_trees.metadata_of(entry) else return :skip
         if metadata.links > 1 and metadata.kind is not :folder {

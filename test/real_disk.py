@@ -1,6 +1,7 @@
 #!/usr/bin/env python3
 """Tries the built program, $PROGRAM, on what only a real disk shows. It runs in an empty folder."""
 import errno
+import fcntl
 import mmap
 import os
 import stat
@@ -137,6 +138,23 @@ def test_socket_is_reported():
     os.mknod("hamlet/socket", stat.S_IFSOCK | 0o600)
     clone("lear")
     assert apply(exit_code=1).endswith("lear/socket: this kind of file can't be copied\n")
+
+
+def test_run_above_is_noticed_through_a_link():
+    os.makedirs("hamlet/act1")
+    os.symlink("hamlet/act1", "shortcut")
+
+    def refusal():
+        ended = subprocess.run([PROGRAM, "apply", "shortcut"], capture_output=True, text=True)
+        assert (ended.returncode, ended.stdout) == (2, ""), ended
+        return ended.stderr
+
+    hamlet = os.open("hamlet", os.O_RDONLY)
+    fcntl.flock(hamlet, fcntl.LOCK_EX)
+    assert "another run is at work" in refusal()
+    os.close(hamlet)
+    Path("hamlet/.unpick-journal").touch()
+    assert f"{os.getcwd()}/hamlet is unfinished" in refusal().replace('"', "")
 
 
 def test_many_files_with_kills():

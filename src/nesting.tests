@@ -1,0 +1,63 @@
+// Runs on the shop, and on a folder inside it, which has two shows of its own.
+import sim
+import server/scenarios { check_concurrent, main_host, run_command, start_command }
+import ./scene { files, linked_names, most_operations, with_shop }
+import ./shop
+
+const cape = "a/x b/in/p/x b/in/q/x"
+const outer = "shop"
+const inner = "shop/b/in"
+
+test "runs on nested roots at once act as if one ran after the other" with scenarios {
+  with_shop([cape], () => {
+    (first, second) = each((outer, inner), (inner, outer))
+    check_concurrent(
+      "apply {first}",
+      "apply {second}",
+      reads: ["plan shop -v --shows-in . --shows-in b/in"],
+      busy: ["another run"],
+    )
+  })
+}
+
+test "a run is refused while a killed one above or below it is unfinished" with scenarios {
+  with_shop([cape], () => {
+    (first, second) = each((outer, inner), (inner, outer))
+    killed = start_command("apply {first}")
+    operation = each(1..=most_operations)
+    (_, kill) = sim.pause_at_file_operation(
+      operation,
+      1m,
+      () => killed.wait_for_exit(2m),
+      _ => scenarios.kill(),
+    )
+    if kill is none { return }
+    expect operation < most_operations
+
+    before = files()
+    ended = run_command("apply {second}")
+    if scenarios.read_file("{first}/.unpick-journal") is none {
+      expect ended.exit_code == 0
+    } else {
+      expect ended.exit_code == 2 and files() == before
+      expect ended.stderr.contains("{first} is unfinished")
+      expect run_command("plan {second}").stderr.contains("is unfinished")
+    }
+
+    for root in [first, second] { expect run_command("apply {root}").exit_code == 0 }
+    expect files() == ["a/x={cape}", "b/in/p/x={cape}", "b/in/q/x={cape}"]
+  })
+}
+
+test "a run goes ahead while one on a folder beside it is halfway" with scenarios {
+  with_shop(["a/p/x a/q/x", "b/p/x b/q/x"], () => {
+    writer = main_host().run_function(() => shop.root().open_to_write("a/q/x"))
+    waiting = start_command("apply shop/a")
+    scenarios.wait(0.5s)
+    expect run_command("apply shop/b").exit_code == 0 and waiting.exit_code() is none
+
+    _ = take writer
+    expect waiting.wait_for_exit(1m) == 0
+    expect linked_names() == ["a/p/x", "a/q/x", "b/p/x", "b/q/x"]
+  })
+}
