@@ -2,6 +2,11 @@
 import system
 
 pub fn folder_of(path: Str) -> Str {
+  // It's all that comes before the last slash.
+  claim path.starts_with(result)
+  claim result.is_empty() or path.get(result.size) == '/'
+  claim every at in result.size + 1..path.size { path[at] != '/' }
+
   (folder, some(_)) = path.cut_last('/') else return ""
   folder
 }

@@ -21,15 +21,26 @@ pub fn key_of(metadata: Metadata) -> FileKey {
 
 pub fn LinkedFile.has_outside_names(self) -> Bool { @metadata.links > @names.size }
 
+// Each name is put down to the area that its folder is in.
+pub spec fn has_right_areas(file: LinkedFile, boundaries: Boundaries) -> Bool {
+  every name in file.names { boundaries.area_of(names.folder_of(name.path)) == name.area }
+}
+
 // Fails if any part of an area can't be read, since a name that's missed would be taken for an
 // outside one, and be cut off from the rest of its show. It fails too at the journal of a run on a
 // folder below the root.
 pub fn linked_files(root: io.Folder, boundaries: Boundaries) -> List<LinkedFile> {
+  claim if succeeds {
+    every file in result { has_right_areas(file, boundaries) }
+  }
+
   var files = walk(root, boundaries)
 
   // A folder that's renamed during a walk can be missed, so look twice for names that aren't found.
   if files.any((_, file) => file.has_outside_names()) {
     for key, again in walk(root, boundaries) {
+      invariant every _, file in files { has_right_areas(file, boundaries) }
+
       edit file = files.get_or_insert(key, LinkedFile { metadata: again.metadata })
       if again.names.size > file.names.size { file = again }
     }
@@ -39,9 +50,15 @@ pub fn linked_files(root: io.Folder, boundaries: Boundaries) -> List<LinkedFile>
 }
 
 fn walk(root: io.Folder, boundaries: Boundaries) -> Map<FileKey, LinkedFile> {
+  claim if succeeds {
+    every _, file in result { has_right_areas(file, boundaries) }
+  }
+
   var files = Map<FileKey, LinkedFile>()
   var unseen = Set.of(boundaries.declared().filter(folder => not folder.is_empty()))
   file_trees.walk_in(root, entry => {
+    invariant every _, file in files { has_right_areas(file, boundaries) }
+
     path = system.decode_file_name(entry.relative_path)
     match entry.event {
       :failed(reason) => if boundaries.needs_reading(path) { fail root.error(path, reason) }
