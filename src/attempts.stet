@@ -5,7 +5,7 @@ import unix { Metadata }
 import ./batch { Progress }
 import ./boundaries { Boundaries }
 import ./journal
-import ./plan { Plan, Split }
+import ./plan { Plan, Split, nothing_crosses }
 import ./problems { Problem }
 import ./survey
 
@@ -20,6 +20,13 @@ pub fn separate_all(
   retries: Size,
   edit progress: Progress,
 ) -> List<Problem> {
+  // Nothing is left only if the plan was empty, or the last survey found nothing to split.
+  claim if succeeds and result.is_empty() and not (old plan).splits.is_empty() {
+    last survey.linked_files(_, asked) returned files
+      and identical(asked, boundaries)
+      and nothing_crosses(files)
+  }
+
   for attempt in 0..=retries {
     due = plan.splits.filter(split => is_worth_trying(problems_of(split, progress)))
     if due.is_empty() { break }
@@ -36,6 +43,8 @@ pub fn separate_all(
 }
 
 fn problems_of(split: Split, progress: Progress) -> List<Problem> {
+  claim not result.is_empty()
+
   if progress.left.get(survey.key_of(split.file.metadata)) is some(found) and not found.is_empty() {
     return found
   }

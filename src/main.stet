@@ -7,7 +7,7 @@ import ./batch { Progress }
 import ./journal
 import ./nesting
 import ./options { Options }
-import ./plan { Plan }
+import ./plan { Plan, nothing_crosses }
 import ./report
 import ./space
 import ./survey
@@ -33,6 +33,13 @@ fn print_plan(options: Options, path: Path) -> u8 {
   0
 }
 
+// Whether the last survey, with the boundaries from the command line, found nothing to split.
+spec fn is_last_survey_clear() -> Bool {
+  last survey.linked_files(_, asked) returned files
+    and nothing_crosses(files)
+    and any Options.boundaries returned declared { identical(asked, declared) }
+}
+
 fn apply(options: Options, path: Path, retries: Size) -> u8 {
   // No copy is begun unless every disk that gives its size has room for what we worked out.
   claim before attempts.separate_all(_, _, _, _, _) {
@@ -40,6 +47,10 @@ fn apply(options: Options, path: Path, retries: Size) -> u8 {
       every need in found { need.disk.total <= 0 or need.bytes <= need.disk.available }
     }
   }
+
+  // It only says that it's done, or exits with 0, if its last survey found nothing to split.
+  claim before io.write_stdout(text) { text != report.all_clear.bytes or is_last_survey_clear() }
+  claim if succeeds and result == 0 { is_last_survey_clear() }
 
   root = io.Folder.open_to_edit(path)
   _locks = nesting.lock(root, path)
@@ -64,13 +75,18 @@ fn apply(options: Options, path: Path, retries: Size) -> u8 {
   {
     left = attempts.separate_all(root, boundaries, plan, retries, edit progress)
     io.write_stdout(report.of_outcome(progress, left))
-    if left.is_empty() and progress.warnings.is_empty() { 0 } else { needs_attention }
+    if not left.is_empty() { return needs_attention }
+
+    io.write_stdout(report.all_clear)
+    if progress.warnings.is_empty() { 0 } else { needs_attention }
   } catch e {
     io.report(needs_attention, "unpick: stopped early, so run it again: {e}")
   }
 }
 
 fn run(options: Options) -> u8 {
+  claim if succeeds and result == 0 and options.command is :apply(..) { is_last_survey_clear() }
+
   match options.command {
     :plan(root) => print_plan(options, root.path())
     :apply(root, how) => apply(options, root.path(), how.retries)

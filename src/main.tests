@@ -108,6 +108,25 @@ test "a file that stays open for writing is reported" with scenarios {
   })
 }
 
+test "a link that's made during the run is separated too, or else reported" with scenarios {
+  with_shop(["a/x b/x", "a/y"], () => {
+    retries = each(0, 1)
+    (ended, _) = sim.pause_at_file_operation(
+      100,
+      1m,
+      () => run_command("apply shop --retries {retries}"),
+      _ => main_host()
+        .run_function(() => file_details.make_hard_link_in(shop.root(), "a/y", "b/y")),
+    )
+    if retries == 0 {
+      expect ended.exit_code == 1 and not ended.stdout.contains("No file crosses")
+      expect ended.stdout.ends_with("  a/y, b/y: it was linked across a boundary during this run\n")
+    } else {
+      expect ended.exit_code == 0 and linked_names() == ["a/x", "a/y", "b/x", "b/y"]
+    }
+  })
+}
+
 test "a file is tried again only as often as --retries says" with scenarios {
   with_shop(["a/x b/x"], () => {
     (retries, exit_code) = each((0, 1), (1, 1), (2, 0))

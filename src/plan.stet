@@ -20,11 +20,7 @@ pub fn Plan.of(files: [LinkedFile]) -> Plan {
   }
 
   // With nothing to split, every file is common or has all of its names in one show.
-  claim if result.splits.is_empty() {
-    every file in files {
-      is_confined(file) or any name in file.names { name.area.is_common }
-    }
-  }
+  claim if result.splits.is_empty() { nothing_crosses(files) }
 
   var splits = List<Split>()
   for file in files {
@@ -33,6 +29,12 @@ pub fn Plan.of(files: [LinkedFile]) -> Plan {
   }
 
   Plan { splits, common: files.filter(file => division.is_common(file.names)) }
+}
+
+pub spec fn nothing_crosses(files: [LinkedFile]) -> Bool {
+  every file in files {
+    is_confined(file) or any name in file.names { name.area.is_common }
+  }
 }
 
 spec fn is_confined(file: LinkedFile) -> Bool {

@@ -80,12 +80,13 @@ pub fn of_space(needs: [Need]) -> Text {
   text
 }
 
+// The last line of a run that has separated everything.
+pub const all_clear = "No file crosses a boundary now, unless it's common.\n"
+
 pub fn of_outcome(progress: Progress, left: [Problem]) -> Text {
   copies = progress.copies.with_noun("copy", "copies")
   var text = "Made {copies} and switched {progress.names.with_noun("name", "names")}.\n"
-  if left.is_empty() {
-    return text + "No file crosses a boundary now, unless it's common.\n"
-  }
+  if left.is_empty() { return text }
 
   text += "\nStill shared:\n"
   for problem in left { text += "  {problem.line()}\n" }
