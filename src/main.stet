@@ -9,7 +9,7 @@ import ./nesting
 import ./options { Options }
 import ./plan { Plan, nothing_crosses }
 import ./report
-import ./space
+import ./space { Need }
 import ./survey
 
 const needs_attention: u8 = 1
@@ -33,6 +33,12 @@ fn print_plan(options: Options, path: Path) -> u8 {
   0
 }
 
+// A disk that gives its total as 0 has no limit.
+spec fn has_room(need: Need, plan: Plan) -> Bool {
+  (need.disk.total <= 0 or space.bytes_on(need.device, plan.splits) <= need.disk.available)
+    and (need.disk.files <= 0 or space.copies_on(need.device, plan.splits) <= need.disk.files_free)
+}
+
 // Whether the last survey, with the boundaries from the command line, found nothing to split.
 spec fn is_last_survey_clear() -> Bool {
   last survey.linked_files(_, asked) returned files
@@ -41,10 +47,14 @@ spec fn is_last_survey_clear() -> Bool {
 }
 
 fn apply(options: Options, path: Path, retries: Size) -> u8 {
-  // No copy is begun unless every disk that gives its size has room for what we worked out.
-  claim before attempts.separate_all(_, _, _, _, _) {
+  // No copy is begun unless each disk that the plan uses has the bytes and the inodes for it.
+  claim before attempts.separate_all(_, _, begun, _, _) {
     any space.needs(_, _) returned found {
-      every need in found { need.disk.total <= 0 or need.bytes <= need.disk.available }
+      every split in begun.splits {
+        any need in found {
+          need.device == split.file.metadata.device and has_room(need, begun)
+        }
+      }
     }
   }
 

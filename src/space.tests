@@ -20,10 +20,10 @@ test "each disk is charged for its own copies" {
 
 test "copies fit if there are enough bytes and inodes, or the disk doesn't say" {
   disk = DiskSpace { total: 100, free: 20, available: 10, files: 5, files_free: 2 }
-  expect Need { folder: "", bytes: 10, files: 2, disk }.fits()
-  expect not Need { folder: "", bytes: 11, files: 2, disk }.fits()
-  expect not Need { folder: "", bytes: 10, files: 3, disk }.fits()
+  expect Need { device: 1, folder: "", bytes: 10, files: 2, disk }.fits()
+  expect not Need { device: 1, folder: "", bytes: 11, files: 2, disk }.fits()
+  expect not Need { device: 1, folder: "", bytes: 10, files: 3, disk }.fits()
 
   silent = DiskSpace { total: 0, free: 0, available: 0, files: 0, files_free: 0 }
-  expect Need { folder: "", bytes: 11, files: 3, disk: silent }.fits()
+  expect Need { device: 1, folder: "", bytes: 11, files: 3, disk: silent }.fits()
 }
