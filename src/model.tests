@@ -1,0 +1,165 @@
+// The whole command against a plain model of the rules, on generated trees and boundaries. The
+// model calls none of the program's code.
+import printf
+import server/scenarios { main_host, run_command }
+import ./scene { contents_of, files, metadata_of, with_shop }
+import ./shop
+
+// The name ab begins with a, but that folder isn't in it.
+table Folder | path: Str {
+  top        | "."
+  a          | "a"
+  a_x        | "a/x"
+  a_x_y      | "a/x/y"
+  ab         | "ab"
+  b          | "b"
+  b_x        | "b/x"
+}
+
+table parent_of(folder: Folder) -> Folder? {
+  :top            => none
+  :a or :ab or :b => :top
+  :a_x            => :a
+  :a_x_y          => :a_x
+  :b_x            => :b
+}
+
+// Each is named after its option.
+type Role = show | common | skip
+
+data Declared { roles: Map<Folder, Role>, show_parents: List<Folder> }
+
+type Owner = show(Folder) | common(Folder) | nobody
+
+fn Declared.arguments(self) -> Text {
+  parents = @show_parents.map(folder => "--shows-in {folder.path}")
+  (@roles.map((folder, role) => "--{role.name} {folder.path}") + parents).join(" ")
+}
+
+fn Declared.owner_of(self, folder: Folder) -> Owner {
+  match @roles.get(folder) {
+    some(:show) => return :show(folder)
+    some(:common) => return :common(folder)
+    some(:skip) => return :nobody
+    none => {}
+  }
+
+  parent = parent_of(folder) else return :nobody
+  names_no_show = @show_parents.is_empty() and not @roles.values().has(Role.show)
+  if @show_parents.has(parent) or (parent is :top and names_no_show) { return :show(folder) }
+  @owner_of(parent)
+}
+
+type FileNumber = Int where 0 <= it < 4
+
+data Name { path: Text, owner: Owner }
+
+// A file's names are in order.
+data File { contents: Text, names: List<Name> }
+
+fn File.is_common(self) -> Bool { @names.any(name => name.owner is :common(_)) }
+
+fn File.owners(self) -> List<Owner> { Set.of(@names.map(name => name.owner)).keys() }
+
+fn File.keeps_original(self, owner: Owner) -> Bool {
+  @is_common() or owner == if @owners().has(Owner.nobody) { Owner.nobody } else { @names[0].owner }
+}
+
+fn File.copy_count(self) -> Int { @owners().count(owner => not @keeps_original(owner)) }
+
+fn File.sharers(self) -> Text {
+  var all = List<Text>()
+  for owner in @owners() {
+    if owner is :show(folder) | :common(folder) { all.push(folder.path) }
+  }
+
+  all.sort()
+  if @owners().has(Owner.nobody) { all.push("(outside)") }
+  all.join(" + ")
+}
+
+fn sharing(heading: Str, shared: [File]) -> Text {
+  if shared.is_empty() { return "" }
+  rows = shared
+    .group_by(file => file.sharers())
+    .map((sharers, group) => "{group.size.with_noun("file", "files")} {sharers}")
+  "{heading}\n{rows.join("\n")}\n\n"
+}
+
+// What plan prints, and what apply adds to that.
+fn reports(tree: [File]) -> (Text, Text) {
+  leaking = tree.filter(file => file.copy_count() > 0)
+  common = tree.filter(file => file.is_common() and file.owners().size > 1)
+  tables = sharing("Edits have been leaking between:", leaking)
+    + sharing("Declared common, so these stay shared:", common)
+  if leaking.is_empty() { return (tables + "Nothing needs separating.\n", "") }
+
+  copies = tree.sum(file => file.copy_count()).with_noun("copy", "copies")
+  moved = tree
+    .sum(file => file.names.count(name => not file.keeps_original(name.owner)))
+    .with_noun("name", "names")
+  bytes = tree.sum(file => file.copy_count() * file.contents.size.round_up(512))
+  plan =
+    "To separate {leaking.size.with_noun("file", "files")}: {copies} to make, {moved} to switch.\n"
+  space = "Space: {printf.format_size(bytes, :binary)} needed, 1.0 GiB free.\n"
+  outcome =
+    "Made {copies} and switched {moved}.\nNo file crosses a boundary now, unless it's common.\n"
+  (tables + plan + space, outcome)
+}
+
+// Each paragraph's lines, without their order or their padding, which main.tests covers.
+fn facts(report: Str) -> List<List<Text>> {
+  report.split_text("\n\n")
+    .map(part => part.lines().map(line => line.words().list().join(" ")).sorted())
+}
+
+test "the report and the links afterward are the model's" (
+  roles: List<(Folder, Role)>,
+  show_parents: List<Folder>,
+  drawn: List<(Folder, FileNumber)>,
+) with scenarios {
+  declared = Declared { roles: Map.of_pairs(roles), show_parents }
+  var by_number = Map<Int, File>()
+  for at, (folder, number) in drawn {
+    edit file = by_number.get_or_insert(number, File {
+      contents: "{number}".repeat(300 + 700 * number),
+      names: [],
+    })
+
+    path = if folder is :top { "{at}" } else { "{folder.path}/{at}" }
+    file.names.push(Name { path, owner: declared.owner_of(folder) })
+    file.names.sort_by(name => name.path[..])
+  }
+
+  tree = by_number.values()
+  with_shop(["a/x/y/notes", "ab/notes", "b/x/notes"], () => {
+    main_host().run_function(
+      () => for file in tree {
+        shop.add_file(file.names.map(name => name.path).join(" "), file.contents)
+      }
+    )
+
+    main_host().edit_disk(disk => { disk.free_bytes = 1 << 30 })
+    originals = tree.map(file => metadata_of(file.names[0].path).inode)
+    (plan, outcome) = reports(tree)
+    for (command, expected) in [("plan", plan), ("apply", plan + outcome)] {
+      ended = run_command("{command} shop {declared.arguments()}")
+      expect ended.exit_code == 0 and ended.stderr == "" and facts(ended.stdout) == facts(expected)
+    }
+
+    expect files().size == 3 + tree.sum(file => 1 + file.copy_count())
+    for at, file in tree { expect_divided(file, originals[at]) }
+  })
+}
+
+fn expect_divided(file: File, original: Int) {
+  for name in file.names {
+    found = metadata_of(name.path)
+    expect contents_of(name.path) == file.contents
+    expect (found.inode == original) == file.keeps_original(name.owner)
+    expect found.links == file.names.count(other => file.is_common() or other.owner == name.owner)
+
+    first = file.names.first_where(other => other.owner == name.owner) else panic("it has itself")
+    expect found.inode == metadata_of(first.path).inode
+  }
+}
