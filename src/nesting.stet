@@ -21,8 +21,11 @@ pub fn lock(root: io.Folder, path: Path) -> List<io.Lock> {
   {
     locks.push(root.lock(0s))
     for above in folders_above(path) {
-      folder = io.Folder.open_to_read(above) catch io.Error { reason: :denied, .. } { continue }
-      locks.push(folder.lock(0s, shared: true)) catch io.Error { reason: :unsupported, .. } {}
+      // A run shouldn't need more rights above its root than to pass through.
+      locks.push(io.Folder.open_to_read(above).lock(0s, shared: true)) catch io.Error {
+        reason: :denied | :unsupported,
+        ..,
+      } {}
     }
   } catch io.Error { reason: :busy, .. } {
     fail Overlap.at_work(root.name)

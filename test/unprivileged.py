@@ -1,0 +1,137 @@
+#!/usr/bin/env python3
+"""Tries the built program, $PROGRAM, with no more rights than an ordinary user has.
+
+Under root it stays root, but without the capabilities that let root ignore modes and give files
+away. Only root can set up the cases with another owner. It runs in an empty folder.
+"""
+import os
+import subprocess
+from contextlib import contextmanager
+from pathlib import Path
+
+PROGRAM = os.environ["PROGRAM"]
+IS_ROOT = os.geteuid() == 0
+WITHOUT_PRIVILEGES = ["setpriv", "--bounding-set=-all", "--inh-caps=-all"] if IS_ROOT else []
+NOT_FAITHFUL = "a copy couldn't be given the same owner, mode and attributes"
+
+
+def apply(*options, exit_code):
+    command = [*WITHOUT_PRIVILEGES, PROGRAM, "apply", "shop", *options]
+    ended = subprocess.run(command, capture_output=True, text=True)
+    assert ended.returncode == exit_code, ended
+    return ended
+
+
+def still_shared():
+    ended = apply(exit_code=1)
+    assert ended.stderr == "", ended
+    return ended.stdout.split("Still shared:\n")[1].splitlines()
+
+
+def add_file(*paths):
+    for path in paths:
+        Path("shop", path).parent.mkdir(parents=True, exist_ok=True)
+    Path("shop", paths[0]).write_text(paths[0])
+    for path in paths[1:]:
+        os.link(f"shop/{paths[0]}", f"shop/{path}")
+
+
+def linked_names():
+    """The names of each file, temporary ones included."""
+    files = {}
+    for path in sorted(Path("shop").rglob("*")):
+        if not path.is_dir():
+            files.setdefault(path.stat().st_ino, []).append(str(path.relative_to("shop")))
+    return [" ".join(paths) for paths in files.values()]
+
+
+@contextmanager
+def mode_of(path, mode):
+    before = os.stat(path).st_mode
+    os.chmod(path, mode)
+    try:
+        yield
+    finally:
+        os.chmod(path, before)
+
+
+def test_own_read_only_file_is_separated():
+    add_file("a/x", "b/x", "b/y")
+    os.chmod("shop/a/x", 0o2555)
+    apply(exit_code=0)
+    assert linked_names() == ["a/x", "b/x b/y"]
+    assert os.stat("shop/b/x").st_mode == os.stat("shop/a/x").st_mode
+
+
+def test_file_with_another_owner_or_group_is_reported():
+    if not IS_ROOT:
+        return
+    for name, user, group in [("group", -1, 5678), ("user", 1234, -1)]:
+        add_file(f"a/{name}", f"b/{name}")
+        os.chown(f"shop/a/{name}", user, group)
+    add_file("a/x", "b/x")
+    assert still_shared() == [f"  b/group: {NOT_FAITHFUL}", f"  b/user: {NOT_FAITHFUL}"]
+    assert linked_names() == ["a/group b/group", "a/user b/user", "a/x", "b/x"]
+
+
+def test_unreadable_file_is_reported():
+    add_file("a/x", "b/x")
+    add_file("a/y", "b/y")
+    with mode_of("shop/a/x", 0o200):
+        [line] = still_shared()
+    assert line.startswith("  b/x: ") and line.endswith("denied"), line
+    assert linked_names() == ["a/x b/x", "a/y", "b/y"]
+
+
+def test_show_with_a_read_only_folder_is_left_whole():
+    add_file("a/x", "b/x", "b/z/x", "c/x")
+    with mode_of("shop/b/z", 0o555):
+        [line] = still_shared()
+    assert line.startswith("  b/x, b/z/x: ") and line.endswith("denied"), line
+    assert linked_names() == ["a/x b/x b/z/x", "c/x"]
+
+    apply(exit_code=0)
+    assert linked_names() == ["a/x", "b/x b/z/x", "c/x"]
+
+
+def test_read_only_show_can_keep_the_original():
+    add_file("a/x", "b/x")
+    with mode_of("shop/a", 0o555):
+        apply(exit_code=0)
+    assert linked_names() == ["a/x", "b/x"]
+
+
+def test_read_only_root_stops_the_run():
+    add_file("a/x", "b/x")
+    with mode_of("shop", 0o555):
+        assert "denied" in apply(exit_code=1).stderr
+    assert linked_names() == ["a/x b/x"]
+
+
+def test_unreadable_folder_stops_the_run_unless_skipped():
+    add_file("a/x", "b/x", "b/z/x")
+    for mode in [0o000, 0o300, 0o600]:
+        with mode_of("shop/b/z", mode):
+            ended = apply(exit_code=2)
+        assert ended.stdout == "" and "b/z" in ended.stderr and "denied" in ended.stderr, ended
+        assert linked_names() == ["a/x b/x b/z/x"]
+
+    with mode_of("shop/b/z", 0):
+        apply("--skip", "b/z", exit_code=0)
+    assert linked_names() == ["a/x", "b/x", "b/z/x"]
+
+
+def test_closed_folder_above_the_root_is_passed_over():
+    for name, path, mode in [("x", ".", 0o300), ("y", os.path.abspath(".."), 0o000)]:
+        add_file(f"a/{name}", f"b/{name}")
+        with mode_of(path, mode):
+            apply(exit_code=0)
+    assert linked_names() == ["a/x", "a/y", "b/x", "b/y"]
+
+
+top = os.getcwd()
+for title, test in list(globals().items()):
+    if title.startswith("test_"):
+        os.makedirs(f"{top}/{title}/home")
+        os.chdir(f"{top}/{title}/home")
+        test()
