@@ -118,7 +118,8 @@ test "the report and the links afterward are the model's" (
   show_parents: List<Folder>,
   drawn: List<(Folder, FileNumber)>,
 ) with scenarios {
-  declared = Declared { roles: Map.of_pairs(roles), show_parents }
+  // A generated list is seldom empty, and the default for --shows-in only applies then.
+  declared = Declared { roles: Map.of_pairs(roles), show_parents: each(show_parents, []) }
   var by_number = Map<Int, File>()
   for at, (folder, number) in drawn {
     edit file = by_number.get_or_insert(number, File {
