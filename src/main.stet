@@ -1,5 +1,6 @@
 // unpick: breaks the hard links that cross from one show's folder to another's.
 import cli
+import file_details
 import io
 import sockets
 import ./attempts
@@ -17,6 +18,39 @@ const could_not_start: u8 = 2
 
 // How long a run may take to clear up after a signal. After that, the next run does it.
 const grace = 30s
+
+// Only a temporary file is removed or renamed, apart from a new link or pipe that becomes one.
+claim before io.Folder.remove(_, removed, _) { removed.contains(".unpick-") }
+
+claim before io.Folder.rename(_, from, to, _, into) {
+  from.contains(".unpick-") or (into is not none and to.contains(".unpick-"))
+}
+
+claim before io.Folder.save(_, saved, _, _, _) { saved == journal.file_name }
+
+// None of these opens an existing file for writing, or loses a name in another way.
+claim never uses files except [
+  files.read,
+  io.Folder.remove,
+  io.Folder.rename,
+  io.Folder.swap,
+  io.Folder.open_to_edit,
+  io.Folder.lock,
+  io.Folder.make_folders,
+  io.Folder.create_new,
+  io.File.write_at,
+  io.File.resize,
+  io.File.close,
+  file_details.make_hard_link_in,
+  file_details.set_metadata,
+  FileControl.any_link_in,
+  FileControl.make_pipe_in,
+  FileControl.set_attribute,
+  io.Folder.save,
+  io.Folder.sync,
+  io.Folder.sync_all,
+  FileControl.sync_filesystem,
+]
 
 fn print_plan(options: Options, path: Path) -> u8 {
   claim never uses files except [files.read]
