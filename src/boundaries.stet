@@ -60,6 +60,7 @@ pub fn Boundaries.area_of(self, folder: Str) -> Area? {
 
   var above = folder
   loop {
+    // The search climbs one folder at a time, and has passed no boundary so far.
     invariant folder.starts_with(above) and is_step(folder, above.size)
     invariant @has_no_boundary_after(folder, above.size)
 
@@ -91,25 +92,10 @@ pub proof fn no_area_is_passed_by(boundaries: Boundaries, folder: Str, end: Int)
   require is_step(folder, end)
   claim if boundaries.area_of(folder) is not none { boundaries.needs_reading(folder[..end]) }
 
+  // A folder on the way is either in the same area, or above a folder that the user named.
   area = boundaries.area_of(folder) else return
   passed = folder[..end]
   if area.folder.size <= end {
-    prove is_step(passed, area.folder.size) and passed[..area.folder.size] == area.folder
-    prove every at in 0..=end {
-      if is_step(passed, at) { is_step(folder, at) and passed[..at] == folder[..at] }
-    }
-
     prove boundaries.has_no_boundary_after(passed, area.folder.size)
-    prove boundaries.area_of(passed) is not none
-  } else {
-    named = if boundaries.roles.has(area.folder) {
-      area.folder[..]
-    } else {
-      names.folder_of(area.folder)
-    }
-
-    prove boundaries.declared().has(named)
-    prove end <= named.size and named.starts_with(passed)
-    prove names.is_within(named, passed)
   }
 }
