@@ -47,28 +47,49 @@ was interrupted, run it again on the same root. Leave any `.unpick-*` files for 
 up. Then `batch` has `copying` make each copy under hidden names (`slots`), and `switching`
 exchanges those with the real ones, or exchanges them back if the file has just changed. The
 `journal` lets the next run settle what a crash left half done. `attempts` surveys again, and
-retries or reports what's still shared.
+retries or reports what's still shared. `nesting` keeps runs on nested roots apart, which is all
+that the program reads outside the root for.
 
 ## What's proved
-- Given the names that were found for a file and the show that each is in, the plan leaves no two
-  shows on one file, and no show on a file with outside names, unless the file is common. It keeps a
-  show's names together, leaves a common file whole, and has no needless copy. Finding the names
-  and their shows is only tested.
-- `plan` only reads files.
-- No copy is begun if the space that was worked out is more than a disk said it had free. Working it
-  out is only tested.
+- Each name that the survey finds belongs to the nearest boundary above it, and a folder is only
+  outside if that boundary is a skipped one or there's none. The rule for which folders to read
+  leaves out none that has a show or a common folder below it. Turning the options into boundaries,
+  finding every name and telling which are one file's are only tested.
+- Given the names that were found for a file, the plan leaves no two shows on one file, and no show
+  on a file with outside names, unless the file is common. It keeps a show's names together, leaves
+  a common file whole, and has no needless copy.
+- `apply` only writes its closing line, "No file crosses a boundary now…", and only exits with 0, if
+  each file in its last survey is common or has all of its names in one show. That it gets that far,
+  that `main` passes the exit code on, and the rest of the report's words are only tested.
+- No copy is begun unless the first plan's copies fit in the bytes and the inodes that were read as
+  free for each disk. Each copy counts as one inode and the original's blocks. Asking the right disk
+  is only tested, and there's no new check for a file that grows or is linked during the run.
+- `plan` only reads files. `apply` opens no existing file for writing, saves over no file but its
+  journal, and removes only paths that have `.unpick-` in them. That such a path holds
+  nothing of yours, and that modes and owners are only set on copies, is only tested.
 - A batch makes no copy until it has saved a journal, and switches no name until it has synced and
   saved the journal again. That the right things are synced and recorded is only tested.
 
 ## What's checked at run time
 - Each copy is read back and compared with the original, and so are its mode and owner.
-- The last line of the report comes from a new survey.
+- The original is checked for a change before and after each switch, and again after a crash.
 
 ## What's only tested
-- The whole command, against a model, on generated trees.
+- The report and the links afterward, against a model, on generated trees and boundaries.
 - A kill, a power cut, a disk error, Ctrl-C or a second run, at each file operation of a small run.
-- An edit, a save by rename, a chmod, a removal, a new link or a rename, at each of those too.
+  A run above or below the root is tried at each too, both meanwhile and after a kill.
+- An edit, a save by rename, a chmod, a removal, a new link or a rename, at each of those too, and
+  through the show that keeps the original, the first to get a copy or a later one.
+- Each of those changes with a kill at once, or after the run's next change to the disk. Later kills
+  and power cuts are sampled.
 - On a real disk: owners, attributes, ACLs, holes, odd names, and 12,000 names with kills.
+- On a real disk without privileges: other owners, read-only folders, and unreadable files and
+  folders. Under root, that script drops root's capabilities and stays the same user.
 
-On NFS, Linux can't tell that a file is open for writing, or exchange two names in one step. An edit
-at the instant of a switch can be missed there, so run it on the file server if you can.
+## What it can miss
+- On NFS, Linux can't tell that a file is open for writing, or exchange two names in one step. An
+  edit at the instant of a switch can be missed there, and a lock may only hold on one machine, so
+  run it on the file server if you can.
+- Once a file's first name has been switched, a change is only noticed by its size, modification
+  time, mode, owner or links. One that leaves those alone, such as a new extended attribute, stays
+  with the original. That lasts an instant, or until the next run if a crash interrupts the switch.
