@@ -42,5 +42,5 @@
 - `apply` settles an interrupted run before it checks the space. It has to be able to write in the
   root, for its journal, and refuses to run beside another `apply` on the same root, above it or
   below it. Folders above the root that this user can't read aren't locked.
-- Both commands refuse a root while a run on a folder above it, or on one that they read below it, is
-  unfinished. They name that folder, where `apply` has to be run again first.
+- Both commands refuse a root while a run on a folder above it, or on one that they read below it,
+  is unfinished. They name that folder, where `apply` has to be run again first.

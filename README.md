@@ -90,6 +90,7 @@ that the program reads outside the root for.
 - On NFS, Linux can't tell that a file is open for writing, or exchange two names in one step. An
   edit at the instant of a switch can be missed there, and a lock may only hold on one machine, so
   run it on the file server if you can.
-- Once a file's first name has been switched, a change is only noticed by its size, modification
-  time, mode, owner or links. One that leaves those alone, such as a new extended attribute, stays
-  with the original. That lasts an instant, or until the next run if a crash interrupts the switch.
+- From just before a file's first name is switched, a change is only noticed by its size,
+  modification time, mode, owner or links. One that leaves those alone, such as a new extended
+  attribute, stays with the original. That lasts an instant, or until the next run if a crash
+  interrupts the switch.
