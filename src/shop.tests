@@ -46,6 +46,25 @@ pub fn overwrite(path: Str, text: Str) {
   file.sync()
 }
 
+// Puts the modification time back afterward, as `cp -p` and some editors do.
+pub fn overwrite_keeping_time(path: Str, text: Str) {
+  modified = metadata(path).modified
+  overwrite(path, text)
+  file_details.set_metadata(root(), path, modified: modified)
+  root().sync(path)
+}
+
+// Gives the file an extended attribute.
+pub fn label(path: Str) {
+  file = root().open_to_write(path, create: false)
+  expect FileControl.set_attribute(file.handle, "user.label", "fitted") is :done
+  file.sync()
+}
+
+pub fn has_label(path: Str) -> Bool {
+  FileInfo.get_attribute(root().open(path).handle, "user.label") is :ok(_)
+}
+
 pub const x = Slot { name: "b/x", tag: 1 }
 pub const y = Slot { name: "b/y", tag: 2 }
 

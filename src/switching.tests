@@ -21,6 +21,20 @@ test "the names go back if the original was edited" {
   expect without_spares() == ["a/x b/x b/y=silk"]
 }
 
+test "the names go back if an edit left the original's size and time alone" {
+  move = staged()
+  shop.overwrite_keeping_time("b/y", "silk")
+  expect switch(shop.root(), move) fails Trouble.changed
+  expect without_spares() == ["a/x b/x b/y=silk"]
+}
+
+test "the names go back if the original was given an attribute" {
+  move = staged()
+  shop.label("b/y")
+  expect switch(shop.root(), move) fails Trouble.changed
+  expect without_spares() == ["a/x b/x b/y=wool"] and shop.has_label("b/y")
+}
+
 test "the rest of the names follow if the copy was edited" {
   move = staged()
   x.exchange(shop.root())
