@@ -13,26 +13,29 @@ table Meddler | show: Str | names: Str {
 }
 
 // What someone may do, and what the files in their show have to be afterward.
-table Meddling   | expected: Str {
-  edit_first     | "x z/x=silk"
-  edit_second    | "x z/x=silk"
-  replace_first  | "x=silk, z/x=wool"
-  replace_second | "x=wool, z/x=silk"
-  change_mode    | "x z/x=wool"
-  remove_name    | "x=wool"
-  add_name       | "w x z/x=wool"
-  rename_file    | "w x=wool"
-  rename_folder  | "w/x x=wool"
+table Meddling      | expected: Str {
+  edit_first        | "x z/x=silk"
+  edit_second       | "x z/x=silk"
+  edit_keeping_time | "x z/x=silk"
+  replace_first     | "x=silk, z/x=wool"
+  replace_second    | "x=wool, z/x=silk"
+  change_mode       | "x z/x=wool"
+  add_label         | "x z/x=wool"
+  remove_name       | "x=wool"
+  add_name          | "w x z/x=wool"
+  rename_file       | "w x=wool"
+  rename_folder     | "w/x x=wool"
 }
 
 // What a name leads to.
-data Look { contents: Text, mode: Int }
+data Look { contents: Text, mode: Int, has_label: Bool }
 
 // What the other shows had just after the change, and whether it was made to the original file.
 data Aftermath { others: Map<Text, Look>, was_on_original: Bool }
 
 fn look_at(path: Str) -> Look {
-  Look { contents: contents_of(path), mode: metadata_of(path).mode }
+  has_label = main_host().run_function(() => shop.has_label(path))
+  Look { contents: contents_of(path), mode: metadata_of(path).mode, has_label }
 }
 
 fn with_wool(who: Meddler, scene: fn(Int)) {
@@ -49,9 +52,11 @@ fn meddle(who: Meddler, how: Meddling, original: Int) -> Aftermath {
   main_host().run_function(() => match how {
     :edit_first => shop.overwrite(first, "silk")
     :edit_second => shop.overwrite(second, "silk")
+    :edit_keeping_time => shop.overwrite_keeping_time(second, "silk")
     :replace_first => shop.root().save(first, "silk")
     :replace_second => shop.root().save(second, "silk")
     :change_mode => shop.chmod(second, 0o600)
+    :add_label => shop.label(second)
     :remove_name => shop.root().remove(second)
     :add_name => {
       file_details.make_hard_link_in(shop.root(), second, "{who.show}/w")
@@ -73,7 +78,9 @@ fn files_of(who: Meddler) -> Text {
 
 fn expect_change_kept(who: Meddler, how: Meddling) {
   expect files_of(who) == how.expected
-  expect metadata_of("{who.show}/x").mode == if how is :change_mode { 0o600 } else { 0o644 }
+  look = look_at("{who.show}/x")
+  expect look.mode == if how is :change_mode { 0o600 } else { 0o644 }
+  expect look.has_label == (how is :add_label)
 }
 
 // Each other show has a file of its own, as it was just after the change. Only a change that was
@@ -82,7 +89,8 @@ fn expect_others_apart(who: Meddler, how: Meddling, aftermath: Aftermath, warnin
   rest = files().filter(file => not file.contains("{who.show}/"))
   expect rest.map(file => copy file.cut('=').0) == aftermath.others.keys()
 
-  may_spread = aftermath.was_on_original and how is :edit_first | :edit_second | :change_mode
+  may_spread = aftermath.was_on_original
+    and how is :edit_first | :edit_second | :edit_keeping_time | :change_mode | :add_label
   for path, look in aftermath.others {
     if warnings.contains(path) { continue }
     expect look_at(path) == look or (may_spread and look_at(path) == look_at("{who.show}/x"))
