@@ -72,7 +72,8 @@ that the program reads outside the root for.
 
 ## What's checked at run time
 - Each copy is read back and compared with the original, and so are its mode and owner.
-- The original is checked for a change before and after each switch, and again after a crash.
+- The original is checked for a change before and after each switch, and again after a crash. That
+  covers its size, time, mode, owner and links, and a hash of its bytes and extended attributes.
 
 ## What's only tested
 - The report and the links afterward, against a model, on generated trees and boundaries.
@@ -90,7 +91,3 @@ that the program reads outside the root for.
 - On NFS, Linux can't tell that a file is open for writing, or exchange two names in one step. An
   edit at the instant of a switch can be missed there, and a lock may only hold on one machine, so
   run it on the file server if you can.
-- From just before a file's first name is switched, a change is only noticed by its size,
-  modification time, mode, owner or links. One that leaves those alone, such as a new extended
-  attribute, stays with the original. That lasts an instant, or until the next run if a crash
-  interrupts the switch.

@@ -93,7 +93,7 @@ fn make_copies(root: io.Folder, jobs: [Job], edit progress: Progress) -> List<Re
 // Makes the copy, with a spare name beside each name that will move to it.
 fn stage(root: io.Folder, job: Job) -> Move {
   first = job.slots[0]
-  root.with_parent(first.name, (folder, name) => {
+  digests = root.with_parent(first.name, (folder, name) => {
     copying.make_copy(folder, name, names.last_of(first.spare()), job.file)
   })
 
@@ -102,7 +102,11 @@ fn stage(root: io.Folder, job: Job) -> Move {
   }
 
   made = slots.look(root, first.spare()) else fail Trouble.changed
-  Move { original: Stamp.of(job.file), duplicate: Stamp.of(made), slots: job.slots }
+  Move {
+    original: Stamp.of(job.file, digests.original),
+    duplicate: Stamp.of(made, digests.duplicate),
+    slots: job.slots,
+  }
 }
 
 fn switch_file(root: io.Folder, copies: [Ready], edit progress: Progress) {

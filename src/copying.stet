@@ -2,6 +2,8 @@
 import file_details
 import io
 import unix { Metadata }
+import xxh { Xxh64 }
+import ./contents { Digest, attributes_of }
 import ./problems { Trouble }
 import ./slots
 
@@ -32,12 +34,16 @@ fn is_unchanged(now: Metadata, surveyed: Metadata) -> Bool {
   Metadata { ..now, accessed: surveyed.accessed, blocks: surveyed.blocks } == surveyed
 }
 
+// A link or a pipe has none. The two can differ if the system gives each new file an attribute.
+pub data Digests { original: Digest? = none, duplicate: Digest? = none }
+
 // Copies `name` to `new_name` in the same folder, without syncing. A failure may leave part of a
 // copy, for `remove_copy`.
-pub fn make_copy(folder: io.Folder, name: Str, new_name: Str, surveyed: Metadata) {
+pub fn make_copy(folder: io.Folder, name: Str, new_name: Str, surveyed: Metadata) -> Digests {
   check_unchanged(folder, name, surveyed)
+  var digests = Digests {}
   match surveyed.kind {
-    :file => copy_file(folder, name, new_name, surveyed)
+    :file => digests = copy_file(folder, name, new_name, surveyed)
     :link | :pipe => copy_link_or_pipe(folder, name, new_name, surveyed)
     else => fail Trouble.special_file
   }
@@ -48,6 +54,7 @@ pub fn make_copy(folder: io.Folder, name: Str, new_name: Str, surveyed: Metadata
   }
 
   check_unchanged(folder, name, surveyed)
+  digests
 }
 
 // Removes a copy, however far it got.
@@ -86,14 +93,14 @@ fn copy_link_or_pipe(folder: io.Folder, name: Str, new_name: Str, surveyed: Meta
   folder.remove(workroom_of(new_name), durable: false)
 }
 
-fn copy_file(folder: io.Folder, name: Str, new_name: Str, surveyed: Metadata) {
+fn copy_file(folder: io.Folder, name: Str, new_name: Str, surveyed: Metadata) -> Digests {
   source = folder.open(name)
   if not is_unchanged(file_details.metadata_of(source), surveyed) { fail Trouble.changed }
   target = folder.create_new(new_name, replacing: none, mode: 0o600)
   set_owner(target, "", surveyed)
 
   copy_bytes(source, target, surveyed)
-  if not have_same_bytes(source, target, surveyed.size) { fail Trouble.changed }
+  bytes = hash_if_same(source, target, surveyed.size) else fail Trouble.changed
 
   // These come last, since a write clears capabilities and the set-user-ID bit.
   copy_attributes(source, target)
@@ -103,7 +110,11 @@ fn copy_file(folder: io.Folder, name: Str, new_name: Str, surveyed: Metadata) {
     modified: surveyed.modified,
     accessed: surveyed.accessed,
   )
+
+  original = Digest { bytes, attributes: contents.hash_attributes(source) }
+  duplicate = Digest { bytes, attributes: contents.hash_attributes(target) }
   target.close()
+  Digests { original, duplicate }
 }
 
 fn set_owner(at: any file_details.Opened, path: Str, like: Metadata) {
@@ -148,35 +159,20 @@ fn write_with_holes(target: io.File, at: Int, bytes: [u8]) {
 }
 
 // Reading both again catches a write that left the times alone, as one through a mapping can.
-fn have_same_bytes(source: io.File, target: io.File, size: Int) -> Bool {
+fn hash_if_same(source: io.File, target: io.File, size: Int) -> u64? {
+  var hash = Xxh64.new()
   var expected = List.filled(min(size, chunk_bytes), u8(0))
   var found = List.filled(expected.size, u8(0))
   for at in 0..size by chunk_bytes {
     count = source.read_at(at, edit expected)
     if target.read_at(at, edit found) != count or expected[..count] != found[..count] {
-      return false
+      return none
     }
+
+    hash.add(expected[..count])
   }
 
-  true
-}
-
-// Extended attributes, which include the access control list.
-fn attributes_of(file: io.File) -> Map<Text, List<u8>> {
-  var values = Map<Text, List<u8>>()
-  raw_names = file_details.attributes(file) catch io.Error { reason: :unsupported, .. } {
-    return values
-  }
-
-  for raw_name in raw_names {
-    name = raw_name.utf8() else fail Trouble.not_faithful  // There's no way to ask for it.
-    match FileInfo.get_attribute(file.handle, name) {
-      :ok(value) => values[name] = value
-      :failed(reason) => fail file.error(reason)
-    }
-  }
-
-  values
+  hash.digest()
 }
 
 fn copy_attributes(source: io.File, target: io.File) {

@@ -7,7 +7,7 @@ test "a copy has the same bytes, mode and time" (contents: List<u8>) {
   mode = each(0o644, 0o400, 0o6755)
   shop.add_file("cape", contents, mode)
   file_details.set_metadata(shop.root(), "cape", modified: FileTime.from_seconds(1000, 7))
-  make_copy(shop.root(), "cape", "new", shop.metadata("cape"))
+  _ = make_copy(shop.root(), "cape", "new", shop.metadata("cape"))
 
   made = shop.metadata("new")
   expect shop.root().read("new") == contents and made.links == 1
@@ -19,7 +19,7 @@ test "a copy has the same owner and attributes" {
   expect FileControl.set_attribute(shop.root().open_to_write("cape").handle, "user.cloth", "silk")
     is :done
   file_details.chown("shop/cape", 12, 34)
-  make_copy(shop.root(), "cape", "new", shop.metadata("cape"))
+  _ = make_copy(shop.root(), "cape", "new", shop.metadata("cape"))
 
   expect shop.metadata("new") is Metadata { user: 12, group: 34, .. }
   expect attributes_of(shop.root().open("new")) == attributes_of(shop.root().open("cape"))
@@ -29,8 +29,11 @@ test "a copy has the same owner and attributes" {
 test "a file is copied whole where it meets the end of a chunk" {
   contents = List.filled_by(chunk_bytes + each(-1, 0, 1), at => u8(at % 251))
   shop.add_file("cape", contents)
-  make_copy(shop.root(), "cape", "new", shop.metadata("cape"))
+  digests = make_copy(shop.root(), "cape", "new", shop.metadata("cape"))
   expect shop.root().read("new") == contents
+
+  digest = Digest.of(shop.root().open("cape"))
+  expect digests == Digests { original: digest, duplicate: digest }
 }
 
 test "only blocks of zeros are left out" (has_data: [Bool; 5], trimmed: u8) {
@@ -69,7 +72,7 @@ test "a file that's open for writing isn't copied" {
 test "bytes that differ are noticed" {
   shop.add_file("cape", "cape")
   shop.add_file("other", each("capo", "cap"))
-  expect not have_same_bytes(shop.root().open("cape"), shop.root().open("other"), 4)
+  expect hash_if_same(shop.root().open("cape"), shop.root().open("other"), 4) is none
 }
 
 test "a symbolic link or a named pipe is made anew" with Process = unix.FakeProcess.new() {
@@ -83,7 +86,7 @@ test "a symbolic link or a named pipe is made anew" with Process = unix.FakeProc
 
   file_details.chown("shop/old", 12, 34)
   before = shop.metadata("old")
-  make_copy(root, "old", "new", before)
+  _ = make_copy(root, "old", "new", before)
 
   made = shop.metadata("new")
   expect Metadata { ..made, inode: before.inode, changed: before.changed } == before

@@ -3,6 +3,7 @@ import file_details
 import io
 import unix { Metadata }
 import ./boundaries { Boundaries }
+import ./contents { Digest }
 import ./names
 import ./slots { Slot }
 import ./switching { Move, Stamp }
@@ -68,15 +69,13 @@ pub fn has_label(path: Str) -> Bool {
 pub const x = Slot { name: "b/x", tag: 1 }
 pub const y = Slot { name: "b/y", tag: 2 }
 
+fn stamp_of(path: Str) -> Stamp { Stamp.of(metadata(path), Digest.of(root().open(path))) }
+
 // A move of show b's two names, whose copy is ready.
 pub fn staged() -> Move {
   add_file("a/x b/x b/y", "wool")
   add_file("{x.spare()} {y.spare()}", "wool")
-  Move {
-    original: Stamp.of(metadata("a/x")),
-    duplicate: Stamp.of(metadata(x.spare())),
-    slots: [x, y],
-  }
+  Move { original: stamp_of("a/x"), duplicate: stamp_of(x.spare()), slots: [x, y] }
 }
 
 pub fn chmod(path: Str, mode: Int) {

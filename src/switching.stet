@@ -1,7 +1,9 @@
 // Switches one show's names from a file to its copy, all or none, while people may be using them.
 import io
 import system { FileTime }
+import tasks
 import unix { Metadata }
+import ./contents { Digest }
 import ./problems { Trouble }
 import ./slots { Slot, leads_to, look }
 
@@ -9,11 +11,16 @@ import ./slots { Slot, leads_to, look }
 // move, and the device number, which can be different after a restart.
 pub data Version { inode: Int, size: Int, modified: FileTime, mode: Int, user: Int, group: Int }
 
-pub data Stamp { version: Version, links: Int }
+// Only a regular file has a digest.
+pub data Stamp { version: Version, links: Int, digest: Digest? = none }
 
-pub fn Stamp.of(file: Metadata) -> Stamp {
+pub fn Stamp.of(file: Metadata, digest: Digest?) -> Stamp {
   Metadata { inode, size, modified, mode, user, group, links, .. } = file
-  Stamp { version: Version { inode, size, modified, mode, user, group }, links }
+  Stamp { version: Version { inode, size, modified, mode, user, group }, links, digest }
+}
+
+fn Stamp.fits(self, file: Metadata) -> Bool {
+  Stamp.of(file, none).version == @version and file.links <= @links
 }
 
 // The stamps are from when the two files were known to be alike.
@@ -103,12 +110,26 @@ fn is_intact(root: io.Folder, among: [Slot], stamp: Stamp) -> Bool {
 
       // The writer is asked for first, since one that has gone by then has left its mark.
       if root.is_open_for_writing(path) == true { return false }
-      now = Stamp.of(look(root, path) else return false)
-      return now.version == stamp.version and now.links <= stamp.links
+      if not stamp.fits(file) or not has_digest(root, path, stamp) { return false }
+
+      // The metadata has the last word, since reading a large file gives time for another change.
+      return look(root, path) is some(now) and stamp.fits(now)
     }
   }
 
   false
+}
+
+fn has_digest(root: io.Folder, path: Str, stamp: Stamp) -> Bool {
+  digest = stamp.digest else return true
+
+  // Ctrl-C waits for this, since the move can't be settled without it.
+  found = tasks.uncanceled(forever, () => Digest.of(root.open(path))) catch cause {
+    if cause is io.Error(failure) and Trouble.of(failure) is :failed(_) { fail failure }
+    return false
+  }
+
+  found == digest
 }
 
 fn has_turned(root: io.Folder, slot: Slot, from: Stamp, to: Stamp) -> Bool {
