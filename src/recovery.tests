@@ -1,0 +1,50 @@
+// A run is killed, and people go on working in the shop before the next one.
+import file_details
+import sim
+import server/scenarios { main_host, run_command, start_command }
+import ./scene { files, metadata_of, most_operations, with_shop }
+import ./shop
+
+// Kills a run just before each of its file operations in turn. Returns false if it ended first.
+fn kill_a_run() -> Bool {
+  killed = start_command("apply shop")
+  operation = each(1..=most_operations)
+  (_, kill) = sim.pause_at_file_operation(
+    operation,
+    1m,
+    () => killed.wait_for_exit(2m),
+    _ => scenarios.kill(),
+  )
+  expect kill is none or operation < most_operations
+  kill is not none
+}
+
+fn are_linked(a: Str, b: Str) -> Bool { metadata_of(a).inode == metadata_of(b).inode }
+
+test "a folder is found again if a new one has taken its place" with scenarios {
+  with_shop([], () => {
+    main_host().run_function(() => shop.add_file("a/x b/x b/z/x", "wool"))
+    if not kill_a_run() { return }
+    main_host().run_function(() => {
+      shop.root().rename("b/z", "b/w")
+      shop.add_file("b/z/x", "silk")
+    })
+
+    expect run_command("apply shop").exit_code == 0 and are_linked("b/x", "b/w/x")
+    expect files() == ["a/x=wool", "b/w/x b/x=wool", "b/z/x=silk"]
+  })
+}
+
+test "a half-made link is cleared up, even if its folder has moved" with scenarios {
+  with_shop(["a/x", "b/z/x"], () => {
+    main_host().run_function(() => {
+      file_details.make_symlink_below(shop.root(), "a/link", "x")
+      file_details.make_hard_link_in(shop.root(), "a/link", "b/z/link")
+    })
+
+    if not kill_a_run() { return }
+    main_host().run_function(() => shop.root().rename("b/z", "b/w"))
+    expect run_command("apply shop").exit_code == 0
+    expect main_host().run_function(() => shop.root().list_names("b/w")) == ["link", "x"]
+  })
+}
