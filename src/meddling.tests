@@ -25,6 +25,7 @@ table Meddling      | expected: Str {
   add_name          | "w x z/x=wool"
   rename_file       | "w x=wool"
   rename_folder     | "w/x x=wool"
+  replace_folder    | "w/x x=wool, z/x=silk"
 }
 
 // What a name leads to.
@@ -64,6 +65,11 @@ fn meddle(who: Meddler, how: Meddling, original: Int) -> Aftermath {
     }
     :rename_file => shop.root().rename(second, "{who.show}/w")
     :rename_folder => shop.root().rename("{who.show}/z", "{who.show}/w")
+    :replace_folder => {
+      shop.root().rename("{who.show}/z", "{who.show}/w")
+      shop.root().make_folders("{who.show}/z")
+      shop.root().save(second, "silk")
+    }
   })
 
   others = Meddler.all.filter(other => other != who).map(other => "{other.show}/x")

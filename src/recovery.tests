@@ -48,3 +48,33 @@ test "a half-made link is cleared up, even if its folder has moved" with scenari
     expect main_host().run_function(() => shop.root().list_names("b/w")) == ["link", "x"]
   })
 }
+
+test "no kind of temporary file is left in a folder that has moved" with scenarios {
+  with_shop(["a/notes", "b/z/notes"], () => {
+    is_link = each(false, true)
+    can_swap = each(true, false)
+    is_replaced = each(false, true)
+    main_host().edit_disk(disk => { disk.supports_swaps = can_swap })
+    main_host().run_function(() => {
+      root = shop.root()
+      if is_link {
+        file_details.make_symlink_below(root, "a/x", "notes")
+      } else {
+        root.save("a/x", "wool")
+      }
+
+      for path in ["b/x", "b/z/x"] { file_details.make_hard_link_in(root, "a/x", path) }
+    })
+
+    if not kill_a_run() { return }
+    main_host().run_function(() => {
+      shop.root().rename("b/z", "b/w")
+      if is_replaced { shop.add_file("b/z/x", "silk") }
+    })
+
+    expect run_command("apply shop").exit_code == 0
+    expect are_linked("b/x", "b/w/x") and metadata_of("a/x").links == 1
+    entries = main_host().run_function(() => shop.root().walk(enter: _ => true))
+    expect entries.map(entry => entry.name).filter(name => name.contains(".unpick-")).is_empty()
+  })
+}
