@@ -54,7 +54,7 @@ pub fn separate(root: io.Folder, splits: [Split], edit progress: Progress) {
   claim before copying.make_copy(_, _, _, _) { journal.save returned _ }
 
   jobs = splits.flat_map(split => split.copies.map((_, moved) => {
-    Job { file: split.file.metadata, slots: moved.map(name => Slot.new(name.path)) }
+    Job { file: split.file.metadata, slots: moved.map(name => Slot.new(root, name.path)) }
   }))
 
   journal.save(root, Journal { drafts: jobs.flat_map(job => job.slots) })

@@ -7,14 +7,19 @@ import system
 import unix { Metadata }
 import ./names
 
-const aside_suffix = ".old"
-
 type Tag = Int where it >= 0
 
-// The tag is random, so that the spare can't be the name of anyone's file.
-pub data Slot { name: Text, tag: Tag }
+// The tag is random, so that the spare can't be the name of anyone's file. Any other temporary file
+// has the spare's name with an extension.
+pub data Slot { name: Text, tag: Tag, folder_inode: Int? = none }
 
-pub fn Slot.new(name: Str) -> Slot { Slot { name, tag: Random.below(Int.max_value()) } }
+pub fn Slot.new(root: io.Folder, name: Str) -> Slot {
+  Slot {
+    name,
+    tag: Random.below(Int.max_value()),
+    folder_inode: look(root, names.folder_of(name))?.inode,
+  }
+}
 
 pub fn Slot.spare(self) -> Text { names.beside(@name, ".unpick-{@tag.hex(16)}") }
 
@@ -27,12 +32,16 @@ pub fn leads_to(root: io.Folder, path: Str, inode: Int) -> Bool { look(root, pat
 
 // After a failure, call `mend` before you look at the slot again.
 pub fn Slot.exchange(self, root: io.Folder) {
-  if root.swap(@spare(), @name, durable: false) { return }
+  // The folder is opened just once, in case another takes its place meanwhile.
+  root.with_parent(@name, (folder, name) => {
+    here = Slot { ..self, name }
+    if folder.swap(here.spare(), name, durable: false) { return }
 
-  // Some disks, such as NFS, can't do it in one step. The name is still there throughout.
-  file_details.make_hard_link_in(root, @name, @aside())
-  root.rename(@spare(), @name)
-  root.rename(@aside(), @spare())
+    // Some disks, such as NFS, can't do it in one step. The name is still there throughout.
+    file_details.make_hard_link_in(folder, name, here.aside())
+    folder.rename(here.spare(), name)
+    folder.rename(here.aside(), here.spare())
+  })
 }
 
 // Finishes or undoes an exchange that stopped between its steps.
@@ -41,23 +50,30 @@ pub fn Slot.mend(self, root: io.Folder) {
   if look(root, @spare()) is none { root.rename(@aside(), @spare()) } else { root.remove(@aside()) }
 }
 
-fn Slot.aside(self) -> Text { @spare() + aside_suffix }
+fn Slot.aside(self) -> Text { "{@spare()}.old" }
+
+// A spare that's missing may just have been removed, or not made yet.
+fn Slot.may_have_moved(self, root: io.Folder) -> Bool {
+  if look(root, @spare()) is not none { return false }
+  look(root, @name) is none
+    or (@folder_inode is some(inode) and not leads_to(root, names.folder_of(@name), inode))
+}
 
 // Returns the slots as they're named now. If someone has moved a slot's folder, it's found again by
-// its spare.
+// a temporary file.
 pub fn follow_moves(root: io.Folder, take slots: List<Slot>) -> List<Slot> {
   var lost = Map<Text, Int>()
   for index, slot in slots {
-    if look(root, slot.spare()) is none and look(root, slot.name) is none {
-      lost[names.last_of(slot.spare())] = index
-    }
+    if slot.may_have_moved(root) { lost[names.last_of(slot.spare())] = index }
   }
 
   if lost.is_empty() { return slots }
   file_trees.walk_in(root, entry => {
     path = system.decode_file_name(entry.relative_path)
-    if lost.swap_remove(names.last_of(path).trim_suffix(aside_suffix)) is some(index) {
+    name = names.last_of(path)
+    if (lost.swap_remove(name) else lost.swap_remove(name.cut_last('.').0)) is some(index) {
       slots[index].name = names.beside(path, names.last_of(slots[index].name))
+      slots[index].folder_inode = look(root, names.folder_of(path))?.inode
     }
 
     if lost.is_empty() { :stop } else { :enter }

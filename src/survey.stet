@@ -34,11 +34,11 @@ pub fn linked_files(root: io.Folder, boundaries: Boundaries) -> List<LinkedFile>
     every file in result { has_right_areas(file, boundaries) }
   }
 
-  var files = walk(root, boundaries)
+  var files = walk_whole(root, boundaries)
 
   // A folder that's renamed during a walk can be missed, so look twice for names that aren't found.
   if files.any((_, file) => file.has_outside_names()) {
-    for key, again in walk(root, boundaries) {
+    for key, again in walk_whole(root, boundaries) {
       invariant every _, file in files { has_right_areas(file, boundaries) }
 
       edit file = files.get_or_insert(key, LinkedFile { metadata: again.metadata })
@@ -47,6 +47,15 @@ pub fn linked_files(root: io.Folder, boundaries: Boundaries) -> List<LinkedFile>
   }
 
   files.values()
+}
+
+// A walk fails if a folder is replaced just as it's opened, which is worth one more try.
+fn walk_whole(root: io.Folder, boundaries: Boundaries) -> Map<FileKey, LinkedFile> {
+  claim if succeeds {
+    every _, file in result { has_right_areas(file, boundaries) }
+  }
+
+  walk(root, boundaries) catch io.Error { reason: :busy, .. } { walk(root, boundaries) }
 }
 
 fn walk(root: io.Folder, boundaries: Boundaries) -> Map<FileKey, LinkedFile> {
