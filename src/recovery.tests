@@ -78,3 +78,16 @@ test "no kind of temporary file is left in a folder that has moved" with scenari
     expect entries.map(entry => entry.name).filter(name => name.contains(".unpick-")).is_empty()
   })
 }
+
+test "a name that's moved away from its spare isn't unlinked in silence" with scenarios {
+  with_shop(["a/x b/x b/z/x"], () => {
+    if not kill_a_run() { return }
+    main_host().run_function(() => {
+      shop.root().rename("b/z/x", "b/w")
+      shop.root().remove_tree("b/z")
+    })
+
+    ended = run_command("apply shop")
+    expect are_linked("b/x", "b/w") or (ended.exit_code == 1 and ended.stderr.contains("b/w"))
+  })
+}
