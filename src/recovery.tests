@@ -1,9 +1,13 @@
 // A run is killed, and people go on working in the shop before the next one.
 import file_details
+import io
 import sim
 import server/scenarios { main_host, run_command, start_command }
+import ./journal { Journal }
 import ./scene { files, metadata_of, most_operations, with_shop }
 import ./shop
+import ./slots { Slot }
+import ./switching { Move }
 
 // Kills a run just before each of its file operations in turn. Returns false if it ended first.
 fn kill_a_run() -> Bool {
@@ -89,5 +93,68 @@ test "a name that's moved away from its spare isn't unlinked in silence" with sc
 
     ended = run_command("apply shop")
     expect are_linked("b/x", "b/w") or (ended.exit_code == 1 and ended.stderr.contains("b/w"))
+  })
+}
+
+// None of these unlinks two of show b's names, or brings it another file.
+type Chore = rename(Place) | link(Place) | remove(Place) | clear_out(Place) | keeper_saves
+
+type Place = p | q | r
+
+fn do_chore(chore: Chore, new_name: Str) {
+  root = shop.root()
+  {
+    match chore {
+      :rename(place) => root.rename("b/{place.name}/x", new_name)
+      :link(place) => file_details.make_hard_link_in(root, "b/{place.name}/x", new_name)
+      :remove(place) => root.remove("b/{place.name}/x")
+      :clear_out(place) => {
+        root.rename("b/{place.name}/x", new_name)
+        root.remove_tree("b/{place.name}")
+      }
+      :keeper_saves => root.save("a/x", "silk")
+    }
+  } catch io.Error { reason: :missing, .. } {}  // An earlier chore took that name away.
+}
+
+test "whatever is done after a kill, a show's names stay linked or are all reported" (
+  chores: [Chore?; 3],
+) with scenarios {
+  with_shop(["a/x b/p/x b/q/x b/r/x"], () => {
+    leave_half_switched(each(0..=3))
+    for at, drawn in chores {
+      if drawn is some(chore) { main_host().run_function(() => do_chore(chore, "b/new{at}")) }
+    }
+
+    before = names_in_b().filter(name => not name.contains(".unpick-"))
+    ended = run_command("apply shop")
+    expect names_in_b() == before
+    expect ended.exit_code == if ended.stderr.is_empty() { 0 } else { 1 }
+    expect before.all(name => are_linked(name, before[0]))
+      or before.all(name => ended.stderr.contains(name))
+  })
+}
+
+fn names_in_b() -> List<Text> {
+  entries = main_host().run_function(() => shop.root().walk(enter: path => path != "a"))
+  entries
+    .filter(entry => entry.stat.kind is :file and entry.name.starts_with("b/"))
+    .map(entry => entry.name)
+}
+
+// Leaves the shop as a kill would, once `count` of show b's names had been switched.
+fn leave_half_switched(count: Int) {
+  main_host().run_function(() => {
+    root = shop.root()
+    slots = Place.all.map(place => Slot.new(root, "b/{place.name}/x"))
+    shop.add_file(slots.map(slot => slot.spare()).join(" "), root.read("a/x"))
+    move = Move {
+      original: shop.stamp_of("a/x"),
+      duplicate: shop.stamp_of(slots[0].spare()),
+      slots,
+    }
+
+    journal.save(root, Journal { moves: [move] })
+    for slot in slots[..count] { slot.exchange(root) }
   })
 }

@@ -69,7 +69,7 @@ pub fn has_label(path: Str) -> Bool {
 pub const x = Slot { name: "b/x", tag: 1 }
 pub const y = Slot { name: "b/y", tag: 2 }
 
-fn stamp_of(path: Str) -> Stamp { Stamp.of(metadata(path), Digest.of(root().open(path))) }
+pub fn stamp_of(path: Str) -> Stamp { Stamp.of(metadata(path), Digest.of(root().open(path))) }
 
 // A move of show b's two names, whose copy is ready.
 pub fn staged() -> Move {
