@@ -69,7 +69,7 @@ fn attempt_once(root: io.Folder, splits: [Split], edit progress: Progress) {
     size = batch.next_size(rest)
     batch.separate(root, rest[..size], edit progress) catch failure {
       // If this fails too, the journal stays for the next run.
-      tasks.uncanceled(forever, () => journal.recover(root, edit progress.warnings)) catch e {
+      tasks.uncanceled(forever, () => journal.abandon(root, edit progress.warnings)) catch e {
         Log.line("unpick: couldn't clear up: {e}")
       }
 

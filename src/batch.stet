@@ -44,7 +44,7 @@ pub fn next_size(splits: [Split]) -> Int {
   splits.size
 }
 
-// A trouble with one file goes in `progress`. After a failure, the journal has to be recovered.
+// A trouble with one file goes in `progress`. After a failure, call `journal.abandon`.
 pub fn separate(root: io.Folder, splits: [Split], edit progress: Progress) {
   // No name is switched until the copies have been synced, and the journal of them saved.
   claim before Slot.exchange(_, _) {

@@ -2,8 +2,10 @@
 import bytes { Bytes }
 import file_trees
 import io
+import ./boundaries { Boundaries }
 import ./copying
 import ./names
+import ./parting
 import ./problems { Problem, Trouble }
 import ./slots { Slot }
 import ./switching { Move }
@@ -30,12 +32,27 @@ pub fn save(root: io.Folder, journal: Journal) {
   root.save(file_name, bytes.encode(journal), mode: 0o600)
 }
 
-// Finishes or undoes each move that was left half done, and clears up.
-pub fn recover(root: io.Folder, edit warnings: List<Problem>) {
+// Settles an earlier run, reports any names that have come apart since then, and clears up.
+pub fn recover(root: io.Folder, boundaries: Boundaries, edit warnings: List<Problem>) {
+  journal = settle(root, edit warnings) else return
+  for paths in parting.parted_names(root, boundaries, journal.moves) {
+    problems.warn(edit warnings, Problem { paths, trouble: :diverged })
+  }
+
+  close(root, journal, edit warnings)
+}
+
+// Settles a batch of this run that has just failed, and clears up.
+pub fn abandon(root: io.Folder, edit warnings: List<Problem>) {
+  if settle(root, edit warnings) is some(journal) { close(root, journal, edit warnings) }
+}
+
+// Finishes or undoes each move that was left half done. Returns none if there's no journal.
+fn settle(root: io.Folder, edit warnings: List<Problem>) -> Journal? {
   remove_unfinished_saves(root)
   saved = root.read(file_name) catch io.Error { reason: :missing, .. } {
     root.sync()  // The run that removed it may have been killed before that was durable.
-    return
+    return none
   }
 
   recorded = bytes.try_decode<Journal>(saved) else fail Damaged { path: root.name_of(file_name) }
@@ -52,7 +69,7 @@ pub fn recover(root: io.Folder, edit warnings: List<Problem>) {
     }
   }
 
-  close(root, journal, edit warnings)
+  journal
 }
 
 // A crash during `save` leaves its temporary file. The next save would remove that, but there's no

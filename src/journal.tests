@@ -11,7 +11,7 @@ fn interrupt_after(switched: [Slot]) {
 
 fn recovered() -> List<Problem> {
   var found = List<Problem>()
-  recover(shop.root(), edit found)
+  recover(shop.root(), shop.top_level_shows(), edit found)
   found
 }
 

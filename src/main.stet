@@ -102,7 +102,7 @@ fn apply(options: Options, path: Path, retries: Size) -> u8 {
 
   var progress = Progress {}
   boundaries = options.boundaries(path)
-  journal.recover(root, edit progress.warnings)
+  journal.recover(root, boundaries, edit progress.warnings)
 
   // The report comes first, because afterward nothing can tell who was sharing with whom.
   plan = Plan.of(survey.linked_files(root, boundaries))

@@ -30,7 +30,7 @@ fn Trouble.message(self) -> Text {
     :not_faithful => "a copy couldn't be given the same owner, mode and attributes"
     :special_file => "this kind of file can't be copied"
     :newly_linked => "it was linked across a boundary during this run"
-    :diverged => "it was edited while its names were being switched, so compare them by hand"
+    :diverged => "it was changed while its names were being switched, so compare them by hand"
     :may_lack_edit =>
       "the file that it was copied from has changed, so check if that was meant for it"
     :stranded => "this temporary file was kept, since it may hold an edit that no other file has"
