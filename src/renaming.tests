@@ -26,3 +26,19 @@ test "a link to the outside is cut, even if its folder is renamed during the sur
     expect linked_names() == ["b/w/x", "x"]
   })
 }
+
+test "no rename within a show changes how a file divides" with scenarios {
+  ours = each("b/m/x", "b/m/x b/n/x")
+  theirs = each("x", "a/x", "c/x")
+  with_shop(["{ours} {theirs}"], () => {
+    // The walk comes to these before b/m, and after it.
+    main_host().run_function(
+      () => for folder in ["b/early", "b/way-on"] { shop.root().make_folders(folder) }
+    )
+    if not apply_with_rename(each("b/m", "b/m/x"), each("b/early/y", "b/way-on/y")) { return }
+
+    found = linked_names()
+    expect found.size == 2 and found.has(theirs)
+    expect found.sum(file => file.words().count()) == ours.words().count() + 1
+  })
+}
