@@ -21,6 +21,10 @@ pub fn key_of(metadata: Metadata) -> FileKey {
 
 pub fn LinkedFile.has_outside_names(self) -> Bool { @metadata.links > @names.size }
 
+fn LinkedFile.has_same_names(self, other: LinkedFile) -> Bool {
+  @names == other.names and @metadata.links == other.metadata.links
+}
+
 // Each name is put down to the area that its folder is in.
 pub spec fn has_right_areas(file: LinkedFile, boundaries: Boundaries) -> Bool {
   every name in file.names { boundaries.area_of(names.folder_of(name.path)) == name.area }
@@ -34,18 +38,16 @@ pub fn linked_files(root: io.Folder, boundaries: Boundaries) -> List<LinkedFile>
     every file in result { has_right_areas(file, boundaries) }
   }
 
+  // A rename during a walk can hide a name from it, or show it one twice. Only another walk tells.
+  first = walk_whole(root, boundaries)
+  var agreed = walk_whole(root, boundaries)
+  most_found = max(first.size, agreed.size)
+  agreed.retain((key, file) => first.get(key) is some(earlier) and file.has_same_names(earlier))
+  if agreed.size == most_found { return agreed.values() }
+
+  // That rename is over now, so a third walk decides for the rest.
   var files = walk_whole(root, boundaries)
-
-  // A folder that's renamed during a walk can be missed, so look twice for names that aren't found.
-  if files.any((_, file) => file.has_outside_names()) {
-    for key, again in walk_whole(root, boundaries) {
-      invariant every _, file in files { has_right_areas(file, boundaries) }
-
-      edit file = files.get_or_insert(key, LinkedFile { metadata: again.metadata })
-      if again.names.size > file.names.size { file = again }
-    }
-  }
-
+  for key, file in agreed { files[key] = file }
   files.values()
 }
 
