@@ -103,12 +103,11 @@ fn expect_others_apart(who: Meddler, how: Meddling, aftermath: Aftermath, warnin
   }
 }
 
-test "a change is kept, whenever it comes and through whichever show" with scenarios {
-  set_time_limit(300s)
-  who = each(Meddler.all)
+fn check_at_each_operation(who: Meddler, how: Meddling, can_swap: Bool) {
   with_wool(who, original => {
-    how = each(Meddling.all)
-    operation = each(1..=most_operations)
+    main_host().edit_disk(disk => { disk.supports_swaps = can_swap })
+    limit = if can_swap { most_operations } else { most_operations + 50 }
+    operation = each(1..=limit)
     (ended, meddled) = sim.pause_at_file_operation(
       operation,
       1m,
@@ -117,10 +116,25 @@ test "a change is kept, whenever it comes and through whichever show" with scena
     )
     aftermath = meddled else return
 
-    expect operation < most_operations and ended.exit_code == 0
+    expect operation < limit and ended.exit_code == 0
     expect_change_kept(who, how)
     expect_others_apart(who, how, aftermath)
   })
+}
+
+test "a change is kept, whenever it comes and through whichever show" with scenarios {
+  set_time_limit(300s)
+  check_at_each_operation(each(Meddler.all), each(Meddling.all), can_swap: true)
+}
+
+test "most changes are kept on a disk that can't exchange two names" with scenarios {
+  set_time_limit(300s)
+
+  // There a switch can undo these. That's an open question in NOTES.md.
+  safe = Meddling.all.filter(
+    how => how is not :replace_first | :replace_second | :remove_name | :rename_file
+  )
+  check_at_each_operation(:first_copy, each(safe), can_swap: false)
 }
 
 // A power cut has a seed, which chooses what's lost.
