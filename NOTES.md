@@ -1,6 +1,11 @@
 # Notes
 
 ## Open questions
+- **On NFS, which gives way: rule 3 or rule 4?** A disk that can't exchange two names can't keep both.
+  Here rule 4 does, against the spec's last sentence: a save by rename at the instant of a switch is
+  overwritten, and a removed name comes back, with no report. Moving the name aside first would lose
+  nothing, but it would be missing for an instant, or after a crash until the next run. A third
+  choice is to refuse such disks unless you say that nobody is working.
 - **What does "declared common" cover?** Here a file is common if any one of its names is in a
   common folder, and then all of its names stay linked, even those in shows. The other reading,
   that only the names inside common folders stay linked, would cut a show's link to the stock.

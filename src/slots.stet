@@ -38,6 +38,7 @@ pub fn Slot.exchange(self, root: io.Folder) {
     if folder.swap(here.spare(), name, durable: false) { return }
 
     // Some disks, such as NFS, can't do it in one step. The name is still there throughout.
+    if look(folder, here.spare()) is none { fail folder.error(here.spare(), :missing) }
     file_details.make_hard_link_in(folder, name, here.aside())
     folder.rename(here.spare(), name)
     folder.rename(here.aside(), here.spare())
