@@ -98,6 +98,22 @@ test "nothing changes if the copies wouldn't fit" with scenarios {
   })
 }
 
+test "a file that has outgrown the free space isn't tried again" with scenarios {
+  with_shop(["a/x b/x"], () => {
+    (ended, _) = sim.pause_at_file_operation(
+      100,
+      1m,
+      () => run_command("apply shop"),
+      _ => {
+        main_host().run_function(() => shop.overwrite("b/x", "silk".repeat(5000)))
+        main_host().edit_disk(disk => { disk.free_bytes = 10_000 })
+      },
+    )
+    expect ended.exit_code == 1 and linked_names() == ["a/x b/x"]
+    expect ended.stdout.ends_with("  b/x: the copies that are left to make no longer fit\n")
+  })
+}
+
 test "a file that stays open for writing is reported" with scenarios {
   with_shop(["a/x b/x", "a/y b/y"], () => {
     _writer = main_host().run_function(() => shop.root().open_to_write("b/x"))
