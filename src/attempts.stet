@@ -7,6 +7,7 @@ import ./boundaries { Boundaries }
 import ./journal
 import ./plan { Plan, Split, nothing_crosses }
 import ./problems { Problem }
+import ./space
 import ./survey
 
 const pause_before_retry = 1s
@@ -25,6 +26,11 @@ pub fn separate_all(
     last survey.linked_files(_, asked) returned files
       and identical(asked, boundaries)
       and nothing_crosses(files)
+  }
+
+  // No attempt is begun unless its copies fit in the room that was last read as free.
+  claim before attempt_once(_, begun, _) {
+    last space.needs(_, _) returned found and space.has_room(found, begun)
   }
 
   for attempt in 0..=retries {

@@ -10,7 +10,7 @@ import ./nesting
 import ./options { Options }
 import ./plan { Plan, nothing_crosses }
 import ./report
-import ./space { Need }
+import ./space
 import ./survey
 
 const needs_attention: u8 = 1
@@ -67,12 +67,6 @@ fn print_plan(options: Options, path: Path) -> u8 {
   0
 }
 
-// A disk that gives its total as 0 has no limit.
-spec fn has_room(need: Need, plan: Plan) -> Bool {
-  (need.disk.total <= 0 or space.bytes_on(need.device, plan.splits) <= need.disk.available)
-    and (need.disk.files <= 0 or space.copies_on(need.device, plan.splits) <= need.disk.files_free)
-}
-
 // Whether the last survey, with the boundaries from the command line, found nothing to split.
 spec fn is_last_survey_clear() -> Bool {
   last survey.linked_files(_, asked) returned files
@@ -83,13 +77,7 @@ spec fn is_last_survey_clear() -> Bool {
 fn apply(options: Options, path: Path, retries: Size) -> u8 {
   // No copy is begun unless each disk that the plan uses has the bytes and the inodes for it.
   claim before attempts.separate_all(_, _, begun, _, _) {
-    any space.needs(_, _) returned found {
-      every split in begun.splits {
-        any need in found {
-          need.device == split.file.metadata.device and has_room(need, begun)
-        }
-      }
-    }
+    any space.needs(_, _) returned found { space.has_room(found, begun.splits) }
   }
 
   // It only says that it's done, or exits with 0, if its last survey found nothing to split.

@@ -29,6 +29,18 @@ pub spec fn bytes_on(device: Int, splits: [Split]) -> Int {
   })
 }
 
+// Each disk that the splits use has the bytes and the inodes for them. One that gives its total as
+// 0 has no limit.
+pub spec fn has_room(disks: [Need], splits: [Split]) -> Bool {
+  every split in splits {
+    any need in disks {
+      need.device == split.file.metadata.device
+        and (need.disk.total <= 0 or bytes_on(need.device, splits) <= need.disk.available)
+        and (need.disk.files <= 0 or copies_on(need.device, splits) <= need.disk.files_free)
+    }
+  }
+}
+
 pub fn needs(root: Path, splits: [Split]) -> List<Need> {
   claim if succeeds {
     every split in splits {
