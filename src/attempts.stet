@@ -16,6 +16,7 @@ const pause_before_retry = 1s
 // we believe we did.
 pub fn separate_all(
   root: io.Folder,
+  root_path: Path,
   boundaries: Boundaries,
   take plan: Plan,
   retries: Size,
@@ -37,6 +38,15 @@ pub fn separate_all(
     due = plan.splits.filter(split => is_worth_trying(problems_of(split, progress)))
     if due.is_empty() { break }
 
+    // Files may have grown, or been linked again, since the first plan.
+    if not space.needs(root_path, due).all(need => need.fits()) {
+      for split in due {
+        progress.left[survey.key_of(split.file.metadata)] = no_room_for(split)
+      }
+
+      break
+    }
+
     attempt_once(root, due, edit progress)
     if attempt < retries and progress.left.any((_, found) => is_worth_trying(found)) {
       _ = tasks.sleep(pause_before_retry)
@@ -56,6 +66,10 @@ fn problems_of(split: Split, progress: Progress) -> List<Problem> {
   }
 
   [Problem { paths: split.file.names.map(name => name.path), trouble: :newly_linked }]
+}
+
+fn no_room_for(split: Split) -> List<Problem> {
+  split.copies.map((_, moved) => Problem { paths: moved.map(name => name.path), trouble: :no_room })
 }
 
 fn is_worth_trying(found: [Problem]) -> Bool {

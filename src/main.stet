@@ -76,7 +76,7 @@ spec fn is_last_survey_clear() -> Bool {
 
 fn apply(options: Options, path: Path, retries: Size) -> u8 {
   // No copy is begun unless each disk that the plan uses has the bytes and the inodes for it.
-  claim before attempts.separate_all(_, _, begun, _, _) {
+  claim before attempts.separate_all(_, _, _, begun, _, _) {
     any space.needs(_, _) returned found { space.has_room(found, begun.splits) }
   }
 
@@ -105,7 +105,7 @@ fn apply(options: Options, path: Path, retries: Size) -> u8 {
   }
 
   {
-    left = attempts.separate_all(root, boundaries, plan, retries, edit progress)
+    left = attempts.separate_all(root, path, boundaries, plan, retries, edit progress)
     io.write_stdout(report.of_outcome(progress, left))
     if not left.is_empty() { return needs_attention }
 

@@ -10,6 +10,7 @@ pub type Trouble =
   | not_faithful
   | special_file
   | newly_linked
+  | no_room
   | diverged
   | may_lack_edit
   | stranded
@@ -30,6 +31,7 @@ fn Trouble.message(self) -> Text {
     :not_faithful => "a copy couldn't be given the same owner, mode and attributes"
     :special_file => "this kind of file can't be copied"
     :newly_linked => "it was linked across a boundary during this run"
+    :no_room => "the copies that are left to make no longer fit"
     :diverged => "it was changed while its names were being switched, so compare them by hand"
     :may_lack_edit =>
       "the file that it was copied from has changed, so check if that was meant for it"
