@@ -67,6 +67,15 @@ def access_list(user):
     return struct.pack("<I", 2) + b"".join(struct.pack("<HHi", *entry) for entry in entries)
 
 
+def offer_access(folder):
+    """Has each new file in the folder inherit an ACL, if the disk has those."""
+    try:
+        os.setxattr(folder, "system.posix_acl_default", access_list(42))
+    except OSError as failure:
+        if failure.errno != errno.ENOTSUP:
+            raise
+
+
 def test_modes_owners_and_attributes():
     for name, mode in [("plain", 0o666), ("locked", 0o400), ("tool", 0o6755), ("listed", 0o640)]:
         Path("hamlet", name).write_text(name)
@@ -82,6 +91,14 @@ def test_modes_owners_and_attributes():
         if failure.errno != errno.ENOTSUP:
             raise
     check_separation()
+
+
+def test_pipe_inherits_no_access():
+    os.mkfifo("hamlet/pipe", 0o640)
+    clone("lear")
+    offer_access("lear")
+    apply()
+    assert os.listxattr("lear/pipe") == os.listxattr("hamlet/pipe")
 
 
 def test_odd_names_and_kinds():
