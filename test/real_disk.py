@@ -41,7 +41,8 @@ def describe(path):
         facts.append(os.readlink(path))
     if stat.S_ISREG(found.st_mode):
         facts.append(Path(path).read_bytes())
-        facts.append({name: os.getxattr(path, name) for name in os.listxattr(path)})
+    attributes = os.listxattr(path, follow_symlinks=False)
+    facts.append({name: os.getxattr(path, name, follow_symlinks=False) for name in attributes})
     return facts
 
 
@@ -54,6 +55,7 @@ def seen_within(shows):
 def check_separation(run=apply):
     shows = ["hamlet", "lear", "tosca"]
     clone(*shows[1:])
+    offer_access("tosca")  # No copy may inherit this.
     before = seen_within(shows)
     run()
     assert seen_within(shows) == before
