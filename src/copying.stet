@@ -11,6 +11,10 @@ const chunk_bytes = 1 << 20
 const hole_bytes = 4096
 const name_in_workroom = "copy"
 const acl_attribute = "system.posix_acl_access"
+const default_acl_attribute = "system.posix_acl_default"
+
+// An access control list that has only its version. Setting it removes the one that was there.
+const empty_acl: List<u8> = [2, 0, 0, 0]
 
 // The access control list that's the same as mode 600: its version, and then the entries of the
 // owner, the group and everyone else. Linux stores such a list by removing the one that was there.
@@ -81,6 +85,7 @@ fn copy_link_or_pipe(folder: io.Folder, name: Str, new_name: Str, surveyed: Meta
       fail folder.error(name, reason)
     }
   } else {
+    remove_default_acl(workroom)
     if FileControl.make_pipe_in(workroom.handle, name_in_workroom, 0o600) is :failed(reason) {
       fail folder.error(name, reason)
     }
@@ -91,6 +96,16 @@ fn copy_link_or_pipe(folder: io.Folder, name: Str, new_name: Str, surveyed: Meta
   file_details.set_metadata(workroom, name_in_workroom, mode, surveyed.modified, surveyed.accessed)
   workroom.rename(name_in_workroom, new_name, durable: false, into: folder)
   folder.remove(workroom_of(new_name), durable: false)
+}
+
+// A new pipe would inherit it, and a pipe's own list can't be changed without opening the pipe.
+fn remove_default_acl(workroom: io.Folder) {
+  found = file_details.attributes(workroom) catch io.Error { reason: :unsupported, .. } { return }
+  if not found.any(name => name == default_acl_attribute.bytes) { return }
+  if FileControl.set_attribute(workroom.handle, default_acl_attribute, empty_acl)
+      is :failed(reason) {
+    fail workroom.error("", reason)
+  }
 }
 
 fn copy_file(folder: io.Folder, name: Str, new_name: Str, surveyed: Metadata) -> Digests {
