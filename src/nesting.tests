@@ -41,6 +41,8 @@ test "a run is refused while a killed one above or below it is unfinished" with 
     } else {
       expect ended.exit_code == 2 and files() == before
       expect ended.stderr.contains("{first} is unfinished")
+      expect ended.stderr.contains("with the same options")
+        and ended.stderr.contains(".unpick-journal")
       expect run_command("plan {second}").stderr.contains("is unfinished")
     }
 
