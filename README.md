@@ -40,7 +40,8 @@ Each DIR is relative to the root, which is `shop` above, and those options can b
 
 `apply` exits with 0 when everything is separated, with 1 if it stopped early or a file that it
 names needs your attention, and with 2 if it couldn't start, as when the copies wouldn't fit. If it
-was interrupted, run it again on the same root. Leave any `.unpick-*` files for it to clear up.
+was interrupted, run it again on the same root and with the same options, since it doesn't remember
+what was common. Leave any `.unpick-*` files for it to clear up, and clone no show until then.
 
 ## How it works
 `survey` finds the linked files, `division` and `plan` decide who gets a copy, and `space` adds those

@@ -9,7 +9,7 @@ pub Overlap is Shown {
   fn text(self) -> LogLine {
     match self {
       :at_work(folder) => "another run is at work in, above or below {folder}"
-      :unfinished(folder) => "a run on {folder} is unfinished, so apply there again first"
+      :unfinished(folder) => "a run on {folder} is unfinished (it left .unpick-journal), so repeat it with the same options"
     }
   }
 }
