@@ -48,7 +48,11 @@ pub fn next_size(splits: [Split]) -> Int {
 pub fn separate(root: io.Folder, splits: [Split], edit progress: Progress) {
   // No name is switched until the copies have been synced, and the journal of them saved.
   claim before Slot.exchange(_, _) {
-    make_copies returned _ and (last journal.save(_, saved) returned _ and saved.drafts.is_empty())
+    last make_copies returned made
+      and (last journal.save(_, saved) returned _
+        and saved.drafts.is_empty()
+        and saved.moves.size == made.size
+        and every at in 0..made.size { identical(saved.moves[at], made[at].move) })
   }
 
   claim before copying.make_copy(_, _, _, _) { journal.save returned _ }

@@ -19,13 +19,15 @@ const could_not_start: u8 = 2
 // How long a run may take to clear up after a signal. After that, the next run does it.
 const grace = 30s
 
-// Only a temporary file is removed or renamed, apart from a new link or pipe that becomes one.
+// Only a temporary file is removed or renamed, apart from a new link or pipe that becomes one. A
+// rename may replace one of the user's names, as it does on a disk that can't exchange two.
 claim before io.Folder.remove(_, removed, _) { removed.contains(".unpick-") }
 
 claim before io.Folder.rename(_, from, to, _, into) {
   from.contains(".unpick-") or (into is not none and to.contains(".unpick-"))
 }
 
+claim before io.Folder.swap(_, spare, _, _) { spare.contains(".unpick-") }
 claim before io.Folder.save(_, saved, _, _, _) { saved == journal.file_name }
 
 // None of these opens an existing file for writing, or loses a name in another way.
@@ -117,6 +119,7 @@ fn apply(options: Options, path: Path, retries: Size) -> u8 {
 }
 
 fn run(options: Options) -> u8 {
+  claim if options.command is :plan(_) { apply never called }
   claim if succeeds and result == 0 and options.command is :apply(..) { is_last_survey_clear() }
 
   match options.command {
