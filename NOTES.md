@@ -14,6 +14,16 @@
   linked to a backup made of hard links is copied in full.
 - **May a copy have another owner?** The spec only names bytes and modes, but a mode means something
   else under another owner. So such a file is left and reported, and root has to separate it.
+- **Should a journal be trusted, whoever owns it?** Here it is, so root can finish anyone's run. But
+  whoever can write in a folder above the root, or in a show, can block every run with a stray one,
+  and whoever can write in the root could forge one for root to act on. Any user can also block a run
+  with a lock above the root. The alternative is to heed only journals of this user or root.
+- **Should a pipe or a symbolic link that may have attributes be separated?** Here it is, and loses
+  them, since they can't be read. A pipe that loses its ACL gives its group all that the mode shows.
+  The alternative is to report every shared pipe and leave it. Flags set by chattr are lost likewise.
+- **Should temporary files that were cloned into another show be removed?** Here they count as yours.
+- **Should some space be kept free?** Here only the copies are counted. If they fit but the journal
+  then doesn't, the run removes that batch's copies and stops with "the disk is full".
 
 ## Rules that must always hold
 1. When it says that it's done, no file is shared across a boundary, unless I declared it common.
@@ -38,12 +48,15 @@
 - An edit that's made before its show has been switched still reaches the other shows.
 - If a show's names are edited differently while they're half switched, as after a crash, both
   versions are kept, unlinked, and reported once on standard error. That's rule 4 winning over rule 2.
+  Moving, linking or cloning those names can leave them unlinked too, which is reported likewise.
 - After a crash, a switch stands if all of its names were exchanged. If the original has changed and
   the switch wasn't cleared up yet, nothing tells whose edit that was. It stays with those who still
   have the original, and the switched names are reported in the same way.
 - A temporary file that may be the only holder of an edit is kept and reported in the same way.
 - The space needed is the original's blocks for each copy, on each disk, and one inode. Root's
   reserve doesn't count as free. `plan` exits with 0 even if the copies wouldn't fit.
+- If the copies that are left for a retry no longer fit, none is made, and their files are reported.
+- A file's holes are read like its bytes, so a sparse file takes time by its full size.
 - `apply` settles an interrupted run before it checks the space. It has to be able to write in the
   root, for its journal, and refuses to run beside another `apply` on the same root, above it or
   below it. Folders above the root that this user can't read aren't locked.

@@ -47,9 +47,9 @@ what was common. Leave any `.unpick-*` files for it to clear up, and clone no sh
 `survey` finds the linked files, `division` and `plan` decide who gets a copy, and `space` adds those
 up. Then `batch` has `copying` make each copy under hidden names (`slots`), and `switching`
 exchanges those with the real ones, or exchanges them back if the file has just changed. The
-`journal` lets the next run settle what a crash left half done. `attempts` surveys again, and
-retries or reports what's still shared. `nesting` keeps runs on nested roots apart, which is all
-that the program reads outside the root for.
+`journal` lets the next run settle what a crash left half done, and `parting` finds any names that
+came apart meanwhile. `attempts` surveys again, and retries or reports what's still shared.
+`nesting` keeps runs on nested roots apart, which is all that the program reads outside the root for.
 
 ## What's proved
 - Each name that the survey finds belongs to the nearest boundary above it, and a folder is only
@@ -62,14 +62,16 @@ that the program reads outside the root for.
 - `apply` only writes its closing line, "No file crosses a boundary now…", and only exits with 0, if
   each file in its last survey is common or has all of its names in one show. That it gets that far,
   that `main` passes the exit code on, and the rest of the report's words are only tested.
-- No copy is begun unless the first plan's copies fit in the bytes and the inodes that were read as
-  free for each disk. Each copy counts as one inode and the original's blocks. Asking the right disk
-  is only tested, and there's no new check for a file that grows or is linked during the run.
+- No attempt, first or later, is begun unless its copies fit in the bytes and the inodes that were
+  last read as free for each disk. Each copy counts as one inode and the original's blocks. The
+  journal and the hidden names aren't counted. Asking the right disk is only tested.
 - `plan` only reads files. `apply` opens no existing file for writing, saves over no file but its
-  journal, and removes only paths that have `.unpick-` in them. That such a path holds
-  nothing of yours, and that modes and owners are only set on copies, is only tested.
+  journal, and removes only paths that have `.unpick-` in them. Each rename or exchange has such a
+  path on one side. That such a path holds nothing of yours, that a rename only replaces a file with
+  its copy, and that modes and owners are only set on copies, are only tested.
 - A batch makes no copy until it has saved a journal, and switches no name until it has synced and
-  saved the journal again. That the right things are synced and recorded is only tested.
+  saved a journal of each copy that it made. That the right files are synced, and what the first
+  journal holds, are only tested.
 
 ## What's checked at run time
 - Each copy is read back and compared with the original, and so are its mode and owner.
@@ -80,15 +82,23 @@ that the program reads outside the root for.
 - The report and the links afterward, against a model, on generated trees and boundaries.
 - A kill, a power cut, a disk error, Ctrl-C or a second run, at each file operation of a small run.
   A run above or below the root is tried at each too, both meanwhile and after a kill.
-- An edit, a save by rename, a chmod, a removal, a new link or a rename, at each of those too, and
-  through the show that keeps the original, the first to get a copy or a later one.
+- An edit (even one that puts the time back), a save by rename, a chmod, a new attribute, a removal,
+  a new link, a rename or a replaced folder, at each of those too, and through the show that keeps
+  the original, the first to get a copy or a later one.
 - Each of those changes with a kill at once, or after the run's next change to the disk. Later kills
-  and power cuts are sampled.
+  and power cuts are sampled, and so are several changes to a show that a kill left half switched.
+- A rename that hides a name from the survey, or shows it one twice.
 - On a real disk: owners, attributes, ACLs, holes, odd names, and 12,000 names with kills.
 - On a real disk without privileges: other owners, read-only folders, and unreadable files and
   folders. Under root, that script drops root's capabilities and stays the same user.
 
 ## What it can miss
 - On NFS, Linux can't tell that a file is open for writing, or exchange two names in one step. An
-  edit at the instant of a switch can be missed there, and a lock may only hold on one machine, so
-  run it on the file server if you can.
+  edit at the instant of a switch can be missed there, **a save by rename can be overwritten**, and a
+  removed name can come back, all with no report. A lock may only hold on one machine. So run it on
+  the file server, or while nobody is working.
+- Two changes can hide each other. If a file gains one link and loses another in the instant of its
+  switch, the new name stays with the original. If a folder is renamed during two of a survey's walks,
+  its names can be missed.
+- A show that's cloned while a run is at work or unfinished takes the `.unpick-*` files along. They
+  stay in the clone, unreported, and names that were half switched are unlinked there.
