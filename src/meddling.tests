@@ -187,6 +187,8 @@ test "a change is kept or reported if a kill or a power cut comes later" (
   check_with_crash(who, each(Meddling.all), 1 + Sim.below(most_operations), Sim.below(12), crash)
 }
 
-test "a power cut brings back no spare in a folder that was renamed" with scenarios {
-  check_with_crash(:first_copy, :rename_folder, each(1..=most_operations), 6, :power_cut(0))
+test "a power cut brings back no spare in a folder that has moved" with scenarios {
+  set_time_limit(300s)
+  how = each(Meddling.rename_folder, Meddling.replace_folder)
+  check_with_crash(:first_copy, how, each(1..=most_operations), each(0..12), :power_cut(0))
 }
