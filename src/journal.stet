@@ -98,8 +98,8 @@ pub fn remove_spares(root: io.Folder, take journal: Journal, edit warnings: List
 
 fn remove_spares_in_place(root: io.Folder, journal: Journal, edit warnings: List<Problem>) {
   // Otherwise a power cut could undo a switch, and yet keep the removal of its spare.
-  folders = folders_of(journal.slots())
-  sync(root, folders)
+  all = journal.slots()
+  sync_folders(root, all)
 
   for slot in journal.drafts { copying.remove_copy(root, slot.spare()) }
   for move in journal.moves {
@@ -108,7 +108,26 @@ fn remove_spares_in_place(root: io.Folder, journal: Journal, edit warnings: List
     }
   }
 
-  sync(root, folders)
+  sync_folders(root, all)
+}
+
+// A folder that has moved can't be synced by its path, but it's still on the same disk.
+fn sync_folders(root: io.Folder, all: [Slot]) {
+  sync(root, folders_of(all))
+
+  var synced_devices = Set<Int>()
+  for slot in all.filter(slot => slot.has_lost_folder(root)) {
+    var gone = names.folder_of(slot.name)
+    while not gone.is_empty() {
+      if slots.look(root, names.folder_of(gone)) is some(above) and above.kind is :folder {
+        if not synced_devices.has(above.device) { sync_disk_of(root, gone) }
+        synced_devices.add(above.device)
+        break
+      }
+
+      gone = names.folder_of(gone)
+    }
+  }
 }
 
 fn Journal.slots(self) -> List<Slot> { @drafts + @moves.flat_map(move => move.slots) }

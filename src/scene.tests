@@ -29,4 +29,4 @@ pub fn metadata_of(path: Str) -> Metadata { main_host().run_function(() => shop.
 
 // More file operations than a run on one small file makes. The tests that pause at each of them
 // check that, so that none is left out.
-pub const most_operations = 390
+pub const most_operations = 410

@@ -53,11 +53,14 @@ pub fn Slot.mend(self, root: io.Folder) {
 
 fn Slot.aside(self) -> Text { "{@spare()}.old" }
 
+// Whether its folder has gone from its path, which another may have now.
+pub fn Slot.has_lost_folder(self, root: io.Folder) -> Bool {
+  @folder_inode is some(inode) and not leads_to(root, names.folder_of(@name), inode)
+}
+
 // A spare that's missing may just have been removed, or not made yet.
 fn Slot.may_have_moved(self, root: io.Folder) -> Bool {
-  if look(root, @spare()) is not none { return false }
-  look(root, @name) is none
-    or (@folder_inode is some(inode) and not leads_to(root, names.folder_of(@name), inode))
+  look(root, @spare()) is none and (look(root, @name) is none or @has_lost_folder(root))
 }
 
 // Returns the slots as they're named now. If someone has moved a slot's folder, it's found again by
