@@ -43,11 +43,17 @@ pub fn linked_files(root: io.Folder, boundaries: Boundaries) -> List<LinkedFile>
   var agreed = walk_whole(root, boundaries)
   most_found = max(first.size, agreed.size)
   agreed.retain((key, file) => first.get(key) is some(earlier) and file.has_same_names(earlier))
+  prove every _, file in agreed { has_right_areas(file, boundaries) }
   if agreed.size == most_found { return agreed.values() }
 
   // That rename is over now, so a third walk decides for the rest.
   var files = walk_whole(root, boundaries)
-  for key, file in agreed { files[key] = file }
+  for key, kept in agreed {
+    invariant every _, file in files { has_right_areas(file, boundaries) }
+
+    files[key] = kept
+  }
+
   files.values()
 }
 
