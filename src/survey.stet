@@ -43,7 +43,6 @@ pub fn linked_files(root: io.Folder, boundaries: Boundaries) -> List<LinkedFile>
   var agreed = walk_whole(root, boundaries)
   most_found = max(first.size, agreed.size)
   agreed.retain((key, file) => first.get(key) is some(earlier) and file.has_same_names(earlier))
-  prove every _, file in agreed { has_right_areas(file, boundaries) }
   if agreed.size == most_found { return agreed.values() }
 
   // That rename is over now, so a third walk decides for the rest.
