@@ -1,9 +1,12 @@
 // Someone changes a file during a run, just before each of the run's file operations in turn.
+import bytes
 import file_details
 import sim
 import server/scenarios { main_host, run_command }
+import ./journal { Journal }
 import ./scene { contents_of, files, metadata_of, most_operations, with_shop }
 import ./shop
+import ./slots
 
 // The shows are a, b and c, and the one that meddles has a second name for the file.
 table Meddler | show: Str | names: Str {
@@ -140,6 +143,27 @@ test "most changes are kept on a disk that can't exchange two names" with scenar
 // A power cut has a seed, which chooses what's lost.
 type Crash = kill | power_cut(u8)
 
+// If a copy's removal is undone, the fake disk gives it a new inode number, which a real one
+// wouldn't. So the journal is given that number.
+fn cut_power(seed: u8) {
+  before = files().join(" ")
+  main_host().edit_disk(disk => disk.restart(seed))
+  main_host().run_function(() => {
+    root = shop.root()
+    if not journal.exists(root) { return }
+    recorded = bytes.try_decode<Journal>(root.read(journal.file_name)) else panic("it's damaged")
+    var renumbered = copy recorded
+    for edit move in renumbered.moves {
+      for slot in move.slots.filter(slot => not before.contains(slot.spare())) {
+        back = slots.look(root, slot.spare()) else continue
+        if back.inode != move.original.version.inode { move.duplicate.version.inode = back.inode }
+      }
+    }
+
+    if renumbered != recorded { journal.save(root, renumbered) }
+  })
+}
+
 // Makes the change before this file operation, lets the run make `gap` more changes to the disk,
 // and then runs again on the disk as a crash at that point would have left it.
 fn check_with_crash(who: Meddler, how: Meddling, operation: Int, gap: Int, crash: Crash) {
@@ -156,10 +180,8 @@ fn check_with_crash(who: Meddler, how: Meddling, operation: Int, gap: Int, crash
     )
     aftermath = meddled else return
     expect operation < most_operations and first.stderr == ""
-    main_host().edit_disk(disk => {
-      disk = disk.at_snapshot()
-      if crash is :power_cut(seed) { disk.restart(seed) }
-    })
+    main_host().edit_disk(disk => { disk = disk.at_snapshot() })
+    if crash is :power_cut(seed) { cut_power(seed) }
 
     second = run_command("apply shop")
     expect second.exit_code == if second.stderr.is_empty() { 0 } else { 1 }
@@ -191,4 +213,8 @@ test "a power cut brings back no spare in a folder that has moved" with scenario
   set_time_limit(300s)
   how = each(Meddling.rename_folder, Meddling.replace_folder)
   check_with_crash(:first_copy, how, each(1..=most_operations), each(0..12), :power_cut(0))
+}
+
+test "copies that a power cut brings back are removed again" with scenarios {
+  check_with_crash(:first_copy, :rename_file, each(1..=most_operations), 10, :power_cut(1))
 }
