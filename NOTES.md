@@ -6,14 +6,6 @@
   overwritten, and a removed name comes back, with no report. Moving the name aside first would lose
   nothing, but it would be missing for an instant, or after a crash until the next run. A third
   choice is to refuse such disks unless you say that nobody is working.
-- **What does "declared common" cover?** Here a file is common if any one of its names is in a
-  common folder, and then all of its names stay linked, even those in shows. The other reading,
-  that only the names inside common folders stay linked, would cut a show's link to the stock.
-- **Does a link to something that's in no show cross a boundary?** Here it does, since edits leak
-  through it too. The show gets a copy, and the outside name keeps the original. So a show that's
-  linked to a backup made of hard links is copied in full.
-- **May a copy have another owner?** The spec only names bytes and modes, but a mode means something
-  else under another owner. So such a file is left and reported, and root has to separate it.
 - **Should a journal be trusted, whoever owns it?** Here it is, so root can finish anyone's run. But
   whoever can write in a folder above the root, or in a show, can block every run with a stray one,
   and whoever can write in the root could forge one for root to act on. Any user can also block a run
@@ -22,8 +14,6 @@
   them, since they can't be read. A pipe that loses its ACL gives its group all that the mode shows.
   The alternative is to report every shared pipe and leave it. Flags set by chattr are lost likewise.
 - **Should temporary files that were cloned into another show be removed?** Here they count as yours.
-- **Should some space be kept free?** Here only the copies are counted. If they fit but the journal
-  then doesn't, the run removes that batch's copies and stops with "the disk is full".
 
 ## Rules that must always hold
 1. When it says that it's done, no file is shared across a boundary, unless I declared it common.
@@ -35,11 +25,14 @@
 
 ## Other rules
 - Boundaries can nest, and the nearest one above a name decides whose it is.
+- One name in a common folder makes the whole file common, so its names in shows stay linked too.
+- A link to something that's in no show crosses a boundary.
 - A file's outside names keep the original. If it has none, the first show in name order keeps it.
 - A declared folder that's missing, or a folder of a show or a common area that can't be read, stops
   the run. Going on could cut links that were meant to stay.
 - A copy also keeps its owner, group, access and modification times, extended attributes, ACL and
   holes. Flags set by chattr aren't copied, and the folders that hold switched names get a new time.
+- A file whose owner can't be kept is left and reported.
 - Symbolic links aren't followed. Those and named pipes are separated like files, without their
   extended attributes. A shared socket or device is reported and left.
 - A file that's open for writing counts as changing. Retries are a second apart.
@@ -53,8 +46,8 @@
   the switch wasn't cleared up yet, nothing tells whose edit that was. It stays with those who still
   have the original, and the switched names are reported in the same way.
 - A temporary file that may be the only holder of an edit is kept and reported in the same way.
-- The space needed is the original's blocks for each copy, on each disk, and one inode. Root's
-  reserve doesn't count as free. `plan` exits with 0 even if the copies wouldn't fit.
+- The space needed counts only the copies: the original's blocks and one inode for each, on each
+  disk. Root's reserve doesn't count as free. `plan` exits with 0 even if the copies wouldn't fit.
 - If the copies that are left for a retry no longer fit, none is made, and their files are reported.
 - A file's holes are read like its bytes, so a sparse file takes time by its full size.
 - `apply` settles an interrupted run before it checks the space. It has to be able to write in the
@@ -62,3 +55,4 @@
   below it. Folders above the root that this user can't read aren't locked.
 - Both commands refuse a root while a run on a folder above it, or on one that they read below it,
   is unfinished. They name that folder, where `apply` has to be run again first.
+- Anyone's journal above or below the root blocks a run, and anyone's lock above it blocks `apply`.

@@ -43,6 +43,19 @@ names needs your attention, and with 2 if it couldn't start, as when the copies 
 was interrupted, run it again on the same root and with the same options, since it doesn't remember
 what was common. Leave any `.unpick-*` files for it to clear up, and clone no show until then.
 
+## Limits
+- One name in a common folder makes the whole file common. So one stray link there lets edits go on
+  passing between all the shows that have that file.
+- A link to something in no show crosses a boundary. So a show that's linked to a backup made of hard
+  links is copied in full.
+- A file whose owner or group you can't give to a copy is left and reported. Root has to separate it.
+- Anyone who can write in a folder above the root, or in a show, can block both commands with a
+  `.unpick-journal`. Anyone who can read the root or a folder above it can block `apply` with a lock.
+- A symbolic link's extended attributes aren't copied, and nor are any file's chattr flags. Neither
+  loss is reported.
+- The space needed counts only the copies. If they fit but the journal then doesn't, the run removes
+  that batch's copies and stops with "the disk is full".
+
 ## How it works
 `survey` finds the linked files, `division` and `plan` decide who gets a copy, and `space` adds those
 up. Then `batch` has `copying` make each copy under hidden names (`slots`), and `switching`
