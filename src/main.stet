@@ -7,7 +7,7 @@ import ./attempts
 import ./batch { Progress }
 import ./journal
 import ./nesting
-import ./options { Options }
+import ./options { Apply, Options }
 import ./plan { Plan, nothing_crosses }
 import ./report
 import ./space
@@ -76,7 +76,14 @@ spec fn is_last_survey_clear() -> Bool {
     and any Options.boundaries returned declared { identical(asked, declared) }
 }
 
-fn apply(options: Options, path: Path, retries: Size) -> u8 {
+fn apply(options: Options, path: Path, how: Apply) -> u8 {
+  // Unless nobody is working, no rename takes away one of the user's names or puts a file under
+  // one.
+  claim before io.Folder.rename(_, from, to, _, into) {
+    how.nobody_working
+      or (to.contains(".unpick-") and (from.contains(".unpick-") or into is not none))
+  }
+
   // No copy is begun unless each disk that the plan uses has the bytes and the inodes for it.
   claim before attempts.separate_all(_, _, _, begun, _, _) {
     any space.needs(_, _) returned found { space.has_room(found, begun.splits) }
@@ -107,7 +114,7 @@ fn apply(options: Options, path: Path, retries: Size) -> u8 {
   }
 
   {
-    left = attempts.separate_all(root, path, boundaries, plan, retries, edit progress)
+    left = attempts.separate_all(root, path, boundaries, plan, how.retries, edit progress)
     io.write_stdout(report.of_outcome(progress, left))
     if not left.is_empty() { return needs_attention }
 
@@ -124,7 +131,7 @@ fn run(options: Options) -> u8 {
 
   match options.command {
     :plan(root) => print_plan(options, root.path())
-    :apply(root, how) => apply(options, root.path(), how.retries)
+    :apply(root, how) => apply(options, root.path(), how)
   }
 }
 

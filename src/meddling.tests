@@ -1,6 +1,7 @@
 // Someone changes a file during a run, just before each of the run's file operations in turn.
 import bytes
 import file_details
+import io
 import sim
 import server/scenarios { main_host, run_command }
 import ./journal { Journal }
@@ -138,6 +139,34 @@ test "most changes are kept on a disk that can't exchange two names" with scenar
     how => how is not :replace_first | :replace_second | :remove_name | :rename_file
   )
   check_at_each_operation(:first_copy, each(safe), can_swap: false)
+}
+
+test "a disk that can't exchange two names ends up as if there had been no run" with scenarios {
+  set_time_limit(300s)
+  who = Meddler.first_copy
+  how = each(Meddling.all)
+  with_wool(who, original => {
+    main_host().edit_disk(disk => { disk.supports_swaps = false })
+    operation = each(1..=most_operations)
+    (ended, meddled) = sim.pause_at_file_operation(
+      operation,
+      1m,
+      () => run_command("apply shop"),
+      _ => meddle(who, how, original),
+    )
+    if meddled is none { return }
+    expect operation < most_operations and ended.exit_code == 1 and ended.stderr == ""
+    expect ended.stdout.contains("--nobody-working")
+
+    with_run = (files(), look_at("b/x"))
+    main_host().run_function(() => {
+      io.remove_tree("shop")
+      shop.add_file(who.names, "wool")
+    })
+
+    _ = meddle(who, how, original)
+    expect with_run == (files(), look_at("b/x"))
+  })
 }
 
 // A power cut has a seed, which chooses what's lost.

@@ -19,7 +19,8 @@ pub type Command =
   | apply(root: cli.File, Apply)  // report what's shared, and separate it
 
 pub data Apply {
-  retries: Size = 3,  // how many more times to try a file that changes
+  retries: Size = 3,     // how many more times to try a file that changes
+  nobody_working: Bool,  // nobody is using the files, so a disk needn't be able to exchange names
 }
 
 pub Apply is cli.Cli
