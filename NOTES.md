@@ -1,11 +1,6 @@
 # Notes
 
 ## Open questions
-- **On NFS, which gives way: rule 3 or rule 4?** A disk that can't exchange two names can't keep both.
-  Here rule 4 does, against the spec's last sentence: a save by rename at the instant of a switch is
-  overwritten, and a removed name comes back, with no report. Moving the name aside first would lose
-  nothing, but it would be missing for an instant, or after a crash until the next run. A third
-  choice is to refuse such disks unless you say that nobody is working.
 - **Should a journal be trusted, whoever owns it?** Here it is, so root can finish anyone's run. But
   whoever can write in a folder above the root, or in a show, can block every run with a stray one,
   and whoever can write in the root could forge one for root to act on. Any user can also block a run
@@ -22,6 +17,8 @@
 4. No edit of mine is lost: a file that changes while it's being copied is retried or reported.
 5. After a kill, a power cut or a disk error, running it again finishes the job and leaves no litter.
 6. A plan changes nothing, and neither does a run whose copies wouldn't fit.
+7. Unless I say that nobody is working, a disk's being unable to exchange names never costs me a
+   save, a removal or a rename.
 
 ## Other rules
 - Boundaries can nest, and the nearest one above a name decides whose it is.
@@ -38,6 +35,9 @@
 - A file that's open for writing counts as changing. Retries are a second apart.
 - If one of a show's names for a file can't be switched, as in a read-only folder, none of them is.
   The other shows and files go ahead.
+- `apply` learns that a disk can't exchange names from its first try, so one batch of copies is made
+  there and removed again. `plan` can't tell.
+- An interrupted run on such a disk is settled without `--nobody-working` if no show is half switched.
 - An edit that's made before its show has been switched still reaches the other shows.
 - If a show's names are edited differently while they're half switched, as after a crash, both
   versions are kept, unlinked, and reported once on standard error. That's rule 4 winning over rule 2.

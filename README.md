@@ -35,6 +35,7 @@ The second command prints this, and the first all but its last two lines:
 | `--skip DIR` | DIR is in no show, and its files are left as they are. Use it for lost+found. |
 | `-v` | List how the names of each file divide. |
 | `--retries N` | How many more times `apply` tries a file that changes. The default is 3. |
+| `--nobody-working` | Nobody is using the files, so `apply` may switch names on a disk such as NFS. |
 
 Each DIR is relative to the root, which is `shop` above, and those options can be repeated.
 
@@ -42,6 +43,11 @@ Each DIR is relative to the root, which is `shop` above, and those options can b
 names needs your attention, and with 2 if it couldn't start, as when the copies wouldn't fit. If it
 was interrupted, run it again on the same root and with the same options, since it doesn't remember
 what was common. Leave any `.unpick-*` files for it to clear up, and clone no show until then.
+
+Some disks, such as NFS, can't exchange two names in one step. `apply` leaves the files there, reports
+them and exits with 1, while other disks go ahead. If an interrupted run left a show half switched
+there, it keeps the journal and exits with 2. Run it on the file server, or wait until nobody is
+working and add `--nobody-working`.
 
 ## Limits
 - One name in a common folder makes the whole file common. So one stray link there lets edits go on
@@ -82,6 +88,8 @@ came apart meanwhile. `attempts` surveys again, and retries or reports what's st
   journal, and removes only paths that have `.unpick-` in them. Each rename or exchange has such a
   path on one side. That such a path holds nothing of yours, that a rename only replaces a file with
   its copy, and that modes and owners are only set on copies, are only tested.
+- Without `--nobody-working`, each rename is to a path that has `.unpick-` in it, so your other names
+  only get a new file by an exchange.
 - A batch makes no copy until it has saved a journal, and switches no name until it has synced and
   saved a journal of each copy that it made. That the right files are synced, and what the first
   journal holds, are only tested.
@@ -100,16 +108,18 @@ came apart meanwhile. `attempts` surveys again, and retries or reports what's st
   the original, the first to get a copy or a later one.
 - Each of those changes with a kill at once, or after the run's next change to the disk. Later kills
   and power cuts are sampled, and so are several changes to a show that a kill left half switched.
+- On a simulated disk that can't exchange names: that each of those changes ends as if there had been
+  no run, what's reported, that copies and retries stop, and settling a run that was killed there.
 - A rename that hides a name from the survey, or shows it one twice.
 - On a real disk: owners, attributes, ACLs, holes, odd names, and 12,000 names with kills.
 - On a real disk without privileges: other owners, read-only folders, and unreadable files and
   folders. Under root, that script drops root's capabilities and stays the same user.
 
 ## What it can miss
-- On NFS, Linux can't tell that a file is open for writing, or exchange two names in one step. An
-  edit at the instant of a switch can be missed there, **a save by rename can be overwritten**, and a
-  removed name can come back, all with no report. A lock may only hold on one machine. So run it on
-  the file server, or while nobody is working.
+- If someone does work in spite of `--nobody-working`, on a disk that can't exchange names, **a save by
+  rename can be overwritten** and a removed name can come back, with no report. On NFS an edit can be
+  missed then too, since Linux can't tell that a file is open for writing.
+- On NFS, a lock may only hold on one machine.
 - Two changes can hide each other. If a file gains one link and loses another in the instant of its
   switch, the new name stays with the original. If a folder is renamed during two of a survey's walks,
   its names can be missed.

@@ -5,8 +5,9 @@ import unix { Metadata }
 import ./batch { Progress }
 import ./boundaries { Boundaries }
 import ./journal
+import ./options { Apply }
 import ./plan { Plan, Split, nothing_crosses }
-import ./problems { Problem }
+import ./problems { Problem, Trouble }
 import ./space
 import ./survey
 
@@ -19,7 +20,7 @@ pub fn separate_all(
   root_path: Path,
   boundaries: Boundaries,
   take plan: Plan,
-  retries: Size,
+  how: Apply,
   edit progress: Progress,
 ) -> List<Problem> {
   // Nothing is left only if the plan was empty, or the last survey found nothing to split.
@@ -30,27 +31,28 @@ pub fn separate_all(
   }
 
   // No attempt is begun unless its copies fit in the room that was last read as free.
-  claim before attempt_once(_, begun, _) {
+  claim before attempt_once(_, begun, _, _) {
     last space.needs(_, _) returned found and space.has_room(found, begun)
   }
 
-  for attempt in 0..=retries {
+  for attempt in 0..=how.retries {
     due = plan.splits.filter(split => is_worth_trying(problems_of(split, progress)))
     if due.is_empty() { break }
 
     // Files may have grown, or been linked again, since the first plan.
     if not space.needs(root_path, due).all(need => need.fits()) {
       for split in due {
-        progress.left[survey.key_of(split.file.metadata)] = no_room_for(split)
+        progress.left[survey.key_of(split.file.metadata)] = for_each_copy(split, :no_room)
       }
 
       break
     }
 
-    attempt_once(root, due, edit progress)
-    if attempt < retries and progress.left.any((_, found) => is_worth_trying(found)) {
-      _ = tasks.sleep(pause_before_retry)
-    }
+    attempt_once(root, due, how.nobody_working, edit progress)
+    has_changing_file = progress.left.any(
+      (key, found) => is_worth_trying(found) and not progress.has_given_up_on(key.device)
+    )
+    if attempt < how.retries and has_changing_file { _ = tasks.sleep(pause_before_retry) }
 
     plan = Plan.of(survey.linked_files(root, boundaries))
   }
@@ -58,7 +60,19 @@ pub fn separate_all(
   plan.splits.flat_map(split => problems_of(split, progress))
 }
 
+// On a disk that can't exchange two names, no file is worth another try.
 fn problems_of(split: Split, progress: Progress) -> List<Problem> {
+  claim not result.is_empty()
+
+  found = latest_problems_of(split, progress)
+  if is_worth_trying(found) and progress.has_given_up_on(split.file.metadata.device) {
+    return for_each_copy(split, :no_exchange)
+  }
+
+  found
+}
+
+fn latest_problems_of(split: Split, progress: Progress) -> List<Problem> {
   claim not result.is_empty()
 
   if progress.left.get(survey.key_of(split.file.metadata)) is some(found) and not found.is_empty() {
@@ -68,15 +82,15 @@ fn problems_of(split: Split, progress: Progress) -> List<Problem> {
   [Problem { paths: split.file.names.map(name => name.path), trouble: :newly_linked }]
 }
 
-fn no_room_for(split: Split) -> List<Problem> {
-  split.copies.map((_, moved) => Problem { paths: moved.map(name => name.path), trouble: :no_room })
+fn for_each_copy(split: Split, trouble: Trouble) -> List<Problem> {
+  split.copies.map((_, moved) => Problem { paths: moved.map(name => name.path), trouble })
 }
 
 fn is_worth_trying(found: [Problem]) -> Bool {
   found.any(problem => problem.trouble is :changed | :being_written | :newly_linked)
 }
 
-fn attempt_once(root: io.Folder, splits: [Split], edit progress: Progress) {
+fn attempt_once(root: io.Folder, splits: [Split], nobody_working: Bool, edit progress: Progress) {
   for split in splits {
     _ = progress.left.swap_remove(survey.key_of(split.file.metadata))
   }
@@ -87,16 +101,21 @@ fn attempt_once(root: io.Folder, splits: [Split], edit progress: Progress) {
   var rest = splits
   while not rest.is_empty() {
     size = batch.next_size(rest)
-    batch.separate(root, rest[..size], edit progress) catch failure {
+    due = rest[..size].filter(split => not progress.has_given_up_on(split.file.metadata.device))
+    rest = rest[size..]
+    if due.is_empty() { continue }
+
+    batch.separate(root, due, nobody_working, edit progress) catch failure {
       // If this fails too, the journal stays for the next run.
-      tasks.uncanceled(forever, () => journal.abandon(root, edit progress.warnings)) catch e {
+      tasks.uncanceled(
+        forever,
+        () => journal.abandon(root, nobody_working, edit progress.warnings),
+      ) catch e {
         Log.line("unpick: couldn't clear up: {e}")
       }
 
       fail failure
     }
-
-    rest = rest[size..]
   }
 }
 

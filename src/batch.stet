@@ -4,7 +4,6 @@ import io
 import unix { Metadata }
 import ./copying
 import ./journal { Journal }
-import ./names
 import ./plan { Split }
 import ./problems { Problem, Trouble }
 import ./slots { Slot }
@@ -22,7 +21,10 @@ pub data Progress {
   names: Int = 0,
   left: Map<FileKey, List<Problem>> = Map(),
   warnings: List<Problem> = [],
+  devices_without_exchange: Set<Int> = Set(),  // Nothing more is tried on these disks.
 }
+
+pub fn Progress.has_given_up_on(self, device: Int) -> Bool { @devices_without_exchange.has(device) }
 
 // One copy to make.
 data Job { file: Metadata, slots: List<Slot> }
@@ -45,9 +47,9 @@ pub fn next_size(splits: [Split]) -> Int {
 }
 
 // A trouble with one file goes in `progress`. After a failure, call `journal.abandon`.
-pub fn separate(root: io.Folder, splits: [Split], edit progress: Progress) {
+pub fn separate(root: io.Folder, splits: [Split], nobody_working: Bool, edit progress: Progress) {
   // No name is switched until the copies have been synced, and the journal of them saved.
-  claim before Slot.exchange(_, _) {
+  claim before Slot.exchange(_, _, _) {
     last make_copies returned made
       and (last journal.save(_, saved) returned _
         and saved.drafts.is_empty()
@@ -66,8 +68,9 @@ pub fn separate(root: io.Folder, splits: [Split], edit progress: Progress) {
 
   recorded = Journal { moves: copies.map(ready => ready.move) }
   journal.save(root, recorded)
-  for _, of_one_file in copies.group_by(ready => survey.key_of(ready.job.file)) {
-    switch_file(root, of_one_file, edit progress)
+  for key, of_one_file in copies.group_by(ready => survey.key_of(ready.job.file)) {
+    if progress.has_given_up_on(key.device) { continue }
+    switch_file(root, of_one_file, nobody_working, edit progress)
   }
 
   journal.close(root, recorded, edit progress.warnings)
@@ -98,7 +101,7 @@ fn make_copies(root: io.Folder, jobs: [Job], edit progress: Progress) -> List<Re
 fn stage(root: io.Folder, job: Job) -> Move {
   first = job.slots[0]
   digests = root.with_parent(first.name, (folder, name) => {
-    copying.make_copy(folder, name, names.last_of(first.spare()), job.file)
+    copying.make_copy(folder, name, first.spare_name(), job.file)
   })
 
   for slot in job.slots[1..] {
@@ -113,14 +116,14 @@ fn stage(root: io.Folder, job: Job) -> Move {
   }
 }
 
-fn switch_file(root: io.Folder, copies: [Ready], edit progress: Progress) {
+fn switch_file(root: io.Folder, copies: [Ready], nobody_working: Bool, edit progress: Progress) {
   problems.of_one_file(() => check_as_surveyed(root, copies)) catch Trouble(trouble) {
     for ready in copies { progress.note(ready.job, trouble) }
     return
   }
 
   for ready in copies {
-    switching.switch(root, ready.move) catch Trouble(trouble) {
+    switching.switch(root, ready.move, nobody_working) catch Trouble(trouble) {
       progress.note(ready.job, trouble)
       continue
     }
@@ -144,6 +147,7 @@ fn check_as_surveyed(root: io.Folder, copies: [Ready]) {
 
 fn Progress.note(edit self, job: Job, trouble: Trouble) {
   problem = Problem { paths: job.slots.map(slot => slot.name), trouble }
+  if trouble is :no_exchange { @devices_without_exchange.add(job.file.device) }
   if trouble is :diverged {
     problems.warn(edit @warnings, problem)  // No later attempt can mend this.
   } else {

@@ -33,8 +33,13 @@ pub fn save(root: io.Folder, journal: Journal) {
 }
 
 // Settles an earlier run, reports any names that have come apart since then, and clears up.
-pub fn recover(root: io.Folder, boundaries: Boundaries, edit warnings: List<Problem>) {
-  journal = settle(root, edit warnings) else return
+pub fn recover(
+  root: io.Folder,
+  boundaries: Boundaries,
+  nobody_working: Bool,
+  edit warnings: List<Problem>,
+) {
+  journal = settle(root, nobody_working, edit warnings) else return
   for paths in parting.parted_names(root, boundaries, journal.moves) {
     problems.warn(edit warnings, Problem { paths, trouble: :diverged })
   }
@@ -43,12 +48,14 @@ pub fn recover(root: io.Folder, boundaries: Boundaries, edit warnings: List<Prob
 }
 
 // Settles a batch of this run that has just failed, and clears up.
-pub fn abandon(root: io.Folder, edit warnings: List<Problem>) {
-  if settle(root, edit warnings) is some(journal) { close(root, journal, edit warnings) }
+pub fn abandon(root: io.Folder, nobody_working: Bool, edit warnings: List<Problem>) {
+  if settle(root, nobody_working, edit warnings) is some(journal) {
+    close(root, journal, edit warnings)
+  }
 }
 
 // Finishes or undoes each move that was left half done. Returns none if there's no journal.
-fn settle(root: io.Folder, edit warnings: List<Problem>) -> Journal? {
+fn settle(root: io.Folder, nobody_working: Bool, edit warnings: List<Problem>) -> Journal? {
   remove_unfinished_saves(root)
   saved = root.read(file_name) catch io.Error { reason: :missing, .. } {
     root.sync()  // The run that removed it may have been killed before that was durable.
@@ -62,7 +69,7 @@ fn settle(root: io.Folder, edit warnings: List<Problem>) -> Journal? {
   // original.
   for slot in journal.moves.flat_map(move => move.slots) { slot.mend(root) }
   for move in journal.moves {
-    switching.resume(root, move) catch Trouble(trouble) {
+    switching.resume(root, move, nobody_working) catch Trouble(trouble) {
       // After any other trouble the names are back on the original, where a survey will find them.
       if trouble is not :diverged | :may_lack_edit { continue }
       problems.warn(edit warnings, Problem { paths: move.slots.map(slot => slot.name), trouble })

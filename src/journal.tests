@@ -6,12 +6,12 @@ with Fs, Disk, FileInfo, FileControl = FakeDisk.new()
 // Leaves the tree as a kill would, after these names were switched.
 fn interrupt_after(switched: [Slot]) {
   save(shop.root(), Journal { moves: [staged()] })
-  for slot in switched { slot.exchange(shop.root()) }
+  for slot in switched { slot.exchange(shop.root(), nobody_working: false) }
 }
 
 fn recovered() -> List<Problem> {
   var found = List<Problem>()
-  recover(shop.root(), shop.top_level_shows(), edit found)
+  recover(shop.root(), shop.top_level_shows(), nobody_working: false, edit found)
   found
 }
 
@@ -33,7 +33,7 @@ test "a finished move stands, and is reported if the original has been edited" {
   interrupt_after([x])
   is_late = each(true, false)
   if not is_late { shop.overwrite("b/y", "silk") }
-  y.exchange(shop.root())
+  y.exchange(shop.root(), nobody_working: false)
   if is_late { shop.overwrite("a/x", "silk") }
 
   expect recovered() == [Problem { paths: ["b/x", "b/y"], trouble: :may_lack_edit }]
@@ -61,9 +61,26 @@ test "names that were both edited while they were apart are reported" {
 test "a file that was exchanged by mistake gets its name back" {
   interrupt_after([])
   shop.root().save("b/x", "silk")
-  x.exchange(shop.root())
+  x.exchange(shop.root(), nobody_working: false)
   expect recovered().is_empty()
   expect shop.files() == ["a/x b/y=wool", "b/x=silk"]
+}
+
+test "on a disk that can't exchange names, no name is switched on, switched back or given back" {
+  interrupt_after([x])
+  match each(0..3) {
+    0 => shop.overwrite("b/x", "silk")
+    1 => shop.overwrite("b/y", "silk")
+    else => {
+      shop.root().save("b/y", "silk")
+      y.exchange(shop.root(), nobody_working: false)
+    }
+  }
+
+  Fs.supports_swaps = false
+  before = shop.files()
+  expect recovered() fails slots.CannotExchange { .. }
+  expect shop.files() == before
 }
 
 test "a spare that's the last name of an edit is kept" {

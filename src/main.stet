@@ -19,14 +19,9 @@ const could_not_start: u8 = 2
 // How long a run may take to clear up after a signal. After that, the next run does it.
 const grace = 30s
 
-// Only a temporary file is removed or renamed, apart from a new link or pipe that becomes one. A
-// rename may replace one of the user's names, as it does on a disk that can't exchange two.
+// Only a temporary file is removed or exchanged. The rule for renames is on `apply`.
+claim never uses io.Folder.rename except [apply]
 claim before io.Folder.remove(_, removed, _) { removed.contains(".unpick-") }
-
-claim before io.Folder.rename(_, from, to, _, into) {
-  from.contains(".unpick-") or (into is not none and to.contains(".unpick-"))
-}
-
 claim before io.Folder.swap(_, spare, _, _) { spare.contains(".unpick-") }
 claim before io.Folder.save(_, saved, _, _, _) { saved == journal.file_name }
 
@@ -77,12 +72,13 @@ spec fn is_last_survey_clear() -> Bool {
 }
 
 fn apply(options: Options, path: Path, how: Apply) -> u8 {
-  // Unless nobody is working, no rename takes away one of the user's names or puts a file under
-  // one.
+  // Only a temporary file is renamed, apart from a new link or pipe that becomes one.
   claim before io.Folder.rename(_, from, to, _, into) {
-    how.nobody_working
-      or (to.contains(".unpick-") and (from.contains(".unpick-") or into is not none))
+    from.contains(".unpick-") or (into is not none and to.contains(".unpick-"))
   }
+
+  // No rename replaces one of the user's names, unless they've said that nobody is working.
+  claim before io.Folder.rename(_, _, to, _, _) { to.contains(".unpick-") or how.nobody_working }
 
   // No copy is begun unless each disk that the plan uses has the bytes and the inodes for it.
   claim before attempts.separate_all(_, _, _, begun, _, _) {
@@ -99,7 +95,7 @@ fn apply(options: Options, path: Path, how: Apply) -> u8 {
 
   var progress = Progress {}
   boundaries = options.boundaries(path)
-  journal.recover(root, boundaries, edit progress.warnings)
+  journal.recover(root, boundaries, how.nobody_working, edit progress.warnings)
 
   // The report comes first, because afterward nothing can tell who was sharing with whom.
   plan = Plan.of(survey.linked_files(root, boundaries))
@@ -114,7 +110,7 @@ fn apply(options: Options, path: Path, how: Apply) -> u8 {
   }
 
   {
-    left = attempts.separate_all(root, path, boundaries, plan, how.retries, edit progress)
+    left = attempts.separate_all(root, path, boundaries, plan, how, edit progress)
     io.write_stdout(report.of_outcome(progress, left))
     if not left.is_empty() { return needs_attention }
 
@@ -127,6 +123,7 @@ fn apply(options: Options, path: Path, how: Apply) -> u8 {
 
 fn run(options: Options) -> u8 {
   claim if options.command is :plan(_) { apply never called }
+  claim before apply(_, _, how) { options.command is :apply(_, asked) and how == asked }
   claim if succeeds and result == 0 and options.command is :apply(..) { is_last_survey_clear() }
 
   match options.command {

@@ -2,7 +2,9 @@
 import file_details
 import sim
 import server/scenarios { CommandResult, check_concurrent, main_host, run_command, start_command }
-import ./scene { contents_of, files, linked_names, metadata_of, most_operations, with_shop }
+import ./scene {
+  apply_on_disk, contents_of, files, linked_names, metadata_of, most_operations, with_shop,
+}
 import ./shop
 
 const costumes: List<Text> = [
@@ -199,15 +201,14 @@ test "whatever fails, every name keeps its bytes and mode, and a second run fini
     with scenarios {
   with_shop([cape], () => {
     main_host().run_function(() => shop.chmod("a/x", 0o750))
-    can_swap = each(true, false)
-    main_host().edit_disk(disk => { disk.supports_swaps = can_swap })
-    first = simulate(() => run_command("apply shop"))
+    command = apply_on_disk(can_swap: each(true, false))
+    first = simulate(() => run_command(command))
     for path in cape.words() {
       expect contents_of(path) == cape
       expect metadata_of(path).mode == 0o750
     }
 
-    if first.exit_code != 0 { expect run_command("apply shop").exit_code == 0 }
+    if first.exit_code != 0 { expect run_command(command).exit_code == 0 }
     scenarios.power_loss()
     expect files() == ["a/x={cape}", "b/x b/z/x={cape}", "c/x={cape}"]
   })

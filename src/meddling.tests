@@ -5,7 +5,7 @@ import io
 import sim
 import server/scenarios { main_host, run_command }
 import ./journal { Journal }
-import ./scene { contents_of, files, metadata_of, most_operations, with_shop }
+import ./scene { apply_on_disk, contents_of, files, metadata_of, most_operations, with_shop }
 import ./shop
 import ./slots
 
@@ -109,13 +109,13 @@ fn expect_others_apart(who: Meddler, how: Meddling, aftermath: Aftermath, warnin
 
 fn check_at_each_operation(who: Meddler, how: Meddling, can_swap: Bool) {
   with_wool(who, original => {
-    main_host().edit_disk(disk => { disk.supports_swaps = can_swap })
+    command = apply_on_disk(can_swap)
     limit = if can_swap { most_operations } else { most_operations + 50 }
     operation = each(1..=limit)
     (ended, meddled) = sim.pause_at_file_operation(
       operation,
       1m,
-      () => run_command("apply shop"),
+      () => run_command(command),
       _ => meddle(who, how, original),
     )
     aftermath = meddled else return
@@ -131,10 +131,10 @@ test "a change is kept, whenever it comes and through whichever show" with scena
   check_at_each_operation(each(Meddler.all), each(Meddling.all), can_swap: true)
 }
 
-test "most changes are kept on a disk that can't exchange two names" with scenarios {
+test "most changes are kept if someone works in spite of --nobody-working" with scenarios {
   set_time_limit(300s)
 
-  // There a switch can undo these. That's an open question in NOTES.md.
+  // On a disk that can't exchange two names, a switch can undo these.
   safe = Meddling.all.filter(
     how => how is not :replace_first | :replace_second | :remove_name | :rename_file
   )

@@ -4,7 +4,7 @@ import ./division { Name }
 import ./survey { LinkedFile }
 
 // A file that crosses a boundary, and the names that move to each copy of it.
-pub data Split { file: LinkedFile, copies: Map<Area, List<Name>> }
+pub data Split { file: LinkedFile, copies: Map<Area, List<Name>> } where not copies.is_empty()
 
 pub data Plan { splits: List<Split>, common: List<LinkedFile> }
 

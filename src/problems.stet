@@ -11,6 +11,7 @@ pub type Trouble =
   | special_file
   | newly_linked
   | no_room
+  | no_exchange
   | diverged
   | may_lack_edit
   | stranded
@@ -32,6 +33,8 @@ fn Trouble.message(self) -> Text {
     :special_file => "this kind of file can't be copied"
     :newly_linked => "it was linked across a boundary during this run"
     :no_room => "the copies that are left to make no longer fit"
+    :no_exchange =>
+      "this disk can't exchange two names, so when nobody is working, add --nobody-working"
     :diverged => "it was changed while its names were being switched, so compare them by hand"
     :may_lack_edit =>
       "the file that it was copied from has changed, so check if that was meant for it"

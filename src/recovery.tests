@@ -4,14 +4,14 @@ import io
 import sim
 import server/scenarios { main_host, run_command, start_command }
 import ./journal { Journal }
-import ./scene { files, metadata_of, most_operations, with_shop }
+import ./scene { apply_on_disk, files, metadata_of, most_operations, with_shop }
 import ./shop
 import ./slots { Slot }
 import ./switching { Move }
 
 // Kills a run just before each of its file operations in turn. Returns false if it ended first.
-fn kill_a_run() -> Bool {
-  killed = start_command("apply shop")
+fn kill_a_run(command: Str = "apply shop") -> Bool {
+  killed = start_command(command)
   operation = each(1..=most_operations)
   (_, kill) = sim.pause_at_file_operation(
     operation,
@@ -56,9 +56,8 @@ test "a half-made link is cleared up, even if its folder has moved" with scenari
 test "no kind of temporary file is left in a folder that has moved" with scenarios {
   with_shop(["a/notes", "b/z/notes"], () => {
     is_link = each(false, true)
-    can_swap = each(true, false)
+    command = apply_on_disk(can_swap: each(true, false))
     is_replaced = each(false, true)
-    main_host().edit_disk(disk => { disk.supports_swaps = can_swap })
     main_host().run_function(() => {
       root = shop.root()
       if is_link {
@@ -70,16 +69,39 @@ test "no kind of temporary file is left in a folder that has moved" with scenari
       for path in ["b/x", "b/z/x"] { file_details.make_hard_link_in(root, "a/x", path) }
     })
 
-    if not kill_a_run() { return }
+    if not kill_a_run(command) { return }
     main_host().run_function(() => {
       shop.root().rename("b/z", "b/w")
       if is_replaced { shop.add_file("b/z/x", "silk") }
     })
 
-    expect run_command("apply shop").exit_code == 0
+    expect run_command(command).exit_code == 0
     expect are_linked("b/x", "b/w/x") and metadata_of("a/x").links == 1
     entries = main_host().run_function(() => shop.root().walk(enter: _ => true))
     expect entries.map(entry => entry.name).filter(name => name.contains(".unpick-")).is_empty()
+  })
+}
+
+test "a half-switched show needs --nobody-working too, on a disk that can't exchange names"
+    with scenarios {
+  with_shop([], () => {
+    main_host().run_function(() => shop.add_file("a/x b/x b/y", "wool"))
+    command = apply_on_disk(can_swap: false)
+    if not kill_a_run(each(command, "apply shop")) { return }
+    inodes = ["b/x", "b/y"].map(path => metadata_of(path).inode)
+
+    ended = run_command("apply shop")
+    expect ["b/x", "b/y"].map(path => metadata_of(path).inode) == inodes
+    has_journal = main_host().run_function(() => journal.exists(shop.root()))
+    if are_linked("b/x", "b/y") {
+      expect ended.exit_code == if are_linked("a/x", "b/x") { 1 } else { 0 }
+      expect ended.stderr == "" and not has_journal
+    } else {
+      expect ended.exit_code == 2 and ended.stdout == "" and has_journal
+      expect ended.stderr.contains("journal is kept") and ended.stderr.contains("--nobody-working")
+    }
+
+    expect run_command(command).exit_code == 0 and files() == ["a/x=wool", "b/x b/y=wool"]
   })
 }
 
@@ -155,6 +177,6 @@ fn leave_half_switched(count: Int) {
     }
 
     journal.save(root, Journal { moves: [move] })
-    for slot in slots[..count] { slot.exchange(root) }
+    for slot in slots[..count] { slot.exchange(root, nobody_working: false) }
   })
 }

@@ -27,6 +27,12 @@ pub fn contents_of(path: Str) -> Text {
 
 pub fn metadata_of(path: Str) -> Metadata { main_host().run_function(() => shop.metadata(path)) }
 
+// Sets whether the disk can exchange two names, and returns the command that separates files there.
+pub fn apply_on_disk(can_swap: Bool) -> Text {
+  main_host().edit_disk(disk => { disk.supports_swaps = can_swap })
+  if can_swap { "apply shop" } else { "apply shop --nobody-working" }
+}
+
 // More file operations than a run on one small file makes. The tests that pause at each of them
 // check that, so that none is left out.
 pub const most_operations = 410

@@ -21,7 +21,8 @@ pub fn Slot.new(root: io.Folder, name: Str) -> Slot {
   }
 }
 
-pub fn Slot.spare(self) -> Text { names.beside(@name, ".unpick-{@tag.hex(16)}") }
+pub fn Slot.spare_name(self) -> Text { ".unpick-{@tag.hex(16)}" }
+pub fn Slot.spare(self) -> Text { names.beside(@name, @spare_name()) }
 
 // Returns none if nothing is at `path`, as when a link has taken the place of a folder above it.
 pub fn look(root: io.Folder, path: Str) -> Metadata? {
@@ -30,14 +31,26 @@ pub fn look(root: io.Folder, path: Str) -> Metadata? {
 
 pub fn leads_to(root: io.Folder, path: Str, inode: Int) -> Bool { look(root, path)?.inode == inode }
 
+// The disk can't exchange two names in one step, and people may be working. Nothing was changed.
+pub data CannotExchange { path: Text }
+
+// The user only sees this for a move that's half done. For any other, it becomes a Trouble.
+pub CannotExchange is Shown {
+  fn text(self) -> LogLine {
+    "settling the interrupted run would switch {@path}, on a disk that can't exchange two names, so its journal is kept: when nobody is working, repeat it with --nobody-working"
+  }
+}
+
 // After a failure, call `mend` before you look at the slot again.
-pub fn Slot.exchange(self, root: io.Folder) {
+pub fn Slot.exchange(self, root: io.Folder, nobody_working: Bool) {
   // The folder is opened just once, in case another takes its place meanwhile.
   root.with_parent(@name, (folder, name) => {
     here = Slot { ..self, name }
     if folder.swap(here.spare(), name, durable: false) { return }
 
-    // Some disks, such as NFS, can't do it in one step. The name is still there throughout.
+    // Some disks, such as NFS, can't do it in one step. The name is still there throughout, but
+    // a save, a removal or a rename that came between these steps would be undone.
+    if not nobody_working { fail CannotExchange { path: root.name_of(@name) } }
     if look(folder, here.spare()) is none { fail folder.error(here.spare(), :missing) }
     file_details.make_hard_link_in(folder, name, here.aside())
     folder.rename(here.spare(), name)
@@ -68,7 +81,7 @@ fn Slot.may_have_moved(self, root: io.Folder) -> Bool {
 pub fn follow_moves(root: io.Folder, take slots: List<Slot>) -> List<Slot> {
   var lost = Map<Text, Int>()
   for index, slot in slots {
-    if slot.may_have_moved(root) { lost[names.last_of(slot.spare())] = index }
+    if slot.may_have_moved(root) { lost[slot.spare_name()] = index }
   }
 
   if lost.is_empty() { return slots }

@@ -5,7 +5,7 @@ import tasks
 import unix { Metadata }
 import ./contents { Digest }
 import ./problems { Trouble }
-import ./slots { Slot, leads_to, look }
+import ./slots { CannotExchange, Slot, leads_to, look }
 
 // What tells one state of a file from another. It leaves out the change time, which our own renames
 // move, and the device number, which can be different after a restart.
@@ -27,30 +27,34 @@ fn Stamp.fits(self, file: Metadata) -> Bool {
 pub data Move { original: Stamp, duplicate: Stamp, slots: List<Slot> }
 
 // After a Trouble the move is settled: the names are back on the original, unless it's `diverged`.
-// After an io.Error they may be half switched, so the spares have to stay for `resume`.
-pub fn switch(root: io.Folder, move: Move) {
-  advance(root, move) catch cause {
-    was_undone = undo(root, Move { ..move, slots: slots.follow_moves(root, move.slots) })
+// After another failure they may be half switched, so the spares have to stay for `resume`.
+pub fn switch(root: io.Folder, move: Move, nobody_working: Bool) {
+  advance(root, move, nobody_working) catch cause {
+    followed = Move { ..move, slots: slots.follow_moves(root, move.slots) }
+    was_undone = undo(root, followed, nobody_working)
     match cause {
       Trouble(trouble) => fail if was_undone { trouble } else { Trouble.diverged }
       io.Error(failure) => if was_undone { fail Trouble.of(failure) } else { fail failure }
+      CannotExchange(refusal) => if was_undone { fail Trouble.no_exchange } else { fail refusal }
     }
   }
 }
 
 // Settles a move that was interrupted, once its slots are mended. One that hadn't begun is left for
 // a new survey.
-pub fn resume(root: io.Folder, move: Move) {
+pub fn resume(root: io.Folder, move: Move, nobody_working: Bool) {
   for slot in move.slots {
     // If the spare is someone else's file, `turn` was about to give it back.
     spare = look(root, slot.spare()) else continue
     named = look(root, slot.name) else continue
-    if move.stamp_for(spare) is none and move.stamp_for(named) is not none { slot.exchange(root) }
+    if move.stamp_for(spare) is none and move.stamp_for(named) is not none {
+      slot.exchange(root, nobody_working)
+    }
   }
 
   has_begun = move.slots.any(slot => has_turned(root, slot, move.original, move.duplicate))
   is_unfinished = move.slots.any(slot => has_turned(root, slot, move.duplicate, move.original))
-  if has_begun and is_unfinished { return switch(root, move) }
+  if has_begun and is_unfinished { return switch(root, move, nobody_working) }
 
   // The crash may have come before `advance` looked for a last edit. Nothing tells such an edit
   // from one that another show has made since, so undoing the move could leak that one.
@@ -65,7 +69,7 @@ pub fn remove_spares(root: io.Folder, move: Move) -> List<Text> {
     file = look(root, slot.spare()) else continue
     if move.stamp_for(file) is some(stamp) and (file.links > 1 or is_intact(root, [slot], stamp)) {
       root.remove(slot.spare(), durable: false)
-    } else {
+    } else if look(root, slot.spare()) is not none {  // Its folder may just have moved.
       kept.push(slot.spare())
     }
   }
@@ -82,23 +86,25 @@ fn Move.stamp_for(self, file: Metadata) -> Stamp? {
   none
 }
 
-fn advance(root: io.Folder, move: Move) {
+fn advance(root: io.Folder, move: Move, nobody_working: Bool) {
   if not is_intact(root, move.slots, move.original) { fail Trouble.changed }
-  if not turn_all(root, move.slots, move.original, move.duplicate) { fail Trouble.changed }
+  if not turn_all(root, move.slots, move.original, move.duplicate, nobody_working) {
+    fail Trouble.changed
+  }
 
   // An edit that came through one of these names a moment ago would be missing from the copy.
   if not is_intact(root, move.slots, move.original) { fail Trouble.changed }
 }
 
 // Returns whether every name is back. It leaves them if that would drop an edit of the copy.
-fn undo(root: io.Folder, move: Move) -> Bool {
+fn undo(root: io.Folder, move: Move, nobody_working: Bool) -> Bool {
   for slot in move.slots { slot.mend(root) }
   if not move.slots.any(slot => has_turned(root, slot, move.original, move.duplicate)) {
     return true
   }
 
   is_intact(root, move.slots, move.duplicate)
-    and turn_all(root, move.slots, move.duplicate, move.original)
+    and turn_all(root, move.slots, move.duplicate, move.original, nobody_working)
 }
 
 // Whether the file is still as it was stamped, with no new name and no writer.
@@ -137,19 +143,19 @@ fn has_turned(root: io.Folder, slot: Slot, from: Stamp, to: Stamp) -> Bool {
 }
 
 // Turns every name that it can, and returns whether that was all of them.
-fn turn_all(root: io.Folder, all: [Slot], from: Stamp, to: Stamp) -> Bool {
-  all.count(slot => turn(root, slot, from, to)) == all.size
+fn turn_all(root: io.Folder, all: [Slot], from: Stamp, to: Stamp, nobody_working: Bool) -> Bool {
+  all.count(slot => turn(root, slot, from, to, nobody_working)) == all.size
 }
 
-fn turn(root: io.Folder, slot: Slot, from: Stamp, to: Stamp) -> Bool {
+fn turn(root: io.Folder, slot: Slot, from: Stamp, to: Stamp, nobody_working: Bool) -> Bool {
   is_ready =
     leads_to(root, slot.spare(), to.version.inode) and leads_to(root, slot.name, from.version.inode)
   if not is_ready { return has_turned(root, slot, from, to) }
 
-  slot.exchange(root)
+  slot.exchange(root, nobody_working)
   if leads_to(root, slot.spare(), from.version.inode) { return true }
 
   // An editor saved a new file under the name just before the exchange, so give that back.
-  slot.exchange(root)
+  slot.exchange(root, nobody_working)
   false
 }
