@@ -157,6 +157,21 @@ test "whatever is done after a kill, a show's names stay linked or are all repor
   })
 }
 
+test "root settles someone else's run only once it has taken the journal over" with scenarios {
+  with_shop(["a/x b/p/x b/q/x b/r/x"], () => {
+    leave_half_switched(1)
+    main_host().run_function(() => file_details.chown("shop/.unpick-journal", 1234, none))
+    before = files()
+    ended = run_command("apply shop")
+    expect ended.exit_code == 2 and ended.stdout == "" and files() == before
+    expect ended.stderr.contains("shop/.unpick-journal") and ended.stderr.contains("user 1234")
+
+    main_host().run_function(() => file_details.chown("shop/.unpick-journal", 0, none))
+    expect run_command("apply shop").exit_code == 0
+    expect scene.linked_names() == ["a/x", "b/p/x b/q/x b/r/x"]
+  })
+}
+
 fn names_in_b() -> List<Text> {
   entries = main_host().run_function(() => shop.root().walk(enter: path => path != "a"))
   entries
