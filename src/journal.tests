@@ -1,7 +1,9 @@
+import file_details
 import system { FakeDisk }
+import unix
 import ./shop { staged, x, y }
 
-with Fs, Disk, FileInfo, FileControl = FakeDisk.new()
+with Fs, Disk, FileInfo, FileControl = FakeDisk.new(), Process = unix.FakeProcess.new()
 
 // Leaves the tree as a kill would, after these names were switched.
 fn interrupt_after(switched: [Slot]) {
@@ -103,4 +105,26 @@ test "a damaged journal is refused, and kept" {
   shop.root().save(file_name, "nonsense")
   expect recovered() fails Damaged { .. }
   expect exists(shop.root())
+}
+
+test "a journal changes the disk only if it's this user's or root's" (drawn: u16) {
+  users = [0, 1000, Int(drawn)]
+  (me, owner) = (each(users), each(users))
+  interrupt_after([x, y][..each(0..=2)])
+  match each(0..3) {
+    0 => save(shop.root(), Journal { drafts: [x, y] })
+    1 => shop.root().save(file_name, "nonsense")
+    else => {}
+  }
+
+  _ = shop.root().create_new("..unpick-journal.6c7df3aec8a24c59.saving~", replacing: none)
+  file_details.set_metadata(shop.root(), file_name, user: owner)
+  Process.own_user = me
+  changes_before = Fs.changes_tried
+  _ = recovered() catch _ {}
+  if owner == me or owner == 0 {
+    expect not exists(shop.root()) or shop.root().read_text(file_name) == "nonsense"
+  } else {
+    expect Fs.changes_tried == changes_before
+  }
 }

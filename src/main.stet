@@ -1,11 +1,13 @@
 // unpick: breaks the hard links that cross from one show's folder to another's.
+import bytes
 import cli
 import file_details
 import io
 import sockets
+import unix
 import ./attempts
 import ./batch { Progress }
-import ./journal
+import ./journal { Journal }
 import ./nesting
 import ./options { Apply, Options }
 import ./plan { Plan, nothing_crosses }
@@ -24,6 +26,15 @@ claim never uses io.Folder.rename except [apply]
 claim before io.Folder.remove(_, removed, _) { removed.contains(".unpick-") }
 claim before io.Folder.swap(_, spare, _, _) { spare.contains(".unpick-") }
 claim before io.Folder.save(_, saved, _, _, _) { saved == journal.file_name }
+
+// A journal only comes from an open file that root or this user owns.
+claim before bytes.try_decode<Journal>(saved) {
+  last io.File.read_all(file, _) returned contents
+    and contents == saved
+    and (last file_details.metadata_of<io.File>(asked) returned found
+      and identical(asked, file)
+      and (found.user == 0 or any unix.Process.user returned me { found.user == me }))
+}
 
 // None of these opens an existing file for writing, or loses a name in another way.
 claim never uses files except [
