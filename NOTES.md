@@ -1,10 +1,9 @@
 # Notes
 
 ## Open questions
-- **Should a journal be trusted, whoever owns it?** Here it is, so root can finish anyone's run. But
-  whoever can write in a folder above the root, or in a show, can block every run with a stray one,
-  and whoever can write in the root could forge one for root to act on. Any user can also block a run
-  with a lock above the root. The alternative is to heed only journals of this user or root.
+- **Is a journal mine if the disk gave it to someone else?** NFS with root_squash gives root's journal
+  to nobody, and some mounts give every file to one user. Here the owner that the disk reports
+  decides, by rule 8, so such a run can't settle its own journal after Ctrl-C or a crash.
 - **Should a pipe or a symbolic link that may have attributes be separated?** Here it is, and loses
   them, since they can't be read. A pipe that loses its ACL gives its group all that the mode shows.
   The alternative is to report every shared pipe and leave it. Flags set by chattr are lost likewise.
@@ -19,6 +18,7 @@
 6. A plan changes nothing, and neither does a run whose copies wouldn't fit.
 7. Unless I say that nobody is working, a disk's being unable to exchange names never costs me a
    save, a removal or a rename.
+8. A journal that neither I nor root owns never makes my run change anything.
 
 ## Other rules
 - Boundaries can nest, and the nearest one above a name decides whose it is.

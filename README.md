@@ -49,6 +49,11 @@ them and exits with 1, while other disks go ahead. If an interrupted run left a 
 there, it keeps the journal and exits with 2. Run it on the file server, or wait until nobody is
 working and add `--nobody-working`.
 
+`apply` only settles a journal that you or root own. Otherwise it changes nothing, gives the journal's
+path and its owner's number, and exits with 2. It's safest for that user to run it again. For root to
+take over, first check with them that the run was theirs, since root will switch and remove whatever
+the journal says. Then run `chown -h root shop/.unpick-journal`, and `apply` with their options.
+
 ## Limits
 - One name in a common folder makes the whole file common. So one stray link there lets edits go on
   passing between all the shows that have that file.
@@ -57,6 +62,8 @@ working and add `--nobody-working`.
 - A file whose owner or group you can't give to a copy is left and reported. Root has to separate it.
 - Anyone who can write in a folder above the root, or in a show, can block both commands with a
   `.unpick-journal`. Anyone who can read the root or a folder above it can block `apply` with a lock.
+- On a disk that gives your files to another user, as NFS with root_squash does, your own journal is
+  refused too. Finish an interrupted run as that user, or take it over on the file server.
 - A symbolic link's extended attributes aren't copied, and nor are any file's chattr flags. Neither
   loss is reported.
 - The space needed counts only the copies. If they fit but the journal then doesn't, the run removes
@@ -90,6 +97,8 @@ came apart meanwhile. `attempts` surveys again, and retries or reports what's st
   its copy, and that modes and owners are only set on copies, are only tested.
 - Without `--nobody-working`, each rename is to a path that has `.unpick-` in it, so your other names
   only get a new file by an exchange.
+- A journal is only read from an open file that root or this user owns. That nothing changes before
+  another is refused, and that yours is accepted, are only tested.
 - A batch makes no copy until it has saved a journal, and switches no name until it has synced and
   saved a journal of each copy that it made. That the right files are synced, and what the first
   journal holds, are only tested.

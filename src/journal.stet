@@ -1,7 +1,9 @@
 // The record of the spares that exist, from which the next run can settle an interrupted one.
 import bytes { Bytes }
+import file_details
 import file_trees
 import io
+import unix { Metadata }
 import ./boundaries { Boundaries }
 import ./copying
 import ./names
@@ -25,11 +27,37 @@ pub Damaged is Shown {
   fn text(self) -> LogLine { "{@path} is damaged, so an earlier run can't be finished" }
 }
 
+pub data Untrusted { path: Text, owner: Int }
+
+pub Untrusted is Shown {
+  fn text(self) -> LogLine {
+    "{@path} belongs to user {@owner}, so that user has to finish its run, or root has to take it over"
+  }
+}
+
 pub fn exists(root: io.Folder) -> Bool { root.exists(file_name) }
 
 // It's private, because it may name what's in private folders.
 pub fn save(root: io.Folder, journal: Journal) {
   root.save(file_name, bytes.encode(journal), mode: 0o600)
+}
+
+// Returns none if there's no journal.
+fn load(root: io.Folder) -> Journal? {
+  claim never uses files except [files.read]
+
+  // Someone else's may not open at all, and it can be put in place of ours until that's open.
+  check_owner(root, try slots.look(root, file_name))
+  file = root.open(file_name)
+  check_owner(root, file_details.metadata_of(file))
+  bytes.try_decode<Journal>(file.read_all()) else fail Damaged { path: root.name_of(file_name) }
+}
+
+// Whoever can write a journal can have its reader switch and remove files.
+fn check_owner(root: io.Folder, found: Metadata) {
+  if found.user != 0 and found.user != Process.user() {
+    fail Untrusted { path: root.name_of(file_name), owner: found.user }
+  }
 }
 
 // Settles an earlier run, reports any names that have come apart since then, and clears up.
@@ -56,13 +84,13 @@ pub fn abandon(root: io.Folder, nobody_working: Bool, edit warnings: List<Proble
 
 // Finishes or undoes each move that was left half done. Returns none if there's no journal.
 fn settle(root: io.Folder, nobody_working: Bool, edit warnings: List<Problem>) -> Journal? {
+  found = load(root)
   remove_unfinished_saves(root)
-  saved = root.read(file_name) catch io.Error { reason: :missing, .. } {
+  recorded = found else {
     root.sync()  // The run that removed it may have been killed before that was durable.
     return none
   }
 
-  recorded = bytes.try_decode<Journal>(saved) else fail Damaged { path: root.name_of(file_name) }
   journal = followed(root, recorded)
 
   // These all come first, since an exchange that's half done adds a name to another move's

@@ -120,10 +120,13 @@ test "a journal changes the disk only if it's this user's or root's" (drawn: u16
   _ = shop.root().create_new("..unpick-journal.6c7df3aec8a24c59.saving~", replacing: none)
   file_details.set_metadata(shop.root(), file_name, user: owner)
   Process.own_user = me
+
+  root = shop.root()  // This counts as a change itself.
   changes_before = Fs.changes_tried
-  _ = recovered() catch _ {}
+  var warnings = List<Problem>()
+  recover(root, shop.top_level_shows(), nobody_working: false, edit warnings) catch _ {}
   if owner == me or owner == 0 {
-    expect not exists(shop.root()) or shop.root().read_text(file_name) == "nonsense"
+    expect not exists(root) or root.read_text(file_name) == "nonsense"
   } else {
     expect Fs.changes_tried == changes_before
   }

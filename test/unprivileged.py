@@ -74,6 +74,16 @@ def test_file_with_another_owner_or_group_is_reported():
     assert linked_names() == ["a/group b/group", "a/user b/user", "a/x", "b/x"]
 
 
+def test_unreadable_journal_of_another_user_is_refused():
+    if not IS_ROOT:
+        return
+    add_file("a/x", "b/x")
+    Path("shop/.unpick-journal").touch(0o600)
+    os.chown("shop/.unpick-journal", 1234, -1)
+    assert 'shop/.unpick-journal" belongs to user 1234' in apply(exit_code=2).stderr
+    assert linked_names() == [".unpick-journal", "a/x b/x"]
+
+
 def test_unreadable_file_is_reported():
     add_file("a/x", "b/x")
     add_file("a/y", "b/y")
