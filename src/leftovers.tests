@@ -1,6 +1,9 @@
 // Temporary files that the root's journal doesn't account for.
-import server/scenarios { run_command }
-import ./scene { linked_names, with_shop }
+import file_details
+import sim
+import server/scenarios { main_host, run_command }
+import ./scene { kill_a_run, linked_names, metadata_of, most_operations, with_shop }
+import ./shop
 
 const leftover = ".unpick-0123456789abcdef"
 
@@ -28,4 +31,121 @@ fn named_in(stderr: Str) -> List<Text> {
     .filter(line => line.contains("left by an earlier run"))
     .map(line => copy line.trim_prefix("unpick: ").cut(':').0)
     .sorted()
+}
+
+table Place | prefix: Str | is_read: Bool {
+  top       | ""          | false
+  show      | "a/"        | true
+  deep      | "b/z/"      | true
+  common    | "stock/"    | true
+  skipped   | "attic/"    | false
+}
+
+table Spelling | text: Str                         | is_leftover: Bool {
+  bare         | ".unpick-0123456789abcdef"        | true
+  aside        | ".unpick-0123456789abcdef.old"    | true
+  workroom     | ".unpick-ffffffffffffffff.d"      | true
+  archived     | ".unpick-0123456789ABCDEF.tar.gz" | true
+  short        | ".unpick-0123456789abcde"         | false
+  long         | ".unpick-0123456789abcdef0"       | false
+  not_hex      | ".unpick-0123456789abcdeg"        | false
+  suffixed     | ".unpick-0123456789abcdef~"       | false
+  prefixed     | "x.unpick-0123456789abcdef"       | false
+}
+
+type Kind = file | linked_outside | folder | symlink
+
+test "each leftover is named once, separated and kept, whatever it is" (
+  drawn: List<(Place, Spelling, Kind)>,
+) with scenarios {
+  made = Map.of(drawn, entry => ("{entry.0.prefix}{entry.1.text}", entry))
+  with_shop(["a/x", each("b/z/x", "b/z/x x"), "stock/x", "attic/x"], () => {
+    main_host().run_function(
+      () => for path, (place, spelling, kind) in made {
+        match kind {
+          :file => shop.add_file(path, "old")
+          :linked_outside => shop.add_file("{path} attic/{place.name}-{spelling.name}", "old")
+          :folder => shop.root().make_folders(path)
+          :symlink => file_details.make_symlink_below(shop.root(), path, "nowhere")
+        }
+      }
+    )
+
+    expected = made.keys().filter(path => made[path].0.is_read and made[path].1.is_leftover)
+    before = all_paths()
+    for (command, exit_code) in [("plan", 0), ("apply", min(expected.size, 1))] {
+      ended = run_command("{command} shop --common stock --skip attic")
+      expect ended.exit_code == exit_code and all_paths() == before
+      expect named_in(ended.stderr) == expected.sorted()
+        and ended.stderr.lines().size == expected.size
+    }
+
+    expect expected.all(path => made[path].2 is :folder or metadata_of(path).links == 1)
+  })
+}
+
+fn all_paths() -> List<Text> {
+  main_host()
+    .run_function(() => shop.root().walk(enter: _ => true))
+    .map(entry => entry.name)
+    .sorted()
+}
+
+fn hidden_paths() -> List<Text> { all_paths().filter(path => path.contains("/.unpick-")) }
+
+// Does what `cp -al b c` does, and returns the temporary files that went along.
+fn clone_show() -> List<Text> {
+  main_host().run_function(() => {
+    root = shop.root()
+    root.make_folders("c/z")
+    for entry in root.subfolder("b").walk(enter: _ => true) {
+      if entry.stat.kind is :folder { continue }
+      file_details.make_hard_link_in(root, "b/{entry.name}", "c/{entry.name}")
+    }
+  })
+
+  hidden_paths().filter(path => path.starts_with("c/"))
+}
+
+type Fate = left_alone | renamed | loses_name | loses_folder | removed
+
+test "a clone's leftovers are named and kept, whatever becomes of the show" with scenarios {
+  with_shop(["a/x b/x b/z/x"], () => {
+    if not kill_a_run() { return }
+    cloned = clone_show()
+    main_host().run_function(() => match each(Fate.all) {
+      :left_alone => {}
+      :renamed => shop.root().rename("b", "d")
+      :loses_name => shop.root().remove("b/x")
+      :loses_folder => shop.root().remove_tree("b/z")
+      :removed => shop.root().remove_tree("b")
+    })
+
+    ended = run_command("apply shop")
+    expect ended.exit_code == min(cloned.size, 1)
+    expect named_in(ended.stderr) == cloned and hidden_paths() == cloned
+    expect cloned.all(path => ended.stderr.count(path) == 1)
+  })
+}
+
+test "the leftovers of a clone that's made during the run are named too" with scenarios {
+  with_shop(["a/x b/x b/z/x"], () => {
+    (ended, made) = sim.pause_at_file_operation(
+      each(1..=most_operations),
+      1m,
+      () => run_command("apply shop"),
+      _ => clone_show(),
+    )
+    cloned = made else return
+    expect ended.exit_code == min(cloned.size, 1)
+    expect named_in(ended.stderr) == cloned and hidden_paths() == cloned
+  })
+}
+
+test "plan calls nothing a leftover that the journal accounts for" with scenarios {
+  with_shop(["a/x b/x"], () => {
+    if not kill_a_run() { return }
+    ended = run_command("plan shop")
+    expect ended.exit_code == 0 and named_in(ended.stderr).is_empty()
+  })
 }

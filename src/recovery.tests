@@ -1,27 +1,12 @@
 // A run is killed, and people go on working in the shop before the next one.
 import file_details
 import io
-import sim
-import server/scenarios { main_host, run_command, start_command }
+import server/scenarios { main_host, run_command }
 import ./journal { Journal }
-import ./scene { apply_on_disk, files, metadata_of, most_operations, with_shop }
+import ./scene { apply_on_disk, files, kill_a_run, metadata_of, with_shop }
 import ./shop
 import ./slots { Slot }
 import ./switching { Move }
-
-// Kills a run just before each of its file operations in turn. Returns false if it ended first.
-fn kill_a_run(command: Str = "apply shop") -> Bool {
-  killed = start_command(command)
-  operation = each(1..=most_operations)
-  (_, kill) = sim.pause_at_file_operation(
-    operation,
-    1m,
-    () => killed.wait_for_exit(2m),
-    _ => scenarios.kill(),
-  )
-  expect kill is none or operation < most_operations
-  kill is not none
-}
 
 fn are_linked(a: Str, b: Str) -> Bool { metadata_of(a).inode == metadata_of(b).inode }
 
@@ -154,6 +139,32 @@ test "whatever is done after a kill, a show's names stay linked or are all repor
     expect ended.exit_code == if ended.stderr.is_empty() { 0 } else { 1 }
     expect before.all(name => are_linked(name, before[0]))
       or before.all(name => ended.stderr.contains(name))
+  })
+}
+
+test "names are found again if they've moved within their show, along with their spares" with scenarios {
+  with_shop(["a/x b/x b/z/x b/z/y"], () => {
+    if not kill_a_run() { return }
+    main_host().run_function(() => {
+      root = shop.root()
+      root.make_folders("b/w")
+      for name in root.list_names("b/z") { root.rename("b/z/{name}", "b/w/{name}") }
+    })
+
+    expect run_command("apply shop").exit_code == 0
+    expect scene.linked_names() == ["a/x", "b/w/x b/w/y b/x"]
+  })
+}
+
+test "a spare that's kept for its edit is named once, by that run and by the next" with scenarios {
+  with_shop(["a/x b/p/x b/q/x b/r/x"], () => {
+    leave_half_switched(0)
+    spare = names_in_b().filter(name => name.contains(".unpick-"))[2]
+    main_host().run_function(() => shop.overwrite(spare, "silk"))
+    for reason in ["may hold an edit", "left by an earlier run"] {
+      ended = run_command("apply shop")
+      expect ended.exit_code == 1 and ended.stderr.count(spare) == 1 and ended.stderr.contains(reason)
+    }
   })
 }
 

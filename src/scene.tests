@@ -1,6 +1,7 @@
 // Helpers that run the real main on a simulated machine, which has a tree in the folder `shop`.
+import sim
 import unix { Metadata }
-import server/scenarios { main_host }
+import server/scenarios { main_host, start_command }
 import ./main
 import ./shop
 
@@ -36,3 +37,17 @@ pub fn apply_on_disk(can_swap: Bool) -> Text {
 // More file operations than a run on one small file makes. The tests that pause at each of them
 // check that, so that none is left out.
 pub const most_operations = 410
+
+// Kills a run just before each of its file operations in turn. Returns false if it ended first.
+pub fn kill_a_run(command: Str = "apply shop") -> Bool {
+  killed = start_command(command)
+  operation = each(1..=most_operations)
+  (_, kill) = sim.pause_at_file_operation(
+    operation,
+    1m,
+    () => killed.wait_for_exit(2m),
+    _ => scenarios.kill(),
+  )
+  expect kill is none or operation < most_operations
+  kill is not none
+}
