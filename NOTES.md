@@ -7,18 +7,19 @@
 - **Should a pipe or a symbolic link that may have attributes be separated?** Here it is, and loses
   them, since they can't be read. A pipe that loses its ACL gives its group all that the mode shows.
   The alternative is to report every shared pipe and leave it. Flags set by chattr are lost likewise.
-- **Should temporary files that were cloned into another show be removed?** Here they count as yours.
 
 ## Rules that must always hold
 1. When it says that it's done, no file is shared across a boundary, unless I declared it common.
 2. Names that were linked within one show are still linked, and so are all of a common file's names.
 3. Every name is there at every moment, with the same bytes and the same mode.
 4. No edit of mine is lost: a file that changes while it's being copied is retried or reported.
-5. After a kill, a power cut or a disk error, running it again finishes the job and leaves no litter.
+5. After a kill, a power cut or a disk error, running it again finishes the job and leaves no litter,
+   apart from the leftovers that it names. Rules 7 and 8 can make it refuse.
 6. A plan changes nothing, and neither does a run whose copies wouldn't fit.
 7. Unless I say that nobody is working, a disk's being unable to exchange names never costs me a
    save, a removal or a rename.
 8. A journal that neither I nor root owns never makes my run change anything.
+9. `apply` never exits with 0 after finding a leftover.
 
 ## Other rules
 - Boundaries can nest, and the nearest one above a name decides whose it is.
@@ -45,7 +46,13 @@
 - After a crash, a switch stands if all of its names were exchanged. If the original has changed and
   the switch wasn't cleared up yet, nothing tells whose edit that was. It stays with those who still
   have the original, and the switched names are reported in the same way.
-- A temporary file that may be the only holder of an edit is kept and reported in the same way.
+- A temporary file that may be the only holder of an edit is kept and reported in the same way. To
+  later runs it's a leftover.
+- The journal accounts for a temporary file in the folder where it was made, wherever that folder
+  has moved. After a crash, so it does for one that has moved with its name to another folder of the
+  same show. Anywhere else, that file is a leftover.
+- A leftover can be any kind of file, or a folder, and its hex digits can be of either case. One
+  whose folder is renamed during `apply` may be named under both paths.
 - The space needed counts only the copies: the original's blocks and one inode for each, on each
   disk. Root's reserve doesn't count as free. `plan` exits with 0 even if the copies wouldn't fit.
 - If the copies that are left for a retry no longer fit, none is made, and their files are reported.

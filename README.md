@@ -44,6 +44,12 @@ names needs your attention, and with 2 if it couldn't start, as when the copies 
 was interrupted, run it again on the same root and with the same options, since it doesn't remember
 what was common. Leave any `.unpick-*` files for it to clear up, and clone no show until then.
 
+A *leftover* is anything in a show or a common folder that's named `.unpick-` and 16 hex digits, with
+or without an extension, and that the root's journal doesn't account for, as in a show that was cloned
+too soon. Both commands name each once on standard error, though `plan` names none while the root has
+a journal. `apply` separates a leftover like any file, never removes it, and exits with 1. Look at it
+and then remove it yourself.
+
 Some disks, such as NFS, can't exchange two names in one step. `apply` leaves the files there, reports
 them and exits with 1, while other disks go ahead. If an interrupted run left a show half switched
 there, it keeps the journal and exits with 2. Run it on the file server, or wait until nobody is
@@ -88,6 +94,8 @@ came apart meanwhile. `attempts` surveys again, and retries or reports what's st
 - `apply` only writes its closing line, "No file crosses a boundary now…", and only exits with 0, if
   each file in its last survey is common or has all of its names in one show. That it gets that far,
   that `main` passes the exit code on, and the rest of the report's words are only tested.
+- `apply` never exits with 0 if any of its surveys found a leftover. Finding, naming and keeping
+  leftovers are only tested.
 - No attempt, first or later, is begun unless its copies fit in the bytes and the inodes that were
   last read as free for each disk. Each copy counts as one inode and the original's blocks. The
   journal and the hidden names aren't counted. Asking the right disk is only tested.
@@ -119,6 +127,7 @@ came apart meanwhile. `attempts` surveys again, and retries or reports what's st
   and power cuts are sampled, and so are several changes to a show that a kill left half switched.
 - On a simulated disk that can't exchange names: that each of those changes ends as if there had been
   no run, what's reported, that copies and retries stop, and settling a run that was killed there.
+- A show that's cloned at each file operation, during the run or after a kill.
 - A rename that hides a name from the survey, or shows it one twice.
 - On a real disk: owners, attributes, ACLs, holes, odd names, and 12,000 names with kills.
 - On a real disk without privileges: other owners, read-only folders, and unreadable files and
@@ -133,4 +142,4 @@ came apart meanwhile. `attempts` surveys again, and retries or reports what's st
   switch, the new name stays with the original. If a folder is renamed during two of a survey's walks,
   its names can be missed.
 - A show that's cloned while a run is at work or unfinished takes the `.unpick-*` files along. They
-  stay in the clone, unreported, and names that were half switched are unlinked there.
+  are reported as leftovers, but names that were half switched are unlinked there, with no report.

@@ -9,7 +9,7 @@ import ./options { Apply }
 import ./plan { Plan, Split, nothing_crosses }
 import ./problems { Problem, Trouble }
 import ./space
-import ./survey
+import ./survey { Survey }
 
 const pause_before_retry = 1s
 
@@ -25,9 +25,15 @@ pub fn separate_all(
 ) -> List<Problem> {
   // Nothing is left only if the plan was empty, or the last survey found nothing to split.
   claim if succeeds and result.is_empty() and not (old plan).splits.is_empty() {
-    last survey.linked_files(_, asked) returned files
+    last Survey.of(_, asked) returned found
       and identical(asked, boundaries)
-      and nothing_crosses(files)
+      and nothing_crosses(found.files)
+  }
+
+  // No survey's leftovers are forgotten.
+  claim if succeeds and progress.leftovers.is_empty() {
+    (old progress).leftovers.is_empty()
+      and every Survey.of returned found { found.temporary.is_empty() }
   }
 
   // No attempt is begun unless its copies fit in the room that was last read as free.
@@ -54,7 +60,9 @@ pub fn separate_all(
     )
     if attempt < how.retries and has_changing_file { _ = tasks.sleep(pause_before_retry) }
 
-    plan = Plan.of(survey.linked_files(root, boundaries))
+    surveyed = Survey.of(root, boundaries)
+    progress.report_leftovers(surveyed.temporary)
+    plan = Plan.of(surveyed.files)
   }
 
   plan.splits.flat_map(split => problems_of(split, progress))

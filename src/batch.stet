@@ -21,10 +21,25 @@ pub data Progress {
   names: Int = 0,
   left: Map<FileKey, List<Problem>> = Map(),
   warnings: List<Problem> = [],
+  leftovers: Set<Text> = Set(),
   devices_without_exchange: Set<Int> = Set(),  // Nothing more is tried on these disks.
 }
 
 pub fn Progress.has_given_up_on(self, device: Int) -> Bool { @devices_without_exchange.has(device) }
+
+// Names each leftover once. A spare that this run has kept was named then.
+pub fn Progress.report_leftovers(edit self, paths: [Text]) {
+  claim if @leftovers.is_empty() { paths.is_empty() and (old @leftovers).is_empty() }
+
+  for path in paths {
+    if not @leftovers.has(path)
+        and not @warnings.has(Problem { paths: [path], trouble: :stranded }) {
+      Problem { paths: [path], trouble: :leftover }.print()
+    }
+
+    @leftovers.add(path)
+  }
+}
 
 // One copy to make.
 data Job { file: Metadata, slots: List<Slot> }

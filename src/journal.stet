@@ -67,7 +67,14 @@ pub fn recover(
   nobody_working: Bool,
   edit warnings: List<Problem>,
 ) {
-  journal = settle(root, nobody_working, edit warnings) else return
+  found = take_up(root) else return
+
+  // A name may have gone to another folder along with its spare. In another show, that's a clone.
+  journal = found.with_slots(slots.find_again(root, found.slots(), (slot, folder) => {
+    boundaries.area_of(folder) == boundaries.area_of(names.folder_of(slot.name))
+  }))
+
+  settle(root, journal, nobody_working, edit warnings)
   for paths in parting.parted_names(root, boundaries, journal.moves) {
     problems.warn(edit warnings, Problem { paths, trouble: :diverged })
   }
@@ -77,13 +84,13 @@ pub fn recover(
 
 // Settles a batch of this run that has just failed, and clears up.
 pub fn abandon(root: io.Folder, nobody_working: Bool, edit warnings: List<Problem>) {
-  if settle(root, nobody_working, edit warnings) is some(journal) {
-    close(root, journal, edit warnings)
-  }
+  journal = take_up(root) else return
+  settle(root, journal, nobody_working, edit warnings)
+  close(root, journal, edit warnings)
 }
 
-// Finishes or undoes each move that was left half done. Returns none if there's no journal.
-fn settle(root: io.Folder, nobody_working: Bool, edit warnings: List<Problem>) -> Journal? {
+// Returns the journal that has to be settled, if there is one, with its folders as they are now.
+fn take_up(root: io.Folder) -> Journal? {
   found = load(root)
   remove_unfinished_saves(root)
   recorded = found else {
@@ -91,8 +98,11 @@ fn settle(root: io.Folder, nobody_working: Bool, edit warnings: List<Problem>) -
     return none
   }
 
-  journal = followed(root, recorded)
+  followed(root, recorded)
+}
 
+// Finishes or undoes each move that was left half done.
+fn settle(root: io.Folder, journal: Journal, nobody_working: Bool, edit warnings: List<Problem>) {
   // These all come first, since an exchange that's half done adds a name to another move's
   // original.
   for slot in journal.moves.flat_map(move => move.slots) { slot.mend(root) }
@@ -103,8 +113,6 @@ fn settle(root: io.Folder, nobody_working: Bool, edit warnings: List<Problem>) -
       problems.warn(edit warnings, Problem { paths: move.slots.map(slot => slot.name), trouble })
     }
   }
-
-  journal
 }
 
 // A crash during `save` leaves its temporary file. The next save would remove that, but there's no
@@ -168,8 +176,13 @@ fn sync_folders(root: io.Folder, all: [Slot]) {
 fn Journal.slots(self) -> List<Slot> { @drafts + @moves.flat_map(move => move.slots) }
 
 // The journal with the names that its slots have now. It takes one search for all of them.
-fn followed(root: io.Folder, take journal: Journal) -> Journal {
-  now = Map.of(slots.follow_moves(root, journal.slots()), slot => (slot.tag, slot))
+fn followed(root: io.Folder, journal: Journal) -> Journal {
+  journal.with_slots(slots.follow_moves(root, journal.slots()))
+}
+
+fn Journal.with_slots(self, renamed: [Slot]) -> Journal {
+  now = Map.of(renamed, slot => (slot.tag, slot))
+  var journal = self
   for edit slot in journal.drafts { slot = now[slot.tag] }
   for edit move in journal.moves {
     for edit slot in move.slots { slot = now[slot.tag] }

@@ -2,6 +2,8 @@
 import file_details
 import sim
 import server/scenarios { main_host, run_command }
+import ./journal { Journal }
+import ./problems { Problem }
 import ./scene { kill_a_run, linked_names, metadata_of, most_operations, with_shop }
 import ./shop
 
@@ -146,6 +148,22 @@ test "plan calls nothing a leftover that the journal accounts for" with scenario
   with_shop(["a/x b/x"], () => {
     if not kill_a_run() { return }
     ended = run_command("plan shop")
+    expect ended.exit_code == 0 and named_in(ended.stderr).is_empty()
+  })
+}
+
+test "plan names no spare of a run that ends meanwhile" with scenarios {
+  with_shop([], () => {
+    main_host().run_function(() => journal.save(shop.root(), Journal { moves: [shop.staged()] }))
+    (ended, _) = sim.pause_at_file_operation(
+      each(1..=most_operations),
+      1m,
+      () => run_command("plan shop"),
+      _ => main_host().run_function(() => {
+        var warnings = List<Problem>()
+        journal.abandon(shop.root(), nobody_working: false, edit warnings)
+      }),
+    )
     expect ended.exit_code == 0 and named_in(ended.stderr).is_empty()
   })
 }

@@ -11,9 +11,11 @@ import ./journal { Journal }
 import ./nesting
 import ./options { Apply, Options }
 import ./plan { Plan, nothing_crosses }
+import ./problems { Problem }
 import ./report
 import ./space
-import ./survey
+import ./slots
+import ./survey { Survey }
 
 const needs_attention: u8 = 1
 const could_not_start: u8 = 2
@@ -69,7 +71,16 @@ fn print_plan(options: Options, path: Path) -> u8 {
     Log.line("unpick: a run is unfinished, so this plan may count its temporary files")
   }
 
-  plan = Plan.of(survey.linked_files(root, options.boundaries(path)))
+  surveyed = Survey.of(root, options.boundaries(path))
+
+  // A run may be at work meanwhile. Once its journal is gone, so are its temporary files.
+  if not journal.exists(root) {
+    for leftover in surveyed.temporary.filter(found => slots.look(root, found) is not none) {
+      Problem { paths: [leftover], trouble: :leftover }.print()
+    }
+  }
+
+  plan = Plan.of(surveyed.files)
   needs = space.needs(path, plan.splits)
   io.write_stdout(report.of_plan(plan, options.verbose) + report.of_space(needs))
   0
@@ -77,8 +88,8 @@ fn print_plan(options: Options, path: Path) -> u8 {
 
 // Whether the last survey, with the boundaries from the command line, found nothing to split.
 spec fn is_last_survey_clear() -> Bool {
-  last survey.linked_files(_, asked) returned files
-    and nothing_crosses(files)
+  last Survey.of(_, asked) returned found
+    and nothing_crosses(found.files)
     and any Options.boundaries returned declared { identical(asked, declared) }
 }
 
@@ -100,6 +111,11 @@ fn apply(options: Options, path: Path, how: Apply) -> u8 {
   claim before io.write_stdout(text) { text != report.all_clear.bytes or is_last_survey_clear() }
   claim if succeeds and result == 0 { is_last_survey_clear() }
 
+  // It never exits with 0 after finding a leftover.
+  claim if succeeds and result == 0 {
+    every Survey.of returned found { found.temporary.is_empty() }
+  }
+
   root = io.Folder.open_to_edit(path)
   _locks = nesting.lock(root, path)
   nesting.check_none_unfinished_above(path)
@@ -107,18 +123,18 @@ fn apply(options: Options, path: Path, how: Apply) -> u8 {
   var progress = Progress {}
   boundaries = options.boundaries(path)
   journal.recover(root, boundaries, how.nobody_working, edit progress.warnings)
+  surveyed = Survey.of(root, boundaries)
+  progress.report_leftovers(surveyed.temporary)
 
   // The report comes first, because afterward nothing can tell who was sharing with whom.
-  plan = Plan.of(survey.linked_files(root, boundaries))
+  plan = Plan.of(surveyed.files)
   needs = space.needs(path, plan.splits)
   io.write_stdout(report.of_plan(plan, options.verbose) + report.of_space(needs))
   if not needs.all(need => need.fits()) {
     return io.report(could_not_start, "unpick: the copies wouldn't fit, so none was made")
   }
 
-  if plan.splits.is_empty() {
-    return if progress.warnings.is_empty() { 0 } else { needs_attention }
-  }
+  if plan.splits.is_empty() { return exit_code_when_clear(progress) }
 
   {
     left = attempts.separate_all(root, path, boundaries, plan, how, edit progress)
@@ -126,10 +142,14 @@ fn apply(options: Options, path: Path, how: Apply) -> u8 {
     if not left.is_empty() { return needs_attention }
 
     io.write_stdout(report.all_clear)
-    if progress.warnings.is_empty() { 0 } else { needs_attention }
+    exit_code_when_clear(progress)
   } catch e {
     io.report(needs_attention, "unpick: stopped early, so run it again: {e}")
   }
+}
+
+fn exit_code_when_clear(progress: Progress) -> u8 {
+  if progress.warnings.is_empty() and progress.leftovers.is_empty() { 0 } else { needs_attention }
 }
 
 fn run(options: Options) -> u8 {

@@ -5,6 +5,7 @@ import io
 import system
 import ./boundaries { Area, Boundaries }
 import ./names
+import ./slots
 import ./switching { Move }
 
 data Sighting { path: Text, inode: Int }
@@ -13,10 +14,9 @@ data Sighting { path: Text, inode: Int }
 pub fn parted_names(root: io.Folder, boundaries: Boundaries, moves: [Move]) -> List<List<Text>> {
   if moves.is_empty() { return [] }
 
-  var move_of = Map<(Area, Int), Int>(), spares = Set<Text>()
+  var move_of = Map<(Area, Int), Int>()
   for index, move in moves {
     for slot in move.slots {
-      spares.add(slot.spare())
       show = boundaries.area_of(names.folder_of(slot.name)) else continue
       for stamp in [move.original, move.duplicate] { move_of[(show, stamp.version.inode)] = index }
     }
@@ -33,7 +33,7 @@ pub fn parted_names(root: io.Folder, boundaries: Boundaries, moves: [Move]) -> L
 
     show = boundaries.area_of(names.folder_of(path)) else return :skip
     file = file_trees.metadata_of(entry) else return :skip
-    if move_of.get((show, file.inode)) is some(index) and not spares.has(path) {
+    if move_of.get((show, file.inode)) is some(index) and not slots.is_temporary(path) {
       by_move_and_device.get_or_insert((index, file.device), [])
         .push(Sighting { path, inode: file.inode })
     }

@@ -15,6 +15,7 @@ pub type Trouble =
   | diverged
   | may_lack_edit
   | stranded
+  | leftover
   | failed(io.Error)
 
 // Some failures only mean that the tree is no longer as it was surveyed.
@@ -39,6 +40,7 @@ fn Trouble.message(self) -> Text {
     :may_lack_edit =>
       "the file that it was copied from has changed, so check if that was meant for it"
     :stranded => "this temporary file was kept, since it may hold an edit that no other file has"
+    :leftover => "this was left by an earlier run, so remove it if it holds nothing that you need"
     :failed(cause) => cause.unquoted()
   }
 }
@@ -47,10 +49,12 @@ pub fn Problem.line(self) -> Text {
   "{@paths.map(path => names.shown(path)).join(", ")}: {@trouble.message()}"
 }
 
+pub fn Problem.print(self) { io.print_error("unpick: {@line()}") }
+
 // Reports what no later survey would find. It's printed at once, so that a kill can't lose it.
 pub fn warn(edit warnings: List<Problem>, problem: Problem) {
   if warnings.has(problem) { return }
-  io.print_error("unpick: {problem.line()}")
+  problem.print()
   warnings.push(problem)
 }
 

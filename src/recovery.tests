@@ -142,7 +142,8 @@ test "whatever is done after a kill, a show's names stay linked or are all repor
   })
 }
 
-test "names are found again if they've moved within their show, along with their spares" with scenarios {
+test "names are found again if they've moved within their show, along with their spares"
+    with scenarios {
   with_shop(["a/x b/x b/z/x b/z/y"], () => {
     if not kill_a_run() { return }
     main_host().run_function(() => {
@@ -163,7 +164,9 @@ test "a spare that's kept for its edit is named once, by that run and by the nex
     main_host().run_function(() => shop.overwrite(spare, "silk"))
     for reason in ["may hold an edit", "left by an earlier run"] {
       ended = run_command("apply shop")
-      expect ended.exit_code == 1 and ended.stderr.count(spare) == 1 and ended.stderr.contains(reason)
+      expect ended.exit_code == 1
+        and ended.stderr.count(spare) == 1
+        and ended.stderr.contains(reason)
     }
   })
 }

@@ -24,6 +24,13 @@ pub fn Slot.new(root: io.Folder, name: Str) -> Slot {
 pub fn Slot.spare_name(self) -> Text { ".unpick-{@tag.hex(16)}" }
 pub fn Slot.spare(self) -> Text { names.beside(@name, @spare_name()) }
 
+// Whether `path` is named as a spare is, with or without an extension.
+pub fn is_temporary(path: Str) -> Bool {
+  rest = names.last_of(path).strip_prefix(".unpick-") else return false
+  (tag, _) = rest.cut('.')
+  tag.size == 16 and tag.bytes.all(digit => digit.to_digit(16) is not none)
+}
+
 // Returns none if nothing is at `path`, as when a link has taken the place of a folder above it.
 pub fn look(root: io.Folder, path: Str) -> Metadata? {
   file_details.metadata_in(root, path) catch io.Error { reason: :link, .. } { none }
@@ -77,8 +84,20 @@ fn Slot.may_have_moved(self, root: io.Folder) -> Bool {
 }
 
 // Returns the slots as they're named now. If someone has moved a slot's folder, it's found again by
-// a temporary file.
+// a temporary file. A clone of that folder has the same file, but another inode.
 pub fn follow_moves(root: io.Folder, take slots: List<Slot>) -> List<Slot> {
+  find_again(root, slots, (slot, folder) => {
+    slot.folder_inode is none or slot.folder_inode == look(root, folder)?.inode
+  })
+}
+
+// Puts each lost slot in the first folder that has a temporary file of its, and that it
+// `may_be_in`.
+pub fn find_again(
+  root: io.Folder,
+  take slots: List<Slot>,
+  may_be_in: fn(Slot, Str) -> Bool fails io.Error,
+) -> List<Slot> {
   var lost = Map<Text, Int>()
   for index, slot in slots {
     if slot.may_have_moved(root) { lost[slot.spare_name()] = index }
@@ -88,7 +107,9 @@ pub fn follow_moves(root: io.Folder, take slots: List<Slot>) -> List<Slot> {
   file_trees.walk_in(root, entry => {
     path = system.decode_file_name(entry.relative_path)
     name = names.last_of(path)
-    if (lost.swap_remove(name) else lost.swap_remove(name.cut_last('.').0)) is some(index) {
+    spare_name = if lost.has(name) { name } else { name.cut_last('.').0 }
+    if lost.get(spare_name) is some(index) and may_be_in(slots[index], names.folder_of(path)) {
+      _ = lost.swap_remove(spare_name)
       slots[index].name = names.beside(path, names.last_of(slots[index].name))
       slots[index].folder_inode = look(root, names.folder_of(path))?.inode
     }

@@ -1,4 +1,4 @@
-// Finds the files that have several names.
+// Finds the files that have several names, and any temporary files.
 import file_trees
 import io
 import system
@@ -9,11 +9,15 @@ import ./division { Name }
 import ./journal
 import ./names
 import ./nesting { Overlap }
+import ./slots
 
 pub data FileKey { device: Int, inode: Int }
 
 // `names` has those that are in a show or a common folder. The link count tells of any others.
 pub data LinkedFile { metadata: Metadata, names: List<Name> = [] }
+
+// `temporary` has all that's named like a temporary file, in a show or a common folder.
+pub data Survey { files: List<LinkedFile>, temporary: List<Text> }
 
 pub fn key_of(metadata: Metadata) -> FileKey {
   FileKey { device: metadata.device, inode: metadata.inode }
@@ -33,39 +37,52 @@ pub spec fn has_right_areas(file: LinkedFile, boundaries: Boundaries) -> Bool {
 // Fails if any part of an area can't be read, since a name that's missed would be taken for an
 // outside one, and be cut off from the rest of its show. It fails too at the journal of a run on a
 // folder below the root.
-pub fn linked_files(root: io.Folder, boundaries: Boundaries) -> List<LinkedFile> {
+pub fn Survey.of(root: io.Folder, boundaries: Boundaries) -> Survey {
   claim if succeeds {
-    every file in result { has_right_areas(file, boundaries) }
+    every file in result.files { has_right_areas(file, boundaries) }
   }
 
   // A rename during a walk can hide a name from it, or show it one twice. Only another walk tells.
-  first = walk_whole(root, boundaries)
-  var agreed = walk_whole(root, boundaries)
+  var temporary = Set<Text>()
+  first = walk_whole(root, boundaries, edit temporary)
+  var agreed = walk_whole(root, boundaries, edit temporary)
   most_found = max(first.size, agreed.size)
   agreed.retain((key, file) => first.get(key) is some(earlier) and file.has_same_names(earlier))
-  if agreed.size == most_found { return agreed.values() }
+  if agreed.size == most_found {
+    return Survey { files: agreed.values(), temporary: temporary.keys() }
+  }
 
   // That rename is over now, so a third walk decides for the rest.
-  var files = walk_whole(root, boundaries)
+  var files = walk_whole(root, boundaries, edit temporary)
   for key, kept in agreed {
     invariant every _, file in files { has_right_areas(file, boundaries) }
 
     files[key] = kept
   }
 
-  files.values()
+  Survey { files: files.values(), temporary: temporary.keys() }
 }
 
 // A walk fails if a folder is replaced just as it's opened, which is worth one more try.
-fn walk_whole(root: io.Folder, boundaries: Boundaries) -> Map<FileKey, LinkedFile> {
+fn walk_whole(
+  root: io.Folder,
+  boundaries: Boundaries,
+  edit temporary: Set<Text>,
+) -> Map<FileKey, LinkedFile> {
   claim if succeeds {
     every _, file in result { has_right_areas(file, boundaries) }
   }
 
-  walk(root, boundaries) catch io.Error { reason: :busy, .. } { walk(root, boundaries) }
+  walk(root, boundaries, edit temporary) catch io.Error { reason: :busy, .. } {
+    walk(root, boundaries, edit temporary)
+  }
 }
 
-fn walk(root: io.Folder, boundaries: Boundaries) -> Map<FileKey, LinkedFile> {
+fn walk(
+  root: io.Folder,
+  boundaries: Boundaries,
+  edit temporary: Set<Text>,
+) -> Map<FileKey, LinkedFile> {
   claim if succeeds {
     every _, file in result { has_right_areas(file, boundaries) }
   }
@@ -96,6 +113,10 @@ fn walk(root: io.Folder, boundaries: Boundaries) -> Map<FileKey, LinkedFile> {
         }
       }
       :leaving(..) => {}
+    }
+
+    if slots.is_temporary(path) and boundaries.area_of(names.folder_of(path)) is not none {
+      temporary.add(path)
     }
 
     :enter

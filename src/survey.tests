@@ -6,7 +6,7 @@ import ./shop
 with Fs, Disk, FileInfo, FileControl = FakeDisk.new()
 
 fn found(declared: Boundaries) -> List<Text> {
-  linked_files(shop.root(), declared).map(file => {
+  Survey.of(shop.root(), declared).files.map(file => {
     paths = file.names.map(name => name.path).join(" ")
     if file.has_outside_names() { "{paths} and outside" } else { paths }
   })
