@@ -103,6 +103,22 @@ def test_pipe_inherits_no_access():
     assert os.listxattr("lear/pipe") == os.listxattr("hamlet/pipe")
 
 
+def test_pipe_is_reported():
+    os.mkfifo("hamlet/pipe", 0o600)
+    try:
+        os.setxattr("hamlet/pipe", "system.posix_acl_access", access_list(41))
+    except OSError as failure:
+        if failure.errno != errno.ENOTSUP:
+            raise
+    Path("hamlet/cape").write_text("cape")
+    clone("lear")
+    offer_access("lear")
+    before = seen_within(["hamlet", "lear"])
+    assert apply(exit_code=1).endswith("shared:\n  lear/pipe: this kind of file can't be copied\n")
+    assert seen_within(["hamlet", "lear"]) == before
+    assert os.path.samefile("hamlet/pipe", "lear/pipe") and os.stat("lear/cape").st_nlink == 1
+
+
 def test_odd_names_and_kinds():
     for name in [b"line\nbreak", b"\xff\xfe", b"-rf", b"n" * 255]:
         Path(os.fsdecode(b"hamlet/" + name)).write_bytes(name)
