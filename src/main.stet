@@ -38,7 +38,8 @@ claim before bytes.try_decode<Journal>(saved) {
       and (found.user == 0 or any unix.Process.user returned me { found.user == me }))
 }
 
-// None of these opens an existing file for writing, or loses a name in another way.
+// None of these opens an existing file for writing, or loses a name in another way. Nor can any make
+// a pipe, a socket or a device, whose ACL a copy would lose.
 claim never uses files except [
   files.read,
   io.Folder.remove,
@@ -54,7 +55,6 @@ claim never uses files except [
   file_details.make_hard_link_in,
   file_details.set_metadata,
   FileControl.any_link_in,
-  FileControl.make_pipe_in,
   FileControl.set_attribute,
   io.Folder.save,
   io.Folder.sync,
