@@ -4,9 +4,6 @@
 - **Is a journal mine if the disk gave it to someone else?** NFS with root_squash gives root's journal
   to nobody, and some mounts give every file to one user. Here the owner that the disk reports
   decides, by rule 8, so such a run can't settle its own journal after Ctrl-C or a crash.
-- **Should a pipe or a symbolic link that may have attributes be separated?** Here it is, and loses
-  them, since they can't be read. A pipe that loses its ACL gives its group all that the mode shows.
-  The alternative is to report every shared pipe and leave it. Flags set by chattr are lost likewise.
 
 ## Rules that must always hold
 1. When it says that it's done, no file is shared across a boundary, unless I declared it common.
@@ -31,8 +28,9 @@
 - A copy also keeps its owner, group, access and modification times, extended attributes, ACL and
   holes. Flags set by chattr aren't copied, and the folders that hold switched names get a new time.
 - A file whose owner can't be kept is left and reported.
-- Symbolic links aren't followed. Those and named pipes are separated like files, without their
-  extended attributes. A shared socket or device is reported and left.
+- Symbolic links aren't followed. They're separated like files, without their extended attributes.
+- A pipe, a socket or a device that would need a copy is reported and left, though the plan counts it.
+  If an earlier version was interrupted while it switched a pipe, that switch is settled like any other.
 - A file that's open for writing counts as changing. Retries are a second apart.
 - If one of a show's names for a file can't be switched, as in a read-only folder, none of them is.
   The other shows and files go ahead.

@@ -70,6 +70,7 @@ the journal says. Then run `chown -h root shop/.unpick-journal`, and `apply` wit
   `.unpick-journal`. Anyone who can read the root or a folder above it can block `apply` with a lock.
 - On a disk that gives your files to another user, as NFS with root_squash does, your own journal is
   refused too. Finish an interrupted run as that user, or take it over on the file server.
+- A named pipe, a socket or a device that would need a copy is left and reported.
 - A symbolic link's extended attributes aren't copied, and nor are any file's chattr flags. Neither
   loss is reported.
 - The space needed counts only the copies. If they fit but the journal then doesn't, the run removes

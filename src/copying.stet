@@ -11,10 +11,6 @@ const chunk_bytes = 1 << 20
 const hole_bytes = 4096
 const name_in_workroom = "copy"
 const acl_attribute = "system.posix_acl_access"
-const default_acl_attribute = "system.posix_acl_default"
-
-// An access control list that has only its version. Setting it removes the one that was there.
-const empty_acl: List<u8> = [2, 0, 0, 0]
 
 // The access control list that's the same as mode 600: its version, and then the entries of the
 // owner, the group and everyone else. Linux stores such a list by removing the one that was there.
@@ -38,18 +34,21 @@ fn is_unchanged(now: Metadata, surveyed: Metadata) -> Bool {
   Metadata { ..now, accessed: surveyed.accessed, blocks: surveyed.blocks } == surveyed
 }
 
-// A link or a pipe has none. The two can differ if the system gives each new file an attribute.
+// A link has none. The two can differ if the system gives each new file an attribute.
 pub data Digests { original: Digest? = none, duplicate: Digest? = none }
 
 // Copies `name` to `new_name` in the same folder, without syncing. A failure may leave part of a
 // copy, for `remove_copy`.
 pub fn make_copy(folder: io.Folder, name: Str, new_name: Str, surveyed: Metadata) -> Digests {
+  // A pipe could be made anew, but its ACL can't be read, and without that its mode allows more.
+  if surveyed.kind is not :file | :link { fail Trouble.special_file }
+
   check_unchanged(folder, name, surveyed)
   var digests = Digests {}
-  match surveyed.kind {
-    :file => digests = copy_file(folder, name, new_name, surveyed)
-    :link | :pipe => copy_link_or_pipe(folder, name, new_name, surveyed)
-    else => fail Trouble.special_file
+  if surveyed.kind is :file {
+    digests = copy_file(folder, name, new_name, surveyed)
+  } else {
+    copy_link(folder, name, new_name, surveyed)
   }
 
   made = file_details.metadata_in(folder, new_name) else fail Trouble.changed
@@ -71,41 +70,23 @@ pub fn remove_copy(folder: io.Folder, path: Str) {
 
 fn workroom_of(path: Str) -> Text { "{path}.d" }
 
-// These can only be given an owner by their name. So they're made in a private folder, where nobody
+// A link can only be given an owner by its name. So it's made in a private folder, where nobody
 // can put another file under that name and have root give it away.
-fn copy_link_or_pipe(folder: io.Folder, name: Str, new_name: Str, surveyed: Metadata) {
+fn copy_link(folder: io.Folder, name: Str, new_name: Str, surveyed: Metadata) {
   folder.make_folders(workroom_of(new_name), mode: 0o700, durable: false)
   workroom = folder.subfolder(workroom_of(new_name))
   opened = file_details.metadata_of(workroom)
   if opened.user != Process.user() or (opened.mode & 0o077) != 0 { fail Trouble.not_faithful }
 
-  if surveyed.kind is :link {
-    target = file_details.link_target_in(folder, name)
-    if FileControl.any_link_in(target, workroom.handle, name_in_workroom) is :failed(reason) {
-      fail folder.error(name, reason)
-    }
-  } else {
-    remove_default_acl(workroom)
-    if FileControl.make_pipe_in(workroom.handle, name_in_workroom, 0o600) is :failed(reason) {
-      fail folder.error(name, reason)
-    }
+  target = file_details.link_target_in(folder, name)
+  if FileControl.any_link_in(target, workroom.handle, name_in_workroom) is :failed(reason) {
+    fail folder.error(name, reason)
   }
 
   set_owner(workroom, name_in_workroom, surveyed)
-  mode = if surveyed.kind is :link { none } else { some(surveyed.mode) }
-  file_details.set_metadata(workroom, name_in_workroom, mode, surveyed.modified, surveyed.accessed)
+  file_details.set_metadata(workroom, name_in_workroom, none, surveyed.modified, surveyed.accessed)
   workroom.rename(name_in_workroom, new_name, durable: false, into: folder)
   folder.remove(workroom_of(new_name), durable: false)
-}
-
-// A new pipe would inherit it, and a pipe's own list can't be changed without opening the pipe.
-fn remove_default_acl(workroom: io.Folder) {
-  found = file_details.attributes(workroom) catch io.Error { reason: :unsupported, .. } { return }
-  if not found.any(name => name == default_acl_attribute.bytes) { return }
-  if FileControl.set_attribute(workroom.handle, default_acl_attribute, empty_acl)
-      is :failed(reason) {
-    fail workroom.error("", reason)
-  }
 }
 
 fn copy_file(folder: io.Folder, name: Str, new_name: Str, surveyed: Metadata) -> Digests {

@@ -75,15 +75,18 @@ test "bytes that differ are noticed" {
   expect hash_if_same(shop.root().open("cape"), shop.root().open("other"), 4) is none
 }
 
-test "a symbolic link or a named pipe is made anew" with Process = unix.FakeProcess.new() {
+test "a named pipe isn't copied, or tried again if it has changed" {
   root = shop.root()
-  is_link = each(true, false)
-  if is_link {
-    file_details.make_symlink_below(root, "old", "nowhere")
-  } else {
-    file_details.make_pipe("shop/old", 0o640)
-  }
+  file_details.make_pipe("shop/old", 0o640)
+  surveyed = shop.metadata("old")
+  if each(false, true) { file_details.chmod("shop/old", 0o600) }
+  expect make_copy(root, "old", "new", surveyed) fails Trouble.special_file
+  expect root.list_names() == ["old"]
+}
 
+test "a symbolic link is made anew" with Process = unix.FakeProcess.new() {
+  root = shop.root()
+  file_details.make_symlink_below(root, "old", "nowhere")
   file_details.chown("shop/old", 12, 34)
   before = shop.metadata("old")
   _ = make_copy(root, "old", "new", before)
@@ -91,7 +94,5 @@ test "a symbolic link or a named pipe is made anew" with Process = unix.FakeProc
   made = shop.metadata("new")
   expect Metadata { ..made, inode: before.inode, changed: before.changed } == before
   expect root.list_names() == ["new", "old"]
-  if is_link {
-    expect file_details.link_target_in(root, "new") == "nowhere".bytes
-  }
+  expect file_details.link_target_in(root, "new") == "nowhere".bytes
 }

@@ -38,8 +38,8 @@ claim before bytes.try_decode<Journal>(saved) {
       and (found.user == 0 or any unix.Process.user returned me { found.user == me }))
 }
 
-// None of these opens an existing file for writing, or loses a name in another way. Nor can any make
-// a pipe, a socket or a device, whose ACL a copy would lose.
+// None of these opens an existing file for writing, or loses a name in another way. Nor can any
+// make a pipe, a socket or a device, whose ACL a copy would lose.
 claim never uses files except [
   files.read,
   io.Folder.remove,
@@ -94,7 +94,7 @@ spec fn is_last_survey_clear() -> Bool {
 }
 
 fn apply(options: Options, path: Path, how: Apply) -> u8 {
-  // Only a temporary file is renamed, apart from a new link or pipe that becomes one.
+  // Only a temporary file is renamed, apart from a new link that becomes one.
   claim before io.Folder.rename(_, from, to, _, into) {
     from.contains(".unpick-") or (into is not none and to.contains(".unpick-"))
   }

@@ -95,14 +95,6 @@ def test_modes_owners_and_attributes():
     check_separation()
 
 
-def test_pipe_inherits_no_access():
-    os.mkfifo("hamlet/pipe", 0o640)
-    clone("lear")
-    offer_access("lear")
-    apply()
-    assert os.listxattr("lear/pipe") == os.listxattr("hamlet/pipe")
-
-
 def test_pipe_is_reported():
     os.mkfifo("hamlet/pipe", 0o600)
     try:
@@ -126,7 +118,6 @@ def test_odd_names_and_kinds():
     os.mkdir(b"hamlet/act \xe9")
     os.link(b"hamlet/-rf", b"hamlet/act \xe9/again")
     os.symlink("/nowhere/./at/all", "hamlet/link")
-    os.mkfifo("hamlet/pipe", 0o640)
     check_separation()
 
 
