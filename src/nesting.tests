@@ -63,3 +63,11 @@ test "a run goes ahead while one on a folder beside it is halfway" with scenario
     expect linked_names() == ["a/p/x", "a/q/x", "b/p/x", "b/q/x"]
   })
 }
+
+test "a junk journal's refusal says when it may be removed" with scenarios {
+  (command, junk) = each(("plan", "lear/.unpick-journal"), ("apply", ".unpick-journal"))
+  with_shop(["hamlet/cape", "lear/cape", junk], () => {
+    ended = run_command("{command} shop")
+    expect ended.exit_code == 2 and ended.stdout == "" and ended.stderr.contains("remove")
+  })
+}

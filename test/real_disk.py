@@ -173,14 +173,14 @@ def test_run_above_is_noticed_through_a_link():
     def refusal():
         ended = subprocess.run([PROGRAM, "apply", "shortcut"], capture_output=True, text=True)
         assert (ended.returncode, ended.stdout) == (2, ""), ended
-        return ended.stderr
+        return ended.stderr.replace('"', "")
 
     hamlet = os.open("hamlet", os.O_RDONLY)
     fcntl.flock(hamlet, fcntl.LOCK_EX)
-    assert "another run is at work" in refusal()
+    assert f"{os.getcwd()}/hamlet is locked: another run or another program" in refusal()
     os.close(hamlet)
     Path("hamlet/.unpick-journal").touch()
-    assert f"{os.getcwd()}/hamlet is unfinished" in refusal().replace('"', "")
+    assert f"{os.getcwd()}/hamlet is unfinished" in refusal()
 
 
 def test_many_files_with_kills():
