@@ -1,4 +1,6 @@
 // Runs on the shop, and on a folder inside it, which has two shows of its own.
+import file_details
+import io
 import sim
 import server/scenarios { check_concurrent, main_host, run_command, start_command }
 import ./scene { files, linked_names, most_operations, with_shop }
@@ -69,5 +71,43 @@ test "a junk journal's refusal says when it may be removed" with scenarios {
   with_shop(["hamlet/cape", "lear/cape", junk], () => {
     ended = run_command("{command} shop")
     expect ended.exit_code == 2 and ended.stdout == "" and ended.stderr.contains("remove")
+  })
+}
+
+type Junk = file(List<u8>) | pipe | symlink
+
+test "any journal that blocks a run is named, with its owner and a way out" (junk: Junk, drawn: u16)
+    with scenarios {
+  with_shop([cape], () => {
+    path = each("", "b/", "b/in/", "b/in/p/") + ".unpick-journal"
+    owner = each(0, Int(drawn))
+    main_host().run_function(() => {
+      match junk {
+        :file(contents) => shop.root().save(path, concat(["junk", contents]))
+        :pipe => shop.root().with_parent(path, (folder, name) => {
+          expect FileControl.make_pipe_in(folder.handle, name, 0o600) is :done
+        })
+        :symlink => file_details.make_symlink_below(shop.root(), path, "nowhere")
+      }
+
+      file_details.set_metadata(shop.root(), path, user: owner)
+    })
+
+    ended = run_command("apply {inner}")
+    expect ended.exit_code == 2 and ended.stdout == "" and linked_names().has(cape)
+    for part in ["shop/{path}", "user {owner}", "remove it"] { expect ended.stderr.contains(part) }
+
+    main_host().run_function(() => shop.root().remove(path))
+    expect run_command("apply {inner}").exit_code == 0
+  })
+}
+
+test "any lock that blocks a run is named" with scenarios {
+  with_shop([cape], () => {
+    locked = each(outer, "shop/b", inner)
+    _lock = main_host().run_function(() => io.Folder.open_to_edit(".").subfolder(locked).lock())
+    ended = run_command("apply {inner}")
+    expect ended.exit_code == 2 and ended.stdout == ""
+    expect ended.stderr.contains("{locked} is locked: another run or another program holds it")
   })
 }
