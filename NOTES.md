@@ -61,3 +61,4 @@
 - Both commands refuse a root while a run on a folder above it, or on one that they read below it,
   is unfinished. They name that folder, where `apply` has to be run again first.
 - Anyone's journal above or below the root blocks a run, and anyone's lock above it blocks `apply`.
+- A journal in the root that isn't a regular file counts as damaged.

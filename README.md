@@ -60,6 +60,11 @@ path and its owner's number, and exits with 2. It's safest for that user to run 
 take over, first check with them that the run was theirs, since root will switch and remove whatever
 the journal says. Then run `chown -h root shop/.unpick-journal`, and `apply` with their options.
 
+A journal above or below the root stops both commands with 2, and a damaged one in the root stops
+`apply`. The message gives its path and its owner's number. You may remove it if its owner began no
+run there, or if it's damaged and no newer `unpick` wrote it. A lock on the root or a folder above it
+stops `apply` too, which names that folder. Another run or another program holds it.
+
 ## Limits
 - One name in a common folder makes the whole file common. So one stray link there lets edits go on
   passing between all the shows that have that file.

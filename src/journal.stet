@@ -21,17 +21,19 @@ pub data Journal {
 
 pub Journal is Bytes { is_saved = true }
 
-pub data Damaged { path: Text }
+pub data Damaged { path: Text, owner: Int }
 
 pub Damaged is Shown {
-  fn text(self) -> LogLine { "{@path} is damaged, so an earlier run can't be finished" }
+  fn text(self) -> LogLine {
+    "{@path} is damaged, so no run can be finished from it. It belongs to user {@owner}, and you may remove it unless a newer unpick wrote it. Any names that its run left half switched will stay unlinked"
+  }
 }
 
 pub data Untrusted { path: Text, owner: Int }
 
 pub Untrusted is Shown {
   fn text(self) -> LogLine {
-    "{@path} belongs to user {@owner}, so that user has to finish its run, or root has to take it over"
+    "{@path} belongs to user {@owner}, so that user has to finish its run, or root has to take it over. You may remove it if that user began no run here"
   }
 }
 
@@ -46,11 +48,15 @@ pub fn save(root: io.Folder, journal: Journal) {
 fn load(root: io.Folder) -> Journal? {
   claim never uses files except [files.read]
 
-  // Someone else's may not open at all, and it can be put in place of ours until that's open.
-  check_owner(root, try slots.look(root, file_name))
+  // The owner is checked twice: someone else's may not open, or may take its place meanwhile.
+  found = try slots.look(root, file_name)
+  check_owner(root, found)
+  damaged = Damaged { path: root.name_of(file_name), owner: found.user }
+  if found.kind is not :file { fail damaged }
+
   file = root.open(file_name)
   check_owner(root, file_details.metadata_of(file))
-  bytes.try_decode<Journal>(file.read_all()) else fail Damaged { path: root.name_of(file_name) }
+  bytes.try_decode<Journal>(file.read_all()) else fail damaged
 }
 
 // Whoever can write a journal can have its reader switch and remove files.

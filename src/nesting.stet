@@ -1,15 +1,20 @@
 // Keeps a run apart from those on the folders above its root and below it. Each would take the
 // other's spares for the user's files.
+import file_details
 import io
 import ./journal
 
-pub type Overlap = at_work(Text) | unfinished(Text)
+// `owner` is that of the folder's journal.
+pub type Overlap = locked(folder: Text) | unfinished(folder: Text, owner: Int)
 
 pub Overlap is Shown {
   fn text(self) -> LogLine {
     match self {
-      :at_work(folder) => "another run is at work in, above or below {folder}"
-      :unfinished(folder) => "a run on {folder} is unfinished (it left .unpick-journal), so repeat it with the same options"
+      :locked(folder) => "the folder {folder} is locked: another run or another program holds it"
+      :unfinished(folder, owner) => {
+        path = "{folder.trim_suffix("/")}/{journal.file_name}"
+        "a run on {folder} is unfinished, so repeat it with the same options. {path} belongs to user {owner}, and you may remove it if that user began no run there, or if apply there calls it damaged"
+      }
     }
   }
 }
@@ -18,17 +23,14 @@ pub Overlap is Shown {
 // the higher root if one holds the other, and otherwise don't get in each other's way.
 pub fn lock(root: io.Folder, path: Path) -> List<io.Lock> {
   var locks = List<io.Lock>()
-  {
-    locks.push(root.lock(0s))
-    for above in folders_above(path) {
+  locks.push(root.lock(0s)) catch io.Error { reason: :busy, .. } { fail Overlap.locked(root.name) }
+  for above in folders_above(path) {
+    locks.push(io.Folder.open_to_read(above).lock(0s, shared: true)) catch failure {
+      if failure.reason is :busy { fail Overlap.locked(io.real_path(above)) }
+
       // A run shouldn't need more rights above its root than to pass through.
-      locks.push(io.Folder.open_to_read(above).lock(0s, shared: true)) catch io.Error {
-        reason: :denied | :unsupported,
-        ..,
-      } {}
+      if failure.reason is not :denied | :unsupported { fail failure }
     }
-  } catch io.Error { reason: :busy, .. } {
-    fail Overlap.at_work(root.name)
   }
 
   locks
@@ -37,7 +39,8 @@ pub fn lock(root: io.Folder, path: Path) -> List<io.Lock> {
 // Only the run that a journal belongs to can settle it. The survey finds any that's below the root.
 pub fn check_none_unfinished_above(path: Path) {
   for above in folders_above(path) {
-    if io.exists("{above}/{journal.file_name}") { fail Overlap.unfinished(io.real_path(above)) }
+    found = file_details.metadata("{above}/{journal.file_name}", follow: false) else continue
+    fail Overlap.unfinished(io.real_path(above), found.user)
   }
 }
 

@@ -102,7 +102,8 @@ fn walk(
       }
       :found(_) => {
         if names.last_of(path) == journal.file_name and path != journal.file_name {
-          fail Overlap.unfinished(root.name_of(names.folder_of(path)))
+          found = file_trees.metadata_of(entry) else return :skip
+          fail Overlap.unfinished(root.name_of(names.folder_of(path)), found.user)
         }
 
         area = boundaries.area_of(names.folder_of(path)) else return :skip
