@@ -113,6 +113,10 @@ came apart meanwhile. `attempts` surveys again, and retries or reports what's st
   only get a new file by an exchange.
 - A journal is only read from an open file that root or this user owns. That nothing changes before
   another is refused, and that yours is accepted, are only tested.
+- No file outside the root is opened, and no folder there is listed, though package.stet has to say
+  `may read anything`. Other folders are only opened to be locked, and the search for a journal above
+  the root asks about one name in each. That those are the right folders and the right name, and which
+  paths are asked for their size, place or free space, aren't proved.
 - A batch makes no copy until it has saved a journal, and switches no name until it has synced and
   saved a journal of each copy that it made. That the right files are synced, and what the first
   journal holds, are only tested.

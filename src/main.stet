@@ -2,6 +2,7 @@
 import bytes
 import cli
 import file_details
+import file_trees
 import io
 import sockets
 import unix
@@ -40,13 +41,36 @@ claim before bytes.try_decode<Journal>(saved) {
 
 // None of these opens an existing file for writing, or loses a name in another way. Nor can any
 // make a pipe, a socket or a device, whose ACL a copy would lose.
+//
+// The reads are listed one by one, since package.stet has to allow reading anything. Only the first
+// six take a Path, and none of those reads a file or lists a folder. The rest need an open folder,
+// which no name can lead out of.
 claim never uses files except [
-  files.read,
+  nesting.lock,
+  nesting.check_none_unfinished_above,
+  space.needs,
+  file_details.resolve_inside_text,
+  io.Folder.open_to_read,
+  io.Folder.open_to_edit,
+  io.Folder.subfolder,
+  io.Folder.with_parent,
+  io.Folder.exists,
+  io.Folder.list_names,
+  io.Folder.is_open_for_writing,
+  io.Folder.open,
+  io.File.read_all,
+  io.File.read_at,
+  io.File.read_with,
+  file_details.metadata_in,
+  file_details.metadata_of,
+  file_details.link_target_in,
+  file_details.attributes,
+  FileInfo.get_attribute,
+  file_trees.walk_in,
+  file_trees.metadata_of,
   io.Folder.remove,
   io.Folder.rename,
   io.Folder.swap,
-  io.Folder.open_to_edit,
-  io.Folder.lock,
   io.Folder.make_folders,
   io.Folder.create_new,
   io.File.write_at,
@@ -62,8 +86,13 @@ claim never uses files except [
   FileControl.sync_filesystem,
 ]
 
+// Each command only opens the root, apart from the folders that are locked.
+claim never uses io.Folder.open_to_read except [print_plan, nesting.lock]
+claim never uses io.Folder.open_to_edit except [apply]
+
 fn print_plan(options: Options, path: Path) -> u8 {
   claim never uses files except [files.read]
+  claim before io.Folder.open_to_read(opened) { identical(opened, path) }
 
   root = io.Folder.open_to_read(path)
   nesting.check_none_unfinished_above(path)
@@ -94,6 +123,8 @@ spec fn is_last_survey_clear() -> Bool {
 }
 
 fn apply(options: Options, path: Path, how: Apply) -> u8 {
+  claim before io.Folder.open_to_edit(opened) { identical(opened, path) }
+
   // Only a temporary file is renamed, apart from a new link that becomes one.
   claim before io.Folder.rename(_, from, to, _, into) {
     from.contains(".unpick-") or (into is not none and to.contains(".unpick-"))

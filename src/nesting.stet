@@ -22,6 +22,14 @@ pub Overlap is Shown {
 // Locks the root for this run alone, and shares a lock on each folder above it. So two runs meet at
 // the higher root if one holds the other, and otherwise don't get in each other's way.
 pub fn lock(root: io.Folder, path: Path) -> List<io.Lock> {
+  // A folder above the root is only opened to be locked.
+  claim never uses files except [
+    folders_above,
+    io.Folder.open_to_read,
+    io.Folder.lock,
+    io.real_path,
+  ]
+
   var locks = List<io.Lock>()
   locks.push(root.lock(0s)) catch io.Error { reason: :busy, .. } { fail Overlap.locked(root.name) }
   for above in folders_above(path) {
@@ -38,15 +46,26 @@ pub fn lock(root: io.Folder, path: Path) -> List<io.Lock> {
 
 // Only the run that a journal belongs to can settle it. The survey finds any that's below the root.
 pub fn check_none_unfinished_above(path: Path) {
+  // It opens nothing, and asks about no name in those folders but the journal's.
+  claim never uses files except [folders_above, file_details.metadata, io.real_path]
+  claim before file_details.metadata(asked, _) {
+    last folders_above returned folders
+      and any above in folders { identical(asked, journal_in(above)) }
+  }
+
   for above in folders_above(path) {
-    found = file_details.metadata("{above}/{journal.file_name}", follow: false) else continue
+    found = file_details.metadata(journal_in(above), follow: false) else continue
     fail Overlap.unfinished(io.real_path(above), found.user)
   }
 }
 
+fn journal_in(folder: Path) -> Path { "{folder}/{journal.file_name}" }
+
 // These go by `..`, so they're where the root really is, whatever links led to it. The list ends
 // early at a folder that this user can't search.
 fn folders_above(path: Path) -> List<Path> {
+  claim never uses files except [io.stat, io.is_same_file]
+
   var folders = List<Path>(), below = path
   loop {
     above: Path = "{below}/.."

@@ -111,3 +111,12 @@ test "any lock that blocks a run is named" with scenarios {
     expect ended.stderr.contains("{locked} is locked: another run or another program holds it")
   })
 }
+
+test "another file above the root makes no difference, even if it can't be read" with scenarios {
+  with_shop(["hamlet/cape", "lear/cape"], () => {
+    scenarios.write_file("private", "not the shop's\n")
+    main_host().run_function(() => file_details.chmod("private", each(0o644, 0)))
+    expect run_command("{each("plan", "apply")} shop")
+      == scenarios.CommandResult { stdout: "Nothing needs separating.\n" }
+  })
+}

@@ -42,6 +42,7 @@ pub spec fn has_room(disks: [Need], splits: [Split]) -> Bool {
 }
 
 pub fn needs(root: Path, splits: [Split]) -> List<Need> {
+  claim never uses files except [io.stat, FileInfo.disk_space]
   claim if succeeds {
     every split in splits {
       any need in result { need.device == split.file.metadata.device }
