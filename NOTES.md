@@ -47,8 +47,8 @@
 - A temporary file that may be the only holder of an edit is kept and reported in the same way. To
   later runs it's a leftover.
 - The journal accounts for a temporary file in the folder where it was made, wherever that folder
-  has moved. After a crash, so it does for one that has moved with its name to another folder of the
-  same show. Anywhere else, that file is a leftover.
+  has moved. After a crash, it also accounts for one that has gone with its name to another folder of
+  the same show. Anywhere else, that file is a leftover.
 - A leftover can be any kind of file, or a folder, and its hex digits can be of either case. One
   whose folder is renamed during `apply` may be named under both paths.
 - The space needed counts only the copies: the original's blocks and one inode for each, on each

@@ -109,8 +109,9 @@ came apart meanwhile. `attempts` surveys again, and retries or reports what's st
   journal, and removes only paths that have `.unpick-` in them. Each rename or exchange has such a
   path on one side. That such a path holds nothing of yours, that a rename only replaces a file with
   its copy, and that modes and owners are only set on copies, are only tested.
-- Without `--nobody-working`, each rename is to a path that has `.unpick-` in it, so your other names
-  only get a new file by an exchange.
+- Without `--nobody-working`, each rename is to a path that has `.unpick-` in it, so it can't
+  overwrite a save under any other name. Each new file or hard link has such a path too, so neither
+  brings back a name that you removed. What's left and reported instead is only tested.
 - A journal is only read from an open file that root or this user owns. That nothing changes before
   another is refused, and that yours is accepted, are only tested.
 - No file outside the root is opened, and no folder there is listed, though package.stet has to say

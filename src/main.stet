@@ -14,8 +14,8 @@ import ./options { Apply, Options }
 import ./plan { Plan, nothing_crosses }
 import ./problems { Problem }
 import ./report
-import ./space
 import ./slots
+import ./space
 import ./survey { Survey }
 
 const needs_attention: u8 = 1
@@ -24,8 +24,10 @@ const could_not_start: u8 = 2
 // How long a run may take to clear up after a signal. After that, the next run does it.
 const grace = 30s
 
-// Only a temporary file is removed or exchanged. The rule for renames is on `apply`.
+// Only a temporary name is made, removed or exchanged. The rules for renames are on `apply`.
 claim never uses io.Folder.rename except [apply]
+claim before io.Folder.create_new(_, created, _, _, _) { created.contains(".unpick-") }
+claim before file_details.make_hard_link_in(_, _, linked) { linked.contains(".unpick-") }
 claim before io.Folder.remove(_, removed, _) { removed.contains(".unpick-") }
 claim before io.Folder.swap(_, spare, _, _) { spare.contains(".unpick-") }
 claim before io.Folder.save(_, saved, _, _, _) { saved == journal.file_name }
@@ -43,8 +45,8 @@ claim before bytes.try_decode<Journal>(saved) {
 // make a pipe, a socket or a device, whose ACL a copy would lose.
 //
 // The reads are listed one by one, since package.stet has to allow reading anything. Only the first
-// six take a Path, and none of those reads a file or lists a folder. The rest need an open folder,
-// which no name can lead out of.
+// six take a Path, and none of those reads a file or lists a folder. The rest need an open file
+// or folder, and no name can lead out of that.
 claim never uses files except [
   nesting.lock,
   nesting.check_none_unfinished_above,
