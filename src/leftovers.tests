@@ -82,7 +82,11 @@ test "each leftover is named once, separated and kept, whatever it is" (
         and ended.stderr.lines().size == expected.size
     }
 
-    expect expected.all(path => made[path].2 is :folder or metadata_of(path).links == 1)
+    for path in expected {
+      (place, _, kind) = made[path]
+      stays_shared = place is :common and kind is :linked_outside
+      expect kind is :folder or metadata_of(path).links == if stays_shared { 2 } else { 1 }
+    }
   })
 }
 
