@@ -1,9 +1,10 @@
 # Notes
 
 ## Open questions
-- **Is a journal mine if the disk gave it to someone else?** NFS with root_squash gives root's journal
-  to nobody, and some mounts give every file to one user. Here the owner that the disk reports
-  decides, by rule 8, so such a run can't settle its own journal after Ctrl-C or a crash.
+- **Should a run be settled if a list was saved above or below its root after it was interrupted?**
+  An interrupted run doesn't stop `remember`, and the new list then stops that run's repeat, while
+  its journal stops runs on the list's folder. Finishing it could break rule 10, so here both are
+  refused until the list is forgotten.
 
 ## Rules that must always hold
 1. When it says that it's done, no file is shared across a boundary, unless I declared it common.
@@ -11,12 +12,24 @@
 3. Every name is there at every moment, with the same bytes and the same mode.
 4. No edit of mine is lost: a file that changes while it's being copied is retried or reported.
 5. After a kill, a power cut or a disk error, running it again finishes the job and leaves no litter,
-   apart from the leftovers that it names. Rules 7 and 8 can make it refuse.
+   apart from the leftovers that it names. Rules 7, 8 and 10 can make it refuse.
 6. A plan changes nothing, and neither does a run whose copies wouldn't fit.
 7. Unless I say that nobody is working, a disk's being unable to exchange names never costs me a
    save, a removal or a rename.
-8. A journal that neither I nor root owns never makes my run change anything.
+8. A journal that neither I nor root owns never makes my run change anything. Its owner is the one
+   that the disk reports.
 9. `apply` never exits with 0 after finding a leftover.
+10. While a shop has saved boundaries, no run, on any root and with any options, unlinks two of the
+    shop's names that a plain `apply` on the shop would keep linked.
+11. After a kill, a power cut or a full disk, the list is the old one or the new one, whole. Once a
+    command has exited with 0, it's the new one.
+12. Only `remember` and `forget` change what the list says, and they change no file of mine.
+13. A list that can't be read whole is never taken for an empty one, and no list leads a run outside
+    its root.
+14. The list can't change under a run that's separating files, and neither of two changes at once is
+    silently lost.
+15. A refusal or a stop over a list changes nothing, prints nothing on standard output, and exits
+    with 2.
 
 ## Other rules
 - Boundaries can nest, and the nearest one above a name decides whose it is.
@@ -62,3 +75,19 @@
   is unfinished. They name that folder, where `apply` has to be run again first.
 - Anyone's journal above or below the root blocks a run, and anyone's lock above it blocks `apply`.
 - A journal in the root that isn't a regular file counts as damaged.
+- Anything that's named `.unpick-boundaries` above or below the root counts as a list, and isn't read.
+  A list below the root doesn't stop `remember`, and only the root's own stops `forget` or `boundaries`.
+- The folders that an interrupted run was working in count as read, so a list there stops `apply`
+  even if they're skipped now.
+- With saved boundaries, a half-done switch is undone if they wouldn't have called for it. If its copy
+  has been edited, both versions are kept, and reported.
+- A folder is saved by its real path in the root. If a symbolic link or a file takes its place, it's
+  missing. A missing folder doesn't stop `boundaries`, or `remember` for another folder.
+- `forget` takes a DIR as it's spelled if that's in the list, and otherwise follows `..` and links.
+- A typed `--common` is refused for a folder that's saved as a show or as skipped.
+- The default `--shows-in .` isn't saved. So it ends when a show is remembered, and typing it is
+  refused unless it's in the list.
+- In the printed list, `.` comes before the other folders of its kind.
+- The root's list is in no show, even if the root is one, so it's never copied or counted.
+- Whoever may replace files in the root may change the list. Each change makes it theirs, with mode 644.
+- `remember` and `forget` exit with 2 after any failure, even one that comes once the list has changed.
