@@ -1,4 +1,5 @@
 // The folders that the user has declared, and which of them each part of the tree belongs to.
+import bytes { Bytes }
 import ./names
 
 pub type Role = show | common | skipped
@@ -11,6 +12,10 @@ pub data Boundaries {
   // Each folder directly in one of these is a show, unless it has a role of its own.
   show_parents: Set<Text> = Set(),
 }
+
+pub Boundaries is Bytes { is_saved = true }
+
+pub fn Boundaries.is_empty(self) -> Bool { @roles.is_empty() and @show_parents.is_empty() }
 
 // Whether the first `end` bytes of `folder` are a whole path: the root, itself or a folder between.
 spec fn is_step(folder: [u8], end: Int) -> Bool {
