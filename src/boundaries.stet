@@ -2,7 +2,11 @@
 import bytes { Bytes }
 import ./names
 
-pub type Role = show | common | skipped
+pub table Role | option: Str {
+  show         | "show"
+  common       | "common"
+  skipped      | "skip"
+}
 
 // A show or a common folder.
 pub data Area { folder: Text, is_common: Bool = false }

@@ -52,6 +52,10 @@ fn decode(file: io.File) -> Boundaries? {
 
 // Replaces the list durably, or removes it if `list` is empty. The root has to be locked.
 pub fn save(root: io.Folder, list: Boundaries) {
+  claim before io.Folder.rename(_, from, to, _, _) {
+    from.starts_with(file_name) and to == file_name
+  }
+
   for name in root.list_names() {
     if name.starts_with(file_name) and name.ends_with(draft_extension) { root.remove(name) }
   }

@@ -8,11 +8,14 @@ import sockets
 import unix
 import ./attempts
 import ./batch { Progress }
+import ./boundaries { Boundaries }
+import ./boundary_list
 import ./journal { Journal }
 import ./nesting
 import ./options { Apply, Options }
 import ./plan { Plan, nothing_crosses }
 import ./problems { Problem }
+import ./remembering
 import ./report
 import ./slots
 import ./space
@@ -24,8 +27,9 @@ const could_not_start: u8 = 2
 // How long a run may take to clear up after a signal. After that, the next run does it.
 const grace = 30s
 
-// Only a temporary name is made, removed or exchanged. The rules for renames are on `apply`.
-claim never uses io.Folder.rename except [apply]
+// Only a name of the program's own is made, removed or exchanged. The rules for renames are on the
+// two functions that may make them.
+claim never uses io.Folder.rename except [apply, boundary_list.save]
 claim before io.Folder.create_new(_, created, _, _, _) { created.contains(".unpick-") }
 claim before file_details.make_hard_link_in(_, _, linked) { linked.contains(".unpick-") }
 claim before io.Folder.remove(_, removed, _) { removed.contains(".unpick-") }
@@ -62,6 +66,8 @@ claim never uses files except [
   io.Folder.open,
   io.File.read_all,
   io.File.read_at,
+  io.File.read_exact,
+  io.File.size,
   io.File.read_with,
   file_details.metadata_in,
   file_details.metadata_of,
@@ -77,6 +83,7 @@ claim never uses files except [
   io.Folder.create_new,
   io.File.write_at,
   io.File.resize,
+  io.File.sync,
   io.File.close,
   file_details.make_hard_link_in,
   file_details.set_metadata,
@@ -89,8 +96,8 @@ claim never uses files except [
 ]
 
 // Each command only opens the root, apart from the folders that are locked.
-claim never uses io.Folder.open_to_read except [print_plan, nesting.lock]
-claim never uses io.Folder.open_to_edit except [apply]
+claim never uses io.Folder.open_to_read except [print_plan, read_list, nesting.lock]
+claim never uses io.Folder.open_to_edit except [apply, remembering.remember]
 
 fn print_plan(options: Options, path: Path) -> u8 {
   claim never uses files except [files.read]
@@ -185,6 +192,18 @@ fn exit_code_when_clear(progress: Progress) -> u8 {
   if progress.warnings.is_empty() and progress.leftovers.is_empty() { 0 } else { needs_attention }
 }
 
+fn read_list(path: Path) -> Boundaries {
+  claim never uses files except [files.read]
+  claim before io.Folder.open_to_read(opened) { identical(opened, path) }
+
+  boundary_list.load(io.Folder.open_to_read(path)) else Boundaries {}
+}
+
+fn print_list(list: Boundaries) -> u8 {
+  io.write_stdout(report.of_list(list))
+  0
+}
+
 fn run(options: Options) -> u8 {
   claim if options.command is :plan(_) { apply never called }
   claim before apply(_, _, how) { options.command is :apply(_, asked) and how == asked }
@@ -193,11 +212,15 @@ fn run(options: Options) -> u8 {
   match options.command {
     :plan(root) => print_plan(options, root.path())
     :apply(root, how) => apply(options, root.path(), how)
+    :remember(root) => print_list(remembering.remember(options, root.path()))
+    :boundaries(root) => print_list(read_list(root.path()))
   }
 }
 
 fn main() -> u8 {
   options = cli.read<Options>("unpick") catch e { return cli.report(e) }
+  if options.misuse() is some(message) { return cli.report(cli.invalid("unpick", message)) }
+
   (exit_code, received) = sockets.until_signal([:int, :term, :hup], grace, () => {
     run(options) catch e { io.report(could_not_start, "unpick: {e}") }
   })

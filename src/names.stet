@@ -27,6 +27,20 @@ pub fn is_within(path: Str, folder: Str) -> Bool {
   folder.is_empty() or rest.is_empty() or rest.starts_with("/")
 }
 
+// These folders and all that are above them, apart from the root.
+pub fn with_folders_above(folders: [Text]) -> Set<Text> {
+  var all = Set<Text>()
+  for folder in folders {
+    var above = folder[..]
+    while not above.is_empty() {
+      all.add(above)
+      above = folder_of(above)
+    }
+  }
+
+  all
+}
+
 // A path, escaped so that it can't add a line to the report or act on the terminal.
 pub fn shown(path: Str) -> Text {
   if path.is_empty() { "." } else { "{system.unquoted_line(path)}" }
@@ -37,3 +51,4 @@ expect last_of("hamlet/act1/cape") == "cape" and last_of("hamlet") == "hamlet"
 expect beside("lear/cape", "hat") == "lear/hat" and beside("cape", "hat") == "hat"
 expect is_within("lear/cape", "lear") and is_within("lear", "lear") and is_within("lear", "")
 expect not is_within("lear2/cape", "lear") and not is_within("lear", "lear/cape")
+expect with_folders_above(["a/b/c", "a/d", ""]).keys() == ["a/b/c", "a/b", "a", "a/d"]

@@ -17,6 +17,8 @@ pub data Options {
 pub type Command =
   | plan(root: cli.File)          // report what's shared, and change nothing
   | apply(root: cli.File, Apply)  // report what's shared, and separate it
+  | remember(root: cli.File)      // add boundaries to the list that's saved in ROOT
+  | boundaries(root: cli.File)    // print the saved boundaries
 
 pub data Apply {
   retries: Size = 3,     // how many more times to try a file that changes
@@ -34,6 +36,17 @@ pub Options is cli.Cli {
   verbose as "-v --verbose"
 }
 
+// Says what's wrong if the options don't suit the command.
+pub fn Options.misuse(self) -> LogLine? {
+  has_boundaries = [@shows, @show_parents, @common, @skipped].any(typed => not typed.is_empty())
+  match @command {
+    :remember(_) if not has_boundaries => "remember needs --shows-in, --show, --common or --skip"
+    :boundaries(_) if has_boundaries =>
+      "this command takes no --shows-in, --show, --common or --skip"
+    else => none
+  }
+}
+
 pub type BadFolder = not_relative(Text) | two_roles(Text)
 
 pub BadFolder is Shown {
@@ -46,12 +59,18 @@ pub BadFolder is Shown {
 }
 
 pub fn Options.boundaries(self, root: Path) -> Boundaries {
+  var declared = @typed(root)
+  if @shows.is_empty() and @show_parents.is_empty() { declared.show_parents.add("") }
+  declared
+}
+
+// The boundaries on the command line, without the default for shows.
+pub fn Options.typed(self, root: Path) -> Boundaries {
   var declared = Boundaries {}
   declare(edit declared, root, @shows, :show)
   declare(edit declared, root, @common, :common)
   declare(edit declared, root, @skipped, :skipped)
   for parent in @show_parents { declared.show_parents.add(resolve(root, parent)) }
-  if @shows.is_empty() and @show_parents.is_empty() { declared.show_parents.add("") }
   declared
 }
 

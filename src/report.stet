@@ -1,7 +1,9 @@
 // The text that the user reads.
 import printf
+import system
 import unicode
 import ./batch { Progress }
+import ./boundaries { Boundaries, Role }
 import ./names { shown }
 import ./plan { Plan, Split }
 import ./problems { Problem }
@@ -91,4 +93,25 @@ pub fn of_outcome(progress: Progress, left: [Problem]) -> Text {
   text += "\nStill shared:\n"
   for problem in left { text += "  {problem.line()}\n" }
   text
+}
+
+pub fn of_list(list: Boundaries) -> Text {
+  if list.is_empty() { return "No boundaries are saved.\n" }
+
+  var text = boundary_lines("shows-in", list.show_parents.keys())
+  for role in Role.all {
+    text += boundary_lines(
+      role.option,
+      list.roles.keys().filter(folder => list.roles[folder] == role),
+    )
+  }
+
+  text
+}
+
+fn boundary_lines(option: Str, folders: [Text]) -> Text {
+  folders
+    .sorted_by(folder => system.raw_name_bytes(folder))
+    .map(folder => "{option} {shown(folder)}\n")
+    .join("")
 }

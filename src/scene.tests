@@ -1,7 +1,7 @@
 // Helpers that run the real main on a simulated machine, which has a tree in the folder `shop`.
 import sim
 import unix { Metadata }
-import server/scenarios { main_host, start_command }
+import server/scenarios { main_host, run_command, start_command }
 import ./main
 import ./shop
 
@@ -27,6 +27,14 @@ pub fn contents_of(path: Str) -> Text {
 }
 
 pub fn metadata_of(path: Str) -> Metadata { main_host().run_function(() => shop.metadata(path)) }
+
+// The command has to exit with 2, change nothing, and print only a message with all of these parts.
+pub fn expect_refusal(command: Str, parts: [Text]) {
+  before = files()
+  ended = run_command(command)
+  expect ended.exit_code == 2 and ended.stdout == "" and files() == before
+  for part in parts { expect ended.stderr.contains(part) }
+}
 
 // Sets whether the disk can exchange two names, and returns the command that separates files there.
 pub fn apply_on_disk(can_swap: Bool) -> Text {
