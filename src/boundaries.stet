@@ -89,6 +89,10 @@ pub fn Boundaries.area_of(self, folder: Str) -> Area? {
 // Every folder that the user named.
 pub fn Boundaries.declared(self) -> List<Text> { @roles.keys() + @show_parents.keys() }
 
+pub fn Boundaries.declares(self, folder: Str) -> Bool {
+  @roles.has(folder) or @show_parents.has(folder)
+}
+
 // Whether `folder` is in an area, or on the way to a declared folder.
 pub fn Boundaries.needs_reading(self, folder: Str) -> Bool {
   @area_of(folder) is not none

@@ -97,7 +97,7 @@ claim never uses files except [
 
 // Each command only opens the root, apart from the folders that are locked.
 claim never uses io.Folder.open_to_read except [print_plan, read_list, nesting.lock]
-claim never uses io.Folder.open_to_edit except [apply, remembering.remember]
+claim never uses io.Folder.open_to_edit except [apply, remembering.remember, remembering.forget]
 
 fn print_plan(options: Options, path: Path) -> u8 {
   claim never uses files except [files.read]
@@ -213,6 +213,7 @@ fn run(options: Options) -> u8 {
     :plan(root) => print_plan(options, root.path())
     :apply(root, how) => apply(options, root.path(), how)
     :remember(root) => print_list(remembering.remember(options, root.path()))
+    :forget(root, folders) => print_list(remembering.forget(folders, root.path()))
     :boundaries(root) => print_list(read_list(root.path()))
   }
 }

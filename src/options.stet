@@ -15,10 +15,13 @@ pub data Options {
 }
 
 pub type Command =
-  | plan(root: cli.File)          // report what's shared, and change nothing
-  | apply(root: cli.File, Apply)  // report what's shared, and separate it
-  | remember(root: cli.File)      // add boundaries to the list that's saved in ROOT
-  | boundaries(root: cli.File)    // print the saved boundaries
+  | plan(root: cli.File)                  // report what's shared, and change nothing
+  | apply(root: cli.File, Apply)          // report what's shared, and separate it
+  | remember(root: cli.File)              // add boundaries to the list that's saved in ROOT
+  | forget(root: cli.File, dir: Folders)  // remove all that's saved for each DIR
+  | boundaries(root: cli.File)            // print the saved boundaries
+
+pub type Folders = List<Text> where it.size > 0
 
 pub data Apply {
   retries: Size = 3,     // how many more times to try a file that changes
@@ -41,7 +44,7 @@ pub fn Options.misuse(self) -> LogLine? {
   has_boundaries = [@shows, @show_parents, @common, @skipped].any(typed => not typed.is_empty())
   match @command {
     :remember(_) if not has_boundaries => "remember needs --shows-in, --show, --common or --skip"
-    :boundaries(_) if has_boundaries =>
+    :forget(..) | :boundaries(_) if has_boundaries =>
       "this command takes no --shows-in, --show, --common or --skip"
     else => none
   }
@@ -82,7 +85,17 @@ fn declare(edit declared: Boundaries, root: Path, arguments: [Text], role: Role)
 }
 
 // Spells a folder as the survey will find it, with no `.`, `..` or symbolic link.
-fn resolve(root: Path, argument: Str) -> Text {
-  if argument.is_empty() or argument.starts_with("/") { fail BadFolder.not_relative(argument) }
+pub fn resolve(root: Path, argument: Str) -> Text {
+  check_relative(argument)
   file_details.resolve_inside_text(root, argument, :follow)
+}
+
+// Spells a folder with no `.` or extra slash, whatever is on the disk.
+pub fn tidy(argument: Str) -> Text {
+  check_relative(argument)
+  argument.split('/').filter(name => name is not "" | ".").join("/")
+}
+
+fn check_relative(argument: Str) {
+  if argument.is_empty() or argument.starts_with("/") { fail BadFolder.not_relative(argument) }
 }

@@ -4,15 +4,16 @@ import ./boundaries { Boundaries }
 import ./boundary_list
 import ./names
 import ./nesting
-import ./options { Options }
+import ./options { Options, resolve, tidy }
 import ./survey
 
-pub type Refusal = has_other_role(folder: Text)
+pub type Refusal = has_other_role(folder: Text) | nothing_to_forget(argument: Text)
 
 pub Refusal is Shown {
   fn text(self) -> LogLine {
     match self {
       :has_other_role(folder) => "{names.shown(folder)} can only be one of --show, --common and --skip, so first forget what's saved for it"
+      :nothing_to_forget(argument) => "{argument} isn't among the saved boundaries"
     }
   }
 }
@@ -32,6 +33,38 @@ pub fn remember(options: Options, path: Path) -> Boundaries {
   list = combined(saved, typed)
   boundary_list.save(root, list)
   list
+}
+
+// Removes all that's saved for each folder, and returns what's left.
+pub fn forget(arguments: [Text], path: Path) -> Boundaries {
+  claim before io.Folder.open_to_edit(opened) { identical(opened, path) }
+
+  root = io.Folder.open_to_edit(path)
+  _locks = nesting.lock(root, path)
+  saved = boundary_list.load(root) else Boundaries {}
+
+  list = without(saved, arguments.map(argument => saved_folder(saved, path, argument)))
+  boundary_list.save(root, list)
+  list
+}
+
+// The spelling is tried first, since the folder may be gone, or a link may have taken its place.
+fn saved_folder(saved: Boundaries, root: Path, argument: Str) -> Text {
+  spelled = tidy(argument)
+  if saved.declares(spelled) { return spelled }
+
+  refusal = Refusal.nothing_to_forget(argument)
+  if spelled.is_empty() { fail refusal }
+  resolved = resolve(root, spelled)
+  if not saved.declares(resolved) { fail refusal }
+  resolved
+}
+
+fn without(saved: Boundaries, folders: [Text]) -> Boundaries {
+  var rest = saved
+  rest.roles.retain((folder, _) => not folders.has(folder))
+  rest.show_parents.retain(folder => not folders.has(folder))
+  rest
 }
 
 fn combined(saved: Boundaries, typed: Boundaries) -> Boundaries {
