@@ -21,6 +21,12 @@ pub Boundaries is Bytes { is_saved = true }
 
 pub fn Boundaries.is_empty(self) -> Bool { @roles.is_empty() and @show_parents.is_empty() }
 
+// Unless a show is named, each folder directly in the root is one.
+pub fn Boundaries.with_default(self) -> Boundaries {
+  if not @show_parents.is_empty() or @roles.any((_, role) => role is :show) { return self }
+  Boundaries { ..self, show_parents: Set.of([""]) }
+}
+
 // Whether the first `end` bytes of `folder` are a whole path: the root, itself or a folder between.
 spec fn is_step(folder: [u8], end: Int) -> Bool {
   end == 0 or end == folder.size or (0 < end < folder.size and folder[end] == '/')

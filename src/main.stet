@@ -105,11 +105,12 @@ fn print_plan(options: Options, path: Path) -> u8 {
 
   root = io.Folder.open_to_read(path)
   nesting.check_none_unfinished_above(path)
+  list = boundary_list.load(root)
   if journal.exists(root) {
     Log.line("unpick: a run is unfinished, so this plan may count its temporary files")
   }
 
-  surveyed = Survey.of(root, options.boundaries(path))
+  surveyed = Survey.of(root, remembering.for_run(root, path, options, list))
 
   // A run may be at work meanwhile. Once its journal is gone, so are its temporary files.
   if not journal.exists(root) {
@@ -120,15 +121,15 @@ fn print_plan(options: Options, path: Path) -> u8 {
 
   plan = Plan.of(surveyed.files)
   needs = space.needs(path, plan.splits)
-  io.write_stdout(report.of_plan(plan, options.verbose) + report.of_space(needs))
+  io.write_stdout(report.of_plan(plan, options.verbose, list is not none) + report.of_space(needs))
   0
 }
 
-// Whether the last survey, with the boundaries from the command line, found nothing to split.
+// Whether the last survey, with the saved and the typed boundaries, found nothing to split.
 spec fn is_last_survey_clear() -> Bool {
   last Survey.of(_, asked) returned found
     and nothing_crosses(found.files)
-    and any Options.boundaries returned declared { identical(asked, declared) }
+    and any remembering.for_run returned declared { identical(asked, declared) }
 }
 
 fn apply(options: Options, path: Path, how: Apply) -> u8 {
@@ -161,7 +162,8 @@ fn apply(options: Options, path: Path, how: Apply) -> u8 {
   nesting.check_none_unfinished_above(path)
 
   var progress = Progress {}
-  boundaries = options.boundaries(path)
+  list = boundary_list.load(root)
+  boundaries = remembering.for_run(root, path, options, list)
   journal.recover(root, boundaries, how.nobody_working, edit progress.warnings)
   surveyed = Survey.of(root, boundaries)
   progress.report_leftovers(surveyed.temporary)
@@ -169,7 +171,7 @@ fn apply(options: Options, path: Path, how: Apply) -> u8 {
   // The report comes first, because afterward nothing can tell who was sharing with whom.
   plan = Plan.of(surveyed.files)
   needs = space.needs(path, plan.splits)
-  io.write_stdout(report.of_plan(plan, options.verbose) + report.of_space(needs))
+  io.write_stdout(report.of_plan(plan, options.verbose, list is not none) + report.of_space(needs))
   if not needs.all(need => need.fits()) {
     return io.report(could_not_start, "unpick: the copies wouldn't fit, so none was made")
   }

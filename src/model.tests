@@ -36,6 +36,22 @@ fn Declared.arguments(self) -> Text {
   (@roles.map((folder, role) => "--{role.name} {folder.path}") + parents).join(" ")
 }
 
+// What remember prints. Both tables are in the list's order.
+fn Declared.listing(self) -> Text {
+  var text = ""
+  for folder in Folder.all {
+    if @show_parents.has(folder) { text += "shows-in {folder.path}\n" }
+  }
+
+  for role in Role.all {
+    for folder in Folder.all {
+      if @roles.get(folder) == role { text += "{role.name} {folder.path}\n" }
+    }
+  }
+
+  text
+}
+
 fn Declared.owner_of(self, folder: Folder) -> Owner {
   match @roles.get(folder) {
     some(:show) => return :show(folder)
@@ -140,15 +156,28 @@ test "the report and the links afterward are the model's" (
       }
     )
 
+    is_saved = declared.arguments() != "" and each(false, true)
+    if is_saved {
+      expect run_command("remember shop {declared.arguments()}").stdout == declared.listing()
+    }
+
+    (typed, heading) = if is_saved {
+      ("", "Using the saved boundaries.\n")
+    } else {
+      (declared.arguments(), "")
+    }
+
     main_host().edit_disk(disk => { disk.free_bytes = 1 << 30 })
     originals = tree.map(file => metadata_of(file.names[0].path).inode)
     (plan, outcome) = reports(tree)
     for (command, expected) in [("plan", plan), ("apply", plan + outcome)] {
-      ended = run_command("{command} shop {declared.arguments()}")
-      expect ended.exit_code == 0 and ended.stderr == "" and facts(ended.stdout) == facts(expected)
+      ended = run_command("{command} shop {typed}")
+      expect ended.exit_code == 0
+        and ended.stderr == ""
+        and facts(ended.stdout) == facts(heading + expected)
     }
 
-    expect files().size == 3 + tree.sum(file => 1 + file.copy_count())
+    expect files().size == (if is_saved { 4 } else { 3 }) + tree.sum(file => 1 + file.copy_count())
     for at, file in tree { expect_divided(file, originals[at]) }
   })
 }

@@ -61,12 +61,6 @@ pub BadFolder is Shown {
   }
 }
 
-pub fn Options.boundaries(self, root: Path) -> Boundaries {
-  var declared = @typed(root)
-  if @shows.is_empty() and @show_parents.is_empty() { declared.show_parents.add("") }
-  declared
-}
-
 // The boundaries on the command line, without the default for shows.
 pub fn Options.typed(self, root: Path) -> Boundaries {
   var declared = Boundaries {}

@@ -1,4 +1,4 @@
-// The rules for changing a shop's saved boundaries.
+// The rules for changing a shop's saved boundaries, and for using them in a run.
 import io
 import ./boundaries { Boundaries }
 import ./boundary_list
@@ -7,13 +7,19 @@ import ./nesting
 import ./options { Options, resolve, tidy }
 import ./survey
 
-pub type Refusal = has_other_role(folder: Text) | nothing_to_forget(argument: Text)
+pub type Refusal =
+  | has_other_role(folder: Text)
+  | nothing_to_forget(argument: Text)
+  | not_saved(option: Text, folder: Text)
+  | missing(folder: Text)
 
 pub Refusal is Shown {
   fn text(self) -> LogLine {
     match self {
       :has_other_role(folder) => "{names.shown(folder)} can only be one of --show, --common and --skip, so first forget what's saved for it"
       :nothing_to_forget(argument) => "{argument} isn't among the saved boundaries"
+      :not_saved(option, folder) => "--{option} {names.shown(folder)} isn't among the saved boundaries, so leave it out, or add it with unpick remember"
+      :missing(folder) => "the saved folder {folder} is missing, so put it back, or take it off the list with unpick forget. If it has moved, remember its new name first"
     }
   }
 }
@@ -65,6 +71,28 @@ fn without(saved: Boundaries, folders: [Text]) -> Boundaries {
   rest.roles.retain((folder, _) => not folders.has(folder))
   rest.show_parents.retain(folder => not folders.has(folder))
   rest
+}
+
+// The boundaries that plan and apply go by. `list` is the root's, if it has one.
+pub fn for_run(root: io.Folder, path: Path, options: Options, list: Boundaries?) -> Boundaries {
+  saved = list else return options.typed(path).with_default()
+  if survey.missing_folder(root, saved) is some(folder) { fail Refusal.missing(folder) }
+  with_typed(saved, options.typed(path))
+}
+
+// Only a common folder can be added for one run, since any other boundary could cut more links.
+fn with_typed(saved: Boundaries, typed: Boundaries) -> Boundaries {
+  for folder in typed.show_parents {
+    if not saved.show_parents.has(folder) { fail Refusal.not_saved("shows-in", folder) }
+  }
+
+  for folder, role in typed.roles {
+    if role is not :common and saved.roles.get(folder) != role {
+      fail Refusal.not_saved(role.option, folder)
+    }
+  }
+
+  combined(saved.with_default(), typed)
 }
 
 fn combined(saved: Boundaries, typed: Boundaries) -> Boundaries {

@@ -35,6 +35,8 @@ test "remember adds to the list, and a repeat is harmless" with scenarios {
       expect run_command(command) == CommandResult { stdout: whole_list }
     }
 
+    expect run_command("apply shop")
+      == CommandResult { stdout: "Using the saved boundaries.\nNothing needs separating.\n" }
     expect run_command("remember shop --show lear --shows-in attic").stdout
       == "shows-in .\nshows-in attic\nshow lear\ncommon blocks\ncommon stock\nskip attic\n"
     expect files().filter(file => not file.starts_with(".unpick-boundaries=")) == before
@@ -109,7 +111,13 @@ test "a command that takes no boundaries refuses them" with scenarios {
 test "a damaged list stops every command" with scenarios {
   with_shop(["hamlet/cape", "lear/cape"], () => {
     scenarios.write_file("shop/.unpick-boundaries", each("junk\n", ""))
-    command = each("boundaries shop", "remember shop --show lear", "forget shop lear")
+    command = each(
+      "plan shop",
+      "apply shop",
+      "boundaries shop",
+      "remember shop --show lear",
+      "forget shop lear",
+    )
     expect_refusal(command, ["shop/.unpick-boundaries"])
   })
 }

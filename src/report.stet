@@ -53,8 +53,9 @@ fn division_of(split: Split) -> Text {
   "A file of {size_text(split.file.metadata.size)} divides:\n{unicode.format_table(rows, [])}\n"
 }
 
-pub fn of_plan(plan: Plan, lists_names: Bool) -> Text {
+pub fn of_plan(plan: Plan, lists_names: Bool, has_list: Bool) -> Text {
   var text = ""
+  if has_list { text += "Using the saved boundaries.\n" }
   if lists_names {
     for split in plan.splits { text += division_of(split) }
   }

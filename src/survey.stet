@@ -5,6 +5,7 @@ import system
 import tasks
 import unix { Metadata }
 import ./boundaries { Boundaries }
+import ./boundary_list
 import ./division { Name }
 import ./journal
 import ./names
@@ -101,6 +102,7 @@ fn walk(
         if not boundaries.needs_reading(path) { return :skip }
       }
       :found(_) => {
+        if path == boundary_list.file_name { return :skip }
         if names.last_of(path) == journal.file_name and path != journal.file_name {
           found = file_trees.metadata_of(entry) else return :skip
           fail Overlap.unfinished(root.name_of(names.folder_of(path)), found.user)

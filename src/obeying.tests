@@ -1,0 +1,104 @@
+// Runs of plan and apply that meet a list of saved boundaries, on a simulated machine.
+import file_details
+import io
+import server/scenarios { CommandResult, check_concurrent, main_host, run_command }
+import ./scene { expect_refusal, linked_names, metadata_of, with_shop }
+import ./shop
+
+const costumes: List<Text> = [
+  "hamlet/cape lear/cape",
+  "hamlet/braid lear/braid stock/trims/braid",
+  "attic/wig",
+]
+
+fn remember(arguments: Str) { expect run_command("remember {arguments}").exit_code == 0 }
+
+// The files that have several names.
+fn still_linked() -> List<Text> { linked_names().filter(names => names.contains(" ")) }
+
+test "a plain run goes by the list, and says so" with scenarios {
+  with_shop(costumes, () => {
+    remember("shop --common stock --skip attic")
+    typed = each("", "--skip ./attic/", "--common stock")
+    for command in ["plan", "apply"] {
+      ended = run_command("{command} shop -v {typed}")
+      expect ended.exit_code == 0
+        and ended.stdout.starts_with("Using the saved boundaries.\nA file")
+    }
+
+    expect still_linked() == [costumes[1]]
+  })
+}
+
+test "a typed common folder is for that run alone" with scenarios {
+  with_shop(costumes, () => {
+    remember("shop --common stock")
+    expect run_command("apply shop --common lear").exit_code == 0 and still_linked().size == 2
+    expect run_command("apply shop").exit_code == 0 and still_linked() == [costumes[1]]
+  })
+}
+
+test "any other typed boundary has to be in the list" with scenarios {
+  with_shop(costumes, () => {
+    remember("shop --common stock --skip attic")
+    (typed, advice) = each(
+      ("--skip stock/trims", "remember"),
+      ("--skip stock", "remember"),
+      ("--show lear", "remember"),
+      ("--show attic", "remember"),
+      ("--shows-in stock", "remember"),
+      ("--shows-in .", "remember"),
+      ("--common attic", "can only be one of"),
+      ("--common stokc", "no such file or folder"),
+    )
+    expect_refusal("{each("plan", "apply")} shop {typed}", [advice])
+  })
+}
+
+test "a saved folder that's missing stops a run until it's forgotten" with scenarios {
+  with_shop(costumes, () => {
+    remember("shop {each("--shows-in", "--show", "--common", "--skip")} stock")
+    main_host().run_function(() => {
+      shop.root().rename("stock", "stores")
+      match each(0..3) {
+        0 => shop.add_file("stock", "a file")
+        1 => expect FileControl.any_link_in(each("stores", ".."), shop.root().handle, "stock")
+          is :done
+        else => {}
+      }
+    })
+
+    for command in ["plan", "apply"] { expect_refusal("{command} shop", ["stock", "forget"]) }
+    remember("shop --common stores")
+    expect run_command("forget shop stock").stdout == "common stores\n"
+    expect run_command("apply shop").exit_code == 0
+    expect still_linked() == ["hamlet/braid lear/braid stores/trims/braid"]
+  })
+}
+
+test "the list isn't one of a show's files, even if the root is a show" with scenarios {
+  with_shop(["cape"], () => {
+    remember("shop --show .")
+    main_host().run_function(() => {
+      file_details.make_hard_link_in(
+        io.Folder.open_to_edit("."),
+        "shop/.unpick-boundaries",
+        "clone",
+      )
+    })
+
+    expect run_command("apply shop")
+      == CommandResult { stdout: "Using the saved boundaries.\nNothing needs separating.\n" }
+    expect metadata_of(".unpick-boundaries").links == 2
+  })
+}
+
+test "a run and a change of the list at once act as if one came first" with scenarios {
+  with_shop(["a/x stock/x"], () => {
+    commands = ["apply shop", "remember shop --common stock"]
+    first = each(0, 1)
+    check_concurrent(commands[first], commands[1 - first], reads: ["plan shop"], busy: [
+      "another run",
+    ])
+  })
+}
