@@ -7,6 +7,7 @@ import unix { Metadata }
 import ./boundaries { Boundaries }
 import ./copying
 import ./names
+import ./nesting
 import ./parting
 import ./problems { Problem, Trouble }
 import ./slots { Slot }
@@ -80,6 +81,7 @@ pub fn recover(
     boundaries.area_of(folder) == boundaries.area_of(names.folder_of(slot.name))
   }))
 
+  nesting.check_no_list_below(root, boundaries, folders_of(journal.slots()))
   settle(root, journal, nobody_working, edit warnings)
   for paths in parting.parted_names(root, boundaries, journal.moves) {
     problems.warn(edit warnings, Problem { paths, trouble: :diverged })
@@ -97,11 +99,9 @@ pub fn abandon(root: io.Folder, nobody_working: Bool, edit warnings: List<Proble
 
 // Returns the journal that has to be settled, if there is one, with its folders as they are now.
 fn take_up(root: io.Folder) -> Journal? {
-  found = load(root)
-  remove_unfinished_saves(root)
-  recorded = found else {
+  recorded = load(root) else {
     root.sync()  // The run that removed it may have been killed before that was durable.
-    return none
+    return if unfinished_saves(root).is_empty() { none } else { Journal {} }
   }
 
   followed(root, recorded)
@@ -109,6 +109,8 @@ fn take_up(root: io.Folder) -> Journal? {
 
 // Finishes or undoes each move that was left half done.
 fn settle(root: io.Folder, journal: Journal, nobody_working: Bool, edit warnings: List<Problem>) {
+  for name in unfinished_saves(root) { root.remove(name) }
+
   // These all come first, since an exchange that's half done adds a name to another move's
   // original.
   for slot in journal.moves.flat_map(move => move.slots) { slot.mend(root) }
@@ -123,10 +125,9 @@ fn settle(root: io.Folder, journal: Journal, nobody_working: Bool, edit warnings
 
 // A crash during `save` leaves its temporary file. The next save would remove that, but there's no
 // next save if nothing is left to separate.
-fn remove_unfinished_saves(root: io.Folder) {
-  for name in root.list_names() {
-    if name.starts_with(".{file_name}.") and file_trees.is_unfinished(name) { root.remove(name) }
-  }
+fn unfinished_saves(root: io.Folder) -> List<Text> {
+  root.list_names()
+    .filter(name => name.starts_with(".{file_name}.") and file_trees.is_unfinished(name))
 }
 
 // Removes the spares and then the journal. Every move has to be settled first.

@@ -49,10 +49,11 @@ claim before bytes.try_decode<Journal>(saved) {
 // make a pipe, a socket or a device, whose ACL a copy would lose.
 //
 // The reads are listed one by one, since package.stet has to allow reading anything. Only the first
-// six take a Path, and none of those reads a file or lists a folder. The rest need an open file
+// seven take a Path, and none of those reads a file or lists a folder. The rest need an open file
 // or folder, and no name can lead out of that.
 claim never uses files except [
   nesting.lock,
+  nesting.check_no_list_above,
   nesting.check_none_unfinished_above,
   space.needs,
   file_details.resolve_inside_text,
@@ -104,6 +105,7 @@ fn print_plan(options: Options, path: Path) -> u8 {
   claim before io.Folder.open_to_read(opened) { identical(opened, path) }
 
   root = io.Folder.open_to_read(path)
+  nesting.check_no_list_above(path)
   nesting.check_none_unfinished_above(path)
   list = boundary_list.load(root)
   if journal.exists(root) {
@@ -159,6 +161,7 @@ fn apply(options: Options, path: Path, how: Apply) -> u8 {
 
   root = io.Folder.open_to_edit(path)
   _locks = nesting.lock(root, path)
+  nesting.check_no_list_above(path)
   nesting.check_none_unfinished_above(path)
 
   var progress = Progress {}

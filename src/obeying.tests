@@ -2,7 +2,7 @@
 import file_details
 import io
 import server/scenarios { CommandResult, check_concurrent, main_host, run_command }
-import ./scene { expect_refusal, linked_names, metadata_of, with_shop }
+import ./scene { expect_refusal, kill_a_run, linked_names, metadata_of, with_shop }
 import ./shop
 
 const costumes: List<Text> = [
@@ -100,5 +100,63 @@ test "a run and a change of the list at once act as if one came first" with scen
     check_concurrent(commands[first], commands[1 - first], reads: ["plan shop"], busy: [
       "another run",
     ])
+  })
+}
+
+test "a list above the root stops a run, and remember" with scenarios {
+  with_shop(costumes, () => {
+    remember("shop --common stock --skip attic")
+    root = each("shop/hamlet", "shop/stock/trims", "shop/attic")
+    for command in ["plan {root}", "apply {root}", "remember {root} --show ."] {
+      expect_refusal(command, ["shop/.unpick-boundaries"])
+    }
+  })
+}
+
+test "a list of any kind below the root stops a run that reads its folder" with scenarios {
+  with_shop(costumes, () => {
+    list = "stock/.unpick-boundaries"
+    match each(0..3) {
+      0 => remember("shop/stock --common trims")
+      1 => main_host().run_function(() => shop.root().make_folders(list))
+      else =>
+        main_host().run_function(() => file_details.make_symlink_below(shop.root(), list, "gone"))
+    }
+
+    for typed in ["", "--common stock", "--skip stock --show stock/trims"] {
+      for command in ["plan", "apply"] { expect_refusal("{command} shop {typed}", ["shop/{list}"]) }
+    }
+
+    expect run_command("apply shop --skip stock").exit_code == 0
+  })
+}
+
+test "a list that's inside another shop can still be printed and forgotten" with scenarios {
+  with_shop(costumes, () => {
+    remember("shop/stock --common trims")
+    remember("shop --common stock")
+    expect_refusal("apply shop", ["shop/stock/.unpick-boundaries"])
+    expect_refusal("apply shop/stock", ["shop/.unpick-boundaries"])
+    expect run_command("boundaries shop/stock").stdout == "common trims\n"
+    expect run_command("forget shop/stock trims").exit_code == 0
+    expect run_command("apply shop").exit_code == 0 and still_linked() == [costumes[1]]
+  })
+}
+
+test "a killed run isn't settled once a list is saved below its root" with scenarios {
+  with_shop(["in/a/x in/b/x in/b/y", "beside/notes"], () => {
+    if not kill_a_run("apply shop --shows-in in") { return }
+    remember("shop/beside --common .")
+    expect_refusal("apply shop", ["shop/beside/.unpick-boundaries"])
+
+    remember("shop/in --common a")
+    if linked_names().any(names => names.contains("in/b/.unpick-")) {
+      expect_refusal("apply shop --skip in --skip beside", ["shop/in/.unpick-boundaries"])
+    }
+
+    expect run_command("forget shop/in a").exit_code == 0
+    expect run_command("apply shop --shows-in in").exit_code == 0
+    expect linked_names()
+      == ["beside/.unpick-boundaries", "beside/notes", "in/a/x", "in/b/x in/b/y"]
   })
 }

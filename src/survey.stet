@@ -36,8 +36,8 @@ pub spec fn has_right_areas(file: LinkedFile, boundaries: Boundaries) -> Bool {
 }
 
 // Fails if any part of an area can't be read, since a name that's missed would be taken for an
-// outside one, and be cut off from the rest of its show. It fails too at the journal of a run on a
-// folder below the root.
+// outside one, and be cut off from the rest of its show. It fails too at the journal or the list of
+// a folder below the root.
 pub fn Survey.of(root: io.Folder, boundaries: Boundaries) -> Survey {
   claim if succeeds {
     every file in result.files { has_right_areas(file, boundaries) }
@@ -94,6 +94,7 @@ fn walk(
     invariant every _, file in files { has_right_areas(file, boundaries) }
 
     path = system.decode_file_name(entry.relative_path)
+    nesting.check_not_other_list(root, path)
     match entry.event {
       :failed(reason) => if boundaries.needs_reading(path) { fail root.error(path, reason) }
       :found(:folder) => {
