@@ -11,6 +11,7 @@ import ./nesting
 import ./parting
 import ./problems { Problem, Trouble }
 import ./slots { Slot }
+import ./survey { LinkedFile }
 import ./switching { Move }
 
 pub const file_name = ".unpick-journal"
@@ -71,6 +72,7 @@ fn check_owner(root: io.Folder, found: Metadata) {
 pub fn recover(
   root: io.Folder,
   boundaries: Boundaries,
+  has_list: Bool,
   nobody_working: Bool,
   edit warnings: List<Problem>,
 ) {
@@ -82,7 +84,21 @@ pub fn recover(
   }))
 
   nesting.check_no_list_below(root, boundaries, folders_of(journal.slots()))
-  settle(root, journal, nobody_working, edit warnings)
+  if has_list and not journal.moves.is_empty() {
+    // The list may have changed since the run was interrupted.
+    var spares = Set<Text>()
+    files = survey.linked_files(root, boundaries, edit spares)
+    settle(
+      root,
+      journal,
+      nobody_working,
+      edit warnings,
+      move => is_called_for(move, boundaries, files, spares),
+    )
+  } else {
+    settle(root, journal, nobody_working, edit warnings, _ => true)
+  }
+
   for paths in parting.parted_names(root, boundaries, journal.moves) {
     problems.warn(edit warnings, Problem { paths, trouble: :diverged })
   }
@@ -90,10 +106,33 @@ pub fn recover(
   close(root, journal, edit warnings)
 }
 
+// Whether the move takes all of one show's names and no others, from a file that isn't common.
+fn is_called_for(
+  move: Move,
+  boundaries: Boundaries,
+  files: [LinkedFile],
+  spares: Set<Text>,
+) -> Bool {
+  areas = Set.of(move.slots.map(slot => boundaries.area_of(names.folder_of(slot.name))))
+  [some(show)] = areas.keys() else return false
+  if show.is_common { return false }
+
+  // Another disk may have the same inode numbers.
+  moved = Set.of(move.slots.map(slot => slot.name) + move.slots.map(slot => slot.spare()))
+  original = files.first_where(file => {
+    file.metadata.inode == move.original.version.inode
+      and file.names.any(name => moved.has(name.path))
+  }) else return true  // It has no links left to cut.
+
+  original.names
+    .filter(name => not spares.has(name.path))
+    .all(name => not name.area.is_common and (name.area != show or moved.has(name.path)))
+}
+
 // Settles a batch of this run that has just failed, and clears up.
 pub fn abandon(root: io.Folder, nobody_working: Bool, edit warnings: List<Problem>) {
   journal = take_up(root) else return
-  settle(root, journal, nobody_working, edit warnings)
+  settle(root, journal, nobody_working, edit warnings, _ => true)
   close(root, journal, edit warnings)
 }
 
@@ -108,14 +147,20 @@ fn take_up(root: io.Folder) -> Journal? {
 }
 
 // Finishes or undoes each move that was left half done.
-fn settle(root: io.Folder, journal: Journal, nobody_working: Bool, edit warnings: List<Problem>) {
+fn settle(
+  root: io.Folder,
+  journal: Journal,
+  nobody_working: Bool,
+  edit warnings: List<Problem>,
+  may_finish: fn(Move) -> Bool,
+) {
   for name in unfinished_saves(root) { root.remove(name) }
 
   // These all come first, since an exchange that's half done adds a name to another move's
   // original.
   for slot in journal.moves.flat_map(move => move.slots) { slot.mend(root) }
   for move in journal.moves {
-    switching.resume(root, move, nobody_working) catch Trouble(trouble) {
+    switching.resume(root, move, nobody_working, may_finish) catch Trouble(trouble) {
       // After any other trouble the names are back on the original, where a survey will find them.
       if trouble is not :diverged | :may_lack_edit { continue }
       problems.warn(edit warnings, Problem { paths: move.slots.map(slot => slot.name), trouble })

@@ -13,7 +13,7 @@ fn interrupt_after(switched: [Slot]) {
 
 fn recovered() -> List<Problem> {
   var found = List<Problem>()
-  recover(shop.root(), shop.top_level_shows(), nobody_working: false, edit found)
+  recover(shop.root(), shop.top_level_shows(), has_list: false, nobody_working: false, edit found)
   found
 }
 
@@ -124,7 +124,13 @@ test "a journal changes the disk only if it's this user's or root's" (drawn: u16
   root = shop.root()  // This counts as a change itself.
   changes_before = Fs.changes_tried
   var warnings = List<Problem>()
-  recover(root, shop.top_level_shows(), nobody_working: false, edit warnings) catch _ {}
+  recover(
+    root,
+    shop.top_level_shows(),
+    has_list: false,
+    nobody_working: false,
+    edit warnings,
+  ) catch _ {}
   if owner == me or owner == 0 {
     expect not exists(root) or root.read_text(file_name) == "nonsense"
   } else {

@@ -167,7 +167,7 @@ fn apply(options: Options, path: Path, how: Apply) -> u8 {
   var progress = Progress {}
   list = boundary_list.load(root)
   boundaries = remembering.for_run(root, path, options, list)
-  journal.recover(root, boundaries, how.nobody_working, edit progress.warnings)
+  journal.recover(root, boundaries, list is not none, how.nobody_working, edit progress.warnings)
   surveyed = Survey.of(root, boundaries)
   progress.report_leftovers(surveyed.temporary)
 

@@ -43,15 +43,27 @@ pub fn Survey.of(root: io.Folder, boundaries: Boundaries) -> Survey {
     every file in result.files { has_right_areas(file, boundaries) }
   }
 
-  // A rename during a walk can hide a name from it, or show it one twice. Only another walk tells.
   var temporary = Set<Text>()
+  files = linked_files(root, boundaries, edit temporary)
+  Survey { files, temporary: temporary.keys() }
+}
+
+// Unlike a survey, this also suits a tree whose temporary files aren't leftovers.
+pub fn linked_files(
+  root: io.Folder,
+  boundaries: Boundaries,
+  edit temporary: Set<Text>,
+) -> List<LinkedFile> {
+  claim if succeeds {
+    every file in result { has_right_areas(file, boundaries) }
+  }
+
+  // A rename during a walk can hide a name from it, or show it one twice. Only another walk tells.
   first = walk_whole(root, boundaries, edit temporary)
   var agreed = walk_whole(root, boundaries, edit temporary)
   most_found = max(first.size, agreed.size)
   agreed.retain((key, file) => first.get(key) is some(earlier) and file.has_same_names(earlier))
-  if agreed.size == most_found {
-    return Survey { files: agreed.values(), temporary: temporary.keys() }
-  }
+  if agreed.size == most_found { return agreed.values() }
 
   // That rename is over now, so a third walk decides for the rest.
   var files = walk_whole(root, boundaries, edit temporary)
@@ -61,7 +73,7 @@ pub fn Survey.of(root: io.Folder, boundaries: Boundaries) -> Survey {
     files[key] = kept
   }
 
-  Survey { files: files.values(), temporary: temporary.keys() }
+  files.values()
 }
 
 // A walk fails if a folder is replaced just as it's opened, which is worth one more try.

@@ -41,8 +41,8 @@ pub fn switch(root: io.Folder, move: Move, nobody_working: Bool) {
 }
 
 // Settles a move that was interrupted, once its slots are mended. One that hadn't begun is left for
-// a new survey.
-pub fn resume(root: io.Folder, move: Move, nobody_working: Bool) {
+// a new survey. One that's half done is taken back, unless it `may_finish`.
+pub fn resume(root: io.Folder, move: Move, nobody_working: Bool, may_finish: fn(Move) -> Bool) {
   for slot in move.slots {
     // If the spare is someone else's file, `turn` was about to give it back.
     spare = look(root, slot.spare()) else continue
@@ -54,12 +54,29 @@ pub fn resume(root: io.Folder, move: Move, nobody_working: Bool) {
 
   has_begun = move.slots.any(slot => has_turned(root, slot, move.original, move.duplicate))
   is_unfinished = move.slots.any(slot => has_turned(root, slot, move.duplicate, move.original))
-  if has_begun and is_unfinished { return switch(root, move, nobody_working) }
+  if has_begun and is_unfinished {
+    if may_finish(move) { return switch(root, move, nobody_working) }
+    return take_back(root, move, nobody_working)
+  }
 
   // The crash may have come before `advance` looked for a last edit. Nothing tells such an edit
   // from one that another show has made since, so undoing the move could leak that one.
   has_spare = move.slots.any(slot => leads_to(root, slot.spare(), move.original.version.inode))
   if has_spare and not is_intact(root, move.slots, move.original) { fail Trouble.may_lack_edit }
+}
+
+// Undoes a move only if all of the copy's names can go back, so that it unlinks no two names.
+fn take_back(root: io.Folder, move: Move, nobody_working: Bool) {
+  (original, duplicate) = (move.original.version.inode, move.duplicate.version.inode)
+  within_reach = move.slots
+    .map(slot => if leads_to(root, slot.spare(), original) { slot.name } else { slot.spare() })
+    .filter_map(path => look(root, path))
+    .filter(file => file.inode == duplicate)
+  if within_reach.first()?.links != within_reach.size { fail Trouble.diverged }
+
+  // A name that has been removed or saved over can't go back, and needn't.
+  _ = undo(root, move, nobody_working)
+  if move.slots.any(slot => leads_to(root, slot.name, duplicate)) { fail Trouble.diverged }
 }
 
 // Removes a settled move's spares, and returns those that it keeps because they may hold an edit.
