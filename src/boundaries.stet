@@ -118,3 +118,60 @@ pub proof fn no_area_is_passed_by(boundaries: Boundaries, folder: Str, end: Int)
     prove boundaries.has_no_boundary_after(passed, area.folder.size)
   }
 }
+
+pub spec fn Boundaries.only_adds_common_to(self, plain: Boundaries) -> Bool {
+  (every folder: Text { @show_parents.has(folder) == plain.show_parents.has(folder) })
+    and (every folder, role in plain.roles { @roles.get(folder) == role })
+    and every folder, role in @roles { plain.roles.has(folder) or role is :common }
+}
+
+// More common folders can't unlink two names, since each name keeps its area or becomes common.
+pub proof fn more_common_folders_part_nothing(wider: Boundaries, plain: Boundaries, folder: Str) {
+  require wider.only_adds_common_to(plain)
+  claim wider.area_of(folder) == plain.area_of(folder) or wider.area_of(folder)?.is_common == true
+
+  // No boundary is lost, so the nearest one is either the same or a new common folder.
+  prove every end in 0..=folder.size {
+    if is_step(folder, end) {
+      wider.role_of(folder[..end]) == plain.role_of(folder[..end])
+        or wider.role_of(folder[..end]) == Role.common
+    }
+  }
+
+  if wider.area_of(folder) is some(area) {
+    if area.is_common { return }
+    prove folder[..area.folder.size] == area.folder
+    prove plain.role_of(area.folder) == Role.show
+    prove plain.has_no_boundary_after(folder, area.folder.size)
+    nearest_decides(plain, folder, area.folder.size)
+  } else if plain.area_of(folder) is some(area) {
+    prove folder[..area.folder.size] == area.folder
+    stays_in_an_area(wider, folder, area.folder.size, folder.size)
+  }
+}
+
+proof fn nearest_decides(boundaries: Boundaries, folder: Str, end: Int) {
+  require is_step(folder, end) and boundaries.has_no_boundary_after(folder, end)
+  require boundaries.role_of(folder[..end]) == Role.show
+  claim boundaries.area_of(folder) is some(area)
+    and area.folder == folder[..end]
+    and not area.is_common
+}
+
+// A folder is in an area if one begins at `start` and nothing after that is skipped. The proof
+// climbs from `reached` to the nearest boundary.
+proof fn stays_in_an_area(boundaries: Boundaries, folder: Str, start: Int, reached: Int) {
+  require 0 <= start <= reached <= folder.size and is_step(folder, start)
+  require boundaries.role_of(folder[..start]) is not none
+  require boundaries.has_no_boundary_after(folder, reached)
+  require every end in start..=folder.size {
+    if is_step(folder, end) { boundaries.role_of(folder[..end]) != Role.skipped }
+  }
+
+  claim boundaries.area_of(folder) is not none
+  decreases reached
+
+  if not is_step(folder, reached) or boundaries.role_of(folder[..reached]) is none {
+    stays_in_an_area(boundaries, folder, start, reached - 1)
+  }
+}

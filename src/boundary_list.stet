@@ -20,8 +20,11 @@ pub DamagedList is Shown {
   }
 }
 
-// Returns none only if nothing has the list's name.
 pub fn load(root: io.Folder) -> Boundaries? {
+  // Whatever has the list's name is never taken for no list, or for an empty one.
+  claim if succeeds and result is none { slots.look(path: file_name) returned none }
+  claim if succeeds and result is some(list) { not list.is_empty() }
+
   found = try slots.look(root, file_name)
   damaged = DamagedList { path: root.name_of(file_name) }
   if found.kind is not :file { fail damaged }
@@ -52,9 +55,23 @@ fn decode(file: io.File) -> Boundaries? {
 
 // Replaces the list durably, or removes it if `list` is empty. The root has to be locked.
 pub fn save(root: io.Folder, list: Boundaries) {
+  // It touches only the list and its drafts.
+  claim never uses files except [
+    files.read,
+    io.Folder.create_new,
+    io.Folder.remove,
+    io.Folder.rename,
+    io.File.write_at,
+    io.File.sync,
+    file_details.set_metadata,
+  ]
+  claim before io.Folder.create_new(_, created, _, _, _) { created.starts_with(file_name) }
+  claim before io.Folder.remove(_, removed, durable) { removed.starts_with(file_name) and durable }
   claim before io.Folder.rename(_, from, to, _, _) {
     from.starts_with(file_name) and to == file_name
   }
+
+  claim before io.Folder.rename(_, _, _, durable, _) { durable and io.File.sync returned _ }
 
   for name in root.list_names() {
     if name.starts_with(file_name) and name.ends_with(draft_extension) { root.remove(name) }

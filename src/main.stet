@@ -36,6 +36,8 @@ claim before io.Folder.remove(_, removed, _) { removed.contains(".unpick-") }
 claim before io.Folder.swap(_, spare, _, _) { spare.contains(".unpick-") }
 claim before io.Folder.save(_, saved, _, _, _) { saved == journal.file_name }
 
+claim never uses boundary_list.save except [remembering.remember, remembering.forget]
+
 // A journal only comes from an open file that root or this user owns.
 claim before bytes.try_decode<Journal>(saved) {
   last io.File.read_all(file, _) returned contents
@@ -134,8 +136,20 @@ spec fn is_last_survey_clear() -> Bool {
     and any remembering.for_run returned declared { identical(asked, declared) }
 }
 
+// Whether no list was found above the root, and `used` keeps to the root's own, if it has one.
+spec fn obeys_the_list(used: Boundaries) -> Bool {
+  nesting.check_no_list_above returned _
+    and (last boundary_list.load returned list
+      and if list is some(saved) { used.only_adds_common_to(saved.with_default()) })
+}
+
 fn apply(options: Options, path: Path, how: Apply) -> u8 {
   claim before io.Folder.open_to_edit(opened) { identical(opened, path) }
+
+  // The list is read once the root is locked, and all that's settled or surveyed goes by it.
+  claim before boundary_list.load(_) { nesting.lock returned _ }
+  claim before journal.recover(_, used, _, _, _) { obeys_the_list(used) }
+  claim before Survey.of(_, used) { obeys_the_list(used) }
 
   // Only a temporary file is renamed, apart from a new link that becomes one.
   claim before io.Folder.rename(_, from, to, _, into) {

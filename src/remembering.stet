@@ -27,6 +27,16 @@ pub Refusal is Shown {
 // Adds the typed boundaries to the list, and returns that.
 pub fn remember(options: Options, path: Path) -> Boundaries {
   claim before io.Folder.open_to_edit(opened) { identical(opened, path) }
+  claim never uses files except [
+    files.read,
+    io.Folder.open_to_edit,
+    nesting.lock,
+    boundary_list.save,
+  ]
+  claim before boundary_list.load(_) { nesting.lock returned _ }
+  claim if succeeds {
+    last boundary_list.save(_, written) returned _ and identical(written, result)
+  }
 
   root = io.Folder.open_to_edit(path)
   _locks = nesting.lock(root, path)
@@ -45,6 +55,16 @@ pub fn remember(options: Options, path: Path) -> Boundaries {
 // Removes all that's saved for each folder, and returns what's left.
 pub fn forget(arguments: [Text], path: Path) -> Boundaries {
   claim before io.Folder.open_to_edit(opened) { identical(opened, path) }
+  claim never uses files except [
+    files.read,
+    io.Folder.open_to_edit,
+    nesting.lock,
+    boundary_list.save,
+  ]
+  claim before boundary_list.load(_) { nesting.lock returned _ }
+  claim if succeeds {
+    last boundary_list.save(_, written) returned _ and identical(written, result)
+  }
 
   root = io.Folder.open_to_edit(path)
   _locks = nesting.lock(root, path)
@@ -76,6 +96,8 @@ fn without(saved: Boundaries, folders: [Text]) -> Boundaries {
 
 // The boundaries that plan and apply go by. `list` is the root's, if it has one.
 pub fn for_run(root: io.Folder, path: Path, options: Options, list: Boundaries?) -> Boundaries {
+  claim if succeeds and list is some(saved) { result.only_adds_common_to(saved.with_default()) }
+
   saved = list else return options.typed(path).with_default()
   if survey.missing_folder(root, saved) is some(folder) { fail Refusal.missing(folder) }
   with_typed(saved, options.typed(path))
@@ -97,6 +119,20 @@ fn with_typed(saved: Boundaries, typed: Boundaries) -> Boundaries {
 }
 
 fn combined(saved: Boundaries, typed: Boundaries) -> Boundaries {
+  // It has all that was saved or typed, and nothing else.
+  claim if succeeds {
+    (every folder, role in saved.roles { result.roles.get(folder) == role })
+      and (every folder, role in typed.roles { result.roles.get(folder) == role })
+      and every folder, _ in result.roles { saved.roles.has(folder) or typed.roles.has(folder) }
+  }
+
+  claim if succeeds {
+    every folder: Text {
+      result.show_parents.has(folder)
+        == (saved.show_parents.has(folder) or typed.show_parents.has(folder))
+    }
+  }
+
   var both = saved
   for folder, role in typed.roles {
     if both.roles.get_or_insert(folder, role) != role { fail Refusal.has_other_role(folder) }
