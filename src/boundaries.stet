@@ -138,24 +138,9 @@ pub proof fn more_common_folders_part_nothing(wider: Boundaries, plain: Boundari
     }
   }
 
-  if wider.area_of(folder) is some(area) {
-    if area.is_common { return }
-    prove folder[..area.folder.size] == area.folder
-    prove plain.role_of(area.folder) == Role.show
-    prove plain.has_no_boundary_after(folder, area.folder.size)
-    nearest_decides(plain, folder, area.folder.size)
-  } else if plain.area_of(folder) is some(area) {
-    prove folder[..area.folder.size] == area.folder
+  if wider.area_of(folder) is none and plain.area_of(folder) is some(area) {
     stays_in_an_area(wider, folder, area.folder.size, folder.size)
   }
-}
-
-proof fn nearest_decides(boundaries: Boundaries, folder: Str, end: Int) {
-  require is_step(folder, end) and boundaries.has_no_boundary_after(folder, end)
-  require boundaries.role_of(folder[..end]) == Role.show
-  claim boundaries.area_of(folder) is some(area)
-    and area.folder == folder[..end]
-    and not area.is_common
 }
 
 // A folder is in an area if one begins at `start` and nothing after that is skipped. The proof
