@@ -13,10 +13,14 @@ from pathlib import Path
 PROGRAM = os.environ["PROGRAM"]
 
 
-def apply(*options, exit_code=0):
-    ended = subprocess.run([PROGRAM, "apply", ".", *options], capture_output=True, text=True)
+def unpick(*arguments, exit_code=0):
+    ended = subprocess.run([PROGRAM, *arguments], capture_output=True, text=True)
     assert (ended.returncode, ended.stderr) == (exit_code, ""), ended
     return ended.stdout
+
+
+def apply(*options, exit_code=0):
+    return unpick("apply", ".", *options, exit_code=exit_code)
 
 
 def clone(*shows):
@@ -181,6 +185,47 @@ def test_run_above_is_noticed_through_a_link():
     os.close(hamlet)
     Path("hamlet/.unpick-journal").touch()
     assert f"{os.getcwd()}/hamlet is unfinished" in refusal()
+    unpick("remember", "hamlet", "--common", "act1")
+    assert f"{os.getcwd()}/hamlet/.unpick-boundaries" in refusal()
+
+
+def test_list_holds_odd_names_and_survives_a_move_and_a_clone():
+    # In order of their bytes. As text, the one that isn't UTF-8 would come last.
+    names = [b" a ", b"-rf", b"line\nskip x", b"n" * 255, b"\x80", "é".encode()]
+    shown = [" a ", "-rf", r"line\x0askip x", "n" * 255, r"\x{80}", "é"]
+    listing = "".join(f"common {name}\n" for name in shown)
+    os.makedirs("shop/lear")
+    for name in names:
+        os.mkdir(b"shop/" + name)
+        Path(os.fsdecode(b"shop/lear/" + name)).touch()
+        os.link(b"shop/lear/" + name, b"shop/" + name + b"/block")
+    assert unpick("remember", "shop", *[b"--common=" + name for name in names[::-1]]) == listing
+
+    os.rename("shop", "moved")
+    assert unpick("apply", "moved").endswith("Nothing needs separating.\n")
+    subprocess.run(["cp", "-al", "moved", "clone"], check=True)
+    os.chmod("clone", 0o1777)
+    assert unpick("forget", "clone", "--", *names[:-1]) == "common é\n"
+    assert unpick("boundaries", "moved") == listing
+
+
+def test_long_list_with_kills():
+    shows = [f"show-{number:04}" for number in range(2000)]
+    for show in shows:
+        os.mkdir(show)
+    command = ["remember", ".", *[f"--show={show}" for show in shows]]
+    old = unpick("remember", ".", "--common", "hamlet")
+    new = "".join(f"show {show}\n" for show in shows) + old
+    for step in range(20):
+        process = subprocess.Popen([PROGRAM, *command], stdout=subprocess.DEVNULL)
+        time.sleep(0.005 * step)
+        process.kill()
+        process.wait()
+        assert unpick("boundaries", ".") in [old, new]
+    assert unpick(*command) == new
+    assert apply() == "Using the saved boundaries.\nNothing needs separating.\n"
+    assert unpick("forget", ".", "hamlet", *shows) == "No boundaries are saved.\n"
+    assert sorted(os.listdir()) == ["hamlet", *shows]
 
 
 def test_many_files_with_kills():

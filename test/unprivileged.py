@@ -15,11 +15,15 @@ WITHOUT_PRIVILEGES = ["setpriv", "--bounding-set=-all", "--inh-caps=-all"] if IS
 NOT_FAITHFUL = "a copy couldn't be given the same owner, mode and attributes"
 
 
-def apply(*options, exit_code):
-    command = [*WITHOUT_PRIVILEGES, PROGRAM, "apply", "shop", *options]
+def unpick(name, *options, exit_code):
+    command = [*WITHOUT_PRIVILEGES, PROGRAM, name, "shop", *options]
     ended = subprocess.run(command, capture_output=True, text=True)
     assert ended.returncode == exit_code, ended
     return ended
+
+
+def apply(*options, exit_code):
+    return unpick("apply", *options, exit_code=exit_code)
 
 
 def still_shared():
@@ -129,6 +133,38 @@ def test_unreadable_folder_stops_the_run_unless_skipped():
     with mode_of("shop/b/z", 0):
         apply("--skip", "b/z", exit_code=0)
     assert linked_names() == ["a/x", "b/x", "b/z/x"]
+
+
+def test_list_of_another_user_is_obeyed_and_can_be_changed():
+    add_file("a/x", "b/x")
+    unpick("remember", "--common", "a", exit_code=0)
+    if IS_ROOT:
+        os.chown("shop/.unpick-boundaries", 1234, 5678)
+    apply(exit_code=0)
+    assert linked_names() == [".unpick-boundaries", "a/x b/x"]
+
+    umask = os.umask(0o077)
+    assert unpick("remember", "--show", "b", exit_code=0).stdout == "show b\ncommon a\n"
+    os.umask(umask)
+    assert os.stat("shop/.unpick-boundaries").st_mode & 0o777 == 0o644
+
+
+def test_unreadable_list_stops_every_command():
+    add_file("a/x", "b/x")
+    unpick("remember", "--common", "a", exit_code=0)
+    with mode_of("shop/.unpick-boundaries", 0):
+        for command in ["plan", "apply", "boundaries", "remember --show b", "forget a"]:
+            ended = unpick(*command.split(), exit_code=2)
+            assert ended.stdout == "" and "shop/.unpick-boundaries" in ended.stderr, ended
+    assert linked_names() == [".unpick-boundaries", "a/x b/x"]
+
+
+def test_unreadable_folder_can_only_be_remembered_as_skipped():
+    add_file("a/x", "b/x")
+    with mode_of("shop/b", 0):
+        assert "denied" in unpick("remember", "--common", "b", exit_code=2).stderr
+        unpick("remember", "--skip", "b", exit_code=0)
+        apply(exit_code=0)
 
 
 def test_closed_folder_above_the_root_is_passed_over():
