@@ -82,7 +82,7 @@ fn saved_folder(saved: Boundaries, root: Path, argument: Str) -> Text {
 
   refusal = Refusal.nothing_to_forget(argument)
   if spelled.is_empty() { fail refusal }
-  resolved = resolve(root, spelled)
+  resolved = resolve(root, spelled) catch io.Error { reason: :missing, .. } { fail refusal }
   if not saved.declares(resolved) { fail refusal }
   resolved
 }

@@ -64,6 +64,7 @@ test "forget removes all that's saved for each folder, and at last the list" wit
     before = files()
     _ = run_command(remember_all)
     expect_refusal("forget shop attic lear", ["lear"])
+    expect_refusal("forget shop gone/../lear", ["gone/../lear"])
     expect_refusal("forget shop {each("", "''", "/", "/stock", "../stock")}", [])
     expect run_command("forget shop blocks .")
       == CommandResult { stdout: "common stock\nskip attic\n" }
