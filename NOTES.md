@@ -5,6 +5,8 @@
   An interrupted run doesn't stop `remember`, and the new list then stops that run's repeat, while
   its journal stops runs on the list's folder. Finishing it could break rule 10, so here both are
   refused until the list is forgotten.
+- **Should a folder above the root that I can't search stop a run?** It could hide a list, against
+  rule 10. Here it's passed over, as it is for a journal, since no list is met.
 
 ## Rules that must always hold
 1. When it says that it's done, no file is shared across a boundary, unless I declared it common.
@@ -80,7 +82,7 @@
 - The folders that an interrupted run was working in count as read, so a list there stops `apply`
   even if they're skipped now.
 - With saved boundaries, a half-done switch is undone if they wouldn't have called for it. If its copy
-  has been edited, both versions are kept, and reported.
+  has been edited, linked or renamed, the names are left as they are, and reported.
 - A folder is saved by its real path in the root. If a symbolic link or a file takes its place, it's
   missing. A missing folder doesn't stop `boundaries`, or `remember` for another folder.
 - `forget` takes a DIR as it's spelled if that's in the list, and otherwise follows `..` and links.

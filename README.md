@@ -41,8 +41,8 @@ Each DIR is relative to the root, which is `shop` above, and those options can b
 
 `apply` exits with 0 when everything is separated, with 1 if it stopped early or a file that it
 names needs your attention, and with 2 if it couldn't start, as when the copies wouldn't fit. If it
-was interrupted, run it again on the same root and with the same options, since it doesn't remember
-what was common. Leave any `.unpick-*` files for it to clear up, and clone no show until then.
+was interrupted, run it again on the same root and with the same options, since typed ones aren't
+saved. Leave any `.unpick-*` files for it to clear up, and clone no show until then.
 
 A *leftover* is anything in a show or a common folder that's named `.unpick-` and 16 hex digits, with
 or without an extension, and that the root's journal doesn't account for, as in a show that was cloned
@@ -65,14 +65,38 @@ A journal above or below the root stops both commands with 2, and a damaged one 
 run there, or if it's damaged and no newer `unpick` wrote it. A lock on the root or a folder above it
 stops `apply` too, which names that folder. Another run or another program holds it.
 
+## Saved boundaries
+Declare the boundaries once, and everyone's runs respect them:
+
+    out/unpick remember shop --common stock    # adds to the list in shop/.unpick-boundaries
+    out/unpick apply shop                      # keeps the stock's links
+    out/unpick boundaries shop                 # prints the list: common stock
+    out/unpick forget shop stock               # removes all that's saved for stock, even if it's gone
+
+`remember` takes the four options that have a DIR. A show, a common folder or a skipped one can't
+become another until you forget it. `remember` and `forget` print the new list, and a lock stops them
+as it stops `apply`. Don't edit the list by hand: it has a checksum, and a damaged one stops every
+command until you restore or remove it.
+
+`plan` and `apply` go by the list as if you had typed it, and begin with `Using the saved boundaries.`
+A typed `--common` adds to it for that run. They change nothing and exit with 2 if:
+- you type any other boundary that isn't in the list.
+- a saved folder is missing. If you renamed it, remember the new name and then forget the old one.
+- there's a list above the root, which stops `remember` too, or in a folder that they read below it.
+
+An interrupted run doesn't stop you from changing the list. The next `apply` undoes a half-done switch
+that the list doesn't call for, but links that were fully cut stay cut. If that run's root was above or
+below the list's folder, forget the list, finish the run, and then remember the boundaries again.
+
 ## Limits
 - One name in a common folder makes the whole file common. So one stray link there lets edits go on
   passing between all the shows that have that file.
 - A link to something in no show crosses a boundary. So a show that's linked to a backup made of hard
   links is copied in full.
 - A file whose owner or group you can't give to a copy is left and reported. Root has to separate it.
-- Anyone who can write in a folder above the root, or in a show, can block both commands with a
-  `.unpick-journal`. Anyone who can read the root or a folder above it can block `apply` with a lock.
+- Anyone who can write in a folder above the root, or in a show, can block `plan` and `apply` with a
+  `.unpick-journal` or a `.unpick-boundaries`. Anyone who can read the root or a folder above it can
+  block `apply`, `remember` and `forget` with a lock. Anyone who can write in the root can change its list.
 - On a disk that gives your files to another user, as NFS with root_squash does, your own journal is
   refused too. Finish an interrupted run as that user, or take it over on the file server.
 - A named pipe, a socket or a device that would need a copy is left and reported.
@@ -87,7 +111,8 @@ up. Then `batch` has `copying` make each copy under hidden names (`slots`), and 
 exchanges those with the real ones, or exchanges them back if the file has just changed. The
 `journal` lets the next run settle what a crash left half done, and `parting` finds any names that
 came apart meanwhile. `attempts` surveys again, and retries or reports what's still shared.
-`nesting` keeps runs on nested roots apart, which is all that the program reads outside the root for.
+`nesting` keeps runs and lists on nested roots apart, which is all that the program reads outside the
+root for. `boundary_list` is the saved list's file, and `remembering` has the rules for using it.
 
 ## What's proved
 - Each name that the survey finds belongs to the nearest boundary above it, and a folder is only
@@ -105,7 +130,8 @@ came apart meanwhile. `attempts` surveys again, and retries or reports what's st
 - No attempt, first or later, is begun unless its copies fit in the bytes and the inodes that were
   last read as free for each disk. Each copy counts as one inode and the original's blocks. The
   journal and the hidden names aren't counted. Asking the right disk is only tested.
-- `plan` only reads files. `apply` opens no existing file for writing, saves over no file but its
+- `plan` and `boundaries` only read files.
+- `apply` opens no existing file for writing, saves over no file but its
   journal, and removes only paths that have `.unpick-` in them. Each rename or exchange has such a
   path on one side. That such a path holds nothing of yours, that a rename only replaces a file with
   its copy, and that modes and owners are only set on copies, are only tested.
@@ -115,20 +141,33 @@ came apart meanwhile. `attempts` surveys again, and retries or reports what's st
 - A journal is only read from an open file that root or this user owns. That nothing changes before
   another is refused, and that yours is accepted, are only tested.
 - No file outside the root is opened, and no folder there is listed, though package.stet has to say
-  `may read anything`. Other folders are only opened to be locked, and the search for a journal above
-  the root asks about one name in each. That those are the right folders and the right name, and which
-  paths are asked for their size, place or free space, aren't proved.
+  `may read anything`. Other folders are only opened to be locked, and the searches for a journal and
+  a list above the root each ask about one name in each. That those are the right folders and the right
+  names, and which paths are asked for their size, place or free space, aren't proved.
 - A batch makes no copy until it has saved a journal, and switches no name until it has synced and
   saved a journal of each copy that it made. That the right files are synced, and what the first
   journal holds, are only tested.
+- `apply` reads the root's list only after taking its locks. It then settles and surveys by that list,
+  with the default for shows, and with nothing added but common folders. Such an addition leaves each
+  name where it was or makes it common. The default itself, finding lists above and below the root,
+  and which half-done switches are undone, are only tested.
+- If anything is found under the list's name, it's never taken for no list or for an empty one.
+- Only `remember` and `forget` save the list. They read it after taking their locks, and only succeed
+  once the list that they return is saved. They make, rename and remove only names that begin with
+  `.unpick-boundaries`, and sync before the rename. That `apply`'s switches and removals leave the list
+  alone, what the new list holds, and that it survives a crash, are only tested.
 
 ## What's checked at run time
+- The list's size and hash, and that none of its folders could lead out of the root.
 - Each copy is read back and compared with the original, and so are its mode and owner.
 - The original is checked for a change before and after each switch, and again after a crash. That
   covers its size, time, mode, owner and links, and a hash of its bytes and extended attributes.
 
 ## What's only tested
-- The report and the links afterward, against a model, on generated trees and boundaries.
+- The report and the links afterward, against a model, on generated trees and boundaries, typed or saved.
+- A kill, a power cut, a disk error or a second change, at each file operation of `remember` and
+  `forget`. A list that's cut short at each byte, or has any one bit changed.
+- A list that's saved in the root or below it, after a run was killed at each of its file operations.
 - A kill, a power cut, a disk error, Ctrl-C or a second run, at each file operation of a small run.
   A run above or below the root is tried at each too, both meanwhile and after a kill.
 - An edit (even one that puts the time back), a save by rename, a chmod, a new attribute, a removal,
@@ -149,6 +188,9 @@ came apart meanwhile. `attempts` surveys again, and retries or reports what's st
   rename can be overwritten** and a removed name can come back, with no report. On NFS an edit can be
   missed then too, since Linux can't tell that a file is open for writing.
 - On NFS, a lock may only hold on one machine.
+- A list above the root is only found by going up through `..`. So it's missed from a bind mount of a
+  show, or beyond a folder that you can't search. A folder above the root that you can't read isn't
+  locked, so a list could be saved there during your run.
 - Two changes can hide each other. If a file gains one link and loses another in the instant of its
   switch, the new name stays with the original. If a folder is renamed during two of a survey's walks,
   its names can be missed.
