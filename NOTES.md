@@ -93,3 +93,4 @@
 - The root's list is in no show, even if the root is one, so it's never copied or counted.
 - Whoever may replace files in the root may change the list. Each change makes it theirs, with mode 644.
 - `remember` and `forget` exit with 2 after any failure, even one that comes once the list has changed.
+- A killed change can leave a `.unpick-boundaries*.saving~` in the root. The next change removes it.
