@@ -1,20 +1,21 @@
 # Notes
 
 ## Open questions
-- **Should a run be settled if a list was saved above or below its root after it was interrupted?**
-  An interrupted run doesn't stop `remember`, and the new list then stops that run's repeat, while
-  its journal stops runs on the list's folder. Finishing it could break rule 10, so here both are
-  refused until the list is forgotten.
-- **Should a folder above the root that I can't search stop a run?** It could hide a list, against
-  rule 10. Here it's passed over, as it is for a journal, since no list is met.
+- **What should `apply --only` end with while other shows still share files?** "The rest of the report
+  is as today" would have it say that no file crosses a boundary now, against rule 1. Here it only says
+  that if it's true of every show. Otherwise it says that the chosen ones are separated and others aren't.
+- **Should `--only` settle a switch that an interrupted run left half done in another show?** Finishing
+  or undoing it would break rule 16, so here it's refused. But a half-switched name that has been moved
+  out of a chosen show is settled, since the same run has to be able to finish. There rule 5 outranks 16.
 
 ## Rules that must always hold
 1. When it says that it's done, no file is shared across a boundary, unless I declared it common.
+   With `--only`, exiting with 0 and "Nothing needs separating." speak for the chosen shows alone.
 2. Names that were linked within one show are still linked, and so are all of a common file's names.
 3. Every name is there at every moment, with the same bytes and the same mode.
 4. No edit of mine is lost: a file that changes while it's being copied is retried or reported.
 5. After a kill, a power cut or a disk error, running it again finishes the job and leaves no litter,
-   apart from the leftovers that it names. Rules 7, 8 and 10 can make it refuse.
+   apart from the leftovers that it names. Rules 7, 8, 10 and 18 can make it refuse.
 6. A plan changes nothing, and neither does a run whose copies wouldn't fit.
 7. Unless I say that nobody is working, a disk's being unable to exchange names never costs me a
    save, a removal or a rename.
@@ -22,7 +23,7 @@
    that the disk reports.
 9. `apply` never exits with 0 after finding a leftover.
 10. While a shop has saved boundaries, no run, on any root and with any options, unlinks two of the
-    shop's names that a plain `apply` on the shop would keep linked.
+    shop's names that a plain `apply` on the shop would keep linked. Rule 19 is the exception.
 11. After a kill, a power cut or a full disk, the list is the old one or the new one, whole. Once a
     command has exited with 0, it's the new one.
 12. Only `remember` and `forget` change what the list says, and they change no file of mine.
@@ -30,14 +31,24 @@
     its root.
 14. The list can't change under a run that's separating files, and neither of two changes at once is
     silently lost.
-15. A refusal or a stop over a list changes nothing, prints nothing on standard output, and exits
-    with 2.
+15. A refusal or a stop over a list, and a refusal of `--only`, changes nothing, prints nothing on
+    standard output, and exits with 2.
+16. With `--only`, every name outside the chosen shows keeps the very file that it had.
+17. Separating every show, one at a time and in any order, leaves the same names linked as one plain
+    `apply` would.
+18. A list that's saved above or below an interrupted run blocks it until I forget that list.
+19. A folder above the root that I can't search is passed over.
 
 ## Other rules
 - Boundaries can nest, and the nearest one above a name decides whose it is.
 - One name in a common folder makes the whole file common, so its names in shows stay linked too.
 - A link to something that's in no show crosses a boundary.
-- A file's outside names keep the original. If it has none, the first show in name order keeps it.
+- A file's outside names keep the original. If it has none, the first show in name order keeps it,
+  which is the show of the file's first path. With `--only`, all but the chosen shows count as outside.
+- With `--only`, every show is still read. So a leftover, a journal, a list or an unreadable folder in
+  another show counts as it does without it. A common file stays shared, even in a chosen show.
+- A chosen show that goes missing during a run stops it, as a declared folder does.
+- With `--only`, an interrupted run's temporary files are cleared up in every show.
 - A declared folder that's missing, or a folder of a show or a common area that can't be read, stops
   the run. Going on could cut links that were meant to stay.
 - A copy also keeps its owner, group, access and modification times, extended attributes, ACL and
