@@ -27,7 +27,7 @@ pub fn separate_all(
   claim if succeeds and result.is_empty() and not (old plan).splits.is_empty() {
     last Survey.of(_, asked) returned found
       and identical(asked, boundaries)
-      and nothing_crosses(found.files)
+      and nothing_crosses(found.files, :every_show)
   }
 
   // No survey's leftovers are forgotten.
@@ -62,7 +62,7 @@ pub fn separate_all(
 
     surveyed = Survey.of(root, boundaries)
     progress.report_leftovers(surveyed.temporary)
-    plan = Plan.of(surveyed.files)
+    plan = Plan.of(surveyed.files, :every_show)
   }
 
   plan.splits.flat_map(split => problems_of(split, progress))

@@ -13,7 +13,7 @@ test "a disk that can't exchange names gets no more copies or retries, and anoth
 
   var boundaries = shop.top_level_shows(), progress = Progress {}
   boundaries.show_parents.add("nfs")
-  var first = Plan.of(Survey.of(root, boundaries).files)
+  var first = Plan.of(Survey.of(root, boundaries).files, :every_show)
   first.splits[1].file.metadata.blocks = 1 << 19  // This ends the first batch.
   FileControl.swap_in.answer_next(:unsupported)
   (writes_before, began) = (Disk.write_at.calls.size, Clock.now())

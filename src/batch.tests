@@ -5,7 +5,7 @@ import ./shop
 with Fs, Disk, FileInfo, FileControl = FakeDisk.new()
 
 fn planned() -> List<Split> {
-  Plan.of(survey.Survey.of(shop.root(), shop.top_level_shows()).files).splits
+  Plan.of(survey.Survey.of(shop.root(), shop.top_level_shows()).files, :every_show).splits
 }
 
 fn separated(splits: [Split]) -> Progress {

@@ -1,5 +1,6 @@
 // How the names of one file have to divide.
 import ./boundaries { Area }
+import ./scope { Scope }
 
 pub data Name { path: Text, area: Area }
 
@@ -8,19 +9,24 @@ pub fn is_common(names: [Name]) -> Bool { names.any(name => name.area.is_common)
 // Returns the shows that need a copy of their own, each with the names that move to it. All other
 // names keep the original. `links` counts every name of the file, so it's more than `names.size` if
 // some are outside every area.
-pub fn divide(names: [Name], links: Int) -> Map<Area, List<Name>> {
+pub fn divide(names: [Name], links: Int, scope: Scope) -> Map<Area, List<Name>> {
   // A common file stays whole.
   claim if any name in names { name.area.is_common } { result.is_empty() }
 
-  // Any other original is left to one show at most, and to none if it has names outside.
+  // Only a show in the scope gets a copy.
+  claim every show, _ in result { scope.covers(show) }
+
+  // Such a show never shares any other original with another show, or with names outside.
   claim if every name in names { not name.area.is_common } {
     every a in names {
-      every b in names { a.area == b.area or result.has(a.area) or result.has(b.area) }
+      every b in names {
+        if scope.covers(a.area) { a.area == b.area or result.has(a.area) or result.has(b.area) }
+      }
     }
   }
 
   claim if links > names.size and every name in names { not name.area.is_common } {
-    every name in names { result.has(name.area) }
+    every name in names { result.has(name.area) == scope.covers(name.area) }
   }
 
   // A copy takes all of one show's names, and nobody else's.
@@ -34,10 +40,16 @@ pub fn divide(names: [Name], links: Int) -> Map<Area, List<Name>> {
 
   // No copy is wasted: each has a name, and so does the original.
   claim every _, moved in result { not moved.is_empty() }
-  claim if 0 < links <= names.size { not result.has(names[0].area) }
+  claim if 0 < links <= names.size and every name in names { scope.covers(name.area) } {
+    not result.has(names[0].area)
+  }
 
   if names.is_empty() or is_common(names) { return Map() }
   var copies = names.group_by(name => name.area)
-  if links <= names.size { copies.retain((show, _) => show != names[0].area) }
+  copies.retain((show, _) => scope.covers(show))
+  if links <= names.size and names.all(name => scope.covers(name.area)) {
+    copies.retain((show, _) => show != names[0].area)
+  }
+
   copies
 }

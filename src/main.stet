@@ -123,7 +123,7 @@ fn print_plan(options: Options, path: Path) -> u8 {
     }
   }
 
-  plan = Plan.of(surveyed.files)
+  plan = Plan.of(surveyed.files, :every_show)
   needs = space.needs(path, plan.splits)
   io.write_stdout(report.of_plan(plan, options.verbose, list is not none) + report.of_space(needs))
   0
@@ -132,7 +132,7 @@ fn print_plan(options: Options, path: Path) -> u8 {
 // Whether the last survey, with the saved and the typed boundaries, found nothing to split.
 spec fn is_last_survey_clear() -> Bool {
   last Survey.of(_, asked) returned found
-    and nothing_crosses(found.files)
+    and nothing_crosses(found.files, :every_show)
     and any remembering.for_run returned declared { identical(asked, declared) }
 }
 
@@ -186,7 +186,7 @@ fn apply(options: Options, path: Path, how: Apply) -> u8 {
   progress.report_leftovers(surveyed.temporary)
 
   // The report comes first, because afterward nothing can tell who was sharing with whom.
-  plan = Plan.of(surveyed.files)
+  plan = Plan.of(surveyed.files, :every_show)
   needs = space.needs(path, plan.splits)
   io.write_stdout(report.of_plan(plan, options.verbose, list is not none) + report.of_space(needs))
   if not needs.all(need => need.fits()) {

@@ -1,6 +1,7 @@
 // What has to be separated, and what stays shared.
 import ./boundaries { Area }
 import ./division { Name }
+import ./scope { Scope }
 import ./survey { LinkedFile }
 
 // A file that crosses a boundary, and the names that move to each copy of it.
@@ -8,32 +9,40 @@ pub data Split { file: LinkedFile, copies: Map<Area, List<Name>> } where not cop
 
 pub data Plan { splits: List<Split>, common: List<LinkedFile> }
 
-pub fn Plan.of(files: [LinkedFile]) -> Plan {
+pub fn Plan.of(files: [LinkedFile], scope: Scope) -> Plan {
   // Each file that needs a copy is in the plan, divided as `divide` says.
   claim every split in result.splits {
-    identical(split.copies, division.divide(split.file.names, split.file.metadata.links))
+    identical(split.copies, division.divide(split.file.names, split.file.metadata.links, scope))
   }
 
   claim every file in files {
-    division.divide(file.names, file.metadata.links).is_empty()
+    division.divide(file.names, file.metadata.links, scope).is_empty()
       or any split in result.splits { identical(split.file, file) }
   }
 
-  // With nothing to split, every file is common or has all of its names in one show.
-  claim if result.splits.is_empty() { nothing_crosses(files) }
+  // With nothing to split, each file in the scope is common or has all of its names in one show.
+  claim if result.splits.is_empty() { nothing_crosses(files, scope) }
 
   var splits = List<Split>()
   for file in files {
-    copies = division.divide(file.names, file.metadata.links)
+    copies = division.divide(file.names, file.metadata.links, scope)
     if not copies.is_empty() { splits.push(Split { file, copies }) }
   }
 
-  Plan { splits, common: files.filter(file => division.is_common(file.names)) }
+  common = files.filter(file => division.is_common(file.names) and is_in_scope(file, scope))
+  Plan { splits, common }
 }
 
-pub spec fn nothing_crosses(files: [LinkedFile]) -> Bool {
+fn is_in_scope(file: LinkedFile, scope: Scope) -> Bool {
+  file.names.any(name => scope.covers(name.area))
+}
+
+pub spec fn nothing_crosses(files: [LinkedFile], scope: Scope) -> Bool {
   every file in files {
-    is_confined(file) or any name in file.names { name.area.is_common }
+    is_confined(file)
+      or (any name in file.names { name.area.is_common })
+      or (scope is :only(folders)
+        and every name in file.names { not folders.has(name.area.folder) })
   }
 }
 

@@ -13,7 +13,8 @@ test "each disk is charged for its own copies" {
 
   var boundaries = shop.top_level_shows()
   boundaries.show_parents.add("old")
-  found = needs("shop", Plan.of(survey.Survey.of(shop.root(), boundaries).files).splits)
+  found =
+    needs("shop", Plan.of(survey.Survey.of(shop.root(), boundaries).files, :every_show).splits)
   expect found.map(need => "{names.shown(need.folder)} {need.bytes} {need.files}")
     == [". 16384 2", "old 4096 1"]
 }
