@@ -8,18 +8,20 @@ import ./journal
 import ./options { Apply }
 import ./plan { Plan, Split, nothing_crosses }
 import ./problems { Problem, Trouble }
+import ./scope { Scope }
 import ./space
 import ./survey { Survey }
 
 const pause_before_retry = 1s
 
 // Returns why each file that's still shared is so. That comes from a last survey, and not from what
-// we believe we did.
+// we believe we did, and `plan` ends up as that survey's.
 pub fn separate_all(
   root: io.Folder,
   root_path: Path,
   boundaries: Boundaries,
-  take plan: Plan,
+  scope: Scope,
+  edit plan: Plan,
   how: Apply,
   edit progress: Progress,
 ) -> List<Problem> {
@@ -27,7 +29,8 @@ pub fn separate_all(
   claim if succeeds and result.is_empty() and not (old plan).splits.is_empty() {
     last Survey.of(_, asked) returned found
       and identical(asked, boundaries)
-      and nothing_crosses(found.files, :every_show)
+      and nothing_crosses(found.files, scope)
+      and (plan.others_cross or nothing_crosses(found.files, :every_show))
   }
 
   // No survey's leftovers are forgotten.
@@ -62,7 +65,7 @@ pub fn separate_all(
 
     surveyed = Survey.of(root, boundaries)
     progress.report_leftovers(surveyed.temporary)
-    plan = Plan.of(surveyed.files, :every_show)
+    plan = Plan.of(surveyed.files, scope)
   }
 
   plan.splits.flat_map(split => problems_of(split, progress))

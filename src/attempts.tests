@@ -18,8 +18,15 @@ test "a disk that can't exchange names gets no more copies or retries, and anoth
   FileControl.swap_in.answer_next(:unsupported)
   (writes_before, began) = (Disk.write_at.calls.size, Clock.now())
 
-  left =
-    separate_all(root, "shop", boundaries, first, Apply { nobody_working: false }, edit progress)
+  left = separate_all(
+    root,
+    "shop",
+    boundaries,
+    :every_show,
+    edit first,
+    Apply { nobody_working: false },
+    edit progress,
+  )
   expect left.map(problem => problem.paths.join(" "))
     == ["nfs/b/open", "nfs/b/vast", "nfs/b/waiting"]
   expect left.all(problem => problem.trouble is :no_exchange) and shop.metadata("q/x").links == 1

@@ -17,6 +17,7 @@ import ./plan { Plan, nothing_crosses }
 import ./problems { Problem }
 import ./remembering
 import ./report
+import ./scope { Scope }
 import ./slots
 import ./space
 import ./survey { Survey }
@@ -114,7 +115,9 @@ fn print_plan(options: Options, path: Path) -> u8 {
     Log.line("unpick: a run is unfinished, so this plan may count its temporary files")
   }
 
-  surveyed = Survey.of(root, remembering.for_run(root, path, options, list))
+  boundaries = remembering.for_run(root, path, options, list)
+  chosen = scope.choose(root, path, options.only, boundaries)
+  surveyed = Survey.of(root, boundaries)
 
   // A run may be at work meanwhile. Once its journal is gone, so are its temporary files.
   if not journal.exists(root) {
@@ -123,17 +126,27 @@ fn print_plan(options: Options, path: Path) -> u8 {
     }
   }
 
-  plan = Plan.of(surveyed.files, :every_show)
+  plan = Plan.of(surveyed.files, chosen)
   needs = space.needs(path, plan.splits)
-  io.write_stdout(report.of_plan(plan, options.verbose, list is not none) + report.of_space(needs))
+  io.write_stdout(
+    report.of_plan(plan, chosen, options.verbose, list is not none) + report.of_space(needs)
+  )
   0
 }
 
-// Whether the last survey, with the saved and the typed boundaries, found nothing to split.
-spec fn is_last_survey_clear() -> Bool {
+// Whether the last survey, with the saved and the typed boundaries, found nothing to split in
+// `within`.
+spec fn is_last_survey_clear(within: Scope) -> Bool {
   last Survey.of(_, asked) returned found
-    and nothing_crosses(found.files, :every_show)
+    and nothing_crosses(found.files, within)
     and any remembering.for_run returned declared { identical(asked, declared) }
+}
+
+// Whether that holds of the shows that --only chose, or of every show if it wasn't given.
+spec fn is_job_done(options: Options) -> Bool {
+  last scope.choose(_, _, typed, _) returned chosen
+    and identical(typed, options.only[..])
+    and is_last_survey_clear(if options.only.is_empty() { :every_show } else { chosen })
 }
 
 // Whether no list was found above the root, and `used` keeps to the root's own, if it has one.
@@ -160,13 +173,17 @@ fn apply(options: Options, path: Path, how: Apply) -> u8 {
   claim before io.Folder.rename(_, _, to, _, _) { to.contains(".unpick-") or how.nobody_working }
 
   // No copy is begun unless each disk that the plan uses has the bytes and the inodes for it.
-  claim before attempts.separate_all(_, _, _, begun, _, _) {
+  claim before attempts.separate_all(_, _, _, _, begun, _, _) {
     any space.needs(_, _) returned found { space.has_room(found, begun.splits) }
   }
 
   // It only says that it's done, or exits with 0, if its last survey found nothing to split.
-  claim before io.write_stdout(text) { text != report.all_clear.bytes or is_last_survey_clear() }
-  claim if succeeds and result == 0 { is_last_survey_clear() }
+  claim before io.write_stdout(text) {
+    text != report.all_clear.bytes or is_last_survey_clear(:every_show)
+  }
+
+  claim before io.write_stdout(text) { text != report.chosen_clear.bytes or is_job_done(options) }
+  claim if succeeds and result == 0 { is_job_done(options) }
 
   // It never exits with 0 after finding a leftover.
   claim if succeeds and result == 0 {
@@ -181,14 +198,17 @@ fn apply(options: Options, path: Path, how: Apply) -> u8 {
   var progress = Progress {}
   list = boundary_list.load(root)
   boundaries = remembering.for_run(root, path, options, list)
+  chosen = scope.choose(root, path, options.only, boundaries)
   journal.recover(root, boundaries, list is not none, how.nobody_working, edit progress.warnings)
   surveyed = Survey.of(root, boundaries)
   progress.report_leftovers(surveyed.temporary)
 
   // The report comes first, because afterward nothing can tell who was sharing with whom.
-  plan = Plan.of(surveyed.files, :every_show)
+  var plan = Plan.of(surveyed.files, chosen)
   needs = space.needs(path, plan.splits)
-  io.write_stdout(report.of_plan(plan, options.verbose, list is not none) + report.of_space(needs))
+  io.write_stdout(
+    report.of_plan(plan, chosen, options.verbose, list is not none) + report.of_space(needs)
+  )
   if not needs.all(need => need.fits()) {
     return io.report(could_not_start, "unpick: the copies wouldn't fit, so none was made")
   }
@@ -196,11 +216,11 @@ fn apply(options: Options, path: Path, how: Apply) -> u8 {
   if plan.splits.is_empty() { return exit_code_when_clear(progress) }
 
   {
-    left = attempts.separate_all(root, path, boundaries, plan, how, edit progress)
+    left = attempts.separate_all(root, path, boundaries, chosen, edit plan, how, edit progress)
     io.write_stdout(report.of_outcome(progress, left))
     if not left.is_empty() { return needs_attention }
 
-    io.write_stdout(report.all_clear)
+    io.write_stdout(if plan.others_cross { report.chosen_clear } else { report.all_clear })
     exit_code_when_clear(progress)
   } catch e {
     io.report(needs_attention, "unpick: stopped early, so run it again: {e}")
@@ -226,7 +246,7 @@ fn print_list(list: Boundaries) -> u8 {
 fn run(options: Options) -> u8 {
   claim if options.command is :plan(_) { apply never called }
   claim before apply(_, _, how) { options.command is :apply(_, asked) and how == asked }
-  claim if succeeds and result == 0 and options.command is :apply(..) { is_last_survey_clear() }
+  claim if succeeds and result == 0 and options.command is :apply(..) { is_job_done(options) }
 
   match options.command {
     :plan(root) => print_plan(options, root.path())

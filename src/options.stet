@@ -11,6 +11,7 @@ pub data Options {
   show_parents: List<Text>,  // each folder directly in DIR is a show
   common: List<Text>,        // a file that has a name in DIR stays shared
   skipped: List<Text>,       // DIR is in no show, so its files are left as they are
+  only: List<Text>,          // separate the show DIR, and leave the other shows as they are
   verbose: Bool,             // list how the names of each file divide
 }
 
@@ -36,6 +37,7 @@ pub Options is cli.Cli {
   show_parents as "--shows-in DIR",
   common as "--common DIR",
   skipped as "--skip DIR",
+  only as "--only DIR",
   verbose as "-v --verbose"
 }
 
@@ -43,6 +45,8 @@ pub Options is cli.Cli {
 pub fn Options.misuse(self) -> LogLine? {
   has_boundaries = [@shows, @show_parents, @common, @skipped].any(typed => not typed.is_empty())
   match @command {
+    :remember(_) | :forget(..) | :boundaries(_) if not @only.is_empty() =>
+      "this command takes no --only, which is for plan and apply"
     :remember(_) if not has_boundaries => "remember needs --shows-in, --show, --common or --skip"
     :forget(..) | :boundaries(_) if has_boundaries =>
       "this command takes no --shows-in, --show, --common or --skip"

@@ -7,7 +7,11 @@ import ./survey { LinkedFile }
 // A file that crosses a boundary, and the names that move to each copy of it.
 pub data Split { file: LinkedFile, copies: Map<Area, List<Name>> } where not copies.is_empty()
 
-pub data Plan { splits: List<Split>, common: List<LinkedFile> }
+pub data Plan {
+  splits: List<Split>,
+  common: List<LinkedFile>,
+  others_cross: Bool,  // Some file that has no name in the scope crosses a boundary.
+}
 
 pub fn Plan.of(files: [LinkedFile], scope: Scope) -> Plan {
   // Each file that needs a copy is in the plan, divided as `divide` says.
@@ -22,6 +26,9 @@ pub fn Plan.of(files: [LinkedFile], scope: Scope) -> Plan {
 
   // With nothing to split, each file in the scope is common or has all of its names in one show.
   claim if result.splits.is_empty() { nothing_crosses(files, scope) }
+  claim if result.splits.is_empty() and not result.others_cross {
+    nothing_crosses(files, :every_show)
+  }
 
   var splits = List<Split>()
   for file in files {
@@ -30,7 +37,12 @@ pub fn Plan.of(files: [LinkedFile], scope: Scope) -> Plan {
   }
 
   common = files.filter(file => division.is_common(file.names) and is_in_scope(file, scope))
-  Plan { splits, common }
+  others_cross = files.any(file => not is_in_scope(file, scope) and crosses(file))
+  Plan { splits, common, others_cross }
+}
+
+fn crosses(file: LinkedFile) -> Bool {
+  not division.divide(file.names, file.metadata.links, :every_show).is_empty()
 }
 
 fn is_in_scope(file: LinkedFile, scope: Scope) -> Bool {

@@ -7,15 +7,19 @@ import ./boundaries { Boundaries, Role }
 import ./names { shown }
 import ./plan { Plan, Split }
 import ./problems { Problem }
+import ./scope { Scope }
 import ./space { Need }
 import ./survey { LinkedFile }
 
 fn size_text(bytes: Int) -> Text { printf.format_size(bytes, :binary) }
 
+fn in_order(folders: Set<Text>) -> List<Text> {
+  folders.keys().sorted().map(folder => shown(folder))
+}
+
 // Everyone who sees an edit of this file.
 fn sharers(file: LinkedFile) -> List<Text> {
-  var all =
-    Set.of(file.names.map(name => name.area.folder)).keys().sorted().map(folder => shown(folder))
+  var all = in_order(Set.of(file.names.map(name => name.area.folder)))
   if file.has_outside_names() { all.push("(outside)") }
   all
 }
@@ -53,9 +57,13 @@ fn division_of(split: Split) -> Text {
   "A file of {size_text(split.file.metadata.size)} divides:\n{unicode.format_table(rows, [])}\n"
 }
 
-pub fn of_plan(plan: Plan, lists_names: Bool, has_list: Bool) -> Text {
+pub fn of_plan(plan: Plan, scope: Scope, lists_names: Bool, has_list: Bool) -> Text {
   var text = ""
   if has_list { text += "Using the saved boundaries.\n" }
+  if scope is :only(folders) {
+    text += "Only these shows: {in_order(folders).join(" + ")}\n"
+  }
+
   if lists_names {
     for split in plan.splits { text += division_of(split) }
   }
@@ -85,6 +93,9 @@ pub fn of_space(needs: [Need]) -> Text {
 
 // The last line of a run that has separated everything.
 pub const all_clear = "No file crosses a boundary now, unless it's common.\n"
+
+// The last line of a run that has separated the chosen shows, if that isn't everything.
+pub const chosen_clear = "The chosen shows are separated now, but other shows still share files.\n"
 
 pub fn of_outcome(progress: Progress, left: [Problem]) -> Text {
   copies = progress.copies.with_noun("copy", "copies")

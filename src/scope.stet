@@ -1,5 +1,8 @@
 // The shows that a run separates.
-import ./boundaries { Area }
+import io
+import ./boundaries { Area, Boundaries, Role }
+import ./options { resolve }
+import ./survey
 
 pub type Scope = every_show | only(folders: Set<Text>)
 
@@ -8,4 +11,28 @@ pub fn Scope.covers(self, area: Area) -> Bool {
     :every_show => true
     :only(folders) => folders.has(area.folder)
   }
+}
+
+pub data NotAShow { argument: Text }
+
+pub NotAShow is Shown {
+  fn text(self) -> LogLine {
+    "{@argument} isn't one of this run's shows, so --only can't choose it"
+  }
+}
+
+// `arguments` has the DIR of each --only.
+pub fn choose(root: io.Folder, path: Path, arguments: [Text], boundaries: Boundaries) -> Scope {
+  if arguments.is_empty() { return :every_show }
+
+  var folders = Set<Text>()
+  for argument in arguments {
+    folder = resolve(path, argument)
+    if boundaries.area_of(folder) != (Area { folder }) { fail NotAShow { argument } }
+    folders.add(folder)
+  }
+
+  shows = Boundaries { roles: Map.of(folders.keys(), folder => (folder, Role.show)) }
+  if survey.missing_folder(root, shows) is some(folder) { fail root.error(folder, :missing) }
+  :only(folders)
 }

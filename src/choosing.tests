@@ -1,0 +1,157 @@
+// Runs of plan and apply that separate only some shows, on a simulated machine.
+import file_details
+import server/scenarios { CommandResult, main_host, run_command }
+import ./scene { expect_refusal, linked_names, metadata_of, with_shop }
+import ./shop
+
+const unlinked: List<Text> = [
+  "hamlet/cape",
+  "lear/act1/crown",
+  "macbeth/kilt",
+  "stock/braid",
+  "attic/hat",
+]
+
+const costumes: List<Text> = [
+  "hamlet/cape lear/act1/cape lear/cape macbeth/cape",
+  "hamlet/kilt macbeth/kilt",
+  "hamlet/braid stock/braid",
+  "lear/trim macbeth/trim stock/trim",
+]
+
+fn expect_report(command: Str, stdout: Str) {
+  expect run_command(command) == CommandResult { stdout }
+}
+
+test "the report names each chosen show once, after the saved boundaries" with scenarios {
+  with_shop(unlinked, () => {
+    expect_report("apply shop --only lear", "Only these shows: lear\nNothing needs separating.\n")
+    expect_report("remember shop --common stock --skip attic", "common stock\nskip attic\n")
+    expect_report(
+      "apply shop --only ./macbeth/ --only lear --only macbeth",
+      "Using the saved boundaries.\nOnly these shows: lear + macbeth\nNothing needs separating.\n",
+    )
+  })
+}
+
+test "a DIR that isn't a show is refused by name" with scenarios {
+  with_shop(unlinked + ["hamlet/wig lear/wig", "notes"], () => {
+    expect run_command("remember shop --common stock --skip attic").exit_code == 0
+    (typed, message) = each(
+      ("lear --only stock", "stock"),
+      ("lear/act1", "lear/act1"),
+      ("attic", "attic"),
+      (".", "isn't one of this run's shows"),
+      ("hamlet --common hamlet", "hamlet"),
+      ("hamlet --only laer", "laer"),
+      ("notes", "notes"),
+      ("..", "denied"),
+      ("/lear", "isn't a path relative to ROOT"),
+    )
+    for command in ["plan", "apply"] { expect_refusal("{command} shop --only {typed}", [message]) }
+  })
+}
+
+test "the commands for the list refuse --only" with scenarios {
+  with_shop(unlinked, () => {
+    expect run_command("remember shop --common stock --skip attic").exit_code == 0
+    for command in ["remember shop --common hamlet", "forget shop stock", "boundaries shop"] {
+      expect_refusal("{command} --only lear", ["takes no --only"])
+    }
+  })
+}
+
+test "a typed show can be chosen, even through a link" with scenarios {
+  with_shop(["years/lear/cape", "years/hamlet/cape", "office/list"], () => {
+    main_host()
+      .run_function(() => file_details.make_symlink_below(shop.root(), "next", "years/lear"))
+    expect_report(
+      "plan shop --shows-in years --only {each("years/lear", "next")}",
+      "Only these shows: years/lear\nNothing needs separating.\n",
+    )
+    expect_refusal("apply shop --shows-in years --only office", ["office"])
+    expect_report("plan shop --show . --only .", "Only these shows: .\nNothing needs separating.\n")
+  })
+}
+
+const lear_plan = """
+  Only these shows: lear
+  A file of 49 B divides:
+    original  hamlet/cape
+    original  macbeth/cape
+    copy 1    lear/act1/cape
+    copy 1    lear/cape
+
+  Edits have been leaking between:
+    1 file  hamlet + lear + macbeth
+
+  Declared common, so these stay shared:
+    1 file  lear + macbeth + stock
+
+  To separate 1 file: 1 copy to make, 2 names to switch.
+  Space: 512 B needed, 953.7 MiB free.
+
+  """
+
+test "one show is separated, and the report doesn't say that all of them are" with scenarios {
+  with_shop(costumes, () => {
+    expect_report("plan shop -v --common stock --only lear", lear_plan)
+    expect_report(
+      "apply shop -v --common stock --only lear",
+      lear_plan + """
+        Made 1 copy and switched 2 names.
+        The chosen shows are separated now, but other shows still share files.
+
+        """,
+    )
+    expect linked_names() == [
+      "hamlet/braid stock/braid",
+      "hamlet/cape macbeth/cape",
+      "hamlet/kilt macbeth/kilt",
+      "lear/act1/cape lear/cape",
+      "lear/trim macbeth/trim stock/trim",
+    ]
+
+    last = run_command("apply shop --common stock --only hamlet")
+    expect last.exit_code == 0
+      and last.stdout.ends_with("No file crosses a boundary now, unless it's common.\n")
+  })
+}
+
+test "a show that's nested in a chosen one isn't chosen with it" with scenarios {
+  with_shop(["a/in/x a/x b/x"], () => {
+    original = metadata_of("a/x").inode
+    expect run_command("apply shop --shows-in . --show a/in --only a").exit_code == 0
+    expect linked_names() == ["a/in/x b/x", "a/x"] and metadata_of("a/in/x").inode == original
+  })
+}
+
+test "only this run's copies have to fit" with scenarios {
+  with_shop(["a/x b/x c/x d/x"], () => {
+    main_host().run_function(() => shop.overwrite("a/x", "silk".repeat(5000)))
+    main_host().edit_disk(disk => { disk.free_bytes = 30_000 })
+    for command in ["apply shop", "apply shop --only a --only b"] {
+      expect run_command(command).exit_code == 2 and linked_names() == ["a/x b/x c/x d/x"]
+    }
+
+    expect run_command("apply shop --only a").exit_code == 0
+    expect linked_names() == ["a/x", "b/x c/x d/x"]
+  })
+}
+
+test "a file that's being written only matters if a chosen show has it" with scenarios {
+  with_shop(["a/x b/x", "b/y c/y"], () => {
+    _writer = main_host().run_function(() => shop.root().open_to_write("b/y"))
+    expect run_command("apply shop --only a").exit_code == 0
+    ended = run_command("apply shop --only b")
+    expect ended.exit_code == 1
+    expect ended.stdout.ends_with("Still shared:\n  b/y: a program has it open for writing\n")
+  })
+}
+
+test "a leftover in another show is still reported" with scenarios {
+  with_shop(["a/x b/x", "c/.unpick-0123456789abcdef"], () => {
+    ended = run_command("apply shop --only a")
+    expect ended.exit_code == 1 and ended.stderr.contains("c/.unpick-0123456789abcdef")
+  })
+}
