@@ -10,6 +10,7 @@ import ./names
 import ./nesting
 import ./parting
 import ./problems { Problem, Trouble }
+import ./scope { Scope }
 import ./slots { Slot }
 import ./survey { LinkedFile }
 import ./switching { Move }
@@ -36,6 +37,14 @@ pub data Untrusted { path: Text, owner: Int }
 pub Untrusted is Shown {
   fn text(self) -> LogLine {
     "{@path} belongs to user {@owner}, so that user has to finish its run, or root has to take it over. You may remove it if that user began no run here"
+  }
+}
+
+pub data OutOfScope { path: Text }
+
+pub OutOfScope is Shown {
+  fn text(self) -> LogLine {
+    "an interrupted run was switching {@path}, which isn't in a chosen show, so first repeat that run with the same options, or choose that show too"
   }
 }
 
@@ -72,11 +81,13 @@ fn check_owner(root: io.Folder, found: Metadata) {
 pub fn recover(
   root: io.Folder,
   boundaries: Boundaries,
+  scope: Scope,
   has_list: Bool,
   nobody_working: Bool,
   edit warnings: List<Problem>,
 ) {
-  found = take_up(root) else return
+  recorded = take_up(root) else return
+  found = followed(root, recorded)
 
   // A name may have gone to another folder along with its spare. In another show, that's a clone.
   journal = found.with_slots(slots.find_again(root, found.slots(), (slot, folder) => {
@@ -84,6 +95,10 @@ pub fn recover(
   }))
 
   nesting.check_no_list_below(root, boundaries, folders_of(journal.slots()))
+  if scope is :only(_) {
+    check_in_scope(root, boundaries, scope, recorded.moves, journal.moves)
+  }
+
   if has_list and not journal.moves.is_empty() {
     // The list may have changed since the run was interrupted.
     var spares = Set<Text>()
@@ -104,6 +119,32 @@ pub fn recover(
   }
 
   close(root, journal, edit warnings)
+}
+
+// Fails if settling would switch a name outside the chosen shows. `moves` has the recorded moves,
+// with the names that they have now.
+fn check_in_scope(
+  root: io.Folder,
+  boundaries: Boundaries,
+  scope: Scope,
+  recorded: [Move],
+  moves: [Move],
+) {
+  for at, move in moves {
+    // A run has to be able to finish its own moves, wherever their folders have gone since.
+    if name_outside(recorded[at], boundaries, scope) is none { continue }
+    name = name_outside(move, boundaries, scope) else continue
+    if switching.may_switch_on_resume(root, move) { fail OutOfScope { path: root.name_of(name) } }
+  }
+}
+
+fn name_outside(move: Move, boundaries: Boundaries, scope: Scope) -> Text? {
+  for slot in move.slots {
+    area = boundaries.area_of(names.folder_of(slot.name)) else return slot.name
+    if not scope.covers(area) { return slot.name }
+  }
+
+  none
 }
 
 // Whether the move takes all of one show's names and no others, from a file that isn't common.
@@ -131,19 +172,17 @@ fn is_called_for(
 
 // Settles a batch of this run that has just failed, and clears up.
 pub fn abandon(root: io.Folder, nobody_working: Bool, edit warnings: List<Problem>) {
-  journal = take_up(root) else return
+  recorded = take_up(root) else return
+  journal = followed(root, recorded)
   settle(root, journal, nobody_working, edit warnings, _ => true)
   close(root, journal, edit warnings)
 }
 
-// Returns the journal that has to be settled, if there is one, with its folders as they are now.
+// Returns the journal that has to be settled, if there is one.
 fn take_up(root: io.Folder) -> Journal? {
-  recorded = load(root) else {
-    root.sync()  // The run that removed it may have been killed before that was durable.
-    return if unfinished_saves(root).is_empty() { none } else { Journal {} }
-  }
-
-  followed(root, recorded)
+  if load(root) is some(recorded) { return recorded }
+  root.sync()  // The run that removed it may have been killed before that was durable.
+  if unfinished_saves(root).is_empty() { none } else { Journal {} }
 }
 
 // Finishes or undoes each move that was left half done.

@@ -11,9 +11,16 @@ fn interrupt_after(switched: [Slot]) {
   for slot in switched { slot.exchange(shop.root(), nobody_working: false) }
 }
 
-fn recovered() -> List<Problem> {
+fn recovered(scope: Scope = :every_show) -> List<Problem> {
   var found = List<Problem>()
-  recover(shop.root(), shop.top_level_shows(), has_list: false, nobody_working: false, edit found)
+  recover(
+    shop.root(),
+    shop.top_level_shows(),
+    scope,
+    has_list: false,
+    nobody_working: false,
+    edit found,
+  )
   found
 }
 
@@ -66,6 +73,19 @@ test "a file that was exchanged by mistake gets its name back" {
   x.exchange(shop.root(), nobody_working: false)
   expect recovered().is_empty()
   expect shop.files() == ["a/x b/y=wool", "b/x=silk"]
+}
+
+test "a file that was exchanged by mistake is only given back in a chosen show" {
+  interrupt_after([])
+  shop.root().save("b/x", "silk")
+  x.exchange(shop.root(), nobody_working: false)
+
+  // On a disk that can't exchange names, the last step of that may still be to come.
+  if each(false, true) { shop.root().rename(x.spare(), "{x.spare()}.old") }
+  before = shop.files()
+  expect recovered(:only(Set.of(["a"]))) fails OutOfScope { path: "shop/b/x" }
+  expect shop.files() == before
+  expect recovered(:only(Set.of(["b"]))).is_empty() and shop.files() == ["a/x b/y=wool", "b/x=silk"]
 }
 
 test "on a disk that can't exchange names, no name is switched on, switched back or given back" {
@@ -127,6 +147,7 @@ test "a journal changes the disk only if it's this user's or root's" (drawn: u16
   recover(
     root,
     shop.top_level_shows(),
+    :every_show,
     has_list: false,
     nobody_working: false,
     edit warnings,

@@ -161,7 +161,7 @@ fn apply(options: Options, path: Path, how: Apply) -> u8 {
 
   // The list is read once the root is locked, and all that's settled or surveyed goes by it.
   claim before boundary_list.load(_) { nesting.lock returned _ }
-  claim before journal.recover(_, used, _, _, _) { obeys_the_list(used) }
+  claim before journal.recover(_, used, _, _, _, _) { obeys_the_list(used) }
   claim before Survey.of(_, used) { obeys_the_list(used) }
 
   // Only a temporary file is renamed, apart from a new link that becomes one.
@@ -199,7 +199,14 @@ fn apply(options: Options, path: Path, how: Apply) -> u8 {
   list = boundary_list.load(root)
   boundaries = remembering.for_run(root, path, options, list)
   chosen = scope.choose(root, path, options.only, boundaries)
-  journal.recover(root, boundaries, list is not none, how.nobody_working, edit progress.warnings)
+  journal.recover(
+    root,
+    boundaries,
+    chosen,
+    list is not none,
+    how.nobody_working,
+    edit progress.warnings,
+  )
   surveyed = Survey.of(root, boundaries)
   progress.report_leftovers(surveyed.temporary)
 

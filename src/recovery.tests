@@ -3,7 +3,7 @@ import file_details
 import io
 import server/scenarios { main_host, run_command }
 import ./journal { Journal }
-import ./scene { apply_on_disk, files, kill_a_run, metadata_of, with_shop }
+import ./scene { apply_on_disk, expect_refusal, files, kill_a_run, metadata_of, with_shop }
 import ./shop
 import ./slots { Slot }
 import ./switching { Move }
@@ -249,6 +249,73 @@ test "whatever is done after a kill, settling unlinks no names of a file that's 
     expect names_in_b() == mine and ended.exit_code == if ended.stderr.is_empty() { 0 } else { 1 }
     expect mine.all(name => are_linked(name, mine[0]))
       or mine.all(name => ended.stderr.contains(name))
+  })
+}
+
+test "--only switches no name of another show, wherever a run was killed" with scenarios {
+  with_shop(["a/x b/x b/y c/x"], () => {
+    command = apply_on_disk(can_swap: each(true, false))
+    if not kill_a_run("{command} --only b") { return }
+    others = ["b/x", "b/y", "c/x"]
+    (before, inodes) = (files(), others.map(path => metadata_of(path).inode))
+    is_between_steps = names_in_b().any(name => name.ends_with(".old"))
+
+    ended = run_command("{command} --only a")
+    expect others.map(path => metadata_of(path).inode) == inodes
+    if inodes[0] != inodes[1] or is_between_steps {
+      expect ended.exit_code == 2 and ended.stdout == "" and files() == before
+      expect ended.stderr.contains("shop/b/x")
+    } else {
+      expect ended.exit_code == 0 and scene.linked_names()[0] == "a/x"
+      expect not files().join(" ").contains(".unpick-")
+    }
+
+    expect run_command("{command} --only a --only b").exit_code == 0
+    expect scene.linked_names() == ["a/x", "b/x b/y", "c/x"]
+  })
+}
+
+test "a killed run with --only finishes, even if a folder has left its show" with scenarios {
+  with_shop(["a/p/x a/q/x b/x c/x"], () => {
+    original = metadata_of("b/x").inode
+    if not kill_a_run("apply shop --only a") { return }
+    folder = each("a/p", "b/p")
+    if folder != "a/p" {
+      main_host().run_function(() => shop.root().rename("a/p", folder))
+    }
+
+    // A spare leads the journal to the folder. If b then has names for both files, that's reported.
+    has_spare = names_in_b().any(name => name.contains(".unpick-"))
+    ended = run_command("apply shop --only a")
+    is_parted = has_spare and not are_linked("b/p/x", "b/x")
+    expect ended.exit_code == if is_parted { 1 } else { 0 }
+    expect ended.stderr.contains("b/p/x, b/x") == is_parted
+    expect metadata_of("b/x").inode == original and are_linked("b/x", "c/x")
+    expect metadata_of("a/q/x").links == if folder == "a/p" { 2 } else { 1 }
+    expect not files().join(" ").contains(".unpick-")
+  })
+}
+
+test "a half-switched show can be chosen by its new name" with scenarios {
+  with_shop(["a/x b/p/x b/q/x b/r/x"], () => {
+    leave_half_switched(1)
+    main_host().run_function(() => shop.root().rename("b", "c"))
+    expect run_command("apply shop --only c").exit_code == 0
+    expect scene.linked_names() == ["a/x", "c/p/x c/q/x c/r/x"]
+  })
+}
+
+test "a half-switched show isn't settled if a part of it isn't chosen, or a DIR is refused"
+    with scenarios {
+  with_shop(["a/x b/p/x b/q/x b/r/x"], () => {
+    leave_half_switched(1)
+    for option in ["--shows-in . --show", "--common", "--skip"] {
+      expect_refusal("apply shop --only b {option} b/r", ["shop/b/r/x"])
+    }
+
+    for folder in ["b/p", "nowhere"] {
+      expect_refusal("apply shop --only b --only {folder}", [folder])
+    }
   })
 }
 

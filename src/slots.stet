@@ -65,9 +65,11 @@ pub fn Slot.exchange(self, root: io.Folder, nobody_working: Bool) {
   })
 }
 
+pub fn Slot.needs_mending(self, root: io.Folder) -> Bool { look(root, @aside()) is not none }
+
 // Finishes or undoes an exchange that stopped between its steps.
 pub fn Slot.mend(self, root: io.Folder) {
-  if look(root, @aside()) is none { return }
+  if not @needs_mending(root) { return }
   if look(root, @spare()) is none { root.rename(@aside(), @spare()) } else { root.remove(@aside()) }
 }
 

@@ -44,17 +44,10 @@ pub fn switch(root: io.Folder, move: Move, nobody_working: Bool) {
 // a new survey. One that's half done is taken back, unless it `may_finish`.
 pub fn resume(root: io.Folder, move: Move, nobody_working: Bool, may_finish: fn(Move) -> Bool) {
   for slot in move.slots {
-    // If the spare is someone else's file, `turn` was about to give it back.
-    spare = look(root, slot.spare()) else continue
-    named = look(root, slot.name) else continue
-    if move.stamp_for(spare) is none and move.stamp_for(named) is not none {
-      slot.exchange(root, nobody_working)
-    }
+    if has_taken_a_save(root, move, slot) { slot.exchange(root, nobody_working) }
   }
 
-  has_begun = move.slots.any(slot => has_turned(root, slot, move.original, move.duplicate))
-  is_unfinished = move.slots.any(slot => has_turned(root, slot, move.duplicate, move.original))
-  if has_begun and is_unfinished {
+  if is_half_done(root, move) {
     if may_finish(move) { return switch(root, move, nobody_working) }
     return take_back(root, move, nobody_working)
   }
@@ -63,6 +56,25 @@ pub fn resume(root: io.Folder, move: Move, nobody_working: Bool, may_finish: fn(
   // from one that another show has made since, so undoing the move could leak that one.
   has_spare = move.slots.any(slot => leads_to(root, slot.spare(), move.original.version.inode))
   if has_spare and not is_intact(root, move.slots, move.original) { fail Trouble.may_lack_edit }
+}
+
+// Whether settling a move that was interrupted may give one of its names another file.
+pub fn may_switch_on_resume(root: io.Folder, move: Move) -> Bool {
+  move.slots.any(slot => slot.needs_mending(root) or has_taken_a_save(root, move, slot))
+    or is_half_done(root, move)
+}
+
+// If the spare is someone else's file, `turn` was about to give it back.
+fn has_taken_a_save(root: io.Folder, move: Move, slot: Slot) -> Bool {
+  spare = look(root, slot.spare()) else return false
+  named = look(root, slot.name) else return false
+  move.stamp_for(spare) is none and move.stamp_for(named) is not none
+}
+
+fn is_half_done(root: io.Folder, move: Move) -> Bool {
+  has_begun = move.slots.any(slot => has_turned(root, slot, move.original, move.duplicate))
+  is_unfinished = move.slots.any(slot => has_turned(root, slot, move.duplicate, move.original))
+  has_begun and is_unfinished
 }
 
 // Undoes a move only if all of the copy's names can go back, so that it unlinks no two names.
