@@ -65,6 +65,7 @@ pub fn separate_all(
 
     surveyed = Survey.of(root, boundaries)
     progress.report_leftovers(surveyed.temporary)
+    scope.check_present(root)
     plan = Plan.of(surveyed.files, scope)
   }
 

@@ -1,7 +1,8 @@
 // Runs of plan and apply that separate only some shows, on a simulated machine.
 import file_details
+import sim
 import server/scenarios { CommandResult, main_host, run_command }
-import ./scene { expect_refusal, linked_names, metadata_of, with_shop }
+import ./scene { expect_refusal, linked_names, metadata_of, most_operations, with_shop }
 import ./shop
 
 const unlinked: List<Text> = [
@@ -153,5 +154,26 @@ test "a leftover in another show is still reported" with scenarios {
   with_shop(["a/x b/x", "c/.unpick-0123456789abcdef"], () => {
     ended = run_command("apply shop --only a")
     expect ended.exit_code == 1 and ended.stderr.contains("c/.unpick-0123456789abcdef")
+  })
+}
+
+test "a chosen show that's renamed during the run isn't taken to be separated" with scenarios {
+  with_shop(["a/x b/x"], () => {
+    operation = each(1..=most_operations)
+    (ended, renamed) = sim.pause_at_file_operation(
+      operation,
+      1m,
+      () => run_command("apply shop --only a"),
+      _ => main_host().run_function(() => shop.root().rename("a", "c")),
+    )
+    if renamed is none { return }
+    expect operation < most_operations
+    if ended.exit_code == 0 {
+      expect linked_names() == ["b/x", "c/x"]
+    } else {
+      expect ended.stderr.contains("shop/a") and ended.stderr.contains("no such file or folder")
+    }
+
+    expect run_command("apply shop --only c").exit_code == 0 and linked_names() == ["b/x", "c/x"]
   })
 }

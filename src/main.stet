@@ -118,6 +118,7 @@ fn print_plan(options: Options, path: Path) -> u8 {
   boundaries = remembering.for_run(root, path, options, list)
   chosen = scope.choose(root, path, options.only, boundaries)
   surveyed = Survey.of(root, boundaries)
+  chosen.check_present(root)
 
   // A run may be at work meanwhile. Once its journal is gone, so are its temporary files.
   if not journal.exists(root) {
@@ -209,6 +210,7 @@ fn apply(options: Options, path: Path, how: Apply) -> u8 {
   )
   surveyed = Survey.of(root, boundaries)
   progress.report_leftovers(surveyed.temporary)
+  chosen.check_present(root)
 
   // The report comes first, because afterward nothing can tell who was sharing with whom.
   var plan = Plan.of(surveyed.files, chosen)

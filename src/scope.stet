@@ -32,7 +32,14 @@ pub fn choose(root: io.Folder, path: Path, arguments: [Text], boundaries: Bounda
     folders.add(folder)
   }
 
+  chosen = Scope.only(folders)
+  chosen.check_present(root)
+  chosen
+}
+
+// A survey finds nothing to split in a chosen show that has gone, so call this after each one.
+pub fn Scope.check_present(self, root: io.Folder) {
+  :only(folders) = self else return
   shows = Boundaries { roles: Map.of(folders.keys(), folder => (folder, Role.show)) }
   if survey.missing_folder(root, shows) is some(folder) { fail root.error(folder, :missing) }
-  :only(folders)
 }
