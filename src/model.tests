@@ -2,7 +2,7 @@
 // model calls none of the program's code.
 import printf
 import server/scenarios { main_host, run_command }
-import ./scene { contents_of, files, metadata_of, with_shop }
+import ./scene { contents_of, expect_refusal, files, linked_names, metadata_of, with_shop }
 import ./shop
 
 // The name ab begins with a, but that folder isn't in it.
@@ -68,7 +68,8 @@ fn Declared.owner_of(self, folder: Folder) -> Owner {
 
 type FileNumber = Int where 0 <= it < 4
 
-data Name { path: Text, owner: Owner }
+// A name is chosen if the run separates its show.
+data Name { path: Text, owner: Owner, is_chosen: Bool }
 
 // A file's names are in order.
 data File { contents: Text, names: List<Name> }
@@ -78,10 +79,20 @@ fn File.is_common(self) -> Bool { @names.any(name => name.owner is :common(_)) }
 fn File.owners(self) -> List<Owner> { Set.of(@names.map(name => name.owner)).keys() }
 
 fn File.keeps_original(self, owner: Owner) -> Bool {
-  @is_common() or owner == if @owners().has(Owner.nobody) { Owner.nobody } else { @names[0].owner }
+  rest = @names.filter(name => not name.is_chosen)
+  @is_common()
+    or if rest.is_empty() {
+      owner == @names[0].owner
+    } else {
+      rest.any(name => name.owner == owner)
+    }
 }
 
 fn File.copy_count(self) -> Int { @owners().count(owner => not @keeps_original(owner)) }
+
+fn File.still_crosses(self) -> Bool {
+  not @is_common() and @owners().count(owner => @keeps_original(owner)) > 1
+}
 
 fn File.sharers(self) -> Text {
   var all = List<Text>()
@@ -103,9 +114,10 @@ fn sharing(heading: Str, shared: [File]) -> Text {
 }
 
 // What plan prints, and what apply adds to that.
-fn reports(tree: [File]) -> (Text, Text) {
+fn reports(tree: [File], only: [Folder]) -> (Text, Text) {
   leaking = tree.filter(file => file.copy_count() > 0)
-  common = tree.filter(file => file.is_common() and file.owners().size > 1)
+  listed = tree.filter(file => only.is_empty() or file.names.any(name => name.is_chosen))
+  common = listed.filter(file => file.is_common() and file.owners().size > 1)
   tables = sharing("Edits have been leaking between:", leaking)
     + sharing("Declared common, so these stay shared:", common)
   if leaking.is_empty() { return (tables + "Nothing needs separating.\n", "") }
@@ -118,9 +130,13 @@ fn reports(tree: [File]) -> (Text, Text) {
   plan =
     "To separate {leaking.size.with_noun("file", "files")}: {copies} to make, {moved} to switch.\n"
   space = "Space: {printf.format_size(bytes, :binary)} needed, 1.0 GiB free.\n"
-  outcome =
-    "Made {copies} and switched {moved}.\nNo file crosses a boundary now, unless it's common.\n"
-  (tables + plan + space, outcome)
+  verdict = if tree.any(file => file.still_crosses()) {
+    "The chosen shows are separated now, but other shows still share files."
+  } else {
+    "No file crosses a boundary now, unless it's common."
+  }
+
+  (tables + plan + space, "Made {copies} and switched {moved}.\n{verdict}\n")
 }
 
 // Each paragraph's lines, without their order or their padding, which main.tests covers.
@@ -129,13 +145,11 @@ fn facts(report: Str) -> List<List<Text>> {
     .map(part => part.lines().map(line => line.words().list().join(" ")).sorted())
 }
 
-test "the report and the links afterward are the model's" (
-  roles: List<(Folder, Role)>,
-  show_parents: List<Folder>,
-  drawn: List<(Folder, FileNumber)>,
-) with scenarios {
-  // A generated list is seldom empty, and the default for --shows-in only applies then.
-  declared = Declared { roles: Map.of_pairs(roles), show_parents: each(show_parents, []) }
+fn Declared.shows(self) -> List<Folder> {
+  Folder.all.filter(folder => @owner_of(folder) == Owner.show(folder))
+}
+
+fn Declared.tree(self, drawn: [(Folder, FileNumber)], only: [Folder]) -> List<File> {
   var by_number = Map<Int, File>()
   for at, (folder, number) in drawn {
     edit file = by_number.get_or_insert(number, File {
@@ -144,34 +158,47 @@ test "the report and the links afterward are the model's" (
     })
 
     path = if folder is :top { "{at}" } else { "{folder.path}/{at}" }
-    file.names.push(Name { path, owner: declared.owner_of(folder) })
+    owner = @owner_of(folder)
+    is_chosen = owner is :show(show) and (only.is_empty() or only.has(show))
+    file.names.push(Name { path, owner, is_chosen })
     file.names.sort_by(name => name.path[..])
   }
 
-  tree = by_number.values()
-  with_shop(["a/x/y/notes", "ab/notes", "b/x/notes"], () => {
-    main_host().run_function(
-      () => for file in tree {
-        shop.add_file(file.names.map(name => name.path).join(" "), file.contents)
-      }
-    )
+  by_number.values()
+}
 
+const notes: List<Text> = ["a/x/y/notes", "ab/notes", "b/x/notes"]
+
+fn add_files(tree: [File]) {
+  main_host().run_function(
+    () => for file in tree {
+      shop.add_file(file.names.map(name => name.path).join(" "), file.contents)
+    }
+  )
+}
+
+fn check_against_model(declared: Declared, drawn: [(Folder, FileNumber)], only: [Folder]) {
+  tree = declared.tree(drawn, only)
+  with_shop(notes, () => {
+    add_files(tree)
     is_saved = declared.arguments() != "" and each(false, true)
     if is_saved {
       expect run_command("remember shop {declared.arguments()}").stdout == declared.listing()
     }
 
-    (typed, heading) = if is_saved {
-      ("", "Using the saved boundaries.\n")
-    } else {
-      (declared.arguments(), "")
+    typed = if is_saved { "" } else { declared.arguments() }
+    choice = only.map(folder => "--only {folder.path}").join(" ")
+    var heading = if is_saved { "Using the saved boundaries.\n" } else { "" }
+    if not only.is_empty() {
+      chosen = Folder.all.filter(folder => only.has(folder)).map(folder => folder.path)
+      heading += "Only these shows: {chosen.join(" + ")}\n"
     }
 
     main_host().edit_disk(disk => { disk.free_bytes = 1 << 30 })
     originals = tree.map(file => metadata_of(file.names[0].path).inode)
-    (plan, outcome) = reports(tree)
+    (plan, outcome) = reports(tree, only)
     for (command, expected) in [("plan", plan), ("apply", plan + outcome)] {
-      ended = run_command("{command} shop {typed}")
+      ended = run_command("{command} shop {typed} {choice}")
       expect ended.exit_code == 0
         and ended.stderr == ""
         and facts(ended.stdout) == facts(heading + expected)
@@ -182,12 +209,83 @@ test "the report and the links afterward are the model's" (
   })
 }
 
+fn declare(roles: [(Folder, Role)], show_parents: [Folder]) -> Declared {
+  // A generated list is seldom empty, and the default for --shows-in only applies then.
+  Declared { roles: Map.of_pairs(copy roles), show_parents: each(copy show_parents, []) }
+}
+
+test "the report and the links afterward are the model's" (
+  roles: List<(Folder, Role)>,
+  show_parents: List<Folder>,
+  drawn: List<(Folder, FileNumber)>,
+) with scenarios {
+  check_against_model(declare(roles, show_parents), drawn, only: [])
+}
+
+// These draw few roles, since a tree with many has few files that aren't common.
+test "the report and the links after --only are the model's" (
+  roles: [(Folder, Role); 2],
+  show_parents: List<Folder>,
+  drawn: List<(Folder, FileNumber)>,
+  wanted: [Folder; 4],
+) with scenarios {
+  declared = declare(roles, show_parents)
+  only = wanted.filter(folder => declared.shows().has(folder))
+  check_against_model(declared, drawn, only)
+}
+
+test "only a show can be chosen" (roles: List<(Folder, Role)>, show_parents: List<Folder>)
+    with scenarios {
+  declared = declare(roles, show_parents)
+  with_shop(notes, () => {
+    for folder in Folder.all {
+      command = "apply shop {declared.arguments()} --only {folder.path}"
+      if declared.shows().has(folder) {
+        expect run_command(command).exit_code == 0
+      } else {
+        expect_refusal(command, [folder.path, "isn't one of this run's shows"])
+      }
+    }
+  })
+}
+
+test "one show at a time, in any order, leaves the links that a plain apply would" (
+  roles: [(Folder, Role); 2],
+  show_parents: List<Folder>,
+  drawn: List<(Folder, FileNumber)>,
+  turns: [u8; 7],
+) with scenarios {
+  declared = declare(roles, show_parents)
+  tree = declared.tree(drawn, only: [])
+  with_shop(notes, () => {
+    add_files(tree)
+    expect run_command("apply shop {declared.arguments()}").exit_code == 0
+    at_once = linked_names()
+
+    main_host().run_function(
+      () => for name in tree.flat_map(file => file.names) { shop.root().remove(name.path) }
+    )
+    add_files(tree)
+    for show in declared.shows().sorted_by(show => turns[Int(show)]) {
+      others = tree.flat_map(file => file.names).filter(name => name.owner != Owner.show(show))
+      inodes = others.map(name => metadata_of(name.path).inode)
+      expect run_command("apply shop {declared.arguments()} --only {show.path}").exit_code == 0
+      expect others.map(name => metadata_of(name.path).inode) == inodes
+    }
+
+    expect linked_names() == at_once
+  })
+}
+
 fn expect_divided(file: File, original: Int) {
   for name in file.names {
     found = metadata_of(name.path)
     expect contents_of(name.path) == file.contents
     expect (found.inode == original) == file.keeps_original(name.owner)
-    expect found.links == file.names.count(other => file.is_common() or other.owner == name.owner)
+    expect found.links == file.names.count(other => {
+      other.owner == name.owner
+        or (file.keeps_original(name.owner) and file.keeps_original(other.owner))
+    })
 
     first = file.names.first_where(other => other.owner == name.owner) else panic("it has itself")
     expect found.inode == metadata_of(first.path).inode
