@@ -160,3 +160,16 @@ test "a killed run isn't settled once a list is saved below its root" with scena
       == ["beside/.unpick-boundaries", "beside/notes", "in/a/x", "in/b/x in/b/y"]
   })
 }
+
+test "a list above or below a killed run blocks it until that list is forgotten" with scenarios {
+  with_shop(["in/a/x in/b/x in/b/y"], () => {
+    (root, listed) = each(("shop/in", "shop"), ("shop", "shop/in"))
+    command = if root == "shop" { "apply shop --shows-in in" } else { "apply shop/in" }
+    if not kill_a_run(command) { return }
+    remember("{listed} --show .")
+    expect_refusal(command, ["{listed}/.unpick-boundaries"])
+
+    expect run_command("forget {listed} .").exit_code == 0
+    expect run_command(command).exit_code == 0 and linked_names() == ["in/a/x", "in/b/x in/b/y"]
+  })
+}

@@ -246,6 +246,28 @@ def test_many_files_with_kills():
     check_separation(run_with_kills)
 
 
+def test_one_show_at_a_time_with_kills():
+    for number in range(1000):
+        Path(f"hamlet/{number}").write_text(str(number))
+        os.link(f"hamlet/{number}", f"hamlet/also-{number}")
+
+    def run_with_kills():
+        shows = ["hamlet", "tosca", "lear"]
+        for chosen in shows:
+            before = {show: files_in(show) for show in shows if show != chosen}
+            for step in range(1, 8):
+                command = [PROGRAM, "apply", ".", "--only", chosen]
+                process = subprocess.Popen(command, stdout=subprocess.DEVNULL)
+                time.sleep(0.04 * step)
+                process.kill()
+                process.wait()
+            assert apply("--only", chosen).startswith(f"Only these shows: {chosen}\n")
+            assert {show: files_in(show) for show in before} == before
+            assert all(files_in(chosen).keys().isdisjoint(files) for files in before.values())
+
+    check_separation(run_with_kills)
+
+
 top = os.getcwd()
 for title, test in list(globals().items()):
     if title.startswith("test_"):
