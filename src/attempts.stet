@@ -6,7 +6,7 @@ import ./batch { Progress }
 import ./boundaries { Boundaries }
 import ./journal
 import ./options { Apply }
-import ./plan { Plan, Split, nothing_crosses }
+import ./plan { Plan, Split, moves_only_chosen_names, nothing_crosses }
 import ./problems { Problem, Trouble }
 import ./scope { Scope }
 import ./space
@@ -25,6 +25,11 @@ pub fn separate_all(
   how: Apply,
   edit progress: Progress,
 ) -> List<Problem> {
+  proved require moves_only_chosen_names(plan.splits, scope)
+
+  // No attempt, first or later, is given a name outside the chosen shows to switch.
+  claim before attempt_once(_, begun, _, _) { moves_only_chosen_names(begun, scope) }
+
   // Nothing is left only if the plan was empty, or the last survey found nothing to split.
   claim if succeeds and result.is_empty() and not (old plan).splits.is_empty() {
     last Survey.of(_, asked) returned found

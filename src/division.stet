@@ -53,3 +53,25 @@ pub fn divide(names: [Name], links: Int, scope: Scope) -> Map<Area, List<Name>> 
 
   copies
 }
+
+// A run parts two names exactly if a plain run would, and one of them is in a chosen show. That's
+// why the order in which shows are chosen makes no difference to what stays linked.
+pub proof fn only_chosen_shows_are_parted(
+  names: [Name],
+  links: Int,
+  scope: Scope,
+  a: Name,
+  b: Name,
+) {
+  require names.has(a) and names.has(b)
+  claim stay_linked(divide(names, links, scope), a, b)
+    == (a.area == b.area
+      or (any name in names { name.area.is_common })
+      or (scope is :only(folders)
+        and not folders.has(a.area.folder)
+        and not folders.has(b.area.folder)))
+}
+
+spec fn stay_linked(copies: Map<Area, List<Name>>, a: Name, b: Name) -> Bool {
+  a.area == b.area or (not copies.has(a.area) and not copies.has(b.area))
+}

@@ -150,6 +150,12 @@ spec fn is_job_done(options: Options) -> Bool {
     and is_last_survey_clear(if options.only.is_empty() { :every_show } else { chosen })
 }
 
+spec fn is_chosen(used: Scope, options: Options) -> Bool {
+  last scope.choose(_, _, typed, _) returned chosen
+    and identical(typed, options.only[..])
+    and identical(used, chosen)
+}
+
 // Whether no list was found above the root, and `used` keeps to the root's own, if it has one.
 spec fn obeys_the_list(used: Boundaries) -> Bool {
   nesting.check_no_list_above returned _
@@ -164,6 +170,10 @@ fn apply(options: Options, path: Path, how: Apply) -> u8 {
   claim before boundary_list.load(_) { nesting.lock returned _ }
   claim before journal.recover(_, used, _, _, _, _) { obeys_the_list(used) }
   claim before Survey.of(_, used) { obeys_the_list(used) }
+
+  // Nothing is settled or separated until --only has been accepted, and both go by its shows.
+  claim before journal.recover(_, _, used, _, _, _) { is_chosen(used, options) }
+  claim before attempts.separate_all(_, _, _, used, _, _, _) { is_chosen(used, options) }
 
   // Only a temporary file is renamed, apart from a new link that becomes one.
   claim before io.Folder.rename(_, from, to, _, into) {

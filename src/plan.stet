@@ -24,6 +24,8 @@ pub fn Plan.of(files: [LinkedFile], scope: Scope) -> Plan {
       or any split in result.splits { identical(split.file, file) }
   }
 
+  claim moves_only_chosen_names(result.splits, scope)
+
   // With nothing to split, each file in the scope is common or has all of its names in one show.
   claim if result.splits.is_empty() { nothing_crosses(files, scope) }
   claim if result.splits.is_empty() and not result.others_cross {
@@ -55,6 +57,16 @@ pub spec fn nothing_crosses(files: [LinkedFile], scope: Scope) -> Bool {
       or (any name in file.names { name.area.is_common })
       or (scope is :only(folders)
         and every name in file.names { not folders.has(name.area.folder) })
+  }
+}
+
+pub spec fn moves_only_chosen_names(splits: [Split], scope: Scope) -> Bool {
+  if scope is :only(folders) {
+    every split in splits {
+      every _, moved in split.copies {
+        every name in moved { folders.has(name.area.folder) }
+      }
+    }
   }
 }
 

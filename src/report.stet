@@ -26,6 +26,8 @@ fn sharers(file: LinkedFile) -> List<Text> {
 
 // Lists each set of sharers once, with those that share the most files first.
 fn sharing(heading: Str, sharers_by_file: [List<Text>]) -> Text {
+  claim result.is_empty() or result.starts_with(heading)
+
   var counts = Map<List<Text>, Int>()
   for group in sharers_by_file {
     if group.size > 1 { counts.increment(group) }
@@ -39,6 +41,8 @@ fn sharing(heading: Str, sharers_by_file: [List<Text>]) -> Text {
 }
 
 fn division_of(split: Split) -> Text {
+  claim result.starts_with("A file")
+
   var rows = List<List<Text>>(), number = 0
   for name in split.file.names {
     if not split.copies.has(name.area) { rows.push(["", "original", shown(name.path)]) }
@@ -57,7 +61,13 @@ fn division_of(split: Split) -> Text {
   "A file of {size_text(split.file.metadata.size)} divides:\n{unicode.format_table(rows, [])}\n"
 }
 
+// Whether it begins unlike `all_clear` and `chosen_clear`.
+spec fn has_heading(text: [u8]) -> Bool { text.size > 0 and text[0] != 'N' and text[0] != 'T' }
+
 pub fn of_plan(plan: Plan, scope: Scope, lists_names: Bool, has_list: Bool) -> Text {
+  // It can't be taken for the last line of a run, whatever follows it.
+  claim has_heading(result) or result.starts_with("Nothing") or result.starts_with("To separate")
+
   var text = ""
   if has_list { text += "Using the saved boundaries.\n" }
   if scope is :only(folders) {
@@ -65,11 +75,16 @@ pub fn of_plan(plan: Plan, scope: Scope, lists_names: Bool, has_list: Bool) -> T
   }
 
   if lists_names {
-    for split in plan.splits { text += division_of(split) }
+    for split in plan.splits {
+      invariant text.is_empty() or has_heading(text)
+
+      text += division_of(split)
+    }
   }
 
   text += sharing("Edits have been leaking between:", plan.splits.map(split => sharers(split.file)))
   text += sharing("Declared common, so these stay shared:", plan.common.map(sharers))
+  prove text.is_empty() or has_heading(text)
   if plan.splits.is_empty() { return text + "Nothing needs separating.\n" }
 
   files = plan.splits.size.with_noun("file", "files")
@@ -98,6 +113,8 @@ pub const all_clear = "No file crosses a boundary now, unless it's common.\n"
 pub const chosen_clear = "The chosen shows are separated now, but other shows still share files.\n"
 
 pub fn of_outcome(progress: Progress, left: [Problem]) -> Text {
+  claim result.starts_with("Made")
+
   copies = progress.copies.with_noun("copy", "copies")
   var text = "Made {copies} and switched {progress.names.with_noun("name", "names")}.\n"
   if left.is_empty() { return text }

@@ -23,6 +23,20 @@ pub NotAShow is Shown {
 
 // `arguments` has the DIR of each --only.
 pub fn choose(root: io.Folder, path: Path, arguments: [Text], boundaries: Boundaries) -> Scope {
+  claim if succeeds { (result is :every_show) == arguments.is_empty() }
+
+  // The chosen folders are those that the arguments lead to, and each is a show.
+  claim if succeeds and result is :only(folders) {
+    every resolve returned folder { folders.has(folder) }
+  }
+
+  claim if succeeds and result is :only(folders) {
+    every folder in folders {
+      boundaries.area_of(folder) == (Area { folder })
+        and any resolve returned found { found == folder }
+    }
+  }
+
   if arguments.is_empty() { return :every_show }
 
   var folders = Set<Text>()
