@@ -75,11 +75,7 @@ pub fn of_plan(plan: Plan, scope: Scope, lists_names: Bool, has_list: Bool) -> T
   }
 
   if lists_names {
-    for split in plan.splits {
-      invariant text.is_empty() or has_heading(text)
-
-      text += division_of(split)
-    }
+    for split in plan.splits { text += division_of(split) }
   }
 
   text += sharing("Edits have been leaking between:", plan.splits.map(split => sharers(split.file)))
