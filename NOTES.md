@@ -3,10 +3,12 @@
 ## Open questions
 - **What should `apply --only` end with while other shows still share files?** "The rest of the report
   is as today" would have it say that no file crosses a boundary now, against rule 1. Here it only says
-  that if it's true of every show. Otherwise it says that the chosen ones are separated and others aren't.
+  that if it's true of every show, and otherwise that the chosen ones are separated and others aren't.
+  A run with no copies to make still ends with "Nothing needs separating.", under its list of shows.
 - **Should `--only` settle a switch that an interrupted run left half done in another show?** Finishing
-  or undoing it would break rule 16, so here it's refused. But a half-switched name that has been moved
-  out of a chosen show is settled, since the same run has to be able to finish. There rule 5 outranks 16.
+  or undoing it would break rule 16, so here it's refused. But a repeat with the same `--only` always
+  settles its own switches, even of names that a move or a new boundary has taken out of the chosen shows
+  since. There rule 5 outranks rule 16.
 
 ## Rules that must always hold
 1. When it says that it's done, no file is shared across a boundary, unless I declared it common.

@@ -28,7 +28,7 @@ pub fn separate_all(
   proved require moves_only_chosen_names(plan.splits, scope)
 
   // No attempt, first or later, is given a name outside the chosen shows to switch.
-  claim before attempt_once(_, begun, _, _) { moves_only_chosen_names(begun, scope) }
+  claim before attempt_once(_, begun, _, _, _) { moves_only_chosen_names(begun, scope) }
 
   // Nothing is left only if the plan was empty, or the last survey found nothing to split.
   claim if succeeds and result.is_empty() and not (old plan).splits.is_empty() {
@@ -45,7 +45,7 @@ pub fn separate_all(
   }
 
   // No attempt is begun unless its copies fit in the room that was last read as free.
-  claim before attempt_once(_, begun, _, _) {
+  claim before attempt_once(_, begun, _, _, _) {
     last space.needs(_, _) returned found and space.has_room(found, begun)
   }
 
@@ -62,7 +62,7 @@ pub fn separate_all(
       break
     }
 
-    attempt_once(root, due, how.nobody_working, edit progress)
+    attempt_once(root, due, scope, how.nobody_working, edit progress)
     has_changing_file = progress.left.any(
       (key, found) => is_worth_trying(found) and not progress.has_given_up_on(key.device)
     )
@@ -107,7 +107,13 @@ fn is_worth_trying(found: [Problem]) -> Bool {
   found.any(problem => problem.trouble is :changed | :being_written | :newly_linked)
 }
 
-fn attempt_once(root: io.Folder, splits: [Split], nobody_working: Bool, edit progress: Progress) {
+fn attempt_once(
+  root: io.Folder,
+  splits: [Split],
+  scope: Scope,
+  nobody_working: Bool,
+  edit progress: Progress,
+) {
   for split in splits {
     _ = progress.left.swap_remove(survey.key_of(split.file.metadata))
   }
@@ -122,7 +128,7 @@ fn attempt_once(root: io.Folder, splits: [Split], nobody_working: Bool, edit pro
     rest = rest[size..]
     if due.is_empty() { continue }
 
-    batch.separate(root, due, nobody_working, edit progress) catch failure {
+    batch.separate(root, due, scope, nobody_working, edit progress) catch failure {
       // If this fails too, the journal stays for the next run.
       tasks.uncanceled(
         forever,

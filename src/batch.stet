@@ -6,6 +6,7 @@ import ./copying
 import ./journal { Journal }
 import ./plan { Split }
 import ./problems { Problem, Trouble }
+import ./scope { Scope }
 import ./slots { Slot }
 import ./space
 import ./survey { FileKey }
@@ -62,7 +63,13 @@ pub fn next_size(splits: [Split]) -> Int {
 }
 
 // A trouble with one file goes in `progress`. After a failure, call `journal.abandon`.
-pub fn separate(root: io.Folder, splits: [Split], nobody_working: Bool, edit progress: Progress) {
+pub fn separate(
+  root: io.Folder,
+  splits: [Split],
+  scope: Scope,
+  nobody_working: Bool,
+  edit progress: Progress,
+) {
   // No name is switched until the copies have been synced, and the journal of them saved.
   claim before Slot.exchange(_, _, _) {
     last make_copies returned made
@@ -81,7 +88,7 @@ pub fn separate(root: io.Folder, splits: [Split], nobody_working: Bool, edit pro
   journal.save(root, Journal { drafts: jobs.flat_map(job => job.slots) })
   copies = make_copies(root, jobs, edit progress)
 
-  recorded = Journal { moves: copies.map(ready => ready.move) }
+  recorded = Journal { moves: copies.map(ready => ready.move), scope }
   journal.save(root, recorded)
   for key, of_one_file in copies.group_by(ready => survey.key_of(ready.job.file)) {
     if progress.has_given_up_on(key.device) { continue }

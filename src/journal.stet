@@ -20,6 +20,7 @@ pub const file_name = ".unpick-journal"
 pub data Journal {
   drafts: List<Slot> = [],  // Their copies may be unfinished, and no name has been switched.
   moves: List<Move> = [],  // Their copies are durable, and any of the names may have been switched.
+  scope: Scope = :every_show,  // The shows that the moves were planned for.
 }
 
 pub Journal is Bytes { is_saved = true }
@@ -44,7 +45,7 @@ pub data OutOfScope { path: Text }
 
 pub OutOfScope is Shown {
   fn text(self) -> LogLine {
-    "an interrupted run was switching {@path}, which isn't in a chosen show, so first repeat that run with the same options, or choose that show too"
+    "an interrupted run was switching {@path}, which isn't in a chosen show, so first repeat that run with the same options"
   }
 }
 
@@ -86,8 +87,7 @@ pub fn recover(
   nobody_working: Bool,
   edit warnings: List<Problem>,
 ) {
-  recorded = take_up(root) else return
-  found = followed(root, recorded)
+  found = take_up(root) else return
 
   // A name may have gone to another folder along with its spare. In another show, that's a clone.
   journal = found.with_slots(slots.find_again(root, found.slots(), (slot, folder) => {
@@ -95,8 +95,10 @@ pub fn recover(
   }))
 
   nesting.check_no_list_below(root, boundaries, folders_of(journal.slots()))
-  if scope is :only(_) {
-    check_in_scope(root, boundaries, scope, recorded.moves, journal.moves)
+
+  // The same run has to be able to finish, even if its names have left the chosen shows since.
+  if scope is :only(_) and scope != journal.scope {
+    check_in_scope(root, boundaries, scope, journal.moves)
   }
 
   if has_list and not journal.moves.is_empty() {
@@ -121,30 +123,17 @@ pub fn recover(
   close(root, journal, edit warnings)
 }
 
-// Fails if settling would switch a name outside the chosen shows. `moves` has the recorded moves,
-// with the names that they have now.
-fn check_in_scope(
-  root: io.Folder,
-  boundaries: Boundaries,
-  scope: Scope,
-  recorded: [Move],
-  moves: [Move],
-) {
-  for at, move in moves {
-    // A run has to be able to finish its own moves, wherever their folders have gone since.
-    if name_outside(recorded[at], boundaries, scope) is none { continue }
-    name = name_outside(move, boundaries, scope) else continue
-    if switching.may_switch_on_resume(root, move) { fail OutOfScope { path: root.name_of(name) } }
-  }
-}
+// Fails if settling would switch a name outside the chosen shows.
+fn check_in_scope(root: io.Folder, boundaries: Boundaries, scope: Scope, moves: [Move]) {
+  for move in moves {
+    outside = move.slots.first_where(slot => {
+      not (boundaries.area_of(names.folder_of(slot.name)) is some(area) and scope.covers(area))
+    }) else continue
 
-fn name_outside(move: Move, boundaries: Boundaries, scope: Scope) -> Text? {
-  for slot in move.slots {
-    area = boundaries.area_of(names.folder_of(slot.name)) else return slot.name
-    if not scope.covers(area) { return slot.name }
+    if switching.may_switch_on_resume(root, move) {
+      fail OutOfScope { path: root.name_of(outside.name) }
+    }
   }
-
-  none
 }
 
 // Whether the move takes all of one show's names and no others, from a file that isn't common.
@@ -172,17 +161,19 @@ fn is_called_for(
 
 // Settles a batch of this run that has just failed, and clears up.
 pub fn abandon(root: io.Folder, nobody_working: Bool, edit warnings: List<Problem>) {
-  recorded = take_up(root) else return
-  journal = followed(root, recorded)
+  journal = take_up(root) else return
   settle(root, journal, nobody_working, edit warnings, _ => true)
   close(root, journal, edit warnings)
 }
 
-// Returns the journal that has to be settled, if there is one.
+// Returns the journal that has to be settled, if there is one, with its folders as they are now.
 fn take_up(root: io.Folder) -> Journal? {
-  if load(root) is some(recorded) { return recorded }
-  root.sync()  // The run that removed it may have been killed before that was durable.
-  if unfinished_saves(root).is_empty() { none } else { Journal {} }
+  recorded = load(root) else {
+    root.sync()  // The run that removed it may have been killed before that was durable.
+    return if unfinished_saves(root).is_empty() { none } else { Journal {} }
+  }
+
+  followed(root, recorded)
 }
 
 // Finishes or undoes each move that was left half done.

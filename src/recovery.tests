@@ -296,10 +296,24 @@ test "a killed run with --only finishes, even if a folder has left its show" wit
   })
 }
 
-test "a half-switched show can be chosen by its new name" with scenarios {
+test "a killed run with --only finishes, even if a list has taken names from its show"
+    with scenarios {
+  with_shop(["a/p/x a/q/x b/x c/x"], () => {
+    if not kill_a_run("apply shop --only a") { return }
+    was_cut = not are_linked("a/q/x", "b/x")
+    expect run_command("remember shop --common a/p").exit_code == 0
+    expect run_command("apply shop --only a").exit_code == 0
+    expect scene.linked_names()[1..].join(", ")
+      == if was_cut { "a/p/x a/q/x, b/x c/x" } else { "a/p/x a/q/x b/x c/x" }
+  })
+}
+
+test "a half-switched show has to be chosen by its new name" with scenarios {
   with_shop(["a/x b/p/x b/q/x b/r/x"], () => {
     leave_half_switched(1)
     main_host().run_function(() => shop.root().rename("b", "c"))
+    main_host().run_function(() => shop.root().make_folders("b"))
+    expect_refusal("apply shop --only b", ["shop/c/p/x"])
     expect run_command("apply shop --only c").exit_code == 0
     expect scene.linked_names() == ["a/x", "c/p/x c/q/x c/r/x"]
   })
