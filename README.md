@@ -33,6 +33,7 @@ The second command prints this, and the first all but its last two lines:
 | `--shows-in DIR` | Each folder directly in DIR is a show. With no `--show`, the default is `.`. |
 | `--common DIR` | A file that has a name in DIR stays shared, under all of its names. |
 | `--skip DIR` | DIR is in no show, and its files are left as they are. Use it for lost+found. |
+| `--only DIR` | Separate the show DIR, and leave the other shows as they are. |
 | `-v` | List how the names of each file divide. |
 | `--retries N` | How many more times `apply` tries a file that changes. The default is 3. |
 | `--nobody-working` | Nobody is using the files, so `apply` may switch names on a disk such as NFS. |
@@ -88,6 +89,28 @@ An interrupted run doesn't stop you from changing the list. The next `apply` und
 that the list doesn't call for, but links that were fully cut stay cut. If that run's root was above or
 below the list's folder, forget the list, finish the run, and then remember the boundaries again.
 
+## One show at a time
+If there isn't room for all the copies, start with the shows that can't wait:
+
+    out/unpick apply shop --only lear --only macbeth
+
+Each DIR has to be one of the run's shows, whether saved, typed or by default, and a show that's nested
+in it isn't chosen with it. `--only` declares no boundary, so it works with a saved list. It's for
+`plan` and `apply` alone.
+
+Each chosen show is separated from everything else, including the other chosen shows, though common
+files stay shared. All other names keep the very file that they had. Once every show has had its turn,
+in any order, the same names are linked as after one plain `apply`.
+
+The report says `Only these shows: lear + macbeth`, and lists just the files that have a name in those.
+Only this run's copies are counted and have to fit. Files that only other shows share don't keep
+`apply` from exiting with 0. While there are any, a run that made copies ends with `The chosen shows
+are separated now, but other shows still share files.`
+
+If an interrupted run left a switch half done outside the chosen shows, `apply --only` changes nothing
+and exits with 2. Repeat that run first. A repeat always settles its own switches, even of names that
+have left its shows since.
+
 ## Limits
 - One name in a common folder makes the whole file common. So one stray link there lets edits go on
   passing between all the shows that have that file.
@@ -106,8 +129,8 @@ below the list's folder, forget the list, finish the run, and then remember the 
   that batch's copies and stops with "the disk is full".
 
 ## How it works
-`survey` finds the linked files, `division` and `plan` decide who gets a copy, and `space` adds those
-up. Then `batch` has `copying` make each copy under hidden names (`slots`), and `switching`
+`survey` finds the linked files, `division` and `plan` decide who in the `scope` gets a copy, and `space`
+adds those up. Then `batch` has `copying` make each copy under hidden names (`slots`), and `switching`
 exchanges those with the real ones, or exchanges them back if the file has just changed. The
 `journal` lets the next run settle what a crash left half done, and `parting` finds any names that
 came apart meanwhile. `attempts` surveys again, and retries or reports what's still shared.
@@ -121,10 +144,17 @@ root for. `boundary_list` is the saved list's file, and `remembering` has the ru
   finding every name and telling which are one file's are only tested.
 - Given the names that were found for a file, the plan leaves no two shows on one file, and no show
   on a file with outside names, unless the file is common. It keeps a show's names together, leaves
-  a common file whole, and has no needless copy.
-- `apply` only writes its closing line, "No file crosses a boundary now…", and only exits with 0, if
-  each file in its last survey is common or has all of its names in one show. That it gets that far,
-  that `main` passes the exit code on, and the rest of the report's words are only tested.
+  a common file whole, and has no needless copy. With `--only`, it parts two of those names exactly if a
+  plain run would and one of them is in a chosen show. What a series of runs leaves is only tested.
+- `apply` only writes its closing line, "No file crosses a boundary now…", if each file in its last
+  survey is common or has all of its names in one show. It only exits with 0, or says that the chosen
+  shows are separated, if that holds of each file with a name in a chosen show, or of every file without
+  `--only`. That it gets that far, that `main` passes the exit code on, and the rest of the report's
+  words are only tested.
+- Each folder that `--only` chooses is a show by the run's boundaries, and nothing is settled or separated
+  until that has been checked. No attempt, first or later, is given a name outside those shows to switch.
+  That it switches no others, finding the folder that a DIR names, and which interrupted runs `--only`
+  refuses to settle are only tested.
 - `apply` never exits with 0 if any of its surveys found a leftover. Finding, naming and keeping
   leftovers are only tested.
 - No attempt, first or later, is begun unless its copies fit in the bytes and the inodes that were
@@ -164,7 +194,10 @@ root for. `boundary_list` is the saved list's file, and `remembering` has the ru
   covers its size, time, mode, owner and links, and a hash of its bytes and extended attributes.
 
 ## What's only tested
-- The report and the links afterward, against a model, on generated trees and boundaries, typed or saved.
+- The report and the links afterward, against a model, on generated trees and boundaries, typed or saved,
+  with and without `--only`. On such trees, one show at a time against one plain `apply`.
+- `--only` after a run was killed at each of its file operations, for the same show or another. A chosen
+  show that's renamed at each of them.
 - A kill, a power cut, a disk error or a second change, at each file operation of `remember` and
   `forget`. A list that's cut short at each byte, or has any one bit changed.
 - A list that's saved in the root or below it, after a run was killed at each of its file operations.
