@@ -36,6 +36,7 @@
 15. A refusal or a stop over a list, and a refusal of `--only`, changes nothing, prints nothing on
     standard output, and exits with 2.
 16. With `--only`, every name outside the chosen shows keeps the very file that it had.
+    Only a repeat that settles its own interrupted switch can put rule 5 first.
 17. Separating every show, one at a time and in any order, leaves the same names linked as one plain
     `apply` would.
 18. A list that's saved above or below an interrupted run blocks it until I forget that list.
