@@ -138,54 +138,68 @@ came apart meanwhile. `attempts` surveys again, and retries or reports what's st
 root for. `boundary_list` is the saved list's file, and `remembering` has the rules for using it.
 
 ## What's proved
-- Each name that the survey finds belongs to the nearest boundary above it, and a folder is only
-  outside if that boundary is a skipped one or there's none. The rule for which folders to read
-  leaves out none that has a show or a common folder below it. Turning the options into boundaries,
-  finding every name and telling which are one file's are only tested.
+Some of these say that one step comes before another: taking the locks, saving the journal or saving the
+list. That the locks keep other runs out, and that a save reaches the disk or else stops the command, are
+only tested. So is that each command runs the right code and passes its exit code on.
+
+**Who gets a copy**
+- Each name that the survey finds belongs to the nearest boundary above it. It's only outside if that
+  boundary is a skipped folder, or there's none. The rule for which folders to read leaves out none that
+  has a show or a common folder below it. Turning the options into boundaries, finding every name and
+  telling which are one file's are only tested.
 - Given the names that were found for a file, the plan leaves no two shows on one file, and no show
   on a file with outside names, unless the file is common. It keeps a show's names together, leaves
-  a common file whole, and has no needless copy. With `--only`, it parts two of those names exactly if a
-  plain run would and one of them is in a chosen show. What a series of runs leaves is only tested.
-- `apply` only writes its closing line, "No file crosses a boundary now…", if each file in its last
-  survey is common or has all of its names in one show. It only exits with 0, or says that the chosen
-  shows are separated, if that holds of each file with a name in a chosen show, or of every file without
-  `--only`. That it gets that far, that `main` passes the exit code on, and the rest of the report's
-  words are only tested.
-- Each folder that `--only` chooses is a show by the run's boundaries, and nothing is settled or separated
-  until that has been checked. No attempt, first or later, is given a name outside those shows to switch.
-  That it switches no others, finding the folder that a DIR names, and which interrupted runs `--only`
-  refuses to settle are only tested.
-- `apply` never exits with 0 if any of its surveys found a leftover. Finding, naming and keeping
-  leftovers are only tested.
-- No attempt, first or later, is begun unless its copies fit in the bytes and the inodes that were
-  last read as free for each disk. Each copy counts as one inode and the original's blocks. The
-  journal and the hidden names aren't counted. Asking the right disk is only tested.
+  a common file whole, and has no needless copy.
+- With `--only`, the plan parts two of those names exactly if a plain run would and one of them is in a
+  chosen show. What a series of runs leaves is only tested.
+- Each folder that `--only` chooses is a show, and that's checked before anything is settled or separated.
+  No attempt is given a name outside those shows to switch. That each DIR you type is chosen, that no
+  other name is switched, and which interrupted runs `--only` refuses to settle are only tested.
+- No attempt is begun unless its copies fit in the bytes and the inodes that were last read as free for
+  each disk. A disk that reports no size is taken to have room. Each copy counts as one inode and the
+  original's blocks, and the journal and the hidden names aren't counted. Asking the right disk is only tested.
+
+**What `apply` tells you**
+- It only ends with "No file crosses a boundary now…" if each file in its last survey is common or has
+  all of its names in one show. The same goes for exiting with 0, and for "The chosen shows are separated
+  now…", though with `--only` those cover just the files that have a name in a chosen show. That it gets
+  that far, and the rest of the report's words, are only tested.
+- It never exits with 0 if any of its surveys found a leftover. Finding, naming and keeping leftovers are
+  only tested.
+
+**What it touches**
+
+These limit which names are used. They don't prove that your names keep their bytes, or that no edit is
+lost. That's only tested, and REVIEWS.md has a case where it fails after a kill. A *hidden path* is one
+that has `.unpick-` in it.
 - `plan` and `boundaries` only read files.
-- `apply` opens no existing file for writing, saves over no file but its
-  journal, and removes only paths that have `.unpick-` in them. Each rename or exchange has such a
-  path on one side. That such a path holds nothing of yours, that a rename only replaces a file with
-  its copy, and that modes and owners are only set on copies, are only tested.
-- Without `--nobody-working`, each rename is to a path that has `.unpick-` in it, so it can't
-  overwrite a save under any other name. Each new file or hard link has such a path too, so neither
-  brings back a name that you removed. What's left and reported instead is only tested.
+- `apply` opens no existing file for writing, saves over no file but its journal, and removes only hidden
+  paths. Each rename, and each exchange of two names, has a hidden path on one side. That a hidden path
+  holds nothing of yours, that your name only gets a true copy of its file, and that modes and owners are
+  only set on copies, are only tested.
+- Without `--nobody-working`, `apply` only renames to hidden paths, so it switches your names by exchange
+  alone. An exchange can move a file that you've just saved to a hidden path, and putting it back is only
+  tested. New files and hard links have hidden paths too, so neither brings back a name that you removed.
+- A batch makes no copy until it has saved a journal. It switches no name until it has synced, and saved a
+  journal of each copy that it made. That the right files are synced, and what the first journal holds, are
+  only tested.
 - A journal is only read from an open file that root or this user owns. That nothing changes before
   another is refused, and that yours is accepted, are only tested.
 - No file outside the root is opened, and no folder there is listed, though package.stet has to say
   `may read anything`. Other folders are only opened to be locked, and the searches for a journal and
   a list above the root each ask about one name in each. That those are the right folders and the right
   names, and which paths are asked for their size, place or free space, aren't proved.
-- A batch makes no copy until it has saved a journal, and switches no name until it has synced and
-  saved a journal of each copy that it made. That the right files are synced, and what the first
-  journal holds, are only tested.
+
+**The saved list**
 - `apply` reads the root's list only after taking its locks. It then settles and surveys by that list,
   with the default for shows, and with nothing added but common folders. Such an addition leaves each
   name where it was or makes it common. The default itself, finding lists above and below the root,
-  and which half-done switches are undone, are only tested.
+  which half-done switches are undone, and that `plan` goes by the list too, are only tested.
 - If anything is found under the list's name, it's never taken for no list or for an empty one.
-- Only `remember` and `forget` save the list. They read it after taking their locks, and only succeed
-  once the list that they return is saved. They make, rename and remove only names that begin with
-  `.unpick-boundaries`, and sync before the rename. That `apply`'s switches and removals leave the list
-  alone, what the new list holds, and that it survives a crash, are only tested.
+- Only `remember` and `forget` save the list. They read it after taking their locks, and save the new one
+  before they succeed. They make, rename and remove only names that begin with `.unpick-boundaries`, and
+  sync before the rename. That `apply`'s switches and removals leave the list alone, what the new list
+  holds, and that it survives a crash, are only tested.
 
 ## What's checked at run time
 - The list's size and hash, and that none of its folders could lead out of the root.
