@@ -85,3 +85,84 @@ I saw each of these. All but the one about `trusted.*` follow from README.md or 
   That's the second open question in NOTES.md.
 - With nested shows, `--only lear --only lear/act1` leaves the original with `lear/act1` if the names are
   `lear/act1/cape` and `lear/cape`. The ticket gives it to the first show in name order, which is `lear`.
+
+## 2027-01-08, a second look, at f55b1c3
+The code is the same as above, so bugs 1 to 5 still stand. I looked where that review didn't, with the
+built program on ext4, and found no fault in any of these:
+- 3,483 runs with a fault injected into a real system call, each followed by a repeat: EIO, ENOSPC, EDQUOT,
+  EMFILE, EINTR and SIGTERM, and an error or a second kill while a killed run was being settled.
+- About 600 more such faults in `remember`, and in `--nobody-working` with the exchange refused.
+- A half-switched run's journal that's cut short at each byte, or has a bit changed in each byte.
+- Three clones of one shop that are separated at once, and `sed -i` or `grep -r` over a show during a run.
+- Ctrl-C during a 4 GiB copy, low limits on file size and open files, and a closed or full standard output.
+- Odd link targets, full attribute blocks, a running program, and a file that another program has a lease on.
+- 200,000 loose files in the root, 50,000 symbolic links, 5,000 saved shows, and a kill among 20,001 names.
+
+Not tried: real NFS, a disk that's really full, a power cut, several disks under one root, and a real second
+user. "Without privileges" below means root with its capabilities dropped, as in test/unprivileged.py.
+
+### Bugs
+Bugs 6 to 8 begin with the shop and the `kill_at` above.
+
+**6. A copy that's changed under its hidden name is switched in, and can gain privileges from root's run.**
+Make `cape` 256 MiB, with a group that its owner isn't in, mode 2755 and `setcap cap_net_raw+ep`. Run `apply`
+as root. Meanwhile the owner, without privileges, opens `lear/.unpick-…`, waits until it has its full size
+and 40 ms more, and writes `MINE` at its start.
+- Right: `lear/cape` has the original's bytes, or the file is retried or reported (the spec's "same bytes",
+  and rule 3). When that owner writes to the original, Linux clears the set-group-ID bit and the capability.
+- Seen, in three tries of three: `lear/cape` and `lear/ghost` begin with `MINE`, and still have both
+  privileges. So the owner can run code of their choice with them. It exits with 0 and reports nothing.
+- Any file can be spoiled like this, until its switch. With the run held by
+  `strace -f -e inject=renameat:delay_enter=2s:when=2`, I emptied the hidden files. Both of Lear's names
+  ended up empty, with exit 0.
+
+**7. A show that's away when a killed run is repeated has its names unlinked for good, with no report.**
+The `mv` stands in for a show whose disk isn't mounted yet after a crash.
+
+    kill_at renameat2 2
+    mv shop/lear away && unpick apply shop
+    mv away shop/lear && unpick apply shop
+
+- Right: `lear/cape` and `lear/ghost` end up linked (rules 2 and 5), or are reported as having come apart,
+  as NOTES.md promises for half-switched names that are moved.
+- Seen: the first repeat removes the journal, warns of nothing and exits with 0. The second names two
+  leftovers, but not `cape` or `ghost`, which are now two files. Unlike in bug 2, no inode has changed.
+- With `--show hamlet --show lear` on every run, the first repeat is refused with 2, as `lear` is missing.
+  Yet it has removed the journal, so putting Lear back doesn't help. If those shows are saved, it ends well.
+- It needs no kill. Moving Lear out of the root between its two exchanges unlinks them too, with exit 0.
+  Moving a show of 20,000 files out during a run left 587 hidden files in it, with exit 0 and no warning.
+
+**8. Root without CAP_LEASE takes a file that's open for writing to be idle, so an edit goes to the wrong show.**
+Docker's default capabilities are like that, and I saw the same with just that set.
+
+    chown 1000:1000 shop/lear/cape && exec 8>> shop/lear/cape
+    setpriv --bounding-set=-lease unpick apply shop 8>&-
+    echo 'lear hem' >&8
+
+- Right: "a program has it open for writing" and exit 1, as with the capability, or else a warning that it
+  can't tell (rule 4, and "A file that's open for writing counts as changing"). README.md excepts only NFS.
+- Seen: "No file crosses a boundary now", and exit 0. Lear's line then lands in `hamlet/cape`, and Lear
+  never gets it.
+
+**9. A closed folder above the shop hides the shop's own list from a run inside it, which cuts common links.**
+This is where `sudo -u` leaves a user who starts it inside someone's private home.
+
+    mkdir -p home/shop/stock home/shop/lear/act1 && echo bodice > home/shop/stock/bodice
+    ln home/shop/stock/bodice home/shop/lear/act1 && unpick remember home/shop --common stock
+    cd home/shop/lear && chmod 0 ../.. && unpick apply .     # without privileges
+
+- Right: a refusal with 2, as without the `chmod` (rule 10). Rule 19 and README.md only excuse a list that's
+  beyond the closed folder. This one is before it, and the same user can `cat ../.unpick-boundaries`.
+- Seen: it unlinks `act1/bodice` from the stock, and exits with 0. An unfinished run's journal in `shop` is
+  missed in the same way.
+
+### More gaps, for the owner to decide
+I saw each of these.
+- **Should a journal that others can write be trusted?** I put a journal's bytes in a file of root's with
+  mode 666, and linked that as `.unpick-journal`. Root's run settled it. Rule 8 only asks who owns it, so
+  someone who can write in the root, and to any one file of root's on that disk, can supply a journal.
+- **Should a `chmod -R` or `chown -R` of a show during a run leave litter?** With 10,000 files, it left 165
+  to 294 hidden files that "may hold an edit", to be removed by hand. The show's own names were all right.
+- The ticket's name order is also missed without nesting. With `--only 2026/lear --only 2026-tour`, the
+  report lists `2026-tour` first, but `2026/lear` keeps the original.
+- Bug 5 has another form: `--only nope/../lear` is refused as `"shop": no such file or folder`.
