@@ -1,14 +1,7 @@
 # Notes
 
 ## Open questions
-- **What should `apply --only` end with while other shows still share files?** "The rest of the report
-  is as today" would have it say that no file crosses a boundary now, against rule 1. Here it only says
-  that if it's true of every show, and otherwise that the chosen ones are separated and others aren't.
-  A run with no copies to make still ends with "Nothing needs separating.", under its list of shows.
-- **Should `--only` settle a switch that an interrupted run left half done in another show?** Finishing
-  or undoing it would break rule 16, so here it's refused. But a repeat with the same `--only` always
-  settles its own switches, even of names that a move or a new boundary has taken out of the chosen shows
-  since. There rule 5 outranks rule 16.
+None.
 
 ## Rules that must always hold
 1. When it says that it's done, no file is shared across a boundary, unless I declared it common.
@@ -50,6 +43,11 @@
   which is the show of the file's first path. With `--only`, all but the chosen shows count as outside.
 - With `--only`, every show is still read. So a leftover, a journal, a list or an unreadable folder in
   another show counts as it does without it. A common file stays shared, even in a chosen show.
+- `apply --only` only ends by saying that no file crosses a boundary if that's true of every show, and
+  otherwise that the chosen ones are separated and others aren't. A run with no copies to make ends with
+  "Nothing needs separating.", under its list of shows.
+- `--only` refuses to settle a switch that another run left half done outside the chosen shows. A repeat
+  with the same `--only` settles its own, even of names that a move or a new boundary has taken out of them.
 - A chosen show that goes missing during a run stops it, as a declared folder does.
 - With `--only`, an interrupted run's temporary files are cleared up in every show.
 - A declared folder that's missing, or a folder of a show or a common area that can't be read, stops
