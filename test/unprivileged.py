@@ -15,8 +15,8 @@ WITHOUT_PRIVILEGES = ["setpriv", "--bounding-set=-all", "--inh-caps=-all"] if IS
 NOT_FAITHFUL = "a copy couldn't be given the same owner, mode and attributes"
 
 
-def unpick(name, *options, exit_code):
-    command = [*WITHOUT_PRIVILEGES, PROGRAM, name, "shop", *options]
+def unpick(name, *options, exit_code, root="shop"):
+    command = [*WITHOUT_PRIVILEGES, PROGRAM, name, root, *options]
     ended = subprocess.run(command, capture_output=True, text=True)
     assert ended.returncode == exit_code, ended
     return ended
@@ -57,6 +57,16 @@ def mode_of(path, mode):
         yield
     finally:
         os.chmod(path, before)
+
+
+@contextmanager
+def working_in(folder):
+    before = os.getcwd()
+    os.chdir(folder)
+    try:
+        yield
+    finally:
+        os.chdir(before)
 
 
 def test_own_read_only_file_is_separated():
@@ -173,6 +183,16 @@ def test_closed_folder_above_the_root_is_passed_over():
         with mode_of(path, mode):
             apply(exit_code=0)
     assert linked_names() == ["a/x", "a/y", "b/x", "b/y"]
+
+
+def test_closed_folder_above_the_shop_does_not_hide_its_list():
+    add_file("stock/bodice", "lear/act1/bodice")
+    unpick("remember", "--common", "stock", exit_code=0)
+    home = os.getcwd()
+    with working_in("shop/lear"), mode_of(home, 0):
+        ended = unpick("apply", root=".", exit_code=2)
+    assert f"{home}/shop/.unpick-boundaries" in ended.stderr, ended
+    assert linked_names() == [".unpick-boundaries", "lear/act1/bodice stock/bodice"]
 
 
 top = os.getcwd()
