@@ -113,6 +113,23 @@ test "a list above the root stops a run, and remember" with scenarios {
   })
 }
 
+test "a shop in a folder of its own stops a run inside it, by its list or its journal"
+    with scenarios {
+  with_shop([], () => {
+    for folder in ["stock", "lear/act1"] {
+      scenarios.write_file("home/shop/{folder}/bodice", "bodice\n")
+    }
+
+    expect run_command("remember home/shop --common stock")
+      == CommandResult { stdout: "common stock\n" }
+    expect_refusal("apply home/shop/lear/act1", ["shop/.unpick-boundaries"])
+
+    expect run_command("forget home/shop stock").exit_code == 0
+    scenarios.write_file("home/shop/.unpick-journal", "junk\n")
+    expect_refusal("apply home/shop/lear", ["shop/.unpick-journal"])
+  })
+}
+
 test "a list of any kind below the root stops a run that reads its folder" with scenarios {
   with_shop(costumes, () => {
     list = "stock/.unpick-boundaries"

@@ -4,6 +4,8 @@
 Under root it stays root, but without the capabilities that let root ignore modes and give files
 away. Only root can set up the cases with another owner. It runs in an empty folder.
 """
+import fcntl
+import itertools
 import os
 import subprocess
 from contextlib import contextmanager
@@ -193,6 +195,45 @@ def test_closed_folder_above_the_shop_does_not_hide_its_list():
         ended = unpick("apply", root=".", exit_code=2)
     assert f"{home}/shop/.unpick-boundaries" in ended.stderr, ended
     assert linked_names() == [".unpick-boundaries", "lear/act1/bodice stock/bodice"]
+
+
+@contextmanager
+def obstacle_in(folder, kind):
+    """Has a folder hold a lock, or a file of that name, and gives what a refusal has to say."""
+    if kind == "lock":
+        opened = os.open(folder, os.O_RDONLY)
+        fcntl.flock(opened, fcntl.LOCK_EX)
+        yield f"{folder} is locked"
+        os.close(opened)
+    else:
+        Path(folder, kind).touch()
+        yield f"{folder}/{kind}"
+        Path(folder, kind).unlink()
+
+
+def test_all_that_can_be_reached_above_the_root_stops_a_run():
+    add_file("in/on/root/a/x", "in/on/root/b/x")
+    above = [os.path.abspath(path) for path in ["shop/in/on", "shop/in", "shop", "."]]
+    root = f"{above[0]}/root"
+    places = [(root, "."), (f"{root}/a", ".."), (above[0], "root")]
+    kinds = [".unpick-boundaries", ".unpick-journal", "lock"]
+    for (near, far), mode, (start, spelling), kind in itertools.product(
+        itertools.combinations(above, 2), [0o000, 0o600, 0o100], places, kinds
+    ):
+        with obstacle_in(near, kind) as message, working_in(start), mode_of(far, mode):
+            commands = {
+                ".unpick-boundaries": ["plan", "apply", "remember --show a"],
+                ".unpick-journal": ["plan", "apply"],
+                "lock": ["apply", "remember --show a", "forget a"],
+            }
+            for command in commands[kind]:
+                ended = unpick(*command.split(), root=spelling, exit_code=2)
+                assert ended.stdout == "" and message in ended.stderr.replace('"', ""), ended
+        assert linked_names() == ["in/on/root/a/x in/on/root/b/x"]
+
+    with working_in(root), mode_of(above[2], 0):
+        unpick("apply", root=".", exit_code=0)
+    assert linked_names() == ["in/on/root/a/x", "in/on/root/b/x"]
 
 
 top = os.getcwd()
