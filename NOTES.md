@@ -33,7 +33,8 @@ None.
 17. Separating every show, one at a time and in any order, leaves the same names linked as one plain
     `apply` would.
 18. A list that's saved above or below an interrupted run blocks it until I forget that list.
-19. A folder above the root that I can't search is passed over.
+19. A folder above the root that I can't search is passed over, and so are those beyond it. A list,
+    a journal or a lock between it and the root counts as it does when that folder is open.
 
 ## Other rules
 - Boundaries can nest, and the nearest one above a name decides whose it is.

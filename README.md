@@ -185,10 +185,11 @@ that has `.unpick-` in it.
   only tested.
 - A journal is only read from an open file that root or this user owns. That nothing changes before
   another is refused, and that yours is accepted, are only tested.
-- No file outside the root is opened, and no folder there is listed, though package.stet has to say
-  `may read anything`. Other folders are only opened to be locked, and the searches for a journal and
-  a list above the root each ask about one name in each. That those are the right folders and the right
-  names, and which paths are asked for their size, place or free space, aren't proved.
+- No file outside the root is opened, no folder there is listed, and only the root is opened for editing,
+  though package.stet has to say `may read anything` and `may edit anything`. Other folders are only opened
+  to be locked, and the searches for a journal and a list above the root each ask about one name in each.
+  That those are the right folders and the right names, and which paths are asked for their size, place or
+  free space, aren't proved.
 
 **The saved list**
 - `apply` reads the root's list only after taking its locks. It then settles and surveys by that list,
@@ -228,16 +229,17 @@ that has `.unpick-` in it.
 - A rename that hides a name from the survey, or shows it one twice.
 - On a real disk: owners, attributes, ACLs, holes, odd names, and 12,000 names with kills.
 - On a real disk without privileges: other owners, read-only folders, and unreadable files and
-  folders. Under root, that script drops root's capabilities and stays the same user.
+  folders. A list, a journal or a lock at each level between the root and a closed folder above it.
+  Under root, that script drops root's capabilities and stays the same user.
 
 ## What it can miss
 - If someone does work in spite of `--nobody-working`, on a disk that can't exchange names, **a save by
   rename can be overwritten** and a removed name can come back, with no report. On NFS an edit can be
   missed then too, since Linux can't tell that a file is open for writing.
 - On NFS, a lock may only hold on one machine.
-- A list above the root is only found by going up through `..`. So it's missed from a bind mount of a
-  show, or beyond a folder that you can't search. A folder above the root that you can't read isn't
-  locked, so a list could be saved there during your run.
+- A list, a journal or a lock above the root is only found by going up through `..`. So it's missed from
+  a bind mount of a show, and in or beyond a folder that you can't search. A folder above the root that
+  you can't read isn't locked, so its lock is missed, and a list could be saved there during your run.
 - Two changes can hide each other. If a file gains one link and loses another in the instant of its
   switch, the new name stays with the original. If a folder is renamed during two of a survey's walks,
   its names can be missed.

@@ -51,9 +51,9 @@ claim before bytes.try_decode<Journal>(saved) {
 // None of these opens an existing file for writing, or loses a name in another way. Nor can any
 // make a pipe, a socket or a device, whose ACL a copy would lose.
 //
-// The reads are listed one by one, since package.stet has to allow reading anything. Only the first
-// seven take a Path, and none of those reads a file or lists a folder. The rest need an open file
-// or folder, and no name can lead out of that.
+// They're listed one by one, since package.stet has to allow reading and editing anything. Only the
+// first seven take a Path, and none of those changes or reads a file, or lists a folder. The rest
+// need an open file or folder, and no name can lead out of that.
 claim never uses files except [
   nesting.lock,
   nesting.check_no_list_above,
@@ -263,6 +263,12 @@ fn print_list(list: Boundaries) -> u8 {
 }
 
 fn run(options: Options) -> u8 {
+  // The only folder that's opened for editing is ROOT.
+  claim before io.Folder.open_to_edit(opened) {
+    options.command is :apply(root, _) | :remember(root) | :forget(root, _)
+      and identical(opened, root.path())
+  }
+
   claim if options.command is :plan(_) { apply never called }
   claim before apply(_, _, how) { options.command is :apply(_, asked) and how == asked }
   claim if succeeds and result == 0 and options.command is :apply(..) { is_job_done(options) }
