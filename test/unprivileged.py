@@ -14,11 +14,12 @@ from pathlib import Path
 PROGRAM = os.environ["PROGRAM"]
 IS_ROOT = os.geteuid() == 0
 WITHOUT_PRIVILEGES = ["setpriv", "--bounding-set=-all", "--inh-caps=-all"] if IS_ROOT else []
+WITHOUT_LEASES = ["setpriv", "--bounding-set=-lease", "--inh-caps=-lease"]  # Root, as in Docker.
 NOT_FAITHFUL = "a copy couldn't be given the same owner, mode and attributes"
 
 
-def unpick(name, *options, exit_code, root="shop"):
-    command = [*WITHOUT_PRIVILEGES, PROGRAM, name, root, *options]
+def unpick(name, *options, exit_code, root="shop", rights=WITHOUT_PRIVILEGES):
+    command = [*rights, PROGRAM, name, root, *options]
     ended = subprocess.run(command, capture_output=True, text=True)
     assert ended.returncode == exit_code, ended
     return ended
@@ -88,6 +89,25 @@ def test_file_with_another_owner_or_group_is_reported():
     add_file("a/x", "b/x")
     assert still_shared() == [f"  b/group: {NOT_FAITHFUL}", f"  b/user: {NOT_FAITHFUL}"]
     assert linked_names() == ["a/group b/group", "a/user b/user", "a/x", "b/x"]
+
+
+def test_file_that_may_be_open_for_writing_is_left():
+    if not IS_ROOT:
+        return
+    add_file("hamlet/cape", "hamlet/ghost", "lear/cape", "lear/ghost")
+    add_file("hamlet/mine", "lear/mine")
+    os.chown("shop/lear/cape", 1234, 1234)
+    with open("shop/lear/cape", "a") as cape:
+        ended = unpick("apply", rights=WITHOUT_LEASES, exit_code=1)
+        cape.write(" hem")
+    [line] = ended.stdout.split("Still shared:\n")[1].splitlines()
+    assert line.startswith("  lear/cape, lear/ghost: ") and "open for writing" in line, line
+    assert line.endswith("--nobody-working") and ended.stderr == "", ended
+    assert Path("shop/lear/cape").read_text() == "hamlet/cape hem"
+    assert os.stat("shop/lear/mine").st_nlink == 1
+
+    unpick("apply", "--nobody-working", rights=WITHOUT_LEASES, exit_code=0)
+    assert os.stat("shop/lear/cape").st_nlink == 2
 
 
 def test_unreadable_journal_of_another_user_is_refused():
