@@ -13,7 +13,7 @@ None.
    apart from the leftovers that it names. Rules 7, 8, 10 and 18 can make it refuse.
 6. A plan changes nothing, and neither does a run whose copies wouldn't fit.
 7. Unless I say that nobody is working, a disk's being unable to exchange names never costs me a
-   save, a removal or a rename.
+   save, a removal or a rename, and no file is switched if nothing tells whether it's open for writing.
 8. A journal that neither I nor root owns never makes my run change anything. Its owner is the one
    that the disk reports.
 9. `apply` never exits with 0 after finding a leftover.
@@ -62,9 +62,12 @@ None.
 - A file that's open for writing counts as changing. Retries are a second apart.
 - If one of a show's names for a file can't be switched, as in a read-only folder, none of them is.
   The other shows and files go ahead.
+- If nothing tells whether a file is open for writing, it isn't retried. If it also can't be read, or its
+  owner can't be kept, that's the reason given, since `--nobody-working` wouldn't help.
 - `apply` learns that a disk can't exchange names from its first try, so one batch of copies is made
   there and removed again. `plan` can't tell.
-- An interrupted run on such a disk is settled without `--nobody-working` if no show is half switched.
+- On such a disk, or for such a file, an interrupted run is settled without `--nobody-working` if no show
+  is half switched.
 - An edit that's made before its show has been switched still reaches the other shows.
 - If a show's names are edited differently while they're half switched, as after a crash, both
   versions are kept, unlinked, and reported once on standard error. That's rule 4 winning over rule 2.

@@ -36,7 +36,7 @@ The second command prints this, and the first all but its last two lines:
 | `--only DIR` | Separate the show DIR, and leave the other shows as they are. |
 | `-v` | List how the names of each file divide. |
 | `--retries N` | How many more times `apply` tries a file that changes. The default is 3. |
-| `--nobody-working` | Nobody is using the files, so `apply` may switch names on a disk such as NFS. |
+| `--nobody-working` | Nobody is using the files, so `apply` may switch names where that would otherwise be unsafe. |
 
 Each DIR is relative to the root, which is `shop` above, and those options can be repeated.
 
@@ -55,6 +55,9 @@ Some disks, such as NFS, can't exchange two names in one step. `apply` leaves th
 them and exits with 1, while other disks go ahead. If an interrupted run left a show half switched
 there, it keeps the journal and exits with 2. Run it on the file server, or wait until nobody is
 working and add `--nobody-working`.
+
+The same goes for a file if Linux won't tell whether it's open for writing. It won't on NFS, or for another
+user's file unless the run has CAP_LEASE, which root lacks in Docker. Symbolic links need no such check.
 
 `apply` only settles a journal that you or root own. Otherwise it changes nothing, gives the journal's
 path and its owner's number, and exits with 2. It's safest for that user to run it again. For root to
@@ -225,6 +228,8 @@ that has `.unpick-` in it.
   and power cuts are sampled, and so are several changes to a show that a kill left half switched.
 - On a simulated disk that can't exchange names: that each of those changes ends as if there had been
   no run, what's reported, that copies and retries stop, and settling a run that was killed there.
+- Where nothing tells whether a file is open for writing: a writer on each name, with no earlier run and
+  at each stage of a killed one. On a real disk, root without CAP_LEASE.
 - A show that's cloned at each file operation, during the run or after a kill.
 - A rename that hides a name from the survey, or shows it one twice.
 - On a real disk: owners, attributes, ACLs, holes, odd names, and 12,000 names with kills.
@@ -234,8 +239,9 @@ that has `.unpick-` in it.
 
 ## What it can miss
 - If someone does work in spite of `--nobody-working`, on a disk that can't exchange names, **a save by
-  rename can be overwritten** and a removed name can come back, with no report. On NFS an edit can be
-  missed then too, since Linux can't tell that a file is open for writing.
+  rename can be overwritten** and a removed name can come back, with no report. Where Linux can't tell
+  that a file is open for writing, that writer's later edits then go to whoever keeps the original. So do
+  those of a writer that opened it just as a killed run switched its last name, even without that option.
 - On NFS, a lock may only hold on one machine.
 - A list, a journal or a lock above the root is only found by going up through `..`. So it's missed from
   a bind mount of a show, and in or beyond a folder that you can't search. A folder above the root that

@@ -79,14 +79,14 @@ pub fn separate(
         and every at in 0..made.size { identical(saved.moves[at], made[at].move) })
   }
 
-  claim before copying.make_copy(_, _, _, _) { journal.save returned _ }
+  claim before copying.make_copy(_, _, _, _, _) { journal.save returned _ }
 
   jobs = splits.flat_map(split => split.copies.map((_, moved) => {
     Job { file: split.file.metadata, slots: moved.map(name => Slot.new(root, name.path)) }
   }))
 
   journal.save(root, Journal { drafts: jobs.flat_map(job => job.slots) })
-  copies = make_copies(root, jobs, edit progress)
+  copies = make_copies(root, jobs, nobody_working, edit progress)
 
   recorded = Journal { moves: copies.map(ready => ready.move), scope }
   journal.save(root, recorded)
@@ -99,14 +99,19 @@ pub fn separate(
 }
 
 // Returns the copies that were made. They're durable, and so is the removal of any that failed.
-fn make_copies(root: io.Folder, jobs: [Job], edit progress: Progress) -> List<Ready> {
+fn make_copies(
+  root: io.Folder,
+  jobs: [Job],
+  nobody_working: Bool,
+  edit progress: Progress,
+) -> List<Ready> {
   claim if succeeds { last io.Folder.sync_all returned _ }
 
   var copies = List<Ready>(), abandoned = List<Slot>()
   for job in jobs {
     copies.push(Ready {
       job,
-      move: problems.of_one_file(() => stage(root, job)),
+      move: problems.of_one_file(() => stage(root, job, nobody_working)),
     }) catch Trouble(trouble) {
       progress.note(job, trouble)
       abandoned.extend(job.slots)
@@ -120,10 +125,10 @@ fn make_copies(root: io.Folder, jobs: [Job], edit progress: Progress) -> List<Re
 }
 
 // Makes the copy, with a spare name beside each name that will move to it.
-fn stage(root: io.Folder, job: Job) -> Move {
+fn stage(root: io.Folder, job: Job, nobody_working: Bool) -> Move {
   first = job.slots[0]
   digests = root.with_parent(first.name, (folder, name) => {
-    copying.make_copy(folder, name, first.spare_name(), job.file)
+    copying.make_copy(folder, name, first.spare_name(), job.file, nobody_working)
   })
 
   for slot in job.slots[1..] {

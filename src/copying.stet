@@ -39,14 +39,20 @@ pub data Digests { original: Digest? = none, duplicate: Digest? = none }
 
 // Copies `name` to `new_name` in the same folder, without syncing. A failure may leave part of a
 // copy, for `remove_copy`.
-pub fn make_copy(folder: io.Folder, name: Str, new_name: Str, surveyed: Metadata) -> Digests {
+pub fn make_copy(
+  folder: io.Folder,
+  name: Str,
+  new_name: Str,
+  surveyed: Metadata,
+  nobody_working: Bool = false,
+) -> Digests {
   // A pipe could be made anew, but its ACL can't be read, and without that its mode allows more.
   if surveyed.kind is not :file | :link { fail Trouble.special_file }
 
   check_unchanged(folder, name, surveyed)
   var digests = Digests {}
   if surveyed.kind is :file {
-    digests = copy_file(folder, name, new_name, surveyed)
+    digests = copy_file(folder, name, new_name, surveyed, nobody_working)
   } else {
     copy_link(folder, name, new_name, surveyed)
   }
@@ -89,11 +95,20 @@ fn copy_link(folder: io.Folder, name: Str, new_name: Str, surveyed: Metadata) {
   folder.remove(workroom_of(new_name), durable: false)
 }
 
-fn copy_file(folder: io.Folder, name: Str, new_name: Str, surveyed: Metadata) -> Digests {
+fn copy_file(
+  folder: io.Folder,
+  name: Str,
+  new_name: Str,
+  surveyed: Metadata,
+  nobody_working: Bool,
+) -> Digests {
   source = folder.open(name)
   if not is_unchanged(file_details.metadata_of(source), surveyed) { fail Trouble.changed }
   target = folder.create_new(new_name, replacing: none, mode: 0o600)
   set_owner(target, "", surveyed)
+
+  // The switch would refuse such a file. This comes after the troubles that no option gets past.
+  if not nobody_working and folder.is_open_for_writing(name) is none { fail Trouble.may_be_written }
 
   copy_bytes(source, target, surveyed)
   bytes = hash_if_same(source, target, surveyed.size) else fail Trouble.changed

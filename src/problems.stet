@@ -7,6 +7,7 @@ pub data Problem { paths: List<Text>, trouble: Trouble }
 pub type Trouble =
   | changed
   | being_written
+  | may_be_written
   | not_faithful
   | special_file
   | newly_linked
@@ -30,6 +31,8 @@ fn Trouble.message(self) -> Text {
   match self {
     :changed => "it kept changing while it was being copied"
     :being_written => "a program has it open for writing"
+    :may_be_written =>
+      "nothing tells if it's open for writing, so when nobody is working, add --nobody-working"
     :not_faithful => "a copy couldn't be given the same owner, mode and attributes"
     :special_file => "this kind of file can't be copied"
     :newly_linked => "it was linked across a boundary during this run"

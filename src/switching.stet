@@ -26,6 +26,16 @@ fn Stamp.fits(self, file: Metadata) -> Bool {
 // The stamps are from when the two files were known to be alike.
 pub data Move { original: Stamp, duplicate: Stamp, slots: List<Slot> }
 
+// The system can't tell whether the file is open for writing, and people may be working.
+pub data CannotTell { path: Text }
+
+// The user only sees this for a move that's half done. For any other, it becomes a Trouble.
+pub CannotTell is Shown {
+  fn text(self) -> LogLine {
+    "settling the interrupted run would switch {@path}, and nothing tells if that's open for writing, so its journal is kept: when nobody is working, repeat it with --nobody-working"
+  }
+}
+
 // After a Trouble the move is settled: the names are back on the original, unless it's `diverged`.
 // After another failure they may be half switched, so the spares have to stay for `resume`.
 pub fn switch(root: io.Folder, move: Move, nobody_working: Bool) {
@@ -36,6 +46,7 @@ pub fn switch(root: io.Folder, move: Move, nobody_working: Bool) {
       Trouble(trouble) => fail if was_undone { trouble } else { Trouble.diverged }
       io.Error(failure) => if was_undone { fail Trouble.of(failure) } else { fail failure }
       CannotExchange(refusal) => if was_undone { fail Trouble.no_exchange } else { fail refusal }
+      CannotTell(refusal) => if was_undone { fail Trouble.may_be_written } else { fail refusal }
     }
   }
 }
@@ -173,7 +184,18 @@ fn has_turned(root: io.Folder, slot: Slot, from: Stamp, to: Stamp) -> Bool {
 
 // Turns every name that it can, and returns whether that was all of them.
 fn turn_all(root: io.Folder, all: [Slot], from: Stamp, to: Stamp, nobody_working: Bool) -> Bool {
+  if not nobody_working { check_can_tell(root, all, from) }
   all.count(slot => turn(root, slot, from, to, nobody_working)) == all.size
+}
+
+// A writer that nobody can see would stay on the file that its name has left.
+fn check_can_tell(root: io.Folder, among: [Slot], stamp: Stamp) {
+  for slot in among {
+    file = look(root, slot.name) else continue
+    if file.inode != stamp.version.inode { continue }
+    if file.kind is not :file or root.is_open_for_writing(slot.name) is not none { return }
+    fail CannotTell { path: root.name_of(slot.name) }
+  }
 }
 
 fn turn(root: io.Folder, slot: Slot, from: Stamp, to: Stamp, nobody_working: Bool) -> Bool {

@@ -1,6 +1,5 @@
 // Runs on a system that can't tell whether a file is open for writing.
 import file_details
-import io
 import system { FakeDisk, OpenFile }
 import unix
 import ./attempts
