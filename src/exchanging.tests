@@ -48,5 +48,7 @@ test "--nobody-working is accepted when there's nothing to separate" with scenar
   with_shop(["hamlet/cape", "lear/cape"], () => {
     expect run_command("apply shop --nobody-working")
       == scenarios.CommandResult { stdout: "Nothing needs separating.\n" }
+    expect run_command("apply shop --only lear --nobody-working")
+      == scenarios.CommandResult { stdout: "Only these shows: lear\nNothing needs separating.\n" }
   })
 }

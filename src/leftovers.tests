@@ -21,6 +21,14 @@ test "both commands name a leftover, and apply exits with 1" with scenarios {
   })
 }
 
+test "a leftover outside the chosen show is named, though nothing needs separating" with scenarios {
+  with_shop(["hamlet/cape", "lear/cape", "lear/.unpick-00000000000000ab"], () => {
+    ended = run_command("apply shop --only hamlet")
+    expect ended.exit_code == 1 and named_in(ended.stderr) == ["lear/.unpick-00000000000000ab"]
+    expect ended.stdout == "Only these shows: hamlet\nNothing needs separating.\n"
+  })
+}
+
 test "a skipped folder has no leftovers, and nor is every hidden file one" with scenarios {
   with_shop(["hamlet/cape", "lear/cape", "attic/{leftover}", "lear/.unpick-notes"], () => {
     expect run_command("apply shop --skip attic")

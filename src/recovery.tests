@@ -3,10 +3,10 @@ import file_details
 import io
 import server/scenarios { main_host, run_command }
 import ./journal { Journal }
-import ./scene { apply_on_disk, expect_refusal, files, kill_a_run, metadata_of, with_shop }
+import ./scene {
+  apply_on_disk, expect_refusal, files, kill_a_run, leave_half_switched, metadata_of, with_shop,
+}
 import ./shop
-import ./slots { Slot }
-import ./switching { Move }
 
 fn are_linked(a: Str, b: Str) -> Bool { metadata_of(a).inode == metadata_of(b).inode }
 
@@ -338,21 +338,4 @@ fn names_in_b() -> List<Text> {
   entries
     .filter(entry => entry.stat.kind is :file and entry.name.starts_with("b/"))
     .map(entry => entry.name)
-}
-
-// Leaves the shop as a kill would, once `count` of show b's names had been switched.
-fn leave_half_switched(count: Int) {
-  main_host().run_function(() => {
-    root = shop.root()
-    slots = Place.all.map(place => Slot.new(root, "b/{place.name}/x"))
-    shop.add_file(slots.map(slot => slot.spare()).join(" "), root.read("a/x"))
-    move = Move {
-      original: shop.stamp_of("a/x"),
-      duplicate: shop.stamp_of(slots[0].spare()),
-      slots,
-    }
-
-    journal.save(root, Journal { moves: [move] })
-    for slot in slots[..count] { slot.exchange(root, nobody_working: false) }
-  })
 }

@@ -1,9 +1,13 @@
 // Helpers that run the real main on a simulated machine, which has a tree in the folder `shop`.
+import bytes
 import sim
 import unix { Metadata }
 import server/scenarios { main_host, run_command, start_command }
+import ./journal { Journal }
 import ./main
 import ./shop
+import ./slots { Slot }
+import ./switching { Move }
 
 // Starts with a file for each list of names, which holds that list as its contents.
 pub fn with_shop(groups: [Text], scene: fn()) {
@@ -58,4 +62,27 @@ pub fn kill_a_run(command: Str = "apply shop") -> Bool {
   )
   expect kill is none or operation < most_operations
   kill is not none
+}
+
+// Leaves the shop as a kill would, once `count` of the names b/p/x, b/q/x and b/r/x had been
+// switched from a/x.
+pub fn leave_half_switched(count: Int) {
+  main_host().run_function(() => {
+    root = shop.root()
+    slots = ["b/p/x", "b/q/x", "b/r/x"].map(name => Slot.new(root, name))
+    shop.add_file(slots.map(slot => slot.spare()).join(" "), root.read("a/x"))
+    move = Move {
+      original: shop.stamp_of("a/x"),
+      duplicate: shop.stamp_of(slots[0].spare()),
+      slots,
+    }
+
+    journal.save(root, Journal { moves: [move] })
+    for slot in slots[..count] { slot.exchange(root, nobody_working: false) }
+  })
+}
+
+// The journal that a killed run has left, if any.
+pub fn left_journal() -> Journal? {
+  bytes.try_decode<Journal>(try scenarios.read_file_bytes("shop/{journal.file_name}"))
 }
