@@ -35,6 +35,7 @@ None.
 18. A list that's saved above or below an interrupted run blocks it until I forget that list.
 19. A folder above the root that I can't search is passed over, and so are those beyond it. A list,
     a journal or a lock between it and the root counts as it does when that folder is open.
+20. My name only gets a true copy, with my own later edits, or a file that it's known to have had.
 
 ## Other rules
 - Boundaries can nest, and the nearest one above a name decides whose it is.
@@ -75,8 +76,10 @@ None.
 - After a crash, a switch stands if all of its names were exchanged. If the original has changed and
   the switch wasn't cleared up yet, nothing tells whose edit that was. It stays with those who still
   have the original, and the switched names are reported in the same way.
-- A temporary file that may be the only holder of an edit is kept and reported in the same way. To
-  later runs it's a leftover.
+- A temporary file that may be the only holder of an edit is kept and reported in the same way, with
+  the name beside it. So is an unknown file under a hidden name. To later runs each is a leftover.
+- A half-done switch is left as it is and reported if its hidden files can neither finish nor undo it
+  for all of its names, or if one of its two files has changed and none of those names leads to it.
 - The journal accounts for a temporary file in the folder where it was made, wherever that folder
   has moved. After a crash, it also accounts for one that has gone with its name to another folder of
   the same show. Anywhere else, that file is a leftover.

@@ -51,6 +51,10 @@ too soon. Both commands name each once on standard error, though `plan` names no
 a journal. `apply` separates a leftover like any file, never removes it, and exits with 1. Look at it
 and then remove it yourself.
 
+If a repeat finds an unknown file under one of its hidden names, it never switches that in, though it may be
+a save of yours that the kill stranded. It keeps the file, names it and the name beside it on standard
+error, and exits with 1. Compare the two, and keep the one that you want.
+
 Some disks, such as NFS, can't exchange two names in one step. `apply` leaves the files there, reports
 them and exits with 1, while other disks go ahead. If an interrupted run left a show half switched
 there, it keeps the journal and exits with 2. Run it on the file server, or wait until nobody is
@@ -173,8 +177,7 @@ only tested. So is that each command runs the right code and passes its exit cod
 **What it touches**
 
 These limit which names are used. They don't prove that your names keep their bytes, or that no edit is
-lost. That's only tested, and REVIEWS.md has a case where it fails after a kill. A *hidden path* is one
-that has `.unpick-` in it.
+lost. That's only tested. A *hidden path* is one that has `.unpick-` in it.
 - `plan` and `boundaries` only read files.
 - `apply` opens no existing file for writing, saves over no file but its journal, and removes only hidden
   paths. Each rename, and each exchange of two names, has a hidden path on one side. That a hidden path
@@ -226,6 +229,8 @@ that has `.unpick-` in it.
   the original, the first to get a copy or a later one.
 - Each of those changes with a kill at once, or after the run's next change to the disk. Later kills
   and power cuts are sampled, and so are several changes to a show that a kill left half switched.
+- Hidden names that are removed or taken by other files, at each stage of a switch and after a kill at
+  each file operation. Such a file that has the inode number of the copy or the original.
 - On a simulated disk that can't exchange names: that each of those changes ends as if there had been
   no run, what's reported, that copies and retries stop, and settling a run that was killed there.
 - Where nothing tells whether a file is open for writing: a writer on each name, with no earlier run and
@@ -242,6 +247,10 @@ that has `.unpick-` in it.
   rename can be overwritten** and a removed name can come back, with no report. Where Linux can't tell
   that a file is open for writing, that writer's later edits then go to whoever keeps the original. So do
   those of a writer that opened it just as a killed run switched its last name, even without that option.
+- If a run is killed while it's still making a batch's copies, nothing tells those from other files. So
+  the repeat removes whatever has their hidden names, with no report. It switches none of them in.
+- If the hidden files of a half-switched show are removed or replaced, its names can stay unlinked. They
+  are reported.
 - On NFS, a lock may only hold on one machine.
 - A list, a journal or a lock above the root is only found by going up through `..`. So it's missed from
   a bind mount of a show, and in or beyond a folder that you can't search. A folder above the root that

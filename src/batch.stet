@@ -33,8 +33,8 @@ pub fn Progress.report_leftovers(edit self, paths: [Text]) {
   claim if @leftovers.is_empty() { paths.is_empty() and (old @leftovers).is_empty() }
 
   for path in paths {
-    if not @leftovers.has(path)
-        and not @warnings.has(Problem { paths: [path], trouble: :stranded }) {
+    was_kept = @warnings.any(warning => warning.trouble is :stranded(_) and warning.paths.has(path))
+    if not @leftovers.has(path) and not was_kept {
       Problem { paths: [path], trouble: :leftover }.print()
     }
 

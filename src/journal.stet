@@ -188,7 +188,7 @@ fn settle(
 
   // These all come first, since an exchange that's half done adds a name to another move's
   // original.
-  for slot in journal.moves.flat_map(move => move.slots) { slot.mend(root) }
+  for move in journal.moves { move.mend(root) }
   for move in journal.moves {
     switching.resume(root, move, nobody_working, may_finish) catch Trouble(trouble) {
       // After any other trouble the names are back on the original, where a survey will find them.
@@ -228,9 +228,7 @@ fn remove_spares_in_place(root: io.Folder, journal: Journal, edit warnings: List
 
   for slot in journal.drafts { copying.remove_copy(root, slot.spare()) }
   for move in journal.moves {
-    for spare in switching.remove_spares(root, move) {
-      problems.warn(edit warnings, Problem { paths: [spare], trouble: :stranded })
-    }
+    for kept in switching.remove_spares(root, move) { problems.warn(edit warnings, kept) }
   }
 
   sync_folders(root, all)

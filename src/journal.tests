@@ -67,38 +67,36 @@ test "names that were both edited while they were apart are reported" {
   expect shop.files() == ["a/x b/y=lace", "b/x=silk"]
 }
 
-test "a file that was exchanged by mistake gets its name back" {
+test "a save that the kill stranded is kept and reported, whichever shows are chosen" {
   interrupt_after([])
   shop.root().save("b/x", "silk")
   x.exchange(shop.root(), nobody_working: false)
-  expect recovered().is_empty()
-  expect shop.files() == ["a/x b/y=wool", "b/x=silk"]
+  shop.root().remove("b/y")
+  shop.root().remove(y.spare())
+
+  scope = each(Scope.every_show, Scope.only(Set.of(["a"])), Scope.only(Set.of(["b"])))
+  expect recovered(scope) == [Problem { paths: [x.spare()], trouble: :stranded("b/x") }]
+  expect shop.files() == ["a/x=wool", "{x.spare()}=silk", "b/x=wool"]
 }
 
-test "a file that was exchanged by mistake is only given back in a chosen show" {
+test "a half-done move beside a stranded save is only finished in a chosen show" {
   interrupt_after([])
   shop.root().save("b/x", "silk")
   x.exchange(shop.root(), nobody_working: false)
 
   // On a disk that can't exchange names, the last step of that may still be to come.
-  if each(false, true) { shop.root().rename(x.spare(), "{x.spare()}.old") }
+  hidden = each(x.spare(), x.aside())
+  if hidden != x.spare() { shop.root().rename(x.spare(), hidden) }
   before = shop.files()
   expect recovered(:only(Set.of(["a"]))) fails OutOfScope { path: "shop/b/x" }
   expect shop.files() == before
-  expect recovered(:only(Set.of(["b"]))).is_empty() and shop.files() == ["a/x b/y=wool", "b/x=silk"]
+  expect recovered(:only(Set.of(["b"]))) == [Problem { paths: [hidden], trouble: :stranded("b/x") }]
+  expect shop.files() == ["a/x=wool", "{hidden}=silk", "b/x b/y=wool"]
 }
 
-test "on a disk that can't exchange names, no name is switched on, switched back or given back" {
+test "on a disk that can't exchange names, no name is switched on or switched back" {
   interrupt_after([x])
-  match each(0..3) {
-    0 => shop.overwrite("b/x", "silk")
-    1 => shop.overwrite("b/y", "silk")
-    else => {
-      shop.root().save("b/y", "silk")
-      y.exchange(shop.root(), nobody_working: false)
-    }
-  }
-
+  shop.overwrite(each("b/x", "b/y"), "silk")
   Fs.supports_swaps = false
   before = shop.files()
   expect recovered() fails slots.CannotExchange { .. }
@@ -108,7 +106,7 @@ test "on a disk that can't exchange names, no name is switched on, switched back
 test "a spare that's the last name of an edit is kept" {
   interrupt_after([])
   shop.overwrite(x.spare(), "silk")
-  expect recovered() == [Problem { paths: [y.spare()], trouble: :stranded }]
+  expect recovered() == [Problem { paths: [y.spare()], trouble: :stranded("b/y") }]
   expect shop.files() == ["a/x b/x b/y=wool", "{y.spare()}=silk"]
 }
 

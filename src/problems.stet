@@ -15,7 +15,7 @@ pub type Trouble =
   | no_exchange
   | diverged
   | may_lack_edit
-  | stranded
+  | stranded(beside: Text)
   | leftover
   | failed(io.Error)
 
@@ -42,7 +42,7 @@ fn Trouble.message(self) -> Text {
     :diverged => "it was changed while its names were being switched, so compare them by hand"
     :may_lack_edit =>
       "the file that it was copied from has changed, so check if that was meant for it"
-    :stranded => "this temporary file was kept, since it may hold an edit that no other file has"
+    :stranded(beside) => "this temporary file was kept, since it may hold an edit that no other file has, so compare it with {names.shown(beside)}"
     :leftover => "this was left by an earlier run, so remove it if it holds nothing that you need"
     :failed(cause) => cause.unquoted()
   }

@@ -67,13 +67,21 @@ pub fn Slot.exchange(self, root: io.Folder, nobody_working: Bool) {
 
 pub fn Slot.needs_mending(self, root: io.Folder) -> Bool { look(root, @aside()) is not none }
 
-// Finishes or undoes an exchange that stopped between its steps.
-pub fn Slot.mend(self, root: io.Folder) {
-  if not @needs_mending(root) { return }
-  if look(root, @spare()) is none { root.rename(@aside(), @spare()) } else { root.remove(@aside()) }
+// Whether an exchange would give the name this file.
+pub fn Slot.offers(self, root: io.Folder, inode: Int) -> Bool {
+  leads_to(root, @spare(), inode) and not @needs_mending(root)
 }
 
-fn Slot.aside(self) -> Text { "{@spare()}.old" }
+// Finishes or undoes an exchange that stopped between its steps. It leaves a file that isn't one of
+// ours, or has no other name.
+pub fn Slot.mend(self, root: io.Folder, is_ours: fn(Metadata) -> Bool) {
+  file = look(root, @aside()) else return
+  if not is_ours(file) { return }
+  if look(root, @spare()) is none { return root.rename(@aside(), @spare()) }
+  if file.links > 1 { root.remove(@aside()) }
+}
+
+pub fn Slot.aside(self) -> Text { "{@spare()}.old" }
 
 // Whether its folder has gone from its path, which another may have now.
 pub fn Slot.has_lost_folder(self, root: io.Folder) -> Bool {

@@ -4,7 +4,7 @@ import system { FileTime }
 import tasks
 import unix { Metadata }
 import ./contents { Digest }
-import ./problems { Trouble }
+import ./problems { Problem, Trouble }
 import ./slots { CannotExchange, Slot, leads_to, look }
 
 // What tells one state of a file from another. It leaves out the change time, which our own renames
@@ -53,12 +53,16 @@ pub fn switch(root: io.Folder, move: Move, nobody_working: Bool) {
 
 // Settles a move that was interrupted, once its slots are mended. One that hadn't begun is left for
 // a new survey. One that's half done is taken back, unless it `may_finish`.
+//
+// A spare that's neither the original nor the copy may be a save that `turn` was about to give
+// back. But it may be anyone's file, so it stays where it is.
 pub fn resume(root: io.Folder, move: Move, nobody_working: Bool, may_finish: fn(Move) -> Bool) {
-  for slot in move.slots {
-    if has_taken_a_save(root, move, slot) { slot.exchange(root, nobody_working) }
-  }
-
   if is_half_done(root, move) {
+    // A new file can have the inode number of one that has gone since the crash.
+    if not [move.original, move.duplicate].all(stamp => is_known(root, move.slots, stamp)) {
+      fail Trouble.diverged
+    }
+
     if may_finish(move) { return switch(root, move, nobody_working) }
     return take_back(root, move, nobody_working)
   }
@@ -71,15 +75,17 @@ pub fn resume(root: io.Folder, move: Move, nobody_working: Bool, may_finish: fn(
 
 // Whether settling a move that was interrupted may give one of its names another file.
 pub fn may_switch_on_resume(root: io.Folder, move: Move) -> Bool {
-  move.slots.any(slot => slot.needs_mending(root) or has_taken_a_save(root, move, slot))
-    or is_half_done(root, move)
+  move.slots.any(slot => slot.needs_mending(root)) or is_half_done(root, move)
 }
 
-// If the spare is someone else's file, `turn` was about to give it back.
-fn has_taken_a_save(root: io.Folder, move: Move, slot: Slot) -> Bool {
-  spare = look(root, slot.spare()) else return false
-  named = look(root, slot.name) else return false
-  move.stamp_for(spare) is none and move.stamp_for(named) is not none
+// Finishes or undoes each exchange that stopped between its steps.
+pub fn Move.mend(self, root: io.Folder) {
+  for slot in @slots { slot.mend(root, file => @stamp_for(file) is not none) }
+}
+
+// Whether the file is as it was stamped, or one of the user's names vouches for it as it is now.
+fn is_known(root: io.Folder, among: [Slot], stamp: Stamp) -> Bool {
+  among.any(slot => leads_to(root, slot.name, stamp.version.inode)) or is_intact(root, among, stamp)
 }
 
 fn is_half_done(root: io.Folder, move: Move) -> Bool {
@@ -102,15 +108,18 @@ fn take_back(root: io.Folder, move: Move, nobody_working: Bool) {
   if move.slots.any(slot => leads_to(root, slot.name, duplicate)) { fail Trouble.diverged }
 }
 
-// Removes a settled move's spares, and returns those that it keeps because they may hold an edit.
-pub fn remove_spares(root: io.Folder, move: Move) -> List<Text> {
-  var kept = List<Text>()
+// Removes a settled move's spares, and reports those that it keeps because they may hold an edit.
+pub fn remove_spares(root: io.Folder, move: Move) -> List<Problem> {
+  var kept = List<Problem>()
   for slot in move.slots {
-    file = look(root, slot.spare()) else continue
-    if move.stamp_for(file) is some(stamp) and (file.links > 1 or is_intact(root, [slot], stamp)) {
-      root.remove(slot.spare(), durable: false)
-    } else if look(root, slot.spare()) is not none {  // Its folder may just have moved.
-      kept.push(slot.spare())
+    for path in [slot.aside(), slot.spare()] {
+      file = look(root, path) else continue
+      if move.stamp_for(file) is some(stamp)
+          and (file.links > 1 or is_intact(root, [slot], stamp)) {
+        root.remove(path, durable: false)
+      } else if look(root, path) is not none {  // Its folder may just have moved.
+        kept.push(Problem { paths: [path], trouble: :stranded(slot.name) })
+      }
     }
   }
 
@@ -119,6 +128,7 @@ pub fn remove_spares(root: io.Folder, move: Move) -> List<Text> {
 
 // Returns none if the file is neither the original nor the copy.
 fn Move.stamp_for(self, file: Metadata) -> Stamp? {
+  if file.kind is :folder { return none }
   for stamp in [@original, @duplicate] {
     if stamp.version.inode == file.inode { return stamp }
   }
@@ -138,7 +148,7 @@ fn advance(root: io.Folder, move: Move, nobody_working: Bool) {
 
 // Returns whether every name is back. It leaves them if that would drop an edit of the copy.
 fn undo(root: io.Folder, move: Move, nobody_working: Bool) -> Bool {
-  for slot in move.slots { slot.mend(root) }
+  move.mend(root)
   if not move.slots.any(slot => has_turned(root, slot, move.original, move.duplicate)) {
     return true
   }
@@ -182,19 +192,19 @@ fn has_turned(root: io.Folder, slot: Slot, from: Stamp, to: Stamp) -> Bool {
   leads_to(root, slot.spare(), from.version.inode) or leads_to(root, slot.name, to.version.inode)
 }
 
-// Turns every name that it can, and returns whether that was all of them.
+// Turns every name that it can, and returns whether that was all of them. It turns none if one
+// couldn't follow, since that would unlink them.
 fn turn_all(root: io.Folder, all: [Slot], from: Stamp, to: Stamp, nobody_working: Bool) -> Bool {
-  if not nobody_working { check_can_tell(root, all, from) }
+  waiting = all.filter(slot => leads_to(root, slot.name, from.version.inode))
+  if not waiting.all(slot => slot.offers(root, to.version.inode)) { return false }
+  if not nobody_working and waiting.first() is some(slot) { check_can_tell(root, slot.name) }
   all.count(slot => turn(root, slot, from, to, nobody_working)) == all.size
 }
 
 // A writer that nobody can see would stay on the file that its name has left.
-fn check_can_tell(root: io.Folder, among: [Slot], stamp: Stamp) {
-  for slot in among {
-    file = look(root, slot.name) else continue
-    if file.inode != stamp.version.inode { continue }
-    if file.kind is not :file or root.is_open_for_writing(slot.name) is not none { return }
-    fail CannotTell { path: root.name_of(slot.name) }
+fn check_can_tell(root: io.Folder, path: Str) {
+  if root.is_open_for_writing(path) is none and look(root, path)?.kind == :file {
+    fail CannotTell { path: root.name_of(path) }
   }
 }
 
