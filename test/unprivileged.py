@@ -7,7 +7,10 @@ away. Only root can set up the cases with another owner. It runs in an empty fol
 import fcntl
 import itertools
 import os
+import signal
+import struct
 import subprocess
+import time
 from contextlib import contextmanager
 from pathlib import Path
 
@@ -108,6 +111,49 @@ def test_file_that_may_be_open_for_writing_is_left():
 
     unpick("apply", "--nobody-working", rights=WITHOUT_LEASES, exit_code=0)
     assert os.stat("shop/lear/cape").st_nlink == 2
+
+
+def test_owner_gains_no_privilege_by_writing_into_the_copy():
+    if not IS_ROOT:
+        return
+    size = 256 << 20
+    add_file("hamlet/cape", "lear/cape", "lear/ghost")
+    Path("shop/lear/cape").write_bytes(b"wool" * (size // 4))
+    os.chown("shop/lear/cape", -1, 5678)
+    os.chmod("shop/lear/cape", 0o2755)
+    net_raw = struct.pack("<5I", 0x2000001, 1 << 13, 0, 0, 0)
+    os.setxattr("shop/lear/cape", "security.capability", net_raw)
+    original = os.stat("shop/lear/cape")
+
+    def copies():
+        try:
+            found = [path for path in Path("shop/lear").rglob("*") if ".unpick-" in str(path)]
+            return [path for path in found if path.stat().st_size == size]
+        except FileNotFoundError:
+            return []
+
+    # The run is stopped while it reads the copy back, unless this machine is too busy to catch that.
+    run = subprocess.Popen([PROGRAM, "apply", "shop"], stdout=subprocess.DEVNULL)
+    while run.poll() is None and not copies():
+        time.sleep(0.001)
+    time.sleep(0.02)
+    run.send_signal(signal.SIGSTOP)
+    time.sleep(0.2)
+    if os.path.samestat(os.stat("shop/lear/cape"), original):
+        os.link(copies()[0], "mine")
+        write = ["dd", "of=mine", "conv=notrunc", "status=none"]
+        subprocess.run([*WITHOUT_PRIVILEGES, *write], input=b"MINE", check=True)
+    run.send_signal(signal.SIGCONT)
+    run.wait()
+
+    assert os.path.samefile("shop/lear/cape", "shop/lear/ghost")
+    assert not os.path.samefile("shop/lear/cape", "shop/hamlet/cape")
+    for path in filter(Path.is_file, Path().rglob("*")):
+        is_true = path.read_bytes()[:4] == b"wool"
+        assert is_true or path.name not in ["cape", "ghost"], path
+        assert bool(path.stat().st_mode & 0o2000) == is_true, path
+        assert ("security.capability" in os.listxattr(path)) == is_true, path
+        path.unlink()
 
 
 def test_unreadable_journal_of_another_user_is_refused():
