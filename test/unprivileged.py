@@ -113,14 +113,14 @@ def test_file_that_may_be_open_for_writing_is_left():
     assert os.stat("shop/lear/cape").st_nlink == 2
 
 
-def test_owner_gains_no_privilege_by_writing_into_the_copy():
+def test_owner_gains_no_privilege_by_writing_into_the_copy(mode=0o2755):
     if not IS_ROOT:
         return
     size = 256 << 20
     add_file("hamlet/cape", "lear/cape", "lear/ghost")
     Path("shop/lear/cape").write_bytes(b"wool" * (size // 4))
     os.chown("shop/lear/cape", -1, 5678)
-    os.chmod("shop/lear/cape", 0o2755)
+    os.chmod("shop/lear/cape", mode)
     net_raw = struct.pack("<5I", 0x2000001, 1 << 13, 0, 0, 0)
     os.setxattr("shop/lear/cape", "security.capability", net_raw)
     original = os.stat("shop/lear/cape")
@@ -151,9 +151,13 @@ def test_owner_gains_no_privilege_by_writing_into_the_copy():
     for path in filter(Path.is_file, Path().rglob("*")):
         is_true = path.read_bytes()[:4] == b"wool"
         assert is_true or path.name not in ["cape", "ghost"], path
-        assert bool(path.stat().st_mode & 0o2000) == is_true, path
+        assert path.stat().st_mode & 0o2000 == (mode & 0o2000 if is_true else 0), path
         assert ("security.capability" in os.listxattr(path)) == is_true, path
         path.unlink()
+
+
+def test_owner_gains_no_capability_alone_either():
+    test_owner_gains_no_privilege_by_writing_into_the_copy(mode=0o755)
 
 
 def test_unreadable_journal_of_another_user_is_refused():
