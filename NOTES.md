@@ -36,6 +36,8 @@ None.
 19. A folder above the root that I can't search is passed over, and so are those beyond it. A list,
     a journal or a lock between it and the root counts as it does when that folder is open.
 20. My name only gets a true copy, with my own later edits, or a file that it's known to have had.
+    So a copy that changes before any of my names leads to it isn't switched in.
+21. Changed bytes never gain set-ID bits or capabilities, under any name.
 
 ## Other rules
 - Boundaries can nest, and the nearest one above a name decides whose it is.
@@ -56,7 +58,10 @@ None.
   the run. Going on could cut links that were meant to stay.
 - A copy also keeps its owner, group, access and modification times, extended attributes, ACL and
   holes. Flags set by chattr aren't copied, and the folders that hold switched names get a new time.
-- A file whose owner can't be kept is left and reported.
+- A file whose owner can't be kept is left and reported. So is one with set-ID bits or capabilities, on a
+  disk where the run can't make a private folder of its own.
+- If a copy changes under its hidden names, its file is retried or reported. A copy that was finished by
+  then is kept and reported too, as it may hold an edit.
 - Symbolic links aren't followed. They're separated like files, without their extended attributes.
 - A pipe, a socket or a device that would need a copy is reported and left, though the plan counts it.
   If an earlier version was interrupted while it switched a pipe, that switch is settled like any other.

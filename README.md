@@ -210,7 +210,10 @@ lost. That's only tested. A *hidden path* is one that has `.unpick-` in it.
 
 ## What's checked at run time
 - The list's size and hash, and that none of its folders could lead out of the root.
-- Each copy is read back and compared with the original, and so are its mode and owner.
+- Each copy is read back and compared with the original, and so are its mode, owner, time, ACL and
+  `user.*` attributes. It's checked for a change just before its first name is switched, and just after.
+- A copy with set-ID bits or capabilities is made in a private folder. It only gets them if neither it nor
+  the original has changed, and is read once more before it leaves that folder.
 - The original is checked for a change before and after each switch, and again after a crash. That
   covers its size, time, mode, owner and links, and a hash of its bytes and extended attributes.
 
@@ -229,6 +232,8 @@ lost. That's only tested. A *hidden path* is one that has `.unpick-` in it.
   the original, the first to get a copy or a later one.
 - Each of those changes with a kill at once, or after the run's next change to the disk. Later kills
   and power cuts are sampled, and so are several changes to a show that a kill left half switched.
+- Hidden files that are written to, changed in other ways, replaced or removed, at each file operation.
+  An owner's write to a set-ID file or its copy at each of those, and on a real disk with capabilities.
 - Hidden names that are removed or taken by other files, at each stage of a switch and after a kill at
   each file operation. Such a file that has the inode number of the copy or the original.
 - On a simulated disk that can't exchange names: that each of those changes ends as if there had been
@@ -247,6 +252,16 @@ lost. That's only tested. A *hidden path* is one that has `.unpick-` in it.
   rename can be overwritten** and a removed name can come back, with no report. Where Linux can't tell
   that a file is open for writing, that writer's later edits then go to whoever keeps the original. So do
   those of a writer that opened it just as a killed run switched its last name, even without that option.
+- Once one of your names leads to a copy, any change to it counts as your edit, even through a hidden name.
+- A change that comes in the instant of an exchange is put before or after it by the files' change times.
+  An edit or a save of yours that seems to come before is taken back, and its file is kept and reported. A
+  spoiled or replaced hidden file stays switched in if it seems to come after, as on a disk whose
+  exchanges don't set both times, or if the run is killed in that instant or has `--nobody-working`. A
+  hidden file that's replaced within a millisecond after an exchange is taken for your save, and gets the name.
+- The checks for a change use a hash that isn't made to resist forgery. Privileges don't rest on it, except
+  against the user that the run has, who can enter its private folders. If a program of that user writes
+  there just as a copy is given its privileges, the copy has them until it has been read back, or for good
+  if the run is killed by then. Linux doesn't clear set-ID bits for a write by root, or through a mapping.
 - If a run is killed while it's still making a batch's copies, nothing tells those from other files. So
   the repeat removes whatever has their hidden names, with no report. It switches none of them in.
 - If the hidden files of a half-switched show are removed or replaced, its names can stay unlinked. They

@@ -127,7 +127,7 @@ fn make_copies(
 // Makes the copy, with a spare name beside each name that will move to it.
 fn stage(root: io.Folder, job: Job, nobody_working: Bool) -> Move {
   first = job.slots[0]
-  digests = root.with_parent(first.name, (folder, name) => {
+  made = root.with_parent(first.name, (folder, name) => {
     copying.make_copy(folder, name, first.spare_name(), job.file, nobody_working)
   })
 
@@ -135,10 +135,10 @@ fn stage(root: io.Folder, job: Job, nobody_working: Bool) -> Move {
     file_details.make_hard_link_in(root, first.spare(), slot.spare())
   }
 
-  made = slots.look(root, first.spare()) else fail Trouble.changed
+  // The copy is stamped as it was checked, since someone may have changed it by now.
   Move {
-    original: Stamp.of(job.file, digests.original),
-    duplicate: Stamp.of(made, digests.duplicate),
+    original: Stamp.of(job.file, made.digests.original),
+    duplicate: Stamp { ..Stamp.of(made.file, made.digests.duplicate), links: job.slots.size },
     slots: job.slots,
   }
 }

@@ -3,13 +3,15 @@ import file_details
 import io
 import unix { Metadata }
 import xxh { Xxh64 }
-import ./contents { Digest, attributes_of }
+import ./contents { Attributes, Digest, attributes_of, hash_attributes }
 import ./problems { Trouble }
 import ./slots
 
 const chunk_bytes = 1 << 20
 const hole_bytes = 4096
 const name_in_workroom = "copy"
+const set_id_bits = 0o6000
+const capability_attribute = "security.capability"
 const acl_attribute = "system.posix_acl_access"
 
 // The access control list that's the same as mode 600: its version, and then the entries of the
@@ -37,6 +39,8 @@ fn is_unchanged(now: Metadata, surveyed: Metadata) -> Bool {
 // A link has none. The two can differ if the system gives each new file an attribute.
 pub data Digests { original: Digest? = none, duplicate: Digest? = none }
 
+pub data Copy { file: Metadata, digests: Digests }
+
 // Copies `name` to `new_name` in the same folder, without syncing. A failure may leave part of a
 // copy, for `remove_copy`.
 pub fn make_copy(
@@ -45,7 +49,7 @@ pub fn make_copy(
   new_name: Str,
   surveyed: Metadata,
   nobody_working: Bool = false,
-) -> Digests {
+) -> Copy {
   // A pipe could be made anew, but its ACL can't be read, and without that its mode allows more.
   if surveyed.kind is not :file | :link { fail Trouble.special_file }
 
@@ -62,8 +66,12 @@ pub fn make_copy(
     fail Trouble.not_faithful
   }
 
+  if (made.kind, made.size, made.modified) != (surveyed.kind, surveyed.size, surveyed.modified) {
+    fail Trouble.changed
+  }
+
   check_unchanged(folder, name, surveyed)
-  digests
+  Copy { file: made, digests }
 }
 
 // Removes a copy, however far it got.
@@ -76,23 +84,45 @@ pub fn remove_copy(folder: io.Folder, path: Str) {
 
 fn workroom_of(path: Str) -> Text { "{path}.d" }
 
-// A link can only be given an owner by its name. So it's made in a private folder, where nobody
-// can put another file under that name and have root give it away.
-fn copy_link(folder: io.Folder, name: Str, new_name: Str, surveyed: Metadata) {
+// Has `make` make a file in a private folder, where nobody else can reach it until it's finished,
+// and then gives it `new_name`.
+fn in_workroom<T: Owned>(
+  folder: io.Folder,
+  new_name: Str,
+  make: fn(io.Folder) -> T fails Trouble | io.Error,
+) -> T {
   folder.make_folders(workroom_of(new_name), mode: 0o700, durable: false)
   workroom = folder.subfolder(workroom_of(new_name))
   opened = file_details.metadata_of(workroom)
   if opened.user != Process.user() or (opened.mode & 0o077) != 0 { fail Trouble.not_faithful }
 
-  target = file_details.link_target_in(folder, name)
-  if FileControl.any_link_in(target, workroom.handle, name_in_workroom) is :failed(reason) {
-    fail folder.error(name, reason)
-  }
-
-  set_owner(workroom, name_in_workroom, surveyed)
-  file_details.set_metadata(workroom, name_in_workroom, none, surveyed.modified, surveyed.accessed)
+  made = make(workroom)
   workroom.rename(name_in_workroom, new_name, durable: false, into: folder)
   folder.remove(workroom_of(new_name), durable: false)
+  made
+}
+
+// A link can only be given an owner by its name. So it's made where nobody can put another file
+// under that name and have root give it away.
+fn copy_link(folder: io.Folder, name: Str, new_name: Str, surveyed: Metadata) {
+  in_workroom(folder, new_name, workroom => {
+    target = file_details.link_target_in(folder, name)
+    if FileControl.any_link_in(target, workroom.handle, name_in_workroom) is :failed(reason) {
+      fail folder.error(name, reason)
+    }
+
+    set_owner(workroom, name_in_workroom, surveyed)
+    file_details.set_metadata(
+      workroom, name_in_workroom, none, surveyed.modified, surveyed.accessed,
+    )
+  })
+}
+
+// A regular file that's open to be copied.
+data Source { file: io.File, surveyed: Metadata, attributes: Attributes, may_be_written: Bool }
+
+fn Source.is_privileged(self) -> Bool {
+  (@surveyed.mode & set_id_bits) != 0 or @attributes.has(capability_attribute)
 }
 
 fn copy_file(
@@ -102,30 +132,73 @@ fn copy_file(
   surveyed: Metadata,
   nobody_working: Bool,
 ) -> Digests {
-  source = folder.open(name)
-  if not is_unchanged(file_details.metadata_of(source), surveyed) { fail Trouble.changed }
+  file = folder.open(name)
+  if not is_unchanged(file_details.metadata_of(file), surveyed) { fail Trouble.changed }
+  attributes = attributes_of(file)
+  may_be_written = not nobody_working and folder.is_open_for_writing(name) is none
+  source = Source { file, surveyed, attributes, may_be_written }
+  if not source.is_privileged() { return write_copy(source, folder, new_name) }
+
+  // A write clears privileges, but only those that the file has by then. So its owner mustn't reach
+  // the copy any sooner.
+  in_workroom(folder, new_name, workroom => write_copy(source, workroom, name_in_workroom))
+}
+
+fn write_copy(source: Source, folder: io.Folder, new_name: Str) -> Digests {
   target = folder.create_new(new_name, replacing: none, mode: 0o600)
-  set_owner(target, "", surveyed)
+  set_owner(target, "", source.surveyed)
 
   // The switch would refuse such a file. This comes after the troubles that no option gets past.
-  if not nobody_working and folder.is_open_for_writing(name) is none { fail Trouble.may_be_written }
+  if source.may_be_written { fail Trouble.may_be_written }
 
-  copy_bytes(source, target, surveyed)
-  bytes = hash_if_same(source, target, surveyed.size) else fail Trouble.changed
+  copy_bytes(source.file, target, source.surveyed)
+  written = file_details.metadata_of(target)
+  bytes = hash_if_same(source.file, target, source.surveyed.size) else fail Trouble.changed
+  if source.is_privileged() {
+    grant_privileges(source, target, written, bytes)
+  } else {
+    copy_metadata(source, target)
+  }
 
-  // These come last, since a write clears capabilities and the set-user-ID bit.
-  copy_attributes(source, target)
-  file_details.set_metadata(
-    target,
-    mode: surveyed.mode,
-    modified: surveyed.modified,
-    accessed: surveyed.accessed,
-  )
+  // The system may add attributes of its own, but none of the kinds that users set.
+  attributes = attributes_of(target)
+  if set_by_users(attributes) != set_by_users(source.attributes) { fail Trouble.not_faithful }
 
-  original = Digest { bytes, attributes: contents.hash_attributes(source) }
-  duplicate = Digest { bytes, attributes: contents.hash_attributes(target) }
   target.close()
-  Digests { original, duplicate }
+  Digests {
+    original: Digest { bytes, attributes: hash_attributes(source.attributes) },
+    duplicate: Digest { bytes, attributes: hash_attributes(attributes) },
+  }
+}
+
+fn set_by_users(take attributes: Attributes) -> Attributes {
+  attributes.retain((name, _) => name.starts_with("user.") or name == acl_attribute)
+  attributes
+}
+
+// This comes after the bytes, since a write clears capabilities and the set-ID bits.
+fn copy_metadata(source: Source, target: io.File) {
+  copy_attributes(source.attributes, target)
+  Metadata { mode, modified, accessed, .. } = source.surveyed
+  file_details.set_metadata(target, mode: mode, modified: modified, accessed: accessed)
+}
+
+// Privileges only go to the bytes that had them. The run's own user can enter the workroom, even
+// from a program that has fewer rights, so they're taken away again if a write has slipped in.
+fn grant_privileges(source: Source, target: io.File, written: Metadata, bytes: u64) {
+  if not is_unchanged(file_details.metadata_of(source.file), source.surveyed)
+      or not is_unchanged(file_details.metadata_of(target), written) {
+    fail Trouble.changed
+  }
+
+  {
+    copy_metadata(source, target)
+    if Digest.of(target).bytes != bytes { fail Trouble.changed }
+  } catch failure {
+    // Setting the owner clears capabilities.
+    file_details.set_metadata(target, mode: 0o600, user: source.surveyed.user)
+    fail failure
+  }
 }
 
 fn set_owner(at: any file_details.Opened, path: Str, like: Metadata) {
@@ -186,16 +259,14 @@ fn hash_if_same(source: io.File, target: io.File, size: Int) -> u64? {
   hash.digest()
 }
 
-fn copy_attributes(source: io.File, target: io.File) {
-  var wanted = attributes_of(source)
+fn copy_attributes(wanted: Attributes, target: io.File) {
   inherited = attributes_of(target)
-  acl = wanted.swap_remove(acl_attribute)
   for name, value in wanted {
-    if inherited.get(name) != value { set_attribute(target, name, value) }
+    if name != acl_attribute and inherited.get(name) != value { set_attribute(target, name, value) }
   }
 
   // This comes last, since it may take away our right to set the others.
-  if acl is some(entries) {
+  if wanted.get(acl_attribute) is some(entries) {
     set_attribute(target, acl_attribute, entries)
   } else if inherited.has(acl_attribute) {
     set_attribute(target, acl_attribute, private_acl)

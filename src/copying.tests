@@ -1,7 +1,7 @@
 import system { FakeDisk, FileTime }
 import ./shop
 
-with Fs, Disk, FileInfo, FileControl = FakeDisk.new()
+with Fs, Disk, FileInfo, FileControl = FakeDisk.new(), Process = unix.FakeProcess.new()
 
 test "a copy has the same bytes, mode and time" (contents: List<u8>) {
   mode = each(0o644, 0o400, 0o6755)
@@ -29,7 +29,7 @@ test "a copy has the same owner and attributes" {
 test "a file is copied whole where it meets the end of a chunk" {
   contents = List.filled_by(chunk_bytes + each(-1, 0, 1), at => u8(at % 251))
   shop.add_file("cape", contents)
-  digests = make_copy(shop.root(), "cape", "new", shop.metadata("cape"))
+  digests = make_copy(shop.root(), "cape", "new", shop.metadata("cape")).digests
   expect shop.root().read("new") == contents
 
   digest = Digest.of(shop.root().open("cape"))
@@ -84,7 +84,7 @@ test "a named pipe isn't copied, or tried again if it has changed" {
   expect root.list_names() == ["old"]
 }
 
-test "a symbolic link is made anew" with Process = unix.FakeProcess.new() {
+test "a symbolic link is made anew" {
   root = shop.root()
   file_details.make_symlink_below(root, "old", "nowhere")
   file_details.chown("shop/old", 12, 34)

@@ -200,12 +200,13 @@ const cape = "a/x b/x b/z/x c/x"
 test "whatever fails, every name keeps its bytes and mode, and a second run finishes"
     with scenarios {
   with_shop([cape], () => {
-    main_host().run_function(() => shop.chmod("a/x", 0o750))
+    mode = each(0o750, 0o2750)  // The second is copied in a private folder.
+    main_host().run_function(() => shop.chmod("a/x", mode))
     command = apply_on_disk(can_swap: each(true, false))
     first = simulate(() => run_command(command))
     for path in cape.words() {
       expect contents_of(path) == cape
-      expect metadata_of(path).mode == 0o750
+      expect metadata_of(path).mode == mode
     }
 
     if first.exit_code != 0 { expect run_command(command).exit_code == 0 }

@@ -48,7 +48,7 @@ pub fn apply_on_disk(can_swap: Bool) -> Text {
 
 // More file operations than a run on one small file makes. The tests that pause at each of them
 // check that, so that none is left out.
-pub const most_operations = 450
+pub const most_operations = 520
 
 // Kills a run just before each of its file operations in turn. Returns false if it ended first.
 pub fn kill_a_run(command: Str = "apply shop") -> Bool {

@@ -1,6 +1,5 @@
 // Someone changes a copy while it has only hidden names.
 import file_details
-import io
 import sim
 import system { FileTime }
 import server/scenarios { main_host, run_command }

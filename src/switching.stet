@@ -7,6 +7,9 @@ import ./contents { Digest }
 import ./problems { Problem, Trouble }
 import ./slots { CannotExchange, Slot, leads_to, look }
 
+// An exchange gives its two files their new change times one after the other, well within this.
+const longest_exchange = 1ms
+
 // What tells one state of a file from another. It leaves out the change time, which our own renames
 // move, and the device number, which can be different after a restart.
 pub data Version { inode: Int, size: Int, modified: FileTime, mode: Int, user: Int, group: Int }
@@ -85,7 +88,11 @@ pub fn Move.mend(self, root: io.Folder) {
 
 // Whether the file is as it was stamped, or one of the user's names vouches for it as it is now.
 fn is_known(root: io.Folder, among: [Slot], stamp: Stamp) -> Bool {
-  among.any(slot => leads_to(root, slot.name, stamp.version.inode)) or is_intact(root, among, stamp)
+  is_in_use(root, among, stamp) or is_intact(root, among, stamp)
+}
+
+fn is_in_use(root: io.Folder, among: [Slot], stamp: Stamp) -> Bool {
+  among.any(slot => leads_to(root, slot.name, stamp.version.inode))
 }
 
 fn is_half_done(root: io.Folder, move: Move) -> Bool {
@@ -138,7 +145,11 @@ fn Move.stamp_for(self, file: Metadata) -> Stamp? {
 
 fn advance(root: io.Folder, move: Move, nobody_working: Bool) {
   if not is_intact(root, move.slots, move.original) { fail Trouble.changed }
-  if not turn_all(root, move.slots, move.original, move.duplicate, nobody_working) {
+
+  // Until one of the user's names leads to the copy, a change to it is no edit of theirs.
+  is_fresh = not is_in_use(root, move.slots, move.duplicate)
+  if is_fresh and not is_intact(root, move.slots, move.duplicate) { fail Trouble.changed }
+  if not turn_all(root, move.slots, move.original, move.duplicate, nobody_working, is_fresh) {
     fail Trouble.changed
   }
 
@@ -193,12 +204,26 @@ fn has_turned(root: io.Folder, slot: Slot, from: Stamp, to: Stamp) -> Bool {
 }
 
 // Turns every name that it can, and returns whether that was all of them. It turns none if one
-// couldn't follow, since that would unlink them.
-fn turn_all(root: io.Folder, all: [Slot], from: Stamp, to: Stamp, nobody_working: Bool) -> Bool {
+// couldn't follow, since that would unlink them. If `is_fresh`, the first has to get `to`
+// unchanged.
+fn turn_all(
+  root: io.Folder,
+  all: [Slot],
+  from: Stamp,
+  to: Stamp,
+  nobody_working: Bool,
+  is_fresh: Bool = false,
+) -> Bool {
   waiting = all.filter(slot => leads_to(root, slot.name, from.version.inode))
   if not waiting.all(slot => slot.offers(root, to.version.inode)) { return false }
   if not nobody_working and waiting.first() is some(slot) { check_can_tell(root, slot.name) }
-  all.count(slot => turn(root, slot, from, to, nobody_working)) == all.size
+
+  var turned = 0
+  for slot in all {
+    if turn(root, slot, from, to, nobody_working, is_fresh and turned == 0) { turned += 1 }
+  }
+
+  turned == all.size
 }
 
 // A writer that nobody can see would stay on the file that its name has left.
@@ -208,15 +233,38 @@ fn check_can_tell(root: io.Folder, path: Str) {
   }
 }
 
-fn turn(root: io.Folder, slot: Slot, from: Stamp, to: Stamp, nobody_working: Bool) -> Bool {
+// Either name's file can change between the last look and the exchange, so this looks again. The
+// exchange sets the change times of both files, so a later time on one of them shows a later
+// change.
+fn turn(
+  root: io.Folder,
+  slot: Slot,
+  from: Stamp,
+  to: Stamp,
+  nobody_working: Bool,
+  is_fresh: Bool,
+) -> Bool {
   is_ready =
     leads_to(root, slot.spare(), to.version.inode) and leads_to(root, slot.name, from.version.inode)
   if not is_ready { return has_turned(root, slot, from, to) }
 
   slot.exchange(root, nobody_working)
-  if leads_to(root, slot.spare(), from.version.inode) { return true }
+  displaced = look(root, slot.spare()) else return false
+  given = look(root, slot.name) else return displaced.inode == from.version.inode
+  if displaced.inode != from.version.inode {
+    // If an editor saved a new file under the name just before the exchange, give that back.
+    was_displaced = displaced.changed.moment() - given.changed.moment() < longest_exchange
+    if was_displaced and given.inode == to.version.inode { slot.exchange(root, nobody_working) }
+    return false
+  }
 
-  // An editor saved a new file under the name just before the exchange, so give that back.
+  // An exchange in several steps sets the times apart, so they'd tell nothing.
+  if nobody_working or given.changed > displaced.changed { return true }
+  is_right = given.inode == to.version.inode
+    and (not is_fresh or (to.fits(given) and has_digest(root, slot.name, to)))
+
+  // A change that came while it was being read is the user's.
+  if is_right or look(root, slot.name)?.changed != given.changed { return true }
   slot.exchange(root, nobody_working)
-  false
+  fail Trouble.changed
 }
