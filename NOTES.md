@@ -10,7 +10,7 @@ None.
 3. Every name is there at every moment, with the same bytes and the same mode.
 4. No edit of mine is lost: a file that changes while it's being copied is retried or reported.
 5. After a kill, a power cut or a disk error, running it again finishes the job and leaves no litter,
-   apart from the leftovers that it names. Rules 7, 8, 10 and 18 can make it refuse.
+   apart from the files and folders that it names. Rules 7, 8, 10, 18 and 23 can make it refuse.
 6. A plan changes nothing, and neither does a run whose copies wouldn't fit.
 7. Unless I say that nobody is working, a disk's being unable to exchange names never costs me a
    save, a removal or a rename, and no file is switched if nothing tells whether it's open for writing.
@@ -38,6 +38,8 @@ None.
 20. My name only gets a true copy, with my own later edits, or a file that it's known to have had.
     So a copy that changes before any of my names leads to it isn't switched in.
 21. Changed bytes never gain set-ID bits or capabilities, under any name.
+22. `apply` never exits with 0 after giving up on a switch that may be half done.
+23. A run that's refused for a missing folder changes nothing.
 
 ## Other rules
 - Boundaries can nest, and the nearest one above a name decides whose it is.
@@ -88,6 +90,11 @@ None.
 - The journal accounts for a temporary file in the folder where it was made, wherever that folder
   has moved. After a crash, it also accounts for one that has gone with its name to another folder of
   the same show. Anywhere else, that file is a leftover.
+- A folder has unfinished work while the journal lists a name in it, even if that switch is complete or
+  hasn't begun. One that has only moved within the root is found, and isn't reported.
+- After a crash, all of a show's names for a file "may have come apart" if it has several and one is in a
+  folder that can't be found, or has gone with its hidden file. During a run, that's only said of the file
+  that was being switched.
 - A leftover can be any kind of file, or a folder, and its hex digits can be of either case. One
   whose folder is renamed during `apply` may be named under both paths.
 - The space needed counts only the copies: the original's blocks and one inode for each, on each

@@ -55,6 +55,10 @@ If a repeat finds an unknown file under one of its hidden names, it never switch
 a save of yours that the kill stranded. It keeps the file, names it and the name beside it on standard
 error, and exits with 1. Compare the two, and keep the one that you want.
 
+If a folder that you declared or chose is missing, `apply` changes nothing and exits with 2, so you can put it
+back and finish. If any other folder with unfinished work can't be found, `apply` names it on standard error,
+with any names that may have come apart. It finishes the rest, and exits with 1.
+
 Some disks, such as NFS, can't exchange two names in one step. `apply` leaves the files there, reports
 them and exits with 1, while other disks go ahead. If an interrupted run left a show half switched
 there, it keeps the journal and exits with 2. Run it on the file server, or wait until nobody is
@@ -232,6 +236,8 @@ lost. That's only tested. A *hidden path* is one that has `.unpick-` in it.
   the original, the first to get a copy or a later one.
 - Each of those changes with a kill at once, or after the run's next change to the disk. Later kills
   and power cuts are sampled, and so are several changes to a show that a kill left half switched.
+- A folder that leaves the root at each file operation: during a run, after a kill, and during the repeat.
+  That each way to declare a missing folder is refused with no change.
 - Hidden files that are written to, changed in other ways, replaced or removed, at each file operation.
   An owner's write to a set-ID file or its copy at each of those, and on a real disk with capabilities.
 - Hidden names that are removed or taken by other files, at each stage of a switch and after a kill at
@@ -266,6 +272,11 @@ lost. That's only tested. A *hidden path* is one that has `.unpick-` in it.
   the repeat removes whatever has their hidden names, with no report. It switches none of them in.
 - If the hidden files of a half-switched show are removed or replaced, its names can stay unlinked. They
   are reported.
+- A folder that can't be found is reported once, and its work is then forgotten. If it comes back, its
+  hidden files are leftovers, and you have to link any names that came apart yourself. A folder that leaves
+  and comes back during one run can leave its hidden files or unlinked names too, which are reported.
+- A folder is known by its inode number. If one is moved to another disk, and a new one at its path gets its
+  number, only the names that may have come apart are reported, and not the folder.
 - On NFS, a lock may only hold on one machine.
 - A list, a journal or a lock above the root is only found by going up through `..`. So it's missed from
   a bind mount of a show, and in or beyond a folder that you can't search. A folder above the root that

@@ -1,4 +1,5 @@
 # Reviews
+Each review is of the commit that it names. Bugs 1 and 6 to 9 have been fixed since.
 
 ## 2027-01-08, at 4f65898
 I ran the built program on ext4 and tmpfs, and found no fault in any of these:

@@ -119,7 +119,7 @@ fn make_copies(
   }
 
   journal.remove_spares(root, Journal { drafts: abandoned }, edit progress.warnings)
-  folders = journal.folders_of(copies.flat_map(ready => ready.job.slots))
+  folders = slots.folders_of(copies.flat_map(ready => ready.job.slots))
   journal.sync(root, copies.map(ready => ready.job.slots[0].spare()) + folders)
   copies
 }
@@ -175,7 +175,7 @@ fn check_as_surveyed(root: io.Folder, copies: [Ready]) {
 fn Progress.note(edit self, job: Job, trouble: Trouble) {
   problem = Problem { paths: job.slots.map(slot => slot.name), trouble }
   if trouble is :no_exchange { @devices_without_exchange.add(job.file.device) }
-  if trouble is :diverged {
+  if trouble is :diverged | :may_be_apart {
     problems.warn(edit @warnings, problem)  // No later attempt can mend this.
   } else {
     @left.get_or_insert(survey.key_of(job.file), []).push(problem)

@@ -11,7 +11,7 @@ import ./nesting
 import ./parting
 import ./problems { Problem, Trouble }
 import ./scope { Scope }
-import ./slots { Slot }
+import ./slots { Slot, folders_of }
 import ./survey { LinkedFile }
 import ./switching { Move }
 
@@ -173,7 +173,7 @@ fn take_up(root: io.Folder) -> Journal? {
     return if unfinished_saves(root).is_empty() { none } else { Journal {} }
   }
 
-  followed(root, recorded)
+  followed(root, recorded.with_slots(slots.renumbered(root, recorded.slots())))
 }
 
 // Finishes or undoes each move that was left half done.
@@ -192,9 +192,15 @@ fn settle(
   for move in journal.moves {
     switching.resume(root, move, nobody_working, may_finish) catch Trouble(trouble) {
       // After any other trouble the names are back on the original, where a survey will find them.
-      if trouble is not :diverged | :may_lack_edit { continue }
-      problems.warn(edit warnings, Problem { paths: move.slots.map(slot => slot.name), trouble })
+      if trouble is not :diverged | :may_be_apart | :may_lack_edit { continue }
+      problems.warn(edit warnings, move.problem(trouble))
     }
+  }
+
+  // This comes last, since a folder may leave meanwhile.
+  lost = slots.lost_folders(root, journal.slots())
+  for move in journal.moves.filter(move => move.may_be_apart(root, lost)) {
+    problems.warn(edit warnings, move.problem(:may_be_apart))
   }
 }
 
@@ -211,13 +217,18 @@ pub fn close(root: io.Folder, journal: Journal, edit warnings: List<Problem>) {
   root.remove(file_name)
 }
 
-// Removes the spares durably, even from a folder that someone moves meanwhile.
+// Removes the spares durably, even from a folder that someone moves meanwhile. Nothing tells a
+// folder that has left the root from one that was removed, so either is reported.
 pub fn remove_spares(root: io.Folder, take journal: Journal, edit warnings: List<Problem>) {
   loop {
     remove_spares_in_place(root, journal, edit warnings)
     moved = followed(root, journal)
-    if moved == journal { return }
+    if moved == journal { break }
     journal = moved
+  }
+
+  for folder in slots.lost_folders(root, journal.slots()) {
+    problems.warn(edit warnings, Problem { paths: [folder], trouble: :lost_folder })
   }
 }
 
@@ -228,6 +239,8 @@ fn remove_spares_in_place(root: io.Folder, journal: Journal, edit warnings: List
 
   for slot in journal.drafts { copying.remove_copy(root, slot.spare()) }
   for move in journal.moves {
+    // Settling it may have missed its names, if their folder moved just then.
+    if move.is_apart(root) { problems.warn(edit warnings, move.problem(:diverged)) }
     for kept in switching.remove_spares(root, move) { problems.warn(edit warnings, kept) }
   }
 
@@ -269,12 +282,6 @@ fn Journal.with_slots(self, renamed: [Slot]) -> Journal {
   }
 
   journal
-}
-
-pub fn folders_of(all: [Slot]) -> List<Text> {
-  var folders = Set<Text>()
-  for slot in all { folders.add(names.folder_of(slot.name)) }
-  folders.keys()
 }
 
 pub fn sync(root: io.Folder, paths: [Text]) {

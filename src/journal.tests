@@ -68,11 +68,10 @@ test "names that were both edited while they were apart are reported" {
 }
 
 test "a save that the kill stranded is kept and reported, whichever shows are chosen" {
-  interrupt_after([])
+  save(shop.root(), Journal { moves: [Move { ..staged(), slots: [x] }] })
+  for path in ["b/y", y.spare()] { shop.root().remove(path) }
   shop.root().save("b/x", "silk")
   x.exchange(shop.root(), nobody_working: false)
-  shop.root().remove("b/y")
-  shop.root().remove(y.spare())
 
   scope = each(Scope.every_show, Scope.only(Set.of(["a"])), Scope.only(Set.of(["b"])))
   expect recovered(scope) == [Problem { paths: [x.spare()], trouble: :stranded("b/x") }]

@@ -4,7 +4,7 @@ import sim
 import server/scenarios { main_host, run_command }
 import ./journal { Journal }
 import ./problems { Problem }
-import ./scene { kill_a_run, linked_names, metadata_of, most_operations, with_shop }
+import ./scene { kill_a_run, left_journal, linked_names, metadata_of, most_operations, with_shop }
 import ./shop
 
 const leftover = ".unpick-0123456789abcdef"
@@ -127,7 +127,9 @@ test "a clone's leftovers are named and kept, whatever becomes of the show" with
   with_shop(["a/x b/x b/z/x"], () => {
     if not kill_a_run() { return }
     cloned = clone_show()
-    main_host().run_function(() => match each(Fate.all) {
+    fate = each(Fate.all)
+    has_lost_work = fate is :loses_folder | :removed and left_journal() is not none
+    main_host().run_function(() => match fate {
       :left_alone => {}
       :renamed => shop.root().rename("b", "d")
       :loses_name => shop.root().remove("b/x")
@@ -136,7 +138,8 @@ test "a clone's leftovers are named and kept, whatever becomes of the show" with
     })
 
     ended = run_command("apply shop")
-    expect ended.exit_code == min(cloned.size, 1)
+    expect ended.exit_code == if has_lost_work { 1 } else { min(cloned.size, 1) }
+    expect ended.stderr.contains("unpick: b/z: ") == has_lost_work
     expect named_in(ended.stderr) == cloned and hidden_paths() == cloned
     expect cloned.all(path => ended.stderr.count(path) == 1)
   })

@@ -14,6 +14,8 @@ pub type Trouble =
   | no_room
   | no_exchange
   | diverged
+  | may_be_apart
+  | lost_folder
   | may_lack_edit
   | stranded(beside: Text)
   | leftover
@@ -40,6 +42,9 @@ fn Trouble.message(self) -> Text {
     :no_exchange =>
       "this disk can't exchange two names, so when nobody is working, add --nobody-working"
     :diverged => "it was changed while its names were being switched, so compare them by hand"
+    :may_be_apart =>
+      "not all of these names can be found, and they may have come apart, so check their links"
+    :lost_folder => "this folder had unfinished work and can't be found, so if it's only away, check it for .unpick-* files"
     :may_lack_edit =>
       "the file that it was copied from has changed, so check if that was meant for it"
     :stranded(beside) => "this temporary file was kept, since it may hold an edit that no other file has, so compare it with {names.shown(beside)}"

@@ -45,7 +45,7 @@ pub fn remember(options: Options, path: Path) -> Boundaries {
 
   // The saved folders aren't checked, so that a renamed one can be added before it's forgotten.
   typed = options.typed(path)
-  if survey.missing_folder(root, typed) is some(folder) { fail root.error(folder, :missing) }
+  survey.check_present(root, typed)
 
   list = combined(saved, typed)
   boundary_list.save(root, list)
@@ -94,13 +94,19 @@ fn without(saved: Boundaries, folders: [Text]) -> Boundaries {
   rest
 }
 
-// The boundaries that plan and apply go by. `list` is the root's, if it has one.
+// The boundaries that plan and apply go by. `list` is the root's, if it has one. A missing
+// folder is refused here, before anything is settled, since it may only be away.
 pub fn for_run(root: io.Folder, path: Path, options: Options, list: Boundaries?) -> Boundaries {
   claim if succeeds and list is some(saved) { result.only_adds_common_to(saved.with_default()) }
 
-  saved = list else return options.typed(path).with_default()
-  if survey.missing_folder(root, saved) is some(folder) { fail Refusal.missing(folder) }
-  with_typed(saved, options.typed(path))
+  if list is some(saved) and survey.missing_folder(root, saved) is some(folder) {
+    fail Refusal.missing(folder)
+  }
+
+  typed = options.typed(path)
+  used = if list is some(saved) { with_typed(saved, typed) } else { typed.with_default() }
+  survey.check_present(root, typed)
+  used
 }
 
 // Only a common folder can be added for one run, since any other boundary could cut more links.

@@ -55,5 +55,5 @@ pub fn choose(root: io.Folder, path: Path, arguments: [Text], boundaries: Bounda
 pub fn Scope.check_present(self, root: io.Folder) {
   :only(folders) = self else return
   shows = Boundaries { roles: Map.of(folders.keys(), folder => (folder, Role.show)) }
-  if survey.missing_folder(root, shows) is some(folder) { fail root.error(folder, :missing) }
+  survey.check_present(root, shows)
 }

@@ -129,3 +129,49 @@ pub fn find_again(
 
   slots
 }
+
+// Returns the slots with the inodes that their folders have now, where a spare shows that it's the
+// same folder. They all change if the whole shop is cloned, or moved to another disk.
+pub fn renumbered(root: io.Folder, take slots: List<Slot>) -> List<Slot> {
+  in_place = folders_of(slots.filter(slot => look(root, slot.spare()) is not none))
+  inodes = Map.of(in_place, folder => (folder, look(root, folder)?.inode))
+  for edit slot in slots {
+    if inodes.get(names.folder_of(slot.name)) is some(some(inode)) { slot.folder_inode = inode }
+  }
+
+  slots
+}
+
+// The slots' folders that are nowhere in the root. One that has only moved may have no temporary
+// file, so it's known by its inode, and by one of its names since a new folder can have that inode.
+pub fn lost_folders(root: io.Folder, slots: [Slot]) -> Set<Text> {
+  var lost = Map<Int, List<Slot>>()
+  for (_, recorded), of_one_folder in slots.group_by(
+    slot => (copy names.folder_of(slot.name), slot.folder_inode)
+  ) {
+    if recorded is some(inode) and of_one_folder[0].has_lost_folder(root) {
+      lost.get_or_insert(inode, []).extend(of_one_folder)
+    }
+  }
+
+  if lost.is_empty() { return Set() }
+  file_trees.walk_in(root, entry => {
+    :found(:folder) = entry.event else return :skip
+    inode = file_trees.metadata_of(entry)?.inode else return :skip
+    sought = lost.get(inode) else return :enter
+    folder = system.decode_file_name(entry.relative_path)
+    if sought.any(slot => look(root, "{folder}/{names.last_of(slot.name)}") is not none) {
+      _ = lost.swap_remove(inode)
+    }
+
+    if lost.is_empty() { :stop } else { :enter }
+  })
+
+  Set.of(lost.values().flat_map(of_one_inode => folders_of(of_one_inode)))
+}
+
+pub fn folders_of(all: [Slot]) -> List<Text> {
+  var folders = Set<Text>()
+  for slot in all { folders.add(names.folder_of(slot.name)) }
+  folders.keys()
+}

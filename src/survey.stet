@@ -143,10 +143,16 @@ fn walk(
   files
 }
 
+pub fn check_present(root: io.Folder, boundaries: Boundaries) {
+  if missing_folder(root, boundaries) is some(folder) { fail root.error(folder, :missing) }
+}
+
 // A declared folder that a survey wouldn't find. This reads only those folders and the ways to
 // them.
 pub fn missing_folder(root: io.Folder, boundaries: Boundaries) -> Text? {
   var unseen = boundaries.declared().filter(folder => not folder.is_empty())
+  if unseen.is_empty() { return none }
+
   ways = names.with_folders_above(unseen)
   file_trees.walk_in(root, entry => {
     path = system.decode_file_name(entry.relative_path)

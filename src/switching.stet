@@ -4,6 +4,7 @@ import system { FileTime }
 import tasks
 import unix { Metadata }
 import ./contents { Digest }
+import ./names
 import ./problems { Problem, Trouble }
 import ./slots { CannotExchange, Slot, leads_to, look }
 
@@ -39,12 +40,17 @@ pub CannotTell is Shown {
   }
 }
 
-// After a Trouble the move is settled: the names are back on the original, unless it's `diverged`.
-// After another failure they may be half switched, so the spares have to stay for `resume`.
+// After a Trouble the move is settled: the names are back on the original, unless it's `diverged`
+// or `may_be_apart`. After another failure they may be half switched, so the spares have to stay
+// for `resume`.
 pub fn switch(root: io.Folder, move: Move, nobody_working: Bool) {
   advance(root, move, nobody_working) catch cause {
     followed = Move { ..move, slots: slots.follow_moves(root, move.slots) }
     was_undone = undo(root, followed, nobody_working)
+    if followed.may_be_apart(root, slots.lost_folders(root, followed.slots)) {
+      fail Trouble.may_be_apart
+    }
+
     match cause {
       Trouble(trouble) => fail if was_undone { trouble } else { Trouble.diverged }
       io.Error(failure) => if was_undone { fail Trouble.of(failure) } else { fail failure }
@@ -79,6 +85,21 @@ pub fn resume(root: io.Folder, move: Move, nobody_working: Bool, may_finish: fn(
 // Whether settling a move that was interrupted may give one of its names another file.
 pub fn may_switch_on_resume(root: io.Folder, move: Move) -> Bool {
   move.slots.any(slot => slot.needs_mending(root)) or is_half_done(root, move)
+}
+
+// Whether some of its names have gone with their spares, so that nothing tells how far it got.
+pub fn Move.may_be_apart(self, root: io.Folder, lost_folders: Set<Text>) -> Bool {
+  if @slots.size < 2 { return false }
+  if @slots.any(slot => lost_folders.has(names.folder_of(slot.name))) { return true }
+
+  // A name that's there without its spare shows that the move was settled, and being cleared up.
+  bare = @slots.filter(slot => look(root, slot.spare()) is none and not slot.has_lost_folder(root))
+  not bare.is_empty() and bare.all(slot => look(root, slot.name) is none)
+}
+
+// Whether some of its names have the original, and others the copy.
+pub fn Move.is_apart(self, root: io.Folder) -> Bool {
+  @slots.size > 1 and is_in_use(root, @slots, @original) and is_in_use(root, @slots, @duplicate)
 }
 
 // Finishes or undoes each exchange that stopped between its steps.
@@ -131,6 +152,10 @@ pub fn remove_spares(root: io.Folder, move: Move) -> List<Problem> {
   }
 
   kept
+}
+
+pub fn Move.problem(self, trouble: Trouble) -> Problem {
+  Problem { paths: @slots.map(slot => slot.name), trouble }
 }
 
 // Returns none if the file is neither the original nor the copy.
