@@ -23,9 +23,8 @@ pub fn Stamp.of(file: Metadata, digest: Digest?) -> Stamp {
   Stamp { version: Version { inode, size, modified, mode, user, group }, links, digest }
 }
 
-fn Stamp.fits(self, file: Metadata) -> Bool {
-  Stamp.of(file, none).version == @version and file.links <= @links
-}
+fn Stamp.has_version(self, file: Metadata) -> Bool { Stamp.of(file, none).version == @version }
+fn Stamp.fits(self, file: Metadata) -> Bool { @has_version(file) and file.links <= @links }
 
 // The stamps are from when the two files were known to be alike.
 pub data Move { original: Stamp, duplicate: Stamp, slots: List<Slot> }
@@ -285,8 +284,10 @@ fn turn(
 
   // An exchange in several steps sets the times apart, so they'd tell nothing.
   if nobody_working or given.changed > displaced.changed { return true }
+
+  // A new link doesn't count. It may be the user's, and going back would leave it on the copy.
   is_right = given.inode == to.version.inode
-    and (not is_fresh or (to.fits(given) and has_digest(root, slot.name, to)))
+    and (not is_fresh or (to.has_version(given) and has_digest(root, slot.name, to)))
 
   // A change that came while it was being read is the user's.
   if is_right or look(root, slot.name)?.changed != given.changed { return true }

@@ -1,3 +1,4 @@
+import file_details
 import system { FakeDisk }
 import ./shop { staged, x, y }
 
@@ -73,4 +74,12 @@ test "the first name goes back if the second can't be switched" {
   Fs.failing_changes = [1]
   expect switch(root, move, nobody_working: false) fails Trouble.failed(_)
   expect without_spares() == ["a/x b/x b/y=wool"]
+}
+
+// The link is made first, which is how one looks that's made in the same tick just afterward.
+test "a name isn't turned back from a copy that has only gained a link" {
+  move = staged()
+  file_details.make_hard_link_in(shop.root(), x.spare(), "b/w")
+  expect turn(shop.root(), x, move.original, move.duplicate, nobody_working: false, is_fresh: true)
+  expect shop.metadata("b/x").inode == shop.metadata("b/w").inode
 }
