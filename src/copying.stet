@@ -9,7 +9,8 @@ import ./slots
 
 const chunk_bytes = 1 << 20
 const hole_bytes = 4096
-const name_in_workroom = "copy"
+const name_in_workroom = ".unpick-copy"
+const former_name_in_workroom = "copy"  // An earlier version may have left one.
 const set_id_bits = 0o6000
 const capability_attribute = "security.capability"
 const acl_attribute = "system.posix_acl_access"
@@ -77,7 +78,13 @@ pub fn make_copy(
 // Removes a copy, however far it got.
 pub fn remove_copy(folder: io.Folder, path: Str) {
   // Each is looked for first, since a read-only disk refuses to remove even what isn't there.
-  for made in [path, "{workroom_of(path)}/{name_in_workroom}", workroom_of(path)] {
+  workroom = workroom_of(path)
+  for made in [
+    path,
+    "{workroom}/{name_in_workroom}",
+    "{workroom}/{former_name_in_workroom}",
+    workroom,
+  ] {
     if slots.look(folder, made) is not none { folder.remove(made, durable: false) }
   }
 }

@@ -96,3 +96,9 @@ test "a symbolic link is made anew" {
   expect root.list_names() == ["new", "old"]
   expect file_details.link_target_in(root, "new") == "nowhere".bytes
 }
+
+test "a private folder is removed, even if an earlier version left it" {
+  shop.add_file("new.d/{each(".unpick-copy", "copy")}", "half")
+  remove_copy(shop.root(), "new")
+  expect shop.root().list_names().is_empty()
+}

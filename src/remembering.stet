@@ -111,6 +111,8 @@ pub fn for_run(root: io.Folder, path: Path, options: Options, list: Boundaries?)
 
 // Only a common folder can be added for one run, since any other boundary could cut more links.
 fn with_typed(saved: Boundaries, typed: Boundaries) -> Boundaries {
+  claim if succeeds { result.only_adds_common_to(saved.with_default()) }
+
   for folder in typed.show_parents {
     if not saved.show_parents.has(folder) { fail Refusal.not_saved("shows-in", folder) }
   }
