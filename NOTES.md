@@ -1,7 +1,9 @@
 # Notes
 
 ## Open questions
-None.
+- **Should a half-switched file whose writers can't be seen stop the repeat with 2?** The ticket gives
+  exit code 1, but also says to act as on a disk that can't exchange names. There a half-done switch keeps
+  its journal and exits with 2, so this does too. Any other such file is left with 1.
 
 ## Rules that must always hold
 1. When it says that it's done, no file is shared across a boundary, unless I declared it common.

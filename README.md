@@ -55,9 +55,9 @@ If a repeat finds an unknown file under one of its hidden names, it never switch
 a save of yours that the kill stranded. It keeps the file, names it and the name beside it on standard
 error, and exits with 1. Compare the two, and keep the one that you want.
 
-If a folder that you declared or chose is missing, `apply` changes nothing and exits with 2, so you can put it
-back and finish. If any other folder with unfinished work can't be found, `apply` names it on standard error,
-with any names that may have come apart. It finishes the rest, and exits with 1.
+If a folder that you declared or chose is missing, `apply` changes nothing and exits with 2, so you can put
+it back and finish. If any other folder with unfinished work can't be found, `apply` names it on standard
+error, with any names that may have come apart. It finishes the rest, and exits with 1.
 
 Some disks, such as NFS, can't exchange two names in one step. `apply` leaves the files there, reports
 them and exits with 1, while other disks go ahead. If an interrupted run left a show half switched
@@ -236,16 +236,16 @@ lost. That's only tested. A *hidden path* is one that has `.unpick-` in it.
   the original, the first to get a copy or a later one.
 - Each of those changes with a kill at once, or after the run's next change to the disk. Later kills
   and power cuts are sampled, and so are several changes to a show that a kill left half switched.
-- A folder that leaves the root at each file operation: during a run, after a kill, and during the repeat.
-  That each way to declare a missing folder is refused with no change.
-- Hidden files that are written to, changed in other ways, replaced or removed, at each file operation.
-  An owner's write to a set-ID file or its copy at each of those, and on a real disk with capabilities.
-- Hidden names that are removed or taken by other files, at each stage of a switch and after a kill at
-  each file operation. Such a file that has the inode number of the copy or the original.
 - On a simulated disk that can't exchange names: that each of those changes ends as if there had been
   no run, what's reported, that copies and retries stop, and settling a run that was killed there.
 - Where nothing tells whether a file is open for writing: a writer on each name, with no earlier run and
   at each stage of a killed one. On a real disk, root without CAP_LEASE.
+- Hidden files that are written to, changed in other ways, replaced or removed, at each file operation.
+  An owner's write to a set-ID file or its copy at each of those, and on a real disk with capabilities.
+- Hidden names that are removed or taken by other files, at each stage of a switch and after a kill at
+  each file operation. Such a file that has the inode number of the copy or the original.
+- A folder that leaves the root at each file operation: during a run, after a kill, and during the repeat.
+  That each way to declare a missing folder is refused with no change.
 - A show that's cloned at each file operation, during the run or after a kill.
 - A rename that hides a name from the survey, or shows it one twice.
 - On a real disk: owners, attributes, ACLs, holes, odd names, and 12,000 names with kills.
@@ -264,17 +264,19 @@ lost. That's only tested. A *hidden path* is one that has `.unpick-` in it.
   spoiled or replaced hidden file stays switched in if it seems to come after, as on a disk whose
   exchanges don't set both times, or if the run is killed in that instant or has `--nobody-working`. A
   hidden file that's replaced within a millisecond after an exchange is taken for your save, and gets the name.
+- Checking a copy moves its access time, which is put back after its switch. A kill before that leaves the
+  new time, and an edit in that very instant keeps its bytes but gets the old modification time.
 - The checks for a change use a hash that isn't made to resist forgery. Privileges don't rest on it, except
   against the user that the run has, who can enter its private folders. If a program of that user writes
   there just as a copy is given its privileges, the copy has them until it has been read back, or for good
   if the run is killed by then. Linux doesn't clear set-ID bits for a write by root, or through a mapping.
 - If a run is killed while it's still making a batch's copies, nothing tells those from other files. So
-  the repeat removes whatever has their hidden names, with no report. It switches none of them in.
+  the repeat removes whatever has their hidden names, with no report. It switches none of them in. Later on,
+  an unknown file can lose its hidden name if it has another name too, and a reused inode number.
 - If the hidden files of a half-switched show are removed or replaced, its names can stay unlinked. They
   are reported.
 - A folder that can't be found is reported once, and its work is then forgotten. If it comes back, its
-  hidden files are leftovers, and you have to link any names that came apart yourself. A folder that leaves
-  and comes back during one run can leave its hidden files or unlinked names too, which are reported.
+  hidden files are leftovers, and you have to link any names that came apart yourself.
 - A folder is known by its inode number. If one is moved to another disk, and a new one at its path gets its
   number, only the names that may have come apart are reported, and not the folder.
 - On NFS, a lock may only hold on one machine.

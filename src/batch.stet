@@ -157,6 +157,7 @@ fn switch_file(root: io.Folder, copies: [Ready], nobody_working: Bool, edit prog
 
     progress.copies += 1
     progress.names += ready.job.slots.size
+    switching.restore_access_time(root, ready.move, ready.job.file.accessed)
   }
 }
 

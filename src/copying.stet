@@ -40,6 +40,7 @@ fn is_unchanged(now: Metadata, surveyed: Metadata) -> Bool {
 // A link has none. The two can differ if the system gives each new file an attribute.
 pub data Digests { original: Digest? = none, duplicate: Digest? = none }
 
+// `file` is the copy as it was when it was checked.
 pub data Copy { file: Metadata, digests: Digests }
 
 // Copies `name` to `new_name` in the same folder, without syncing. A failure may leave part of a

@@ -1,4 +1,5 @@
 // Switches one show's names from a file to its copy, all or none, while people may be using them.
+import file_details
 import io
 import system { FileTime }
 import tasks
@@ -56,6 +57,21 @@ pub fn switch(root: io.Folder, move: Move, nobody_working: Bool) {
       CannotExchange(refusal) => if was_undone { fail Trouble.no_exchange } else { fail refusal }
       CannotTell(refusal) => if was_undone { fail Trouble.may_be_written } else { fail refusal }
     }
+  }
+}
+
+// Checking a copy moves its access time, so call this once it's switched in. It leaves one that has
+// been edited, since the modification time is set along with it.
+pub fn restore_access_time(root: io.Folder, move: Move, accessed: FileTime) {
+  if move.duplicate.digest is none { return }  // Only a regular file is read.
+  {
+    file = root.open(move.slots[0].name)
+    now = file_details.metadata_of(file)
+    if move.duplicate.has_version(now) and now.accessed != accessed {
+      file_details.set_metadata(file, modified: now.modified, accessed: accessed)
+    }
+  } catch failure {
+    if Trouble.of(failure) is :failed(_) and failure.reason is not :denied { fail failure }
   }
 }
 

@@ -99,6 +99,19 @@ def test_modes_owners_and_attributes():
     check_separation()
 
 
+def test_copy_keeps_the_access_time():
+    for name, mode in [("plain", 0o644), ("tool", 0o4755)]:
+        Path("hamlet", name).write_text(name)
+        os.link(f"hamlet/{name}", f"hamlet/also-{name}")
+        os.chmod(f"hamlet/{name}", mode)
+        os.utime(f"hamlet/{name}", ns=(1000, 2000))
+    os.chmod("hamlet", 0o1777)
+    clone("lear")
+    apply()
+    for path in Path("lear").iterdir():
+        assert (path.stat().st_atime_ns, path.stat().st_mtime_ns) == (1000, 2000), path
+
+
 def test_pipe_is_reported():
     os.mkfifo("hamlet/pipe", 0o600)
     try:
