@@ -1,10 +1,5 @@
 # Notes
 
-## Open questions
-- **Should a half-switched file whose writers can't be seen stop the repeat with 2?** The ticket gives
-  exit code 1, but also says to act as on a disk that can't exchange names. There a half-done switch keeps
-  its journal and exits with 2, so this does too. Any other such file is left with 1.
-
 ## Rules that must always hold
 1. When it says that it's done, no file is shared across a boundary, unless I declared it common.
    With `--only`, exiting with 0 and "Nothing needs separating." speak for the chosen shows alone.
@@ -77,7 +72,7 @@
 - `apply` learns that a disk can't exchange names from its first try, so one batch of copies is made
   there and removed again. `plan` can't tell.
 - On such a disk, or for such a file, an interrupted run is settled without `--nobody-working` if no show
-  is half switched.
+  is half switched. Otherwise its journal is kept, and the repeat exits with 2.
 - An edit that's made before its show has been switched still reaches the other shows.
 - If a show's names are edited differently while they're half switched, as after a crash, both
   versions are kept, unlinked, and reported once on standard error. That's rule 4 winning over rule 2.
