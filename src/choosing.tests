@@ -1,8 +1,7 @@
 // Runs of plan and apply that separate only some shows, on a simulated machine.
 import file_details
-import sim
 import server/scenarios { CommandResult, main_host, run_command }
-import ./scene { expect_refusal, linked_names, metadata_of, most_operations, with_shop }
+import ./scene { expect_refusal, interrupt_a_run, linked_names, metadata_of, with_shop }
 import ./shop
 
 const unlinked: List<Text> = [
@@ -159,15 +158,11 @@ test "a leftover in another show is still reported" with scenarios {
 
 test "a chosen show that's renamed during the run isn't taken to be separated" with scenarios {
   with_shop(["a/x b/x"], () => {
-    operation = each(1..=most_operations)
-    (ended, renamed) = sim.pause_at_file_operation(
-      operation,
-      1m,
-      () => run_command("apply shop --only a"),
-      _ => main_host().run_function(() => shop.root().rename("a", "c")),
+    (ended, renamed) = interrupt_a_run(
+      "apply shop --only a",
+      () => main_host().run_function(() => shop.root().rename("a", "c")),
     )
     if renamed is none { return }
-    expect operation < most_operations
     if ended.exit_code == 0 {
       expect linked_names() == ["b/x", "c/x"]
     } else {

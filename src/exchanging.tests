@@ -1,7 +1,6 @@
 // Runs on a disk that can't exchange two names, as NFS can't.
-import sim
 import server/scenarios { main_host, run_command }
-import ./scene { contents_of, linked_names, most_operations, with_shop }
+import ./scene { contents_of, interrupt_a_run, linked_names, with_shop }
 import ./shop
 
 fn with_shop_on_nfs(groups: [Text], scene: fn()) {
@@ -13,11 +12,9 @@ fn with_shop_on_nfs(groups: [Text], scene: fn()) {
 
 test "a save by rename isn't overwritten" with scenarios {
   with_shop_on_nfs(["a/x b/x"], () => {
-    (_, saved) = sim.pause_at_file_operation(
-      each(1..=most_operations),
-      1m,
-      () => run_command("apply shop"),
-      _ => main_host().run_function(() => shop.root().save("b/x", "silk")),
+    (_, saved) = interrupt_a_run(
+      "apply shop",
+      () => main_host().run_function(() => shop.root().save("b/x", "silk")),
     )
     expect saved is none or contents_of("b/x") == "silk"
   })

@@ -1,10 +1,9 @@
 // A folder leaves the shop while a run has work there.
 import file_details
 import io
-import sim
 import server/scenarios { CommandResult, main_host, run_command }
 import ./scene {
-  expect_refusal, kill_a_run, leave_half_switched, linked_names, metadata_of, most_operations,
+  expect_refusal, interrupt_a_run, kill_a_run, leave_half_switched, linked_names, metadata_of,
   with_shop,
 }
 import ./shop
@@ -92,15 +91,8 @@ fn leave(folder: Str, is_replaced: Bool) {
 test "whenever a folder leaves during a run, all that's unfinished there is named" with scenarios {
   with_shop([names], () => {
     (folder, is_replaced) = (each("b", "b/z"), each(false, true))
-    operation = each(1..=most_operations)
-    (ended, left) = sim.pause_at_file_operation(
-      operation,
-      1m,
-      () => run_command("apply shop"),
-      _ => leave(folder, is_replaced),
-    )
+    (ended, left) = interrupt_a_run("apply shop", () => leave(folder, is_replaced))
     if left is none { return }
-    expect operation < most_operations
     expect_told(ended, folder)
   })
 }
@@ -120,12 +112,10 @@ test "whenever a half-switched show moves during the repeat, its names end up li
   with_shop(["a/x b/p/x b/q/x b/r/x"], () => {
     leave_half_switched(1)
     place = each("shop/c", "away")
-    (ended, moved) = sim.pause_at_file_operation(
-      each(1..=most_operations),
-      1m,
-      () => run_command("apply shop"),
-      _ => main_host().run_function(() => io.Folder.open_to_edit(".").rename("shop/b", place)),
-    )
+    (ended, moved) = interrupt_a_run("apply shop", () => {
+      main_host().run_function(() => io.Folder.open_to_edit(".").rename("shop/b", place))
+    })
+
     if moved is none { return }
     main_host().run_function(() => io.Folder.open_to_edit(".").rename(place, "shop/b"))
     if Set.of(["p", "q", "r"].map(folder => metadata_of("b/{folder}/x").inode)).size > 1 {

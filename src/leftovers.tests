@@ -1,10 +1,9 @@
 // Temporary files that the root's journal doesn't account for.
 import file_details
-import sim
 import server/scenarios { main_host, run_command }
 import ./journal { Journal }
 import ./problems { Problem }
-import ./scene { kill_a_run, left_journal, linked_names, metadata_of, most_operations, with_shop }
+import ./scene { interrupt_a_run, kill_a_run, left_journal, linked_names, metadata_of, with_shop }
 import ./shop
 
 const leftover = ".unpick-0123456789abcdef"
@@ -147,12 +146,7 @@ test "a clone's leftovers are named and kept, whatever becomes of the show" with
 
 test "the leftovers of a clone that's made during the run are named too" with scenarios {
   with_shop(["a/x b/x b/z/x"], () => {
-    (ended, made) = sim.pause_at_file_operation(
-      each(1..=most_operations),
-      1m,
-      () => run_command("apply shop"),
-      _ => clone_show(),
-    )
+    (ended, made) = interrupt_a_run("apply shop", () => clone_show())
     cloned = made else return
     expect ended.exit_code == min(cloned.size, 1)
     expect named_in(ended.stderr) == cloned and hidden_paths() == cloned
@@ -170,15 +164,11 @@ test "plan calls nothing a leftover that the journal accounts for" with scenario
 test "plan names no spare of a run that ends meanwhile" with scenarios {
   with_shop([], () => {
     main_host().run_function(() => journal.save(shop.root(), Journal { moves: [shop.staged()] }))
-    (ended, _) = sim.pause_at_file_operation(
-      each(1..=most_operations),
-      1m,
-      () => run_command("plan shop"),
-      _ => main_host().run_function(() => {
-        var warnings = List<Problem>()
-        journal.abandon(shop.root(), nobody_working: false, edit warnings)
-      }),
-    )
+    (ended, _) = interrupt_a_run("plan shop", () => main_host().run_function(() => {
+      var warnings = List<Problem>()
+      journal.abandon(shop.root(), nobody_working: false, edit warnings)
+    }))
+
     expect ended.exit_code == 0 and named_in(ended.stderr).is_empty()
   })
 }

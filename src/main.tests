@@ -1,9 +1,9 @@
 // These tests run the real main on a simulated machine.
 import file_details
-import sim
 import server/scenarios { CommandResult, check_concurrent, main_host, run_command, start_command }
 import ./scene {
-  apply_on_disk, contents_of, files, linked_names, metadata_of, most_operations, with_shop,
+  apply_on_disk, cancel_a_run, contents_of, files, interrupt_at, left_journal, linked_names,
+  metadata_of, with_shop,
 }
 import ./shop
 
@@ -100,17 +100,25 @@ test "nothing changes if the copies wouldn't fit" with scenarios {
   })
 }
 
+// Changes the shop once a run on one small file has made its plan, and before its copy is finished.
+// The 100th file operation is such a moment, as the journal's draft shows.
+fn change_while_copying(command: Str, change: concurrent fn()) -> CommandResult {
+  (ended, was_copying) = interrupt_at(100, command, () => {
+    change()
+    left_journal()?.drafts.size == 1
+  })
+
+  expect was_copying == true
+  ended
+}
+
 test "a file that has outgrown the free space isn't tried again" with scenarios {
   with_shop(["a/x b/x"], () => {
-    (ended, _) = sim.pause_at_file_operation(
-      100,
-      1m,
-      () => run_command("apply shop"),
-      _ => {
-        main_host().run_function(() => shop.overwrite("b/x", "silk".repeat(5000)))
-        main_host().edit_disk(disk => { disk.free_bytes = 10_000 })
-      },
-    )
+    ended = change_while_copying("apply shop", () => {
+      main_host().run_function(() => shop.overwrite("b/x", "silk".repeat(5000)))
+      main_host().edit_disk(disk => { disk.free_bytes = 10_000 })
+    })
+
     expect ended.exit_code == 1 and linked_names() == ["a/x b/x"]
     expect ended.stdout.ends_with("  b/x: the copies that are left to make no longer fit\n")
   })
@@ -129,13 +137,10 @@ test "a file that stays open for writing is reported" with scenarios {
 test "a link that's made during the run is separated too, or else reported" with scenarios {
   with_shop(["a/x b/x", "a/y"], () => {
     retries = each(0, 1)
-    (ended, _) = sim.pause_at_file_operation(
-      100,
-      1m,
-      () => run_command("apply shop --retries {retries}"),
-      _ => main_host()
-        .run_function(() => file_details.make_hard_link_in(shop.root(), "a/y", "b/y")),
-    )
+    ended = change_while_copying("apply shop --retries {retries}", () => {
+      main_host().run_function(() => file_details.make_hard_link_in(shop.root(), "a/y", "b/y"))
+    })
+
     if retries == 0 {
       expect ended.exit_code == 1 and not ended.stdout.contains("No file crosses")
       expect ended.stdout.ends_with("  a/y, b/y: it was linked across a boundary during this run\n")
@@ -234,13 +239,7 @@ test "whatever fails, a second run separates a symbolic link" with scenarios {
 
 test "Ctrl-C leaves no show half switched, and no temporary file" with scenarios {
   with_shop([cape], () => {
-    process = start_command("apply shop")
-    _ = sim.pause_at_file_operation(
-      each(1..=most_operations),
-      1m,
-      () => process.wait_for_exit(2m),
-      _ => process.signal(:int),
-    )
+    cancel_a_run("apply shop")
     expect linked_names().join(", ") is "a/x b/x b/z/x c/x" | "a/x, b/x b/z/x, c/x"
   })
 }

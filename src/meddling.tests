@@ -5,7 +5,10 @@ import io
 import sim
 import server/scenarios { main_host, run_command }
 import ./journal { Journal }
-import ./scene { apply_on_disk, contents_of, files, metadata_of, most_operations, with_shop }
+import ./scene {
+  apply_on_disk, contents_of, files, interrupt_a_run, interrupt_at, metadata_of, most_operations,
+  with_shop,
+}
 import ./shop
 import ./slots
 
@@ -111,16 +114,10 @@ fn check_at_each_operation(who: Meddler, how: Meddling, can_swap: Bool) {
   with_wool(who, original => {
     command = apply_on_disk(can_swap)
     limit = if can_swap { most_operations } else { most_operations + 50 }
-    operation = each(1..=limit)
-    (ended, meddled) = sim.pause_at_file_operation(
-      operation,
-      1m,
-      () => run_command(command),
-      _ => meddle(who, how, original),
-    )
+    (ended, meddled) = interrupt_a_run(command, () => meddle(who, how, original), limit)
     aftermath = meddled else return
 
-    expect operation < limit and ended.exit_code == 0
+    expect ended.exit_code == 0
     expect_change_kept(who, how)
     expect_others_apart(who, how, aftermath)
   })
@@ -147,15 +144,9 @@ test "a disk that can't exchange two names ends up as if there had been no run" 
   how = each(Meddling.all)
   with_wool(who, original => {
     main_host().edit_disk(disk => { disk.supports_swaps = false })
-    operation = each(1..=most_operations)
-    (ended, meddled) = sim.pause_at_file_operation(
-      operation,
-      1m,
-      () => run_command("apply shop"),
-      _ => meddle(who, how, original),
-    )
+    (ended, meddled) = interrupt_a_run("apply shop", () => meddle(who, how, original))
     if meddled is none { return }
-    expect operation < most_operations and ended.exit_code == 1 and ended.stderr == ""
+    expect ended.exit_code == 1 and ended.stderr == ""
     expect ended.stdout.contains("--nobody-working")
 
     with_run = (files(), look_at("b/x"))
@@ -197,18 +188,14 @@ fn cut_power(seed: u8) {
 // and then runs again on the disk as a crash at that point would have left it.
 fn check_with_crash(who: Meddler, how: Meddling, operation: Int, gap: Int, crash: Crash) {
   with_wool(who, original => {
-    (first, meddled) = sim.pause_at_file_operation(
-      operation,
-      1m,
-      () => run_command("apply shop"),
-      _ => {
-        aftermath = meddle(who, how, original)
-        main_host().edit_disk(disk => { disk.snapshot_at = gap })
-        aftermath
-      },
-    )
+    (first, meddled) = interrupt_at(operation, "apply shop", () => {
+      aftermath = meddle(who, how, original)
+      main_host().edit_disk(disk => { disk.snapshot_at = gap })
+      aftermath
+    })
+
     aftermath = meddled else return
-    expect operation < most_operations and first.stderr == ""
+    expect first.stderr == ""
     main_host().edit_disk(disk => { disk = disk.at_snapshot() })
     if crash is :power_cut(seed) { cut_power(seed) }
 

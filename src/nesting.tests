@@ -1,9 +1,8 @@
 // Runs on the shop, and on a folder inside it, which has two shows of its own.
 import file_details
 import io
-import sim
 import server/scenarios { check_concurrent, main_host, run_command, start_command }
-import ./scene { files, linked_names, most_operations, with_shop }
+import ./scene { files, kill_a_run, linked_names, with_shop }
 import ./shop
 
 const cape = "a/x b/in/p/x b/in/q/x"
@@ -25,16 +24,7 @@ test "runs on nested roots at once act as if one ran after the other" with scena
 test "a run is refused while a killed one above or below it is unfinished" with scenarios {
   with_shop([cape], () => {
     (first, second) = each((outer, inner), (inner, outer))
-    killed = start_command("apply {first}")
-    operation = each(1..=most_operations)
-    (_, kill) = sim.pause_at_file_operation(
-      operation,
-      1m,
-      () => killed.wait_for_exit(2m),
-      _ => scenarios.kill(),
-    )
-    if kill is none { return }
-    expect operation < most_operations
+    if not kill_a_run("apply {first}") { return }
 
     before = files()
     ended = run_command("apply {second}")

@@ -2,7 +2,7 @@
 import bytes
 import sim
 import unix { Metadata }
-import server/scenarios { main_host, run_command, start_command }
+import server/scenarios { CommandResult, main_host, run_command, start_command }
 import ./journal { Journal }
 import ./main
 import ./shop
@@ -46,22 +46,57 @@ pub fn apply_on_disk(can_swap: Bool) -> Text {
   if can_swap { "apply shop" } else { "apply shop --nobody-working" }
 }
 
-// More file operations than a run on one small file makes. The tests that pause at each of them
-// check that, so that none is left out.
+// More file operations than a run on one small file makes.
 pub const most_operations = 520
+
+// Pauses `run` just before this file operation, and calls `interrupt` there. That has no result if
+// the run ended first. A run that gets as far as `limit` fails the test, so one that pauses at each
+// operation up to it leaves none out.
+fn pause_at<A, B>(
+  operation: Int,
+  limit: Int,
+  run: concurrent fn() -> A,
+  interrupt: concurrent fn() -> B,
+) -> (A, B?) {
+  (ended, interrupted) = sim.pause_at_file_operation(operation, 1m, run, _ => interrupt())
+  expect interrupted is none or operation < limit
+  (ended, interrupted)
+}
+
+// Runs the command, with `interrupt` just before this file operation.
+pub fn interrupt_at<T>(
+  operation: Int,
+  command: Str,
+  interrupt: concurrent fn() -> T,
+) -> (CommandResult, T?) {
+  pause_at(operation, most_operations, () => run_command(command), interrupt)
+}
+
+// Runs the command, with `interrupt` just before each of its file operations in turn.
+pub fn interrupt_a_run<T>(
+  command: Str,
+  interrupt: concurrent fn() -> T,
+  limit: Int = most_operations,
+) -> (CommandResult, T?) {
+  pause_at(each(1..=limit), limit, () => run_command(command), interrupt)
+}
 
 // Kills a run just before each of its file operations in turn. Returns false if it ended first.
 pub fn kill_a_run(command: Str = "apply shop") -> Bool {
   killed = start_command(command)
-  operation = each(1..=most_operations)
-  (_, kill) = sim.pause_at_file_operation(
-    operation,
-    1m,
+  (_, kill) = pause_at(
+    each(1..=most_operations),
+    most_operations,
     () => killed.wait_for_exit(2m),
-    _ => scenarios.kill(),
+    () => scenarios.kill(),
   )
-  expect kill is none or operation < most_operations
   kill is not none
+}
+
+// Presses Ctrl-C just before each of a run's file operations in turn, and waits for it to end.
+pub fn cancel_a_run(command: Str, limit: Int = most_operations) {
+  process = start_command(command)
+  _ = pause_at(each(1..=limit), limit, () => process.wait_for_exit(2m), () => process.signal(:int))
 }
 
 // Leaves the shop as a kill would, once `count` of the names b/p/x, b/q/x and b/r/x had been

@@ -1,27 +1,22 @@
 // Someone changes a copy while it has only hidden names.
 import file_details
-import sim
 import system { FileTime }
 import server/scenarios { main_host, run_command }
-import ./scene { contents_of, left_journal, metadata_of, most_operations, with_shop }
+import ./scene { contents_of, interrupt_a_run, left_journal, metadata_of, with_shop }
 import ./shop
 
 test "a copy that's emptied before its switch isn't switched in" with scenarios {
   with_shop([], () => {
     main_host().run_function(() => shop.add_file("a/x b/x b/y", "wool"))
-    (ended, was_emptied) = sim.pause_at_file_operation(
-      each(1..=most_operations),
-      1m,
-      () => run_command("apply shop"),
-      _ => {
-        [move] = (left_journal() else return false).moves else return false
-        main_host().run_function(() => {
-          if shop.metadata("b/x").inode != move.original.version.inode { return false }
-          shop.root().open_to_write(move.slots[0].spare(), create: false).resize(0)
-          true
-        })
-      },
-    )
+    (ended, was_emptied) = interrupt_a_run("apply shop", () => {
+      [move] = (left_journal() else return false).moves else return false
+      main_host().run_function(() => {
+        if shop.metadata("b/x").inode != move.original.version.inode { return false }
+        shop.root().open_to_write(move.slots[0].spare(), create: false).resize(0)
+        true
+      })
+    })
+
     if was_emptied != true { return }
     expect ["a/x", "b/x", "b/y"].all(name => contents_of(name) == "wool")
     expect ended.exit_code == 1 and ended.stderr.contains("b/.unpick-")
@@ -76,21 +71,16 @@ test "whatever is done to a hidden file, and whenever, my names only get a true 
   with_shop([], () => {
     main_host().run_function(() => shop.add_file("a/x b/x b/y", "wool"))
     (before, original) = (description_of("a/x"), metadata_of("a/x").inode)
-    (how, operation) = (each(Spoiling.all), each(1..=most_operations))
-    (ended, spoiled) = sim.pause_at_file_operation(
-      operation,
-      1m,
-      () => run_command("apply shop"),
-      _ => main_host().run_function(() => {
-        // Once one of my names leads to the copy, a change in place is an edit of mine.
-        is_in_use = shop.metadata("b/x").inode != original
-        if is_in_use and how is not :save_over | :remove { return }
-        for path in hidden_files(can_enter: true) { spoil(path, how) }
-      }),
-    )
+    how = each(Spoiling.all)
+    (ended, spoiled) = interrupt_a_run("apply shop", () => main_host().run_function(() => {
+      // Once one of my names leads to the copy, a change in place is an edit of mine.
+      is_in_use = shop.metadata("b/x").inode != original
+      if is_in_use and how is not :save_over | :remove { return }
+      for path in hidden_files(can_enter: true) { spoil(path, how) }
+    }))
+
     if spoiled is none { return }
 
-    expect operation < most_operations
     for name in ["a/x", "b/x", "b/y"] { expect description_of(name) == before }
     is_linked = metadata_of("b/x").inode == metadata_of("b/y").inode
     expect is_linked or ended.stderr.contains("b/x, b/y")
@@ -118,26 +108,20 @@ test "changed bytes gain no privilege, whenever the owner writes to the original
     // Only the user that the run has can enter a private folder. Their links outlast its clearing
     // up.
     (can_enter, writes_original) = (each(false, true), each(false, true))
-    operation = each(1..=most_operations)
-    (_, written) = sim.pause_at_file_operation(
-      operation,
-      1m,
-      () => run_command("apply shop"),
-      _ => main_host().run_function(() => {
-        for path in hidden_files(can_enter) {
-          // A file that they can reach has nothing left to gain.
-          expect can_enter or is_privileged(path)
-          file_details.make_hard_link_in(shop.root(), path, "mine")
-        }
+    _ = interrupt_a_run("apply shop", () => main_host().run_function(() => {
+      for path in hidden_files(can_enter) {
+        // A file that they can reach has nothing left to gain.
+        expect can_enter or is_privileged(path)
+        file_details.make_hard_link_in(shop.root(), path, "mine")
+      }
 
-        if writes_original {
-          write_as_owner("a/x")
-        } else if shop.root().exists("mine") {
-          write_as_owner("mine")
-        }
-      }),
-    )
-    expect written is none or operation < most_operations
+      if writes_original {
+        write_as_owner("a/x")
+      } else if shop.root().exists("mine") {
+        write_as_owner("mine")
+      }
+    }))
+
     main_host().run_function(() => {
       for entry in shop.root().walk(enter: _ => true).filter(entry => entry.stat.kind is :file) {
         expect not is_privileged(entry.name) or shop.root().read_text(entry.name) == "wool"
