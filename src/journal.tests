@@ -1,15 +1,9 @@
 import file_details
 import system { FakeDisk }
 import unix
-import ./shop { staged, x, y }
+import ./shop { kill_after, staged, x, y }
 
 with Fs, Disk, FileInfo, FileControl = FakeDisk.new(), Process = unix.FakeProcess.new()
-
-// Leaves the tree as a kill would, after these names were switched.
-fn interrupt_after(switched: [Slot]) {
-  save(shop.root(), Journal { moves: [staged()] })
-  for slot in switched { slot.exchange(shop.root(), nobody_working: false) }
-}
 
 fn recovered(scope: Scope = :every_show) -> List<Problem> {
   var found = List<Problem>()
@@ -32,14 +26,14 @@ test "copies that no name was switched to are removed" {
 }
 
 test "a half-done move is finished, even if the show has been renamed" {
-  interrupt_after([x])
+  kill_after(1, staged())
   shop.root().rename("b", "c")
   expect recovered().is_empty()
   expect shop.files() == ["a/x=wool", "c/x c/y=wool"]
 }
 
 test "a finished move stands, and is reported if the original has been edited" {
-  interrupt_after([x])
+  kill_after(1, staged())
   is_late = each(true, false)
   if not is_late { shop.overwrite("b/y", "silk") }
   y.exchange(shop.root(), nobody_working: false)
@@ -50,7 +44,7 @@ test "a finished move stands, and is reported if the original has been edited" {
 }
 
 test "a finished move isn't reported if the original is as it was, or its spares are gone" {
-  interrupt_after([x, y])
+  kill_after(2, staged())
   if each(true, false) {
     for slot in [x, y] { shop.root().remove(slot.spare()) }
     shop.overwrite("a/x", "silk")
@@ -60,7 +54,7 @@ test "a finished move isn't reported if the original is as it was, or its spares
 }
 
 test "names that were both edited while they were apart are reported" {
-  interrupt_after([x])
+  kill_after(1, staged())
   shop.overwrite("b/x", "silk")
   shop.overwrite("b/y", "lace")
   expect recovered() == [Problem { paths: ["b/x", "b/y"], trouble: :diverged }]
@@ -79,7 +73,7 @@ test "a save that the kill stranded is kept and reported, whichever shows are ch
 }
 
 test "a half-done move beside a stranded save is only finished in a chosen show" {
-  interrupt_after([])
+  kill_after(0, staged())
   shop.root().save("b/x", "silk")
   x.exchange(shop.root(), nobody_working: false)
 
@@ -94,7 +88,7 @@ test "a half-done move beside a stranded save is only finished in a chosen show"
 }
 
 test "on a disk that can't exchange names, no name is switched on or switched back" {
-  interrupt_after([x])
+  kill_after(1, staged())
   shop.overwrite(each("b/x", "b/y"), "silk")
   Fs.supports_swaps = false
   before = shop.files()
@@ -103,7 +97,7 @@ test "on a disk that can't exchange names, no name is switched on or switched ba
 }
 
 test "a spare that's the last name of an edit is kept" {
-  interrupt_after([])
+  kill_after(0, staged())
   shop.overwrite(x.spare(), "silk")
   expect recovered() == [Problem { paths: [y.spare()], trouble: :stranded("b/y") }]
   expect shop.files() == ["a/x b/x b/y=wool", "{y.spare()}=silk"]
@@ -127,7 +121,7 @@ test "a damaged journal is refused, and kept" {
 test "a journal changes the disk only if it's this user's or root's" (drawn: u16) {
   users = [0, 1000, Int(drawn)]
   (me, owner) = (each(users), each(users))
-  interrupt_after([x, y][..each(0..=2)])
+  kill_after(each(0..=2), staged())
   match each(0..3) {
     0 => save(shop.root(), Journal { drafts: [x, y] })
     1 => shop.root().save(file_name, "nonsense")

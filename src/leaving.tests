@@ -3,7 +3,7 @@ import file_details
 import io
 import server/scenarios { CommandResult, main_host, run_command }
 import ./scene {
-  expect_refusal, interrupt_a_run, kill_a_run, leave_half_switched, linked_names, metadata_of,
+  are_linked, expect_refusal, interrupt_a_run, kill_a_run, leave_half_switched, linked_names,
   with_shop,
 }
 import ./shop
@@ -74,10 +74,8 @@ fn expect_told(ended: CommandResult, folder: Str) {
 
   // Those that had left were outside names to the rest of the run, which may rightly cut their
   // links.
-  left_together = names.words().filter(name => name.starts_with(folder))
-  if Set.of(left_together.map(name => metadata_of(name).inode)).size > 1 {
-    expect ended.stderr.contains("b/x, b/z/x, b/z/y: ")
-  }
+  left_together = names.words().filter(name => name.starts_with(folder)).map(name => copy name)
+  if not are_linked(left_together) { expect ended.stderr.contains("b/x, b/z/x, b/z/y: ") }
 }
 
 // Another folder may take its place, as a mount point does.
@@ -118,7 +116,7 @@ test "whenever a half-switched show moves during the repeat, its names end up li
 
     if moved is none { return }
     main_host().run_function(() => io.Folder.open_to_edit(".").rename(place, "shop/b"))
-    if Set.of(["p", "q", "r"].map(folder => metadata_of("b/{folder}/x").inode)).size > 1 {
+    if not are_linked(["b/p/x", "b/q/x", "b/r/x"]) {
       expect ended.exit_code != 0
         and ["/p/x", "/q/x", "/r/x"].all(name => ended.stderr.contains(name))
     }

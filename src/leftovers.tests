@@ -1,7 +1,7 @@
 // Temporary files that the root's journal doesn't account for.
 import file_details
 import server/scenarios { main_host, run_command }
-import ./journal { Journal }
+import ./journal
 import ./problems { Problem }
 import ./scene { interrupt_a_run, kill_a_run, left_journal, linked_names, metadata_of, with_shop }
 import ./shop
@@ -163,7 +163,7 @@ test "plan calls nothing a leftover that the journal accounts for" with scenario
 
 test "plan names no spare of a run that ends meanwhile" with scenarios {
   with_shop([], () => {
-    main_host().run_function(() => journal.save(shop.root(), Journal { moves: [shop.staged()] }))
+    main_host().run_function(() => shop.kill_after(0, shop.staged()))
     (ended, _) = interrupt_a_run("plan shop", () => main_host().run_function(() => {
       var warnings = List<Problem>()
       journal.abandon(shop.root(), nobody_working: false, edit warnings)

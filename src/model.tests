@@ -2,7 +2,9 @@
 // model calls none of the program's code.
 import printf
 import server/scenarios { main_host, run_command }
-import ./scene { contents_of, expect_refusal, files, linked_names, metadata_of, with_shop }
+import ./scene {
+  are_linked, contents_of, expect_refusal, files, linked_names, metadata_of, with_shop,
+}
 import ./shop
 
 // The name ab begins with a, but that folder isn't in it.
@@ -288,6 +290,6 @@ fn expect_divided(file: File, original: Int) {
     })
 
     first = file.names.first_where(other => other.owner == name.owner) else panic("it has itself")
-    expect found.inode == metadata_of(first.path).inode
+    expect are_linked([name.path, first.path])
   }
 }

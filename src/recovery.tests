@@ -4,11 +4,10 @@ import io
 import server/scenarios { main_host, run_command }
 import ./journal { Journal }
 import ./scene {
-  apply_on_disk, expect_refusal, files, kill_a_run, leave_half_switched, metadata_of, with_shop,
+  apply_on_disk, are_linked, expect_refusal, files, kill_a_run, leave_half_switched, metadata_of,
+  with_shop,
 }
 import ./shop
-
-fn are_linked(a: Str, b: Str) -> Bool { metadata_of(a).inode == metadata_of(b).inode }
 
 test "a folder is found again if a new one has taken its place" with scenarios {
   with_shop([], () => {
@@ -19,7 +18,7 @@ test "a folder is found again if a new one has taken its place" with scenarios {
       shop.add_file("b/z/x", "silk")
     })
 
-    expect run_command("apply shop").exit_code == 0 and are_linked("b/x", "b/w/x")
+    expect run_command("apply shop").exit_code == 0 and are_linked(["b/x", "b/w/x"])
     expect files() == ["a/x=wool", "b/w/x b/x=wool", "b/z/x=silk"]
   })
 }
@@ -61,7 +60,7 @@ test "no kind of temporary file is left in a folder that has moved" with scenari
     })
 
     expect run_command(command).exit_code == 0
-    expect are_linked("b/x", "b/w/x") and metadata_of("a/x").links == 1
+    expect are_linked(["b/x", "b/w/x"]) and metadata_of("a/x").links == 1
     entries = main_host().run_function(() => shop.root().walk(enter: _ => true))
     expect entries.map(entry => entry.name).filter(name => name.contains(".unpick-")).is_empty()
   })
@@ -78,8 +77,8 @@ test "a half-switched show needs --nobody-working too, on a disk that can't exch
     ended = run_command("apply shop")
     expect ["b/x", "b/y"].map(path => metadata_of(path).inode) == inodes
     has_journal = main_host().run_function(() => journal.exists(shop.root()))
-    if are_linked("b/x", "b/y") {
-      expect ended.exit_code == if are_linked("a/x", "b/x") { 1 } else { 0 }
+    if are_linked(["b/x", "b/y"]) {
+      expect ended.exit_code == if are_linked(["a/x", "b/x"]) { 1 } else { 0 }
       expect ended.stderr == "" and not has_journal
     } else {
       expect ended.exit_code == 2 and ended.stdout == "" and has_journal
@@ -99,7 +98,7 @@ test "a name that's moved away from its spare isn't unlinked in silence" with sc
     })
 
     ended = run_command("apply shop")
-    expect are_linked("b/x", "b/w") or (ended.exit_code == 1 and ended.stderr.contains("b/w"))
+    expect are_linked(["b/x", "b/w"]) or (ended.exit_code == 1 and ended.stderr.contains("b/w"))
   })
 }
 
@@ -137,8 +136,7 @@ test "whatever is done after a kill, a show's names stay linked or are all repor
     ended = run_command("apply shop")
     expect names_in_b() == before
     expect ended.exit_code == if ended.stderr.is_empty() { 0 } else { 1 }
-    expect before.all(name => are_linked(name, before[0]))
-      or before.all(name => ended.stderr.contains(name))
+    expect are_linked(before) or before.all(name => ended.stderr.contains(name))
   })
 }
 
@@ -190,7 +188,7 @@ test "a killed run's switch isn't finished against a list that was saved since" 
   with_shop(["a/x b/p/x b/q/x"], () => {
     command = apply_on_disk(can_swap: each(true, false))
     if not kill_a_run(command) { return }
-    was_cut = not are_linked("a/x", "b/q/x")
+    was_cut = not are_linked(["a/x", "b/q/x"])
     expect run_command("remember shop --common a").exit_code == 0
     expect run_command(command).exit_code == 0
     expect scene.linked_names()[1..].join(", ")
@@ -223,11 +221,13 @@ test "an edited copy is kept, and only takes more names if the list calls for th
     is_common = each(true, false)
     _ = run_command(if is_common { "remember shop --common a" } else { "remember shop --show b" })
     ended = run_command("apply shop")
-    expect are_linked("b/p/x", "b/q/x") and scene.contents_of("b/p/x").starts_with("silk")
+    expect are_linked(["b/p/x", "b/q/x"]) and scene.contents_of("b/p/x").starts_with("silk")
     if is_common {
-      expect ended.exit_code == 1 and ended.stderr.contains("b/p/x") and are_linked("a/x", "b/r/x")
+      expect ended.exit_code == 1
+        and ended.stderr.contains("b/p/x")
+        and are_linked(["a/x", "b/r/x"])
     } else {
-      expect ended.exit_code == 0 and are_linked("b/p/x", "b/r/x")
+      expect ended.exit_code == 0 and are_linked(["b/p/x", "b/r/x"])
     }
   })
 }
@@ -245,10 +245,9 @@ test "whatever is done after a kill, settling unlinks no names of a file that's 
     before = (mine + ["a/x"]).group_by(name => metadata_of(name).inode)
     expect run_command("remember shop --common b").exit_code == 0
     ended = run_command("apply shop")
-    for _, linked in before { expect linked.all(name => are_linked(name, linked[0])) }
+    for _, linked in before { expect are_linked(linked) }
     expect names_in_b() == mine and ended.exit_code == if ended.stderr.is_empty() { 0 } else { 1 }
-    expect mine.all(name => are_linked(name, mine[0]))
-      or mine.all(name => ended.stderr.contains(name))
+    expect are_linked(mine) or mine.all(name => ended.stderr.contains(name))
   })
 }
 
@@ -262,7 +261,7 @@ test "--only switches no name of another show, wherever a run was killed" with s
 
     ended = run_command("{command} --only a")
     expect others.map(path => metadata_of(path).inode) == inodes
-    if inodes[0] != inodes[1] or is_between_steps {
+    if not are_linked(["b/x", "b/y"]) or is_between_steps {
       expect ended.exit_code == 2 and ended.stdout == "" and files() == before
       expect ended.stderr.contains("shop/b/x")
     } else {
@@ -287,10 +286,10 @@ test "a killed run with --only finishes, even if a folder has left its show" wit
     // A spare leads the journal to the folder. If b then has names for both files, that's reported.
     has_spare = names_in_b().any(name => name.contains(".unpick-"))
     ended = run_command("apply shop --only a")
-    is_parted = has_spare and not are_linked("b/p/x", "b/x")
+    is_parted = has_spare and not are_linked(["b/p/x", "b/x"])
     expect ended.exit_code == if is_parted { 1 } else { 0 }
     expect ended.stderr.contains("b/p/x, b/x") == is_parted
-    expect metadata_of("b/x").inode == original and are_linked("b/x", "c/x")
+    expect metadata_of("b/x").inode == original and are_linked(["b/x", "c/x"])
     expect metadata_of("a/q/x").links == if folder == "a/p" { 2 } else { 1 }
     expect not files().join(" ").contains(".unpick-")
   })
@@ -300,7 +299,7 @@ test "a killed run with --only finishes, even if a list has taken names from its
     with scenarios {
   with_shop(["a/p/x a/q/x b/x c/x"], () => {
     if not kill_a_run("apply shop --only a") { return }
-    was_cut = not are_linked("a/q/x", "b/x")
+    was_cut = not are_linked(["a/q/x", "b/x"])
     expect run_command("remember shop --common a/p").exit_code == 0
     expect run_command("apply shop --only a").exit_code == 0
     expect scene.linked_names()[1..].join(", ")

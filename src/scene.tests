@@ -7,7 +7,6 @@ import ./journal { Journal }
 import ./main
 import ./shop
 import ./slots { Slot }
-import ./switching { Move }
 
 // Starts with a file for each list of names, which holds that list as its contents.
 pub fn with_shop(groups: [Text], scene: fn()) {
@@ -31,6 +30,10 @@ pub fn contents_of(path: Str) -> Text {
 }
 
 pub fn metadata_of(path: Str) -> Metadata { main_host().run_function(() => shop.metadata(path)) }
+
+pub fn are_linked(paths: [Text]) -> Bool {
+  paths.all(path => metadata_of(path).inode == metadata_of(paths[0]).inode)
+}
 
 // The command has to exit with 2, change nothing, and print only a message with all of these parts.
 pub fn expect_refusal(command: Str, parts: [Text]) {
@@ -103,17 +106,8 @@ pub fn cancel_a_run(command: Str, limit: Int = most_operations) {
 // switched from a/x.
 pub fn leave_half_switched(count: Int) {
   main_host().run_function(() => {
-    root = shop.root()
-    slots = ["b/p/x", "b/q/x", "b/r/x"].map(name => Slot.new(root, name))
-    shop.add_file(slots.map(slot => slot.spare()).join(" "), root.read("a/x"))
-    move = Move {
-      original: shop.stamp_of("a/x"),
-      duplicate: shop.stamp_of(slots[0].spare()),
-      slots,
-    }
-
-    journal.save(root, Journal { moves: [move] })
-    for slot in slots[..count] { slot.exchange(root, nobody_working: false) }
+    slots = ["b/p/x", "b/q/x", "b/r/x"].map(name => Slot.new(shop.root(), name))
+    shop.kill_after(count, shop.stage(slots))
   })
 }
 

@@ -4,6 +4,7 @@ import io
 import unix { Metadata }
 import ./boundaries { Boundaries }
 import ./contents { Digest }
+import ./journal { Journal }
 import ./names
 import ./slots { Slot }
 import ./switching { Move, Stamp }
@@ -71,11 +72,22 @@ pub const y = Slot { name: "b/y", tag: 2 }
 
 pub fn stamp_of(path: Str) -> Stamp { Stamp.of(metadata(path), Digest.of(root().open(path))) }
 
-// A move of show b's two names, whose copy is ready.
+// A move of these slots from a/x, whose copy is ready.
+pub fn stage(slots: [Slot]) -> Move {
+  add_file(slots.map(slot => slot.spare()).join(" "), root().read("a/x"))
+  Move { original: stamp_of("a/x"), duplicate: stamp_of(slots[0].spare()), slots }
+}
+
+// Makes the file "a/x b/x b/y", and stages a move of show b's two names.
 pub fn staged() -> Move {
   add_file("a/x b/x b/y", "wool")
-  add_file("{x.spare()} {y.spare()}", "wool")
-  Move { original: stamp_of("a/x"), duplicate: stamp_of(x.spare()), slots: [x, y] }
+  stage([x, y])
+}
+
+// Leaves the tree as a kill would, once `count` of the move's names had been switched.
+pub fn kill_after(count: Int, move: Move) {
+  journal.save(root(), Journal { moves: [move] })
+  for slot in move.slots[..count] { slot.exchange(root(), nobody_working: false) }
 }
 
 pub fn chmod(path: Str, mode: Int) {

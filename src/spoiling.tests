@@ -2,7 +2,7 @@
 import file_details
 import system { FileTime }
 import server/scenarios { main_host, run_command }
-import ./scene { contents_of, interrupt_a_run, left_journal, metadata_of, with_shop }
+import ./scene { are_linked, contents_of, interrupt_a_run, left_journal, metadata_of, with_shop }
 import ./shop
 
 test "a copy that's emptied before its switch isn't switched in" with scenarios {
@@ -82,9 +82,9 @@ test "whatever is done to a hidden file, and whenever, my names only get a true 
     if spoiled is none { return }
 
     for name in ["a/x", "b/x", "b/y"] { expect description_of(name) == before }
-    is_linked = metadata_of("b/x").inode == metadata_of("b/y").inode
+    is_linked = are_linked(["b/x", "b/y"])
     expect is_linked or ended.stderr.contains("b/x, b/y")
-    is_separated = is_linked and metadata_of("a/x").inode != metadata_of("b/x").inode
+    is_separated = is_linked and not are_linked(["a/x", "b/x"])
     is_reported = ended.stdout.contains("Still shared:") or not ended.stderr.is_empty()
     expect (is_separated or is_reported) and ended.exit_code == if is_reported { 1 } else { 0 }
   })

@@ -1,20 +1,13 @@
 // A run is killed, and before the next one other files take its hidden names.
 import file_details
 import server/scenarios { main_host, run_command }
-import ./journal { Journal }
+import ./journal
 import ./scene {
-  apply_on_disk, contents_of, kill_a_run, leave_half_switched, left_journal, metadata_of, with_shop,
+  apply_on_disk, are_linked, contents_of, kill_a_run, leave_half_switched, left_journal,
+  metadata_of, with_shop,
 }
 import ./shop { x, y }
 import ./slots { Slot }
-
-// Leaves the shop as a kill would, once `count` of show b's two names had been switched.
-fn leave_switched(count: Int) {
-  main_host().run_function(() => {
-    journal.save(shop.root(), Journal { moves: [shop.staged()] })
-    for slot in [x, y][..count] { slot.exchange(shop.root(), nobody_working: false) }
-  })
-}
 
 fn is_named_with(stderr: Str, hidden: Str, name: Str) -> Bool {
   stderr.lines().any(line => line.contains(hidden) and line.contains(name))
@@ -23,7 +16,7 @@ fn is_named_with(stderr: Str, hidden: Str, name: Str) -> Bool {
 test "my names keep their edit and their link if the files beside them are saved over"
     with scenarios {
   with_shop([], () => {
-    leave_switched(2)
+    main_host().run_function(() => shop.kill_after(2, shop.staged()))
     main_host().run_function(() => {
       shop.overwrite("b/x", "wool, hemmed")
       for slot in [x, y] { shop.root().save(slot.spare(), "lace") }
@@ -40,7 +33,7 @@ test "my names keep their edit and their link if the files beside them are saved
 test "another user's file under a hidden name that was removed doesn't replace mine"
     with scenarios {
   with_shop([], () => {
-    leave_switched(2)
+    main_host().run_function(() => shop.kill_after(2, shop.staged()))
     mine = metadata_of("b/x").inode
     main_host().run_function(() => {
       for slot in [x, y] { shop.root().remove(slot.spare()) }
@@ -89,9 +82,7 @@ fn check_repeat(command: Str, fates: [Fate], edited: Str?) {
     name => contents_of(name) == "wool" or (edited is not none and contents_of(name) == "silk")
   )
   expect with_edit.all(name => contents_of(name) == "silk")
-  for _, names in linked {
-    expect Set.of(names.map(name => metadata_of(name).inode)).size == 1
-  }
+  for _, names in linked { expect are_linked(names) }
 
   expect metadata_of(mine[0]).links == mine.size or mine.all(name => ended.stderr.contains(name))
 
@@ -127,7 +118,7 @@ test "wherever a run was killed, my names get no stranger and lose nothing" with
 // given the stranger's number.
 test "a stranger isn't taken for the file whose inode number it has" with scenarios {
   with_shop([], () => {
-    leave_switched(1)
+    main_host().run_function(() => shop.kill_after(1, shop.staged()))
     (gone, kept) = each((x, y), (y, x))
     var recorded = left_journal() else panic("it was just saved")
     main_host().run_function(() => {

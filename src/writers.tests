@@ -4,10 +4,10 @@ import system { FakeDisk, OpenFile }
 import unix
 import ./attempts
 import ./batch { Progress }
-import ./journal { Journal }
+import ./journal
 import ./options { Apply }
 import ./plan { Plan }
-import ./shop { staged, x, y }
+import ./shop
 import ./survey { Survey }
 
 with Fs, Disk, FileInfo, FileControl = FakeDisk.new(), Process = unix.FakeProcess.new()
@@ -40,8 +40,7 @@ fn apply_unsure(nobody_working: Bool) -> Text {
 test "a writer's next line goes to the name that it opened, however far a killed run got" {
   switched = each(none, some(0), some(1), some(2))
   if switched is some(count) {
-    journal.save(shop.root(), Journal { moves: [staged()] })
-    for slot in [x, y][..count] { slot.exchange(shop.root(), nobody_working: false) }
+    shop.kill_after(count, shop.staged())
   } else {
     shop.add_file("a/x b/x b/y", "wool")
   }
