@@ -1,7 +1,10 @@
 // Runs of plan and apply that separate only some shows, on a simulated machine.
 import file_details
 import server/scenarios { CommandResult, main_host, run_command }
-import ./scene { expect_refusal, interrupt_a_run, linked_names, metadata_of, with_shop }
+import ./scene {
+  apply_on_disk, are_linked, expect_refusal, files, interrupt_a_run, kill_a_run,
+  leave_half_switched, linked_names, metadata_of, names_in_b, with_shop,
+}
 import ./shop
 
 const unlinked: List<Text> = [
@@ -170,5 +173,86 @@ test "a chosen show that's renamed during the run isn't taken to be separated" w
     }
 
     expect run_command("apply shop --only c").exit_code == 0 and linked_names() == ["b/x", "c/x"]
+  })
+}
+
+test "--only switches no name of another show, wherever a run was killed" with scenarios {
+  with_shop(["a/x b/x b/y c/x"], () => {
+    command = apply_on_disk(can_swap: each(true, false))
+    if not kill_a_run("{command} --only b") { return }
+    others = ["b/x", "b/y", "c/x"]
+    (before, inodes) = (files(), others.map(path => metadata_of(path).inode))
+    is_between_steps = names_in_b().any(name => name.ends_with(".old"))
+
+    ended = run_command("{command} --only a")
+    expect others.map(path => metadata_of(path).inode) == inodes
+    if not are_linked(["b/x", "b/y"]) or is_between_steps {
+      expect ended.exit_code == 2 and ended.stdout == "" and files() == before
+      expect ended.stderr.contains("shop/b/x")
+    } else {
+      expect ended.exit_code == 0 and linked_names()[0] == "a/x"
+      expect not files().join(" ").contains(".unpick-")
+    }
+
+    expect run_command("{command} --only a --only b").exit_code == 0
+    expect linked_names() == ["a/x", "b/x b/y", "c/x"]
+  })
+}
+
+test "a killed run with --only finishes, even if a folder has left its show" with scenarios {
+  with_shop(["a/p/x a/q/x b/x c/x"], () => {
+    original = metadata_of("b/x").inode
+    if not kill_a_run("apply shop --only a") { return }
+    folder = each("a/p", "b/p")
+    if folder != "a/p" {
+      main_host().run_function(() => shop.root().rename("a/p", folder))
+    }
+
+    // A spare leads the journal to the folder. If b then has names for both files, that's reported.
+    has_spare = names_in_b().any(name => name.contains(".unpick-"))
+    ended = run_command("apply shop --only a")
+    is_parted = has_spare and not are_linked(["b/p/x", "b/x"])
+    expect ended.exit_code == if is_parted { 1 } else { 0 }
+    expect ended.stderr.contains("b/p/x, b/x") == is_parted
+    expect metadata_of("b/x").inode == original and are_linked(["b/x", "c/x"])
+    expect metadata_of("a/q/x").links == if folder == "a/p" { 2 } else { 1 }
+    expect not files().join(" ").contains(".unpick-")
+  })
+}
+
+test "a killed run with --only finishes, even if a list has taken names from its show"
+    with scenarios {
+  with_shop(["a/p/x a/q/x b/x c/x"], () => {
+    if not kill_a_run("apply shop --only a") { return }
+    was_cut = not are_linked(["a/q/x", "b/x"])
+    expect run_command("remember shop --common a/p").exit_code == 0
+    expect run_command("apply shop --only a").exit_code == 0
+    expect linked_names()[1..].join(", ")
+      == if was_cut { "a/p/x a/q/x, b/x c/x" } else { "a/p/x a/q/x b/x c/x" }
+  })
+}
+
+test "a half-switched show has to be chosen by its new name" with scenarios {
+  with_shop(["a/x b/p/x b/q/x b/r/x"], () => {
+    leave_half_switched(1)
+    main_host().run_function(() => shop.root().rename("b", "c"))
+    main_host().run_function(() => shop.root().make_folders("b"))
+    expect_refusal("apply shop --only b", ["shop/c/p/x"])
+    expect run_command("apply shop --only c").exit_code == 0
+    expect linked_names() == ["a/x", "c/p/x c/q/x c/r/x"]
+  })
+}
+
+test "a half-switched show isn't settled if a part of it isn't chosen, or a DIR is refused"
+    with scenarios {
+  with_shop(["a/x b/p/x b/q/x b/r/x"], () => {
+    leave_half_switched(1)
+    for option in ["--shows-in . --show", "--common", "--skip"] {
+      expect_refusal("apply shop --only b {option} b/r", ["shop/b/r/x"])
+    }
+
+    for folder in ["b/p", "nowhere"] {
+      expect_refusal("apply shop --only b --only {folder}", [folder])
+    }
   })
 }

@@ -2,7 +2,11 @@
 import file_details
 import io
 import server/scenarios { CommandResult, check_concurrent, main_host, run_command }
-import ./scene { expect_refusal, kill_a_run, linked_names, metadata_of, with_shop }
+import ./chores { Chore, do_chores }
+import ./scene {
+  apply_on_disk, are_linked, contents_of, expect_refusal, kill_a_run, leave_half_switched,
+  linked_names, metadata_of, names_in_b, with_shop,
+}
 import ./shop
 
 const costumes: List<Text> = [
@@ -188,5 +192,70 @@ test "a list above or below a killed run blocks it until that list is forgotten"
 
     expect run_command("forget {listed} .").exit_code == 0
     expect run_command(command).exit_code == 0 and linked_names() == ["in/a/x", "in/b/x in/b/y"]
+  })
+}
+
+test "a killed run's switch isn't finished against a list that was saved since" with scenarios {
+  with_shop(["a/x b/p/x b/q/x"], () => {
+    command = apply_on_disk(can_swap: each(true, false))
+    if not kill_a_run(command) { return }
+    was_cut = not are_linked(["a/x", "b/q/x"])
+    expect run_command("remember shop --common a").exit_code == 0
+    expect run_command(command).exit_code == 0
+    expect linked_names()[1..].join(", ")
+      == if was_cut { "a/x, b/p/x b/q/x" } else { "a/x b/p/x b/q/x" }
+  })
+}
+
+test "a half-switched show ends as the list says, whatever fails meanwhile" with scenarios {
+  with_shop(["a/x b/p/x b/q/x b/r/x"], () => {
+    leave_half_switched(2)
+    (saved, expected) = each(
+      ("--common b", "a/x b/p/x b/q/x b/r/x"),
+      ("--common b/p", "a/x b/p/x b/q/x b/r/x"),
+      ("--show .", "a/x b/p/x b/q/x b/r/x"),
+      ("--skip a --skip b", "a/x b/p/x b/q/x b/r/x"),
+      ("--show b/p", "a/x b/q/x b/r/x, b/p/x"),
+      ("--show b", "a/x, b/p/x b/q/x b/r/x"),
+    )
+    expect run_command("remember shop {saved}").exit_code == 0
+    _ = simulate(() => run_command("apply shop"))
+    expect run_command("apply shop").exit_code == 0
+    expect linked_names().join(", ") == ".unpick-boundaries, {expected}"
+  })
+}
+
+test "an edited copy is kept, and only takes more names if the list calls for that" with scenarios {
+  with_shop(["a/x b/p/x b/q/x b/r/x"], () => {
+    leave_half_switched(2)
+    main_host().run_function(() => shop.overwrite("b/p/x", "silk"))
+    is_common = each(true, false)
+    _ = run_command(if is_common { "remember shop --common a" } else { "remember shop --show b" })
+    ended = run_command("apply shop")
+    expect are_linked(["b/p/x", "b/q/x"]) and contents_of("b/p/x").starts_with("silk")
+    if is_common {
+      expect ended.exit_code == 1
+        and ended.stderr.contains("b/p/x")
+        and are_linked(["a/x", "b/r/x"])
+    } else {
+      expect ended.exit_code == 0 and are_linked(["b/p/x", "b/r/x"])
+    }
+  })
+}
+
+test "whatever is done after a kill, settling unlinks no names of a file that's now common" (
+  chores: [Chore?; 3],
+) with scenarios {
+  with_shop(["a/x b/p/x b/q/x b/r/x"], () => {
+    leave_half_switched(each(0..=3))
+    do_chores(chores)
+
+    mine = names_in_b().filter(name => not name.contains(".unpick-"))
+    before = (mine + ["a/x"]).group_by(name => metadata_of(name).inode)
+    expect run_command("remember shop --common b").exit_code == 0
+    ended = run_command("apply shop")
+    for _, linked in before { expect are_linked(linked) }
+    expect names_in_b() == mine and ended.exit_code == if ended.stderr.is_empty() { 0 } else { 1 }
+    expect are_linked(mine) or mine.all(name => ended.stderr.contains(name))
   })
 }

@@ -25,6 +25,14 @@ pub fn files() -> List<Text> { main_host().run_function(() => shop.files()) }
 // The names of each file: "a/cape b/cape".
 pub fn linked_names() -> List<Text> { files().map(file => copy file.cut('=').0) }
 
+// The paths of show b's files, including hidden ones.
+pub fn names_in_b() -> List<Text> {
+  entries = main_host().run_function(() => shop.root().walk(enter: path => path != "a"))
+  entries
+    .filter(entry => entry.stat.kind is :file and entry.name.starts_with("b/"))
+    .map(entry => entry.name)
+}
+
 pub fn contents_of(path: Str) -> Text {
   main_host().run_function(() => shop.root().read_text(path))
 }
