@@ -4,6 +4,7 @@ import io
 import unix { Metadata }
 import ./copying
 import ./journal { Journal }
+import ./lookup
 import ./plan { Split }
 import ./problems { Problem, Trouble }
 import ./scope { Scope }
@@ -165,7 +166,7 @@ fn switch_file(root: io.Folder, copies: [Ready], nobody_working: Bool, edit prog
 fn check_as_surveyed(root: io.Folder, copies: [Ready]) {
   Job { file, slots: first_slots } = copies[0].job
   for ready in copies {
-    if not ready.job.slots.all(slot => slots.leads_to(root, slot.name, file.inode)) {
+    if not ready.job.slots.all(slot => lookup.leads_to(root, slot.name, file.inode)) {
       fail Trouble.changed
     }
   }

@@ -5,7 +5,7 @@ import file_details
 import io
 import xxh
 import ./boundaries { Boundaries }
-import ./slots
+import ./lookup
 
 pub const file_name = ".unpick-boundaries"
 
@@ -22,10 +22,10 @@ pub DamagedList is Shown {
 
 pub fn load(root: io.Folder) -> Boundaries? {
   // Whatever has the list's name is never taken for no list, or for an empty one.
-  claim if succeeds and result is none { slots.look(path: file_name) returned none }
+  claim if succeeds and result is none { lookup.look(path: file_name) returned none }
   claim if succeeds and result is some(list) { not list.is_empty() }
 
-  found = try slots.look(root, file_name)
+  found = try lookup.look(root, file_name)
   damaged = DamagedList { path: root.name_of(file_name) }
   if found.kind is not :file { fail damaged }
 

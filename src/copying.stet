@@ -4,13 +4,12 @@ import io
 import unix { Metadata }
 import xxh { Xxh64 }
 import ./contents { Attributes, Digest, attributes_of, hash_attributes }
+import ./hidden_names
+import ./lookup
 import ./problems { Trouble }
-import ./slots
 
 const chunk_bytes = 1 << 20
 const hole_bytes = 4096
-const name_in_workroom = ".unpick-copy"
-const former_name_in_workroom = "copy"  // An earlier version may have left one.
 const set_id_bits = 0o6000
 const capability_attribute = "security.capability"
 const acl_attribute = "system.posix_acl_access"
@@ -79,18 +78,10 @@ pub fn make_copy(
 // Removes a copy, however far it got.
 pub fn remove_copy(folder: io.Folder, path: Str) {
   // Each is looked for first, since a read-only disk refuses to remove even what isn't there.
-  workroom = workroom_of(path)
-  for made in [
-    path,
-    "{workroom}/{name_in_workroom}",
-    "{workroom}/{former_name_in_workroom}",
-    workroom,
-  ] {
-    if slots.look(folder, made) is not none { folder.remove(made, durable: false) }
+  for made in hidden_names.of_copy(path) {
+    if lookup.look(folder, made) is not none { folder.remove(made, durable: false) }
   }
 }
-
-fn workroom_of(path: Str) -> Text { "{path}.d" }
 
 // Has `make` make a file in a private folder, where nobody else can reach it until it's finished,
 // and then gives it `new_name`.
@@ -99,14 +90,15 @@ fn in_workroom<T: Owned>(
   new_name: Str,
   make: fn(io.Folder) -> T fails Trouble | io.Error,
 ) -> T {
-  folder.make_folders(workroom_of(new_name), mode: 0o700, durable: false)
-  workroom = folder.subfolder(workroom_of(new_name))
+  workroom_name = hidden_names.workroom(new_name)
+  folder.make_folders(workroom_name, mode: 0o700, durable: false)
+  workroom = folder.subfolder(workroom_name)
   opened = file_details.metadata_of(workroom)
   if opened.user != Process.user() or (opened.mode & 0o077) != 0 { fail Trouble.not_faithful }
 
   made = make(workroom)
-  workroom.rename(name_in_workroom, new_name, durable: false, into: folder)
-  folder.remove(workroom_of(new_name), durable: false)
+  workroom.rename(hidden_names.copy_name, new_name, durable: false, into: folder)
+  folder.remove(workroom_name, durable: false)
   made
 }
 
@@ -115,13 +107,13 @@ fn in_workroom<T: Owned>(
 fn copy_link(folder: io.Folder, name: Str, new_name: Str, surveyed: Metadata) {
   in_workroom(folder, new_name, workroom => {
     target = file_details.link_target_in(folder, name)
-    if FileControl.any_link_in(target, workroom.handle, name_in_workroom) is :failed(reason) {
+    if FileControl.any_link_in(target, workroom.handle, hidden_names.copy_name) is :failed(reason) {
       fail folder.error(name, reason)
     }
 
-    set_owner(workroom, name_in_workroom, surveyed)
+    set_owner(workroom, hidden_names.copy_name, surveyed)
     file_details.set_metadata(
-      workroom, name_in_workroom, none, surveyed.modified, surveyed.accessed,
+      workroom, hidden_names.copy_name, none, surveyed.modified, surveyed.accessed,
     )
   })
 }
@@ -149,7 +141,7 @@ fn copy_file(
 
   // A write clears privileges, but only those that the file has by then. So its owner mustn't reach
   // the copy any sooner.
-  in_workroom(folder, new_name, workroom => write_copy(source, workroom, name_in_workroom))
+  in_workroom(folder, new_name, workroom => write_copy(source, workroom, hidden_names.copy_name))
 }
 
 fn write_copy(source: Source, folder: io.Folder, new_name: Str) -> Digests {

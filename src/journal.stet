@@ -6,6 +6,7 @@ import io
 import unix { Metadata }
 import ./boundaries { Boundaries }
 import ./copying
+import ./lookup
 import ./names
 import ./nesting
 import ./parting
@@ -61,7 +62,7 @@ fn load(root: io.Folder) -> Journal? {
   claim never uses files except [files.read]
 
   // The owner is checked twice: someone else's may not open, or may take its place meanwhile.
-  found = try slots.look(root, file_name)
+  found = try lookup.look(root, file_name)
   check_owner(root, found)
   damaged = Damaged { path: root.name_of(file_name), owner: found.user }
   if found.kind is not :file { fail damaged }
@@ -255,7 +256,7 @@ fn sync_folders(root: io.Folder, all: [Slot]) {
   for slot in all.filter(slot => slot.has_lost_folder(root)) {
     var gone = names.folder_of(slot.name)
     while not gone.is_empty() {
-      if slots.look(root, names.folder_of(gone)) is some(above) and above.kind is :folder {
+      if lookup.look(root, names.folder_of(gone)) is some(above) and above.kind is :folder {
         if not synced_devices.has(above.device) { sync_disk_of(root, gone) }
         synced_devices.add(above.device)
         break
@@ -285,10 +286,10 @@ fn Journal.with_slots(self, renamed: [Slot]) -> Journal {
 }
 
 pub fn sync(root: io.Folder, paths: [Text]) {
-  root_device = slots.look(root, "")?.device
+  root_device = lookup.look(root, "")?.device
   var on_root_disk = List<Text>(), synced_devices = Set<Int>()
   for path in paths {
-    file = slots.look(root, path) else continue
+    file = lookup.look(root, path) else continue
     if file.kind is :link | :pipe {
       // Neither can be opened, to be synced by itself.
       if not synced_devices.has(file.device) { sync_disk_of(root, path) }

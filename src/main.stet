@@ -11,6 +11,7 @@ import ./batch { Progress }
 import ./boundaries { Boundaries }
 import ./boundary_list
 import ./journal { Journal }
+import ./lookup
 import ./nesting
 import ./options { Apply, Options }
 import ./plan { Plan, nothing_crosses }
@@ -18,7 +19,6 @@ import ./problems { Problem }
 import ./remembering
 import ./report
 import ./scope { Scope }
-import ./slots
 import ./space
 import ./survey { Survey }
 
@@ -122,7 +122,7 @@ fn print_plan(options: Options, path: Path) -> u8 {
 
   // A run may be at work meanwhile. Once its journal is gone, so are its temporary files.
   if not journal.exists(root) {
-    for leftover in surveyed.temporary.filter(found => slots.look(root, found) is not none) {
+    for leftover in surveyed.temporary.filter(found => lookup.look(root, found) is not none) {
       Problem { paths: [leftover], trouble: :leftover }.print()
     }
   }

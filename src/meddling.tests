@@ -5,12 +5,12 @@ import io
 import sim
 import server/scenarios { main_host, run_command }
 import ./journal { Journal }
+import ./lookup
 import ./scene {
   apply_on_disk, contents_of, files, interrupt_a_run, interrupt_at, metadata_of, most_operations,
   with_shop,
 }
 import ./shop
-import ./slots
 
 // The shows are a, b and c, and the one that meddles has a second name for the file.
 table Meddler | show: Str | names: Str {
@@ -175,7 +175,7 @@ fn cut_power(seed: u8) {
     var renumbered = copy recorded
     for edit move in renumbered.moves {
       for slot in move.slots.filter(slot => not before.contains(slot.spare())) {
-        back = slots.look(root, slot.spare()) else continue
+        back = lookup.look(root, slot.spare()) else continue
         if back.inode != move.original.version.inode { move.duplicate.version.inode = back.inode }
       }
     }

@@ -7,8 +7,8 @@ import system
 import ./boundaries { Boundaries }
 import ./boundary_list
 import ./journal
+import ./lookup
 import ./names
-import ./slots
 
 // `owner` is that of the folder's journal.
 pub type Overlap =
@@ -103,7 +103,7 @@ pub fn check_not_other_list(root: io.Folder, path: Str) {
 // its survey. Those count too, though the boundaries may skip them.
 pub fn check_no_list_below(root: io.Folder, boundaries: Boundaries, worked_in: [Text]) {
   for folder in names.with_folders_above(worked_in) {
-    if slots.look(root, "{folder}/{boundary_list.file_name}") is not none {
+    if lookup.look(root, "{folder}/{boundary_list.file_name}") is not none {
       fail Overlap.other_list(root.name_of(folder))
     }
   }

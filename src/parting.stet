@@ -4,8 +4,8 @@ import file_trees
 import io
 import system
 import ./boundaries { Area, Boundaries }
+import ./hidden_names
 import ./names
-import ./slots
 import ./switching { Move }
 
 data Sighting { path: Text, inode: Int }
@@ -33,7 +33,7 @@ pub fn parted_names(root: io.Folder, boundaries: Boundaries, moves: [Move]) -> L
 
     show = boundaries.area_of(names.folder_of(path)) else return :skip
     file = file_trees.metadata_of(entry) else return :skip
-    if move_of.get((show, file.inode)) is some(index) and not slots.is_temporary(path) {
+    if move_of.get((show, file.inode)) is some(index) and not hidden_names.is_temporary(path) {
       by_move_and_device.get_or_insert((index, file.device), [])
         .push(Sighting { path, inode: file.inode })
     }

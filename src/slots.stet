@@ -5,12 +5,13 @@ import file_trees
 import io
 import system
 import unix { Metadata }
+import ./hidden_names
+import ./lookup { leads_to, look }
 import ./names
 
 type Tag = Int where it >= 0
 
-// The tag is random, so that the spare can't be the name of anyone's file. Any other temporary file
-// has the spare's name with an extension.
+// The tag is random, so that the spare can't be the name of anyone's file.
 pub data Slot { name: Text, tag: Tag, folder_inode: Int? = none }
 
 pub fn Slot.new(root: io.Folder, name: Str) -> Slot {
@@ -21,22 +22,9 @@ pub fn Slot.new(root: io.Folder, name: Str) -> Slot {
   }
 }
 
-pub fn Slot.spare_name(self) -> Text { ".unpick-{@tag.hex(16)}" }
+pub fn Slot.spare_name(self) -> Text { hidden_names.spare(@tag) }
 pub fn Slot.spare(self) -> Text { names.beside(@name, @spare_name()) }
-
-// Whether `path` is named as a spare is, with or without an extension.
-pub fn is_temporary(path: Str) -> Bool {
-  rest = names.last_of(path).strip_prefix(".unpick-") else return false
-  (tag, _) = rest.cut('.')
-  tag.size == 16 and tag.bytes.all(digit => digit.to_digit(16) is not none)
-}
-
-// Returns none if nothing is at `path`, as when a link has taken the place of a folder above it.
-pub fn look(root: io.Folder, path: Str) -> Metadata? {
-  file_details.metadata_in(root, path) catch io.Error { reason: :link, .. } { none }
-}
-
-pub fn leads_to(root: io.Folder, path: Str, inode: Int) -> Bool { look(root, path)?.inode == inode }
+pub fn Slot.aside(self) -> Text { hidden_names.aside(@spare()) }
 
 // The disk can't exchange two names in one step, and people may be working. Nothing was changed.
 pub data CannotExchange { path: Text }
@@ -81,8 +69,6 @@ pub fn Slot.mend(self, root: io.Folder, is_ours: fn(Metadata) -> Bool) {
   if file.links > 1 { root.remove(@aside()) }
 }
 
-pub fn Slot.aside(self) -> Text { "{@spare()}.old" }
-
 // Whether its folder has gone from its path, which another may have now.
 pub fn Slot.has_lost_folder(self, root: io.Folder) -> Bool {
   @folder_inode is some(inode) and not leads_to(root, names.folder_of(@name), inode)
@@ -116,8 +102,7 @@ pub fn find_again(
   if lost.is_empty() { return slots }
   file_trees.walk_in(root, entry => {
     path = system.decode_file_name(entry.relative_path)
-    name = names.last_of(path)
-    spare_name = if lost.has(name) { name } else { name.cut_last('.').0 }
+    spare_name = hidden_names.spare_of(names.last_of(path))
     if lost.get(spare_name) is some(index) and may_be_in(slots[index], names.folder_of(path)) {
       _ = lost.swap_remove(spare_name)
       slots[index].name = names.beside(path, names.last_of(slots[index].name))

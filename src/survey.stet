@@ -7,10 +7,10 @@ import unix { Metadata }
 import ./boundaries { Boundaries }
 import ./boundary_list
 import ./division { Name }
+import ./hidden_names
 import ./journal
 import ./names
 import ./nesting { Overlap }
-import ./slots
 
 pub data FileKey { device: Int, inode: Int }
 
@@ -131,7 +131,7 @@ fn walk(
       :leaving(..) => {}
     }
 
-    if slots.is_temporary(path) and boundaries.area_of(names.folder_of(path)) is not none {
+    if hidden_names.is_temporary(path) and boundaries.area_of(names.folder_of(path)) is not none {
       temporary.add(path)
     }
 

@@ -5,9 +5,10 @@ import system { FileTime }
 import tasks
 import unix { Metadata }
 import ./contents { Digest }
+import ./lookup { leads_to, look }
 import ./names
 import ./problems { Problem, Trouble }
-import ./slots { CannotExchange, Slot, leads_to, look }
+import ./slots { CannotExchange, Slot }
 
 // An exchange gives its two files their new change times one after the other, well within this.
 const longest_exchange = 1ms
