@@ -7,6 +7,7 @@ import unix { Metadata }
 import ./boundaries { Boundaries }
 import ./copying
 import ./lookup
+import ./moved_folders
 import ./names
 import ./nesting
 import ./parting
@@ -89,12 +90,7 @@ pub fn recover(
   edit warnings: List<Problem>,
 ) {
   found = take_up(root) else return
-
-  // A name may have gone to another folder along with its spare. In another show, that's a clone.
-  journal = found.with_slots(slots.find_again(root, found.slots(), (slot, folder) => {
-    boundaries.area_of(folder) == boundaries.area_of(names.folder_of(slot.name))
-  }))
-
+  journal = found.with_slots(moved_folders.follow_names(root, found.slots(), boundaries))
   nesting.check_no_list_below(root, boundaries, folders_of(journal.slots()))
 
   // The same run has to be able to finish, even if its names have left the chosen shows since.
@@ -174,7 +170,7 @@ fn take_up(root: io.Folder) -> Journal? {
     return if unfinished_saves(root).is_empty() { none } else { Journal {} }
   }
 
-  followed(root, recorded.with_slots(slots.renumbered(root, recorded.slots())))
+  followed(root, recorded.with_slots(moved_folders.refresh_inodes(root, recorded.slots())))
 }
 
 // Finishes or undoes each move that was left half done.
@@ -199,7 +195,7 @@ fn settle(
   }
 
   // This comes last, since a folder may leave meanwhile.
-  lost = slots.lost_folders(root, journal.slots())
+  lost = moved_folders.lost(root, journal.slots())
   for move in journal.moves.filter(move => move.may_be_apart(root, lost)) {
     problems.warn(edit warnings, move.problem(:may_be_apart))
   }
@@ -228,7 +224,7 @@ pub fn remove_spares(root: io.Folder, take journal: Journal, edit warnings: List
     journal = moved
   }
 
-  for folder in slots.lost_folders(root, journal.slots()) {
+  for folder in moved_folders.lost(root, journal.slots()) {
     problems.warn(edit warnings, Problem { paths: [folder], trouble: :lost_folder })
   }
 }
@@ -253,7 +249,7 @@ fn sync_folders(root: io.Folder, all: [Slot]) {
   sync(root, folders_of(all))
 
   var synced_devices = Set<Int>()
-  for slot in all.filter(slot => slot.has_lost_folder(root)) {
+  for slot in all.filter(slot => moved_folders.has_left_its_path(root, slot)) {
     var gone = names.folder_of(slot.name)
     while not gone.is_empty() {
       if lookup.look(root, names.folder_of(gone)) is some(above) and above.kind is :folder {
@@ -271,7 +267,7 @@ fn Journal.slots(self) -> List<Slot> { @drafts + @moves.flat_map(move => move.sl
 
 // The journal with the names that its slots have now. It takes one search for all of them.
 fn followed(root: io.Folder, journal: Journal) -> Journal {
-  journal.with_slots(slots.follow_moves(root, journal.slots()))
+  journal.with_slots(moved_folders.follow(root, journal.slots()))
 }
 
 fn Journal.with_slots(self, renamed: [Slot]) -> Journal {

@@ -6,6 +6,7 @@ import tasks
 import unix { Metadata }
 import ./contents { Digest }
 import ./lookup { leads_to, look }
+import ./moved_folders
 import ./names
 import ./problems { Problem, Trouble }
 import ./slots { CannotExchange, Slot }
@@ -46,9 +47,9 @@ pub CannotTell is Shown {
 // for `resume`.
 pub fn switch(root: io.Folder, move: Move, nobody_working: Bool) {
   advance(root, move, nobody_working) catch cause {
-    followed = Move { ..move, slots: slots.follow_moves(root, move.slots) }
+    followed = Move { ..move, slots: moved_folders.follow(root, move.slots) }
     was_undone = undo(root, followed, nobody_working)
-    if followed.may_be_apart(root, slots.lost_folders(root, followed.slots)) {
+    if followed.may_be_apart(root, moved_folders.lost(root, followed.slots)) {
       fail Trouble.may_be_apart
     }
 
@@ -109,7 +110,9 @@ pub fn Move.may_be_apart(self, root: io.Folder, lost_folders: Set<Text>) -> Bool
   if @slots.any(slot => lost_folders.has(names.folder_of(slot.name))) { return true }
 
   // A name that's there without its spare shows that the move was settled, and being cleared up.
-  bare = @slots.filter(slot => look(root, slot.spare()) is none and not slot.has_lost_folder(root))
+  bare = @slots.filter(
+    slot => look(root, slot.spare()) is none and not moved_folders.has_left_its_path(root, slot)
+  )
   not bare.is_empty() and bare.all(slot => look(root, slot.name) is none)
 }
 

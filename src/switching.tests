@@ -5,7 +5,7 @@ import ./shop { staged, x, y }
 with Fs, Disk, FileInfo, FileControl = FakeDisk.new()
 
 fn without_spares() -> List<Text> {
-  for slot in slots.follow_moves(shop.root(), [x, y]) { shop.root().remove(slot.spare()) }
+  for slot in moved_folders.follow(shop.root(), [x, y]) { shop.root().remove(slot.spare()) }
   shop.files()
 }
 
