@@ -5,13 +5,15 @@ import unix { Metadata }
 import ./copying
 import ./journal { Journal }
 import ./lookup
+import ./moves { Move }
 import ./plan { Split }
 import ./problems { Problem, Trouble }
 import ./scope { Scope }
 import ./slots { Slot }
 import ./space
+import ./stamps { Stamp }
 import ./survey { FileKey }
-import ./switching { Move, Stamp }
+import ./switching
 
 // A larger batch would be quicker, but gives its files longer to change before they're switched.
 const full_batch_names = 1000

@@ -8,14 +8,16 @@ import ./boundaries { Boundaries }
 import ./copying
 import ./lookup
 import ./moved_folders
+import ./moves { Move }
 import ./names
 import ./nesting
 import ./parting
 import ./problems { Problem, Trouble }
+import ./resuming
 import ./scope { Scope }
 import ./slots { Slot, folders_of }
 import ./survey { LinkedFile }
-import ./switching { Move }
+import ./switching
 
 pub const file_name = ".unpick-journal"
 
@@ -127,9 +129,7 @@ fn check_in_scope(root: io.Folder, boundaries: Boundaries, scope: Scope, moves: 
       not (boundaries.area_of(names.folder_of(slot.name)) is some(area) and scope.covers(area))
     }) else continue
 
-    if switching.may_switch_on_resume(root, move) {
-      fail OutOfScope { path: root.name_of(outside.name) }
-    }
+    if resuming.may_switch(root, move) { fail OutOfScope { path: root.name_of(outside.name) } }
   }
 }
 
@@ -187,7 +187,7 @@ fn settle(
   // original.
   for move in journal.moves { move.mend(root) }
   for move in journal.moves {
-    switching.resume(root, move, nobody_working, may_finish) catch Trouble(trouble) {
+    resuming.resume(root, move, nobody_working, may_finish) catch Trouble(trouble) {
       // After any other trouble the names are back on the original, where a survey will find them.
       if trouble is not :diverged | :may_be_apart | :may_lack_edit { continue }
       problems.warn(edit warnings, move.problem(trouble))

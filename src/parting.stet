@@ -5,8 +5,8 @@ import io
 import system
 import ./boundaries { Area, Boundaries }
 import ./hidden_names
+import ./moves { Move }
 import ./names
-import ./switching { Move }
 
 data Sighting { path: Text, inode: Int }
 

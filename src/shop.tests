@@ -5,9 +5,10 @@ import unix { Metadata }
 import ./boundaries { Boundaries }
 import ./contents { Digest }
 import ./journal { Journal }
+import ./moves { Move }
 import ./names
 import ./slots { Slot }
-import ./switching { Move, Stamp }
+import ./stamps { Stamp }
 
 pub fn root() -> io.Folder { io.Folder.open_or_create("shop") }
 
