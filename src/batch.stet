@@ -2,6 +2,7 @@
 import file_details
 import io
 import unix { Metadata }
+import ./clearing
 import ./copying
 import ./journal { Journal }
 import ./lookup
@@ -14,6 +15,7 @@ import ./space
 import ./stamps { Stamp }
 import ./survey { FileKey }
 import ./switching
+import ./syncing
 
 // A larger batch would be quicker, but gives its files longer to change before they're switched.
 const full_batch_names = 1000
@@ -98,7 +100,7 @@ pub fn separate(
     switch_file(root, of_one_file, nobody_working, edit progress)
   }
 
-  journal.close(root, recorded, edit progress.warnings)
+  clearing.finish(root, recorded, edit progress.warnings)
 }
 
 // Returns the copies that were made. They're durable, and so is the removal of any that failed.
@@ -121,9 +123,9 @@ fn make_copies(
     }
   }
 
-  journal.remove_spares(root, Journal { drafts: abandoned }, edit progress.warnings)
+  clearing.discard_drafts(root, abandoned, edit progress.warnings)
   folders = slots.folders_of(copies.flat_map(ready => ready.job.slots))
-  journal.sync(root, copies.map(ready => ready.job.slots[0].spare()) + folders)
+  syncing.sync(root, copies.map(ready => ready.job.slots[0].spare()) + folders)
   copies
 }
 

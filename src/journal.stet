@@ -5,7 +5,7 @@ import file_trees
 import io
 import unix { Metadata }
 import ./boundaries { Boundaries }
-import ./copying
+import ./clearing
 import ./lookup
 import ./moved_folders
 import ./moves { Move }
@@ -17,7 +17,6 @@ import ./resuming
 import ./scope { Scope }
 import ./slots { Slot, folders_of }
 import ./survey { LinkedFile }
-import ./switching
 
 pub const file_name = ".unpick-journal"
 
@@ -59,6 +58,8 @@ pub fn exists(root: io.Folder) -> Bool { root.exists(file_name) }
 pub fn save(root: io.Folder, journal: Journal) {
   root.save(file_name, bytes.encode(journal), mode: 0o600)
 }
+
+pub fn remove(root: io.Folder) { root.remove(file_name) }
 
 // Returns none if there's no journal.
 fn load(root: io.Folder) -> Journal? {
@@ -119,7 +120,7 @@ pub fn recover(
     problems.warn(edit warnings, Problem { paths, trouble: :diverged })
   }
 
-  close(root, journal, edit warnings)
+  clearing.finish(root, journal, edit warnings)
 }
 
 // Fails if settling would switch a name outside the chosen shows.
@@ -160,7 +161,7 @@ fn is_called_for(
 pub fn abandon(root: io.Folder, nobody_working: Bool, edit warnings: List<Problem>) {
   journal = take_up(root) else return
   settle(root, journal, nobody_working, edit warnings, _ => true)
-  close(root, journal, edit warnings)
+  clearing.finish(root, journal, edit warnings)
 }
 
 // Returns the journal that has to be settled, if there is one, with its folders as they are now.
@@ -170,7 +171,8 @@ fn take_up(root: io.Folder) -> Journal? {
     return if unfinished_saves(root).is_empty() { none } else { Journal {} }
   }
 
-  followed(root, recorded.with_slots(moved_folders.refresh_inodes(root, recorded.slots())))
+  refreshed = moved_folders.refresh_inodes(root, recorded.slots())
+  recorded.with_slots(moved_folders.follow(root, refreshed))
 }
 
 // Finishes or undoes each move that was left half done.
@@ -208,69 +210,9 @@ fn unfinished_saves(root: io.Folder) -> List<Text> {
     .filter(name => name.starts_with(".{file_name}.") and file_trees.is_unfinished(name))
 }
 
-// Removes the spares and then the journal. Every move has to be settled first.
-pub fn close(root: io.Folder, journal: Journal, edit warnings: List<Problem>) {
-  remove_spares(root, journal, edit warnings)
-  root.remove(file_name)
-}
+pub fn Journal.slots(self) -> List<Slot> { @drafts + @moves.flat_map(move => move.slots) }
 
-// Removes the spares durably, even from a folder that someone moves meanwhile. Nothing tells a
-// folder that has left the root from one that was removed, so either is reported.
-pub fn remove_spares(root: io.Folder, take journal: Journal, edit warnings: List<Problem>) {
-  loop {
-    remove_spares_in_place(root, journal, edit warnings)
-    moved = followed(root, journal)
-    if moved == journal { break }
-    journal = moved
-  }
-
-  for folder in moved_folders.lost(root, journal.slots()) {
-    problems.warn(edit warnings, Problem { paths: [folder], trouble: :lost_folder })
-  }
-}
-
-fn remove_spares_in_place(root: io.Folder, journal: Journal, edit warnings: List<Problem>) {
-  // Otherwise a power cut could undo a switch, and yet keep the removal of its spare.
-  all = journal.slots()
-  sync_folders(root, all)
-
-  for slot in journal.drafts { copying.remove_copy(root, slot.spare()) }
-  for move in journal.moves {
-    // Settling it may have missed its names, if their folder moved just then.
-    if move.is_apart(root) { problems.warn(edit warnings, move.problem(:diverged)) }
-    for kept in switching.remove_spares(root, move) { problems.warn(edit warnings, kept) }
-  }
-
-  sync_folders(root, all)
-}
-
-// A folder that has moved can't be synced by its path, but it's still on the same disk.
-fn sync_folders(root: io.Folder, all: [Slot]) {
-  sync(root, folders_of(all))
-
-  var synced_devices = Set<Int>()
-  for slot in all.filter(slot => moved_folders.has_left_its_path(root, slot)) {
-    var gone = names.folder_of(slot.name)
-    while not gone.is_empty() {
-      if lookup.look(root, names.folder_of(gone)) is some(above) and above.kind is :folder {
-        if not synced_devices.has(above.device) { sync_disk_of(root, gone) }
-        synced_devices.add(above.device)
-        break
-      }
-
-      gone = names.folder_of(gone)
-    }
-  }
-}
-
-fn Journal.slots(self) -> List<Slot> { @drafts + @moves.flat_map(move => move.slots) }
-
-// The journal with the names that its slots have now. It takes one search for all of them.
-fn followed(root: io.Folder, journal: Journal) -> Journal {
-  journal.with_slots(moved_folders.follow(root, journal.slots()))
-}
-
-fn Journal.with_slots(self, renamed: [Slot]) -> Journal {
+pub fn Journal.with_slots(self, renamed: [Slot]) -> Journal {
   now = Map.of(renamed, slot => (slot.tag, slot))
   var journal = self
   for edit slot in journal.drafts { slot = now[slot.tag] }
@@ -279,36 +221,4 @@ fn Journal.with_slots(self, renamed: [Slot]) -> Journal {
   }
 
   journal
-}
-
-pub fn sync(root: io.Folder, paths: [Text]) {
-  root_device = lookup.look(root, "")?.device
-  var on_root_disk = List<Text>(), synced_devices = Set<Int>()
-  for path in paths {
-    file = lookup.look(root, path) else continue
-    if file.kind is :link | :pipe {
-      // Neither can be opened, to be synced by itself.
-      if not synced_devices.has(file.device) { sync_disk_of(root, path) }
-      synced_devices.add(file.device)
-    } else if file.device == root_device {
-      on_root_disk.push(path)
-    } else {
-      root.sync(path)
-    }
-  }
-
-  // Many paths share one sync of the root's whole disk, which wouldn't cover another disk.
-  root.sync_all(on_root_disk)
-}
-
-fn sync_disk_of(root: io.Folder, path: Str) {
-  root.with_parent(path, (folder, _) => {
-    match FileControl.sync_filesystem(folder.handle) {
-      :done => {}
-      :failed(:invalid) => {}  // On such a disk, syncing the folder is all that can be done.
-      :failed(reason) => fail root.error(path, reason)
-      :canceled => fail root.error(path, :canceled)
-      :timed_out | :malformed => fail root.error(path, :other)
-    }
-  })
 }

@@ -5,7 +5,7 @@ import system { FileTime }
 import ./lookup { leads_to, look }
 import ./moved_folders
 import ./moves { Move, has_turned }
-import ./problems { Problem, Trouble }
+import ./problems { Trouble }
 import ./slots { CannotExchange, Slot }
 import ./stamps { Stamp }
 
@@ -55,23 +55,6 @@ pub fn restore_access_time(root: io.Folder, move: Move, accessed: FileTime) {
   } catch failure {
     if Trouble.of(failure) is :failed(_) and failure.reason is not :denied { fail failure }
   }
-}
-
-// Removes a settled move's spares, and reports those that it keeps because they may hold an edit.
-pub fn remove_spares(root: io.Folder, move: Move) -> List<Problem> {
-  var kept = List<Problem>()
-  for slot in move.slots {
-    for path in [slot.aside(), slot.spare()] {
-      file = look(root, path) else continue
-      if move.stamp_for(file) is some(stamp) and (file.links > 1 or stamp.is_intact(root, [slot])) {
-        root.remove(path, durable: false)
-      } else if look(root, path) is not none {  // Its folder may just have moved.
-        kept.push(Problem { paths: [path], trouble: :stranded(slot.name) })
-      }
-    }
-  }
-
-  kept
 }
 
 fn advance(root: io.Folder, move: Move, nobody_working: Bool) {
