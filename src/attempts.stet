@@ -4,10 +4,10 @@ import tasks
 import unix { Metadata }
 import ./batch { Progress }
 import ./boundaries { Boundaries }
-import ./journal
 import ./options { Apply }
 import ./plan { Plan, Split, moves_only_chosen_names, nothing_crosses }
 import ./problems { Problem, Trouble }
+import ./recovery
 import ./scope { Scope }
 import ./space
 import ./survey { Survey }
@@ -132,7 +132,7 @@ fn attempt_once(
       // If this fails too, the journal stays for the next run.
       tasks.uncanceled(
         forever,
-        () => journal.abandon(root, nobody_working, edit progress.warnings),
+        () => recovery.abandon(root, nobody_working, edit progress.warnings),
       ) catch e {
         Log.line("unpick: couldn't clear up: {e}")
       }

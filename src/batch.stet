@@ -67,7 +67,7 @@ pub fn next_size(splits: [Split]) -> Int {
   splits.size
 }
 
-// A trouble with one file goes in `progress`. After a failure, call `journal.abandon`.
+// A trouble with one file goes in `progress`. After a failure, call `recovery.abandon`.
 pub fn separate(
   root: io.Folder,
   splits: [Split],

@@ -1,6 +1,9 @@
+// What the next run makes of each journal that a crash can leave, on a fake disk.
 import file_details
 import system { FakeDisk }
 import unix
+import ./problems { Problem }
+import ./recovery { OutOfScope, recover }
 import ./shop { kill_after, staged, x, y }
 
 with Fs, Disk, FileInfo, FileControl = FakeDisk.new(), Process = unix.FakeProcess.new()

@@ -1,8 +1,8 @@
 // Temporary files that the root's journal doesn't account for.
 import file_details
 import server/scenarios { main_host, run_command }
-import ./journal
 import ./problems { Problem }
+import ./recovery
 import ./scene { interrupt_a_run, kill_a_run, left_journal, linked_names, metadata_of, with_shop }
 import ./shop
 
@@ -166,7 +166,7 @@ test "plan names no spare of a run that ends meanwhile" with scenarios {
     main_host().run_function(() => shop.kill_after(0, shop.staged()))
     (ended, _) = interrupt_a_run("plan shop", () => main_host().run_function(() => {
       var warnings = List<Problem>()
-      journal.abandon(shop.root(), nobody_working: false, edit warnings)
+      recovery.abandon(shop.root(), nobody_working: false, edit warnings)
     }))
 
     expect ended.exit_code == 0 and named_in(ended.stderr).is_empty()

@@ -16,6 +16,7 @@ import ./nesting
 import ./options { Apply, Options }
 import ./plan { Plan, nothing_crosses }
 import ./problems { Problem }
+import ./recovery
 import ./remembering
 import ./report
 import ./scope { Scope }
@@ -168,11 +169,11 @@ fn apply(options: Options, path: Path, how: Apply) -> u8 {
 
   // The list is read once the root is locked, and all that's settled or surveyed goes by it.
   claim before boundary_list.load(_) { nesting.lock returned _ }
-  claim before journal.recover(_, used, _, _, _, _) { obeys_the_list(used) }
+  claim before recovery.recover(_, used, _, _, _, _) { obeys_the_list(used) }
   claim before Survey.of(_, used) { obeys_the_list(used) }
 
   // Nothing is settled or separated until --only has been accepted, and both go by its shows.
-  claim before journal.recover(_, _, used, _, _, _) { is_chosen(used, options) }
+  claim before recovery.recover(_, _, used, _, _, _) { is_chosen(used, options) }
   claim before attempts.separate_all(_, _, _, used, _, _, _) { is_chosen(used, options) }
 
   // Only a temporary file is renamed, apart from a new link that becomes one.
@@ -210,7 +211,7 @@ fn apply(options: Options, path: Path, how: Apply) -> u8 {
   list = boundary_list.load(root)
   boundaries = remembering.for_run(root, path, options, list)
   chosen = scope.choose(root, path, options.only, boundaries)
-  journal.recover(
+  recovery.recover(
     root,
     boundaries,
     chosen,

@@ -2,7 +2,6 @@
 import file_details
 import server/scenarios { main_host, run_command }
 import ./chores { Chore, do_chores }
-import ./journal { Journal }
 import ./scene {
   apply_on_disk, are_linked, files, kill_a_run, leave_half_switched, linked_names, metadata_of,
   names_in_b, with_shop,

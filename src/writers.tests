@@ -7,6 +7,7 @@ import ./batch { Progress }
 import ./journal
 import ./options { Apply }
 import ./plan { Plan }
+import ./recovery
 import ./shop
 import ./survey { Survey }
 
@@ -27,7 +28,7 @@ fn apply_unsure(nobody_working: Bool) -> Text {
   (root, shows) = (shop.root(), shop.top_level_shows())
   var progress = Progress {}
   with FileInfo = Unsure {} {
-    journal.recover(root, shows, :every_show, false, nobody_working, edit progress.warnings)
+    recovery.recover(root, shows, :every_show, false, nobody_working, edit progress.warnings)
     var plan = Plan.of(Survey.of(root, shows).files, :every_show)
     how = Apply { nobody_working }
     left = attempts.separate_all(root, "shop", shows, :every_show, edit plan, how, edit progress)
