@@ -4,6 +4,7 @@ import tasks
 import unix { Metadata }
 import ./batch { Progress }
 import ./boundaries { Boundaries }
+import ./caution { Caution }
 import ./options { Apply }
 import ./plan { Plan, Split, moves_only_chosen_names, nothing_crosses }
 import ./problems { Problem, Trouble }
@@ -62,7 +63,7 @@ pub fn separate_all(
       break
     }
 
-    attempt_once(root, due, scope, how.nobody_working, edit progress)
+    attempt_once(root, due, scope, how.caution(), edit progress)
     has_changing_file = progress.left.any(
       (key, found) => is_worth_trying(found) and not progress.has_given_up_on(key.device)
     )
@@ -111,7 +112,7 @@ fn attempt_once(
   root: io.Folder,
   splits: [Split],
   scope: Scope,
-  nobody_working: Bool,
+  caution: Caution,
   edit progress: Progress,
 ) {
   for split in splits {
@@ -128,11 +129,11 @@ fn attempt_once(
     rest = rest[size..]
     if due.is_empty() { continue }
 
-    batch.separate(root, due, scope, nobody_working, edit progress) catch failure {
+    batch.separate(root, due, scope, caution, edit progress) catch failure {
       // If this fails too, the journal stays for the next run.
       tasks.uncanceled(
         forever,
-        () => recovery.abandon(root, nobody_working, edit progress.warnings),
+        () => recovery.abandon(root, caution, edit progress.warnings),
       ) catch e {
         Log.line("unpick: couldn't clear up: {e}")
       }

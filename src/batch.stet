@@ -2,6 +2,7 @@
 import file_details
 import io
 import unix { Metadata }
+import ./caution { Caution }
 import ./clearing
 import ./copying
 import ./journal { Journal }
@@ -72,7 +73,7 @@ pub fn separate(
   root: io.Folder,
   splits: [Split],
   scope: Scope,
-  nobody_working: Bool,
+  caution: Caution,
   edit progress: Progress,
 ) {
   // No name is switched until the copies have been synced, and the journal of them saved.
@@ -91,13 +92,13 @@ pub fn separate(
   }))
 
   journal.save(root, Journal { drafts: jobs.flat_map(job => job.slots) })
-  copies = make_copies(root, jobs, nobody_working, edit progress)
+  copies = make_copies(root, jobs, caution, edit progress)
 
   recorded = Journal { moves: copies.map(ready => ready.move), scope }
   journal.save(root, recorded)
   for key, of_one_file in copies.group_by(ready => survey.key_of(ready.job.file)) {
     if progress.has_given_up_on(key.device) { continue }
-    switch_file(root, of_one_file, nobody_working, edit progress)
+    switch_file(root, of_one_file, caution, edit progress)
   }
 
   clearing.finish(root, recorded, edit progress.warnings)
@@ -107,7 +108,7 @@ pub fn separate(
 fn make_copies(
   root: io.Folder,
   jobs: [Job],
-  nobody_working: Bool,
+  caution: Caution,
   edit progress: Progress,
 ) -> List<Ready> {
   claim if succeeds { last io.Folder.sync_all returned _ }
@@ -116,7 +117,7 @@ fn make_copies(
   for job in jobs {
     copies.push(Ready {
       job,
-      move: problems.of_one_file(() => stage(root, job, nobody_working)),
+      move: problems.of_one_file(() => stage(root, job, caution)),
     }) catch Trouble(trouble) {
       progress.note(job, trouble)
       abandoned.extend(job.slots)
@@ -130,10 +131,10 @@ fn make_copies(
 }
 
 // Makes the copy, with a spare name beside each name that will move to it.
-fn stage(root: io.Folder, job: Job, nobody_working: Bool) -> Move {
+fn stage(root: io.Folder, job: Job, caution: Caution) -> Move {
   first = job.slots[0]
   made = root.with_parent(first.name, (folder, name) => {
-    copying.make_copy(folder, name, first.spare_name(), job.file, nobody_working)
+    copying.make_copy(folder, name, first.spare_name(), job.file, caution)
   })
 
   for slot in job.slots[1..] {
@@ -148,14 +149,14 @@ fn stage(root: io.Folder, job: Job, nobody_working: Bool) -> Move {
   }
 }
 
-fn switch_file(root: io.Folder, copies: [Ready], nobody_working: Bool, edit progress: Progress) {
+fn switch_file(root: io.Folder, copies: [Ready], caution: Caution, edit progress: Progress) {
   problems.of_one_file(() => check_as_surveyed(root, copies)) catch Trouble(trouble) {
     for ready in copies { progress.note(ready.job, trouble) }
     return
   }
 
   for ready in copies {
-    switching.switch(root, ready.move, nobody_working) catch Trouble(trouble) {
+    switching.switch(root, ready.move, caution) catch Trouble(trouble) {
       progress.note(ready.job, trouble)
       continue
     }

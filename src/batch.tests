@@ -10,7 +10,7 @@ fn planned() -> List<Split> {
 
 fn separated(splits: [Split]) -> Progress {
   var progress = Progress {}
-  separate(shop.root(), splits, :every_show, nobody_working: false, edit progress)
+  separate(shop.root(), splits, :every_show, caution: :full, edit progress)
   progress
 }
 

@@ -3,6 +3,7 @@ import file_details
 import io
 import unix { Metadata }
 import xxh { Xxh64 }
+import ./caution { Caution }
 import ./contents { Attributes, Digest, attributes_of, hash_attributes }
 import ./hidden_names
 import ./lookup
@@ -49,7 +50,7 @@ pub fn make_copy(
   name: Str,
   new_name: Str,
   surveyed: Metadata,
-  nobody_working: Bool = false,
+  caution: Caution = :full,
 ) -> Copy {
   // A pipe could be made anew, but its ACL can't be read, and without that its mode allows more.
   if surveyed.kind is not :file | :link { fail Trouble.special_file }
@@ -57,7 +58,7 @@ pub fn make_copy(
   check_unchanged(folder, name, surveyed)
   var digests = Digests {}
   if surveyed.kind is :file {
-    digests = copy_file(folder, name, new_name, surveyed, nobody_working)
+    digests = copy_file(folder, name, new_name, surveyed, caution)
   } else {
     copy_link(folder, name, new_name, surveyed)
   }
@@ -130,12 +131,12 @@ fn copy_file(
   name: Str,
   new_name: Str,
   surveyed: Metadata,
-  nobody_working: Bool,
+  caution: Caution,
 ) -> Digests {
   file = folder.open(name)
   if not is_unchanged(file_details.metadata_of(file), surveyed) { fail Trouble.changed }
   attributes = attributes_of(file)
-  may_be_written = not nobody_working and folder.is_open_for_writing(name) is none
+  may_be_written = caution.is_blind_to_writers(folder, name)
   source = Source { file, surveyed, attributes, may_be_written }
   if not source.is_privileged() { return write_copy(source, folder, new_name) }
 

@@ -2,6 +2,7 @@
 import file_details
 import system { FakeDisk }
 import unix
+import ./caution { Unsafe }
 import ./problems { Problem }
 import ./recovery { OutOfScope, recover }
 import ./shop { kill_after, staged, x, y }
@@ -10,14 +11,7 @@ with Fs, Disk, FileInfo, FileControl = FakeDisk.new(), Process = unix.FakeProces
 
 fn recovered(scope: Scope = :every_show) -> List<Problem> {
   var found = List<Problem>()
-  recover(
-    shop.root(),
-    shop.top_level_shows(),
-    scope,
-    has_list: false,
-    nobody_working: false,
-    edit found,
-  )
+  recover(shop.root(), shop.top_level_shows(), scope, has_list: false, caution: :full, edit found)
   found
 }
 
@@ -39,7 +33,7 @@ test "a finished move stands, and is reported if the original has been edited" {
   kill_after(1, staged())
   is_late = each(true, false)
   if not is_late { shop.overwrite("b/y", "silk") }
-  y.exchange(shop.root(), nobody_working: false)
+  y.exchange(shop.root(), caution: :full)
   if is_late { shop.overwrite("a/x", "silk") }
 
   expect recovered() == [Problem { paths: ["b/x", "b/y"], trouble: :may_lack_edit }]
@@ -68,7 +62,7 @@ test "a save that the kill stranded is kept and reported, whichever shows are ch
   save(shop.root(), Journal { moves: [Move { ..staged(), slots: [x] }] })
   for path in ["b/y", y.spare()] { shop.root().remove(path) }
   shop.root().save("b/x", "silk")
-  x.exchange(shop.root(), nobody_working: false)
+  x.exchange(shop.root(), caution: :full)
 
   scope = each(Scope.every_show, Scope.only(Set.of(["a"])), Scope.only(Set.of(["b"])))
   expect recovered(scope) == [Problem { paths: [x.spare()], trouble: :stranded("b/x") }]
@@ -78,7 +72,7 @@ test "a save that the kill stranded is kept and reported, whichever shows are ch
 test "a half-done move beside a stranded save is only finished in a chosen show" {
   kill_after(0, staged())
   shop.root().save("b/x", "silk")
-  x.exchange(shop.root(), nobody_working: false)
+  x.exchange(shop.root(), caution: :full)
 
   // On a disk that can't exchange names, the last step of that may still be to come.
   hidden = each(x.spare(), x.aside())
@@ -95,7 +89,7 @@ test "on a disk that can't exchange names, no name is switched on or switched ba
   shop.overwrite(each("b/x", "b/y"), "silk")
   Fs.supports_swaps = false
   before = shop.files()
-  expect recovered() fails slots.CannotExchange { .. }
+  expect recovered() fails Unsafe { hazard: :several_steps, .. }
   expect shop.files() == before
 }
 
@@ -143,7 +137,7 @@ test "a journal changes the disk only if it's this user's or root's" (drawn: u16
     shop.top_level_shows(),
     :every_show,
     has_list: false,
-    nobody_working: false,
+    caution: :full,
     edit warnings,
   ) catch _ {}
   if owner == me or owner == 0 {

@@ -166,7 +166,7 @@ test "plan names no spare of a run that ends meanwhile" with scenarios {
     main_host().run_function(() => shop.kill_after(0, shop.staged()))
     (ended, _) = interrupt_a_run("plan shop", () => main_host().run_function(() => {
       var warnings = List<Problem>()
-      recovery.abandon(shop.root(), nobody_working: false, edit warnings)
+      recovery.abandon(shop.root(), caution: :full, edit warnings)
     }))
 
     expect ended.exit_code == 0 and named_in(ended.stderr).is_empty()

@@ -216,7 +216,7 @@ fn apply(options: Options, path: Path, how: Apply) -> u8 {
     boundaries,
     chosen,
     list is not none,
-    how.nobody_working,
+    how.caution(),
     edit progress.warnings,
   )
   surveyed = Survey.of(root, boundaries)

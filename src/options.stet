@@ -2,6 +2,7 @@
 import cli
 import file_details
 import ./boundaries { Boundaries, Role }
+import ./caution { Caution }
 
 // Breaks the hard links between shows, and keeps those within each show.
 // Each DIR is relative to ROOT. Unless you name the shows, each folder directly in ROOT is one.
@@ -30,6 +31,10 @@ pub data Apply {
 }
 
 pub Apply is cli.Cli
+
+pub fn Apply.caution(self) -> Caution {
+  if @nobody_working { :nobody_working } else { :full }
+}
 
 pub Options is cli.Cli {
   command as "COMMAND",

@@ -1,6 +1,7 @@
 // Decides what becomes of the work in a journal, after a crash or after a batch has failed.
 import io
 import ./boundaries { Boundaries }
+import ./caution { Caution }
 import ./clearing
 import ./journal { Journal }
 import ./moved_folders
@@ -28,7 +29,7 @@ pub fn recover(
   boundaries: Boundaries,
   scope: Scope,
   has_list: Bool,
-  nobody_working: Bool,
+  caution: Caution,
   edit warnings: List<Problem>,
 ) {
   found = take_up(root) else return
@@ -47,12 +48,12 @@ pub fn recover(
     settle(
       root,
       recorded,
-      nobody_working,
+      caution,
       edit warnings,
       move => is_called_for(move, boundaries, files, spares),
     )
   } else {
-    settle(root, recorded, nobody_working, edit warnings, _ => true)
+    settle(root, recorded, caution, edit warnings, _ => true)
   }
 
   for paths in parting.parted_names(root, boundaries, recorded.moves) {
@@ -97,9 +98,9 @@ fn is_called_for(
 }
 
 // Settles a batch of this run that has just failed, and clears up.
-pub fn abandon(root: io.Folder, nobody_working: Bool, edit warnings: List<Problem>) {
+pub fn abandon(root: io.Folder, caution: Caution, edit warnings: List<Problem>) {
   recorded = take_up(root) else return
-  settle(root, recorded, nobody_working, edit warnings, _ => true)
+  settle(root, recorded, caution, edit warnings, _ => true)
   clearing.finish(root, recorded, edit warnings)
 }
 
@@ -118,7 +119,7 @@ fn take_up(root: io.Folder) -> Journal? {
 fn settle(
   root: io.Folder,
   recorded: Journal,
-  nobody_working: Bool,
+  caution: Caution,
   edit warnings: List<Problem>,
   may_finish: fn(Move) -> Bool,
 ) {
@@ -128,7 +129,7 @@ fn settle(
   // original.
   for move in recorded.moves { move.mend(root) }
   for move in recorded.moves {
-    resuming.resume(root, move, nobody_working, may_finish) catch Trouble(trouble) {
+    resuming.resume(root, move, caution, may_finish) catch Trouble(trouble) {
       // After any other trouble the names are back on the original, where a survey will find them.
       if trouble is not :diverged | :may_be_apart | :may_lack_edit { continue }
       problems.warn(edit warnings, move.problem(trouble))

@@ -1,5 +1,6 @@
 // Settles one move that a crash or a failure interrupted.
 import io
+import ./caution { Caution }
 import ./lookup { leads_to, look }
 import ./moves { Move, has_turned }
 import ./problems { Trouble }
@@ -12,15 +13,15 @@ import ./switching
 //
 // A spare that's neither the original nor the copy may be a save that `switching` was about to give
 // back. But it may be anyone's file, so it stays where it is.
-pub fn resume(root: io.Folder, move: Move, nobody_working: Bool, may_finish: fn(Move) -> Bool) {
+pub fn resume(root: io.Folder, move: Move, caution: Caution, may_finish: fn(Move) -> Bool) {
   if is_half_done(root, move) {
     // A new file can have the inode number of one that has gone since the crash.
     if not [move.original, move.duplicate].all(stamp => is_known(root, move.slots, stamp)) {
       fail Trouble.diverged
     }
 
-    if may_finish(move) { return switching.switch(root, move, nobody_working) }
-    return take_back(root, move, nobody_working)
+    if may_finish(move) { return switching.switch(root, move, caution) }
+    return take_back(root, move, caution)
   }
 
   // The crash may have come before the switch looked for a last edit. Nothing tells such an edit
@@ -46,7 +47,7 @@ fn is_half_done(root: io.Folder, move: Move) -> Bool {
 }
 
 // Undoes a move only if all of the copy's names can go back, so that it unlinks no two names.
-fn take_back(root: io.Folder, move: Move, nobody_working: Bool) {
+fn take_back(root: io.Folder, move: Move, caution: Caution) {
   (original, duplicate) = (move.original.version.inode, move.duplicate.version.inode)
   within_reach = move.slots
     .map(slot => if leads_to(root, slot.spare(), original) { slot.name } else { slot.spare() })
@@ -55,6 +56,6 @@ fn take_back(root: io.Folder, move: Move, nobody_working: Bool) {
   if within_reach.first()?.links != within_reach.size { fail Trouble.diverged }
 
   // A name that has been removed or saved over can't go back, and needn't.
-  _ = switching.undo(root, move, nobody_working)
+  _ = switching.undo(root, move, caution)
   if move.slots.any(slot => leads_to(root, slot.name, duplicate)) { fail Trouble.diverged }
 }

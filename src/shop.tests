@@ -88,7 +88,7 @@ pub fn staged() -> Move {
 // Leaves the tree as a kill would, once `count` of the move's names had been switched.
 pub fn kill_after(count: Int, move: Move) {
   journal.save(root(), Journal { moves: [move] })
-  for slot in move.slots[..count] { slot.exchange(root(), nobody_working: false) }
+  for slot in move.slots[..count] { slot.exchange(root(), caution: :full) }
 }
 
 pub fn chmod(path: Str, mode: Int) {

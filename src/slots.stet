@@ -3,6 +3,7 @@
 import file_details
 import io
 import unix { Metadata }
+import ./caution { Caution, Unsafe }
 import ./hidden_names
 import ./lookup { leads_to, look }
 import ./names
@@ -30,18 +31,8 @@ pub fn Slot.spare_name(self) -> Text { hidden_names.spare(@tag) }
 pub fn Slot.spare(self) -> Text { names.beside(@name, @spare_name()) }
 pub fn Slot.aside(self) -> Text { hidden_names.aside(@spare()) }
 
-// The disk can't exchange two names in one step, and people may be working. Nothing was changed.
-pub data CannotExchange { path: Text }
-
-// The user only sees this for a move that's half done. For any other, it becomes a Trouble.
-pub CannotExchange is Shown {
-  fn text(self) -> LogLine {
-    "settling the interrupted run would switch {@path}, on a disk that can't exchange two names, so its journal is kept: when nobody is working, repeat it with --nobody-working"
-  }
-}
-
 // After a failure, call `mend` before you look at the slot again.
-pub fn Slot.exchange(self, root: io.Folder, nobody_working: Bool) {
+pub fn Slot.exchange(self, root: io.Folder, caution: Caution) {
   // The folder is opened just once, in case another takes its place meanwhile.
   root.with_parent(@name, (folder, name) => {
     here = Slot { ..self, name }
@@ -49,7 +40,10 @@ pub fn Slot.exchange(self, root: io.Folder, nobody_working: Bool) {
 
     // Some disks, such as NFS, can't do it in one step. The name is still there throughout, but
     // a save, a removal or a rename that came between these steps would be undone.
-    if not nobody_working { fail CannotExchange { path: root.name_of(@name) } }
+    if caution.needs_one_step {
+      fail Unsafe { path: root.name_of(@name), hazard: :several_steps }
+    }
+
     if look(folder, here.spare()) is none { fail folder.error(here.spare(), :missing) }
     file_details.make_hard_link_in(folder, name, here.aside())
     folder.rename(here.spare(), name)

@@ -2,33 +2,24 @@
 import file_details
 import io
 import system { FileTime }
+import ./caution { Caution, Unsafe }
 import ./lookup { leads_to, look }
 import ./moved_folders
 import ./moves { Move, has_turned }
 import ./problems { Trouble }
-import ./slots { CannotExchange, Slot }
+import ./slots { Slot }
 import ./stamps { Stamp }
 
 // An exchange gives its two files their new change times one after the other, well within this.
 const longest_exchange = 1ms
 
-// The system can't tell whether the file is open for writing, and people may be working.
-pub data CannotTell { path: Text }
-
-// The user only sees this for a move that's half done. For any other, it becomes a Trouble.
-pub CannotTell is Shown {
-  fn text(self) -> LogLine {
-    "settling the interrupted run would switch {@path}, and nothing tells if that's open for writing, so its journal is kept: when nobody is working, repeat it with --nobody-working"
-  }
-}
-
 // After a Trouble the move is settled: the names are back on the original, unless it's `diverged`
 // or `may_be_apart`. After another failure they may be half switched, so the spares have to stay
 // for `resuming`.
-pub fn switch(root: io.Folder, move: Move, nobody_working: Bool) {
-  advance(root, move, nobody_working) catch cause {
+pub fn switch(root: io.Folder, move: Move, caution: Caution) {
+  advance(root, move, caution) catch cause {
     followed = Move { ..move, slots: moved_folders.follow(root, move.slots) }
-    was_undone = undo(root, followed, nobody_working)
+    was_undone = undo(root, followed, caution)
     if followed.may_be_apart(root, moved_folders.lost(root, followed.slots)) {
       fail Trouble.may_be_apart
     }
@@ -36,8 +27,7 @@ pub fn switch(root: io.Folder, move: Move, nobody_working: Bool) {
     match cause {
       Trouble(trouble) => fail if was_undone { trouble } else { Trouble.diverged }
       io.Error(failure) => if was_undone { fail Trouble.of(failure) } else { fail failure }
-      CannotExchange(refusal) => if was_undone { fail Trouble.no_exchange } else { fail refusal }
-      CannotTell(refusal) => if was_undone { fail Trouble.may_be_written } else { fail refusal }
+      Unsafe(refusal) => if was_undone { fail refusal.hazard.trouble } else { fail refusal }
     }
   }
 }
@@ -57,13 +47,13 @@ pub fn restore_access_time(root: io.Folder, move: Move, accessed: FileTime) {
   }
 }
 
-fn advance(root: io.Folder, move: Move, nobody_working: Bool) {
+fn advance(root: io.Folder, move: Move, caution: Caution) {
   if not move.original.is_intact(root, move.slots) { fail Trouble.changed }
 
   // Until one of the user's names leads to the copy, a change to it is no edit of theirs.
   is_fresh = not move.duplicate.is_in_use(root, move.slots)
   if is_fresh and not move.duplicate.is_intact(root, move.slots) { fail Trouble.changed }
-  if not turn_all(root, move.slots, move.original, move.duplicate, nobody_working, is_fresh) {
+  if not turn_all(root, move.slots, move.original, move.duplicate, caution, is_fresh) {
     fail Trouble.changed
   }
 
@@ -72,14 +62,14 @@ fn advance(root: io.Folder, move: Move, nobody_working: Bool) {
 }
 
 // Returns whether every name is back. It leaves them if that would drop an edit of the copy.
-pub fn undo(root: io.Folder, move: Move, nobody_working: Bool) -> Bool {
+pub fn undo(root: io.Folder, move: Move, caution: Caution) -> Bool {
   move.mend(root)
   if not move.slots.any(slot => has_turned(root, slot, move.original, move.duplicate)) {
     return true
   }
 
   move.duplicate.is_intact(root, move.slots)
-    and turn_all(root, move.slots, move.duplicate, move.original, nobody_working)
+    and turn_all(root, move.slots, move.duplicate, move.original, caution)
 }
 
 // Turns every name that it can, and returns whether that was all of them. It turns none if one
@@ -90,26 +80,23 @@ fn turn_all(
   all: [Slot],
   from: Stamp,
   to: Stamp,
-  nobody_working: Bool,
+  caution: Caution,
   is_fresh: Bool = false,
 ) -> Bool {
   waiting = all.filter(slot => leads_to(root, slot.name, from.version.inode))
   if not waiting.all(slot => slot.offers(root, to.version.inode)) { return false }
-  if not nobody_working and waiting.first() is some(slot) { check_can_tell(root, slot.name) }
+  if waiting.first() is some(slot)
+      and caution.is_blind_to_writers(root, slot.name)
+      and look(root, slot.name)?.kind == :file {
+    fail Unsafe { path: root.name_of(slot.name), hazard: :unseen_writers }
+  }
 
   var turned = 0
   for slot in all {
-    if turn(root, slot, from, to, nobody_working, is_fresh and turned == 0) { turned += 1 }
+    if turn(root, slot, from, to, caution, is_fresh and turned == 0) { turned += 1 }
   }
 
   turned == all.size
-}
-
-// A writer that nobody can see would stay on the file that its name has left.
-fn check_can_tell(root: io.Folder, path: Str) {
-  if root.is_open_for_writing(path) is none and look(root, path)?.kind == :file {
-    fail CannotTell { path: root.name_of(path) }
-  }
 }
 
 // Either name's file can change between the last look and the exchange, so this looks again. The
@@ -120,25 +107,24 @@ fn turn(
   slot: Slot,
   from: Stamp,
   to: Stamp,
-  nobody_working: Bool,
+  caution: Caution,
   is_fresh: Bool,
 ) -> Bool {
   is_ready =
     leads_to(root, slot.spare(), to.version.inode) and leads_to(root, slot.name, from.version.inode)
   if not is_ready { return has_turned(root, slot, from, to) }
 
-  slot.exchange(root, nobody_working)
+  slot.exchange(root, caution)
   displaced = look(root, slot.spare()) else return false
   given = look(root, slot.name) else return displaced.inode == from.version.inode
   if displaced.inode != from.version.inode {
     // If an editor saved a new file under the name just before the exchange, give that back.
     was_displaced = displaced.changed.moment() - given.changed.moment() < longest_exchange
-    if was_displaced and given.inode == to.version.inode { slot.exchange(root, nobody_working) }
+    if was_displaced and given.inode == to.version.inode { slot.exchange(root, caution) }
     return false
   }
 
-  // An exchange in several steps sets the times apart, so they'd tell nothing.
-  if nobody_working or given.changed > displaced.changed { return true }
+  if not caution.checks_given_file or given.changed > displaced.changed { return true }
 
   // A new link doesn't count. It may be the user's, and going back would leave it on the copy.
   is_right = given.inode == to.version.inode
@@ -146,6 +132,6 @@ fn turn(
 
   // A change that came while it was being read is the user's.
   if is_right or look(root, slot.name)?.changed != given.changed { return true }
-  slot.exchange(root, nobody_working)
+  slot.exchange(root, caution)
   fail Trouble.changed
 }

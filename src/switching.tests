@@ -10,61 +10,61 @@ fn without_spares() -> List<Text> {
 }
 
 test "all of a show's names move to the copy" {
-  switch(shop.root(), staged(), nobody_working: false)
+  switch(shop.root(), staged(), caution: :full)
   expect without_spares() == ["a/x=wool", "b/x b/y=wool"]
 }
 
 test "the names go back if the original was edited" {
   move = staged()
-  if each(false, true) { x.exchange(shop.root(), nobody_working: false) }
+  if each(false, true) { x.exchange(shop.root(), caution: :full) }
   shop.overwrite("b/y", "silk")
-  expect switch(shop.root(), move, nobody_working: false) fails Trouble.changed
+  expect switch(shop.root(), move, caution: :full) fails Trouble.changed
   expect without_spares() == ["a/x b/x b/y=silk"]
 }
 
 test "the names go back if an edit left the original's size and time alone" {
   move = staged()
   shop.overwrite_keeping_time("b/y", "silk")
-  expect switch(shop.root(), move, nobody_working: false) fails Trouble.changed
+  expect switch(shop.root(), move, caution: :full) fails Trouble.changed
   expect without_spares() == ["a/x b/x b/y=silk"]
 }
 
 test "the names go back if the original was given an attribute" {
   move = staged()
   shop.label("b/y")
-  expect switch(shop.root(), move, nobody_working: false) fails Trouble.changed
+  expect switch(shop.root(), move, caution: :full) fails Trouble.changed
   expect without_spares() == ["a/x b/x b/y=wool"] and shop.has_label("b/y")
 }
 
 test "the rest of the names follow if the copy was edited" {
   move = staged()
-  x.exchange(shop.root(), nobody_working: false)
+  x.exchange(shop.root(), caution: :full)
   shop.overwrite("b/x", "silk")
-  switch(shop.root(), move, nobody_working: false)
+  switch(shop.root(), move, caution: :full)
   expect without_spares() == ["a/x=wool", "b/x b/y=silk"]
 }
 
 test "both edits are kept and reported if both were edited" {
   move = staged()
-  x.exchange(shop.root(), nobody_working: false)
+  x.exchange(shop.root(), caution: :full)
   shop.overwrite("b/x", "silk")
   shop.overwrite("b/y", "lace")
-  expect switch(shop.root(), move, nobody_working: false) fails Trouble.diverged
+  expect switch(shop.root(), move, caution: :full) fails Trouble.diverged
   expect without_spares() == ["a/x b/y=lace", "b/x=silk"]
 }
 
 test "a file that has taken one of the names is left there" {
   move = staged()
   shop.root().save("b/y", "silk")
-  expect switch(shop.root(), move, nobody_working: false) fails Trouble.changed
+  expect switch(shop.root(), move, caution: :full) fails Trouble.changed
   expect without_spares() == ["a/x b/x=wool", "b/y=silk"]
 }
 
 test "the names go back even if their folder has moved" {
   move = staged()
-  x.exchange(shop.root(), nobody_working: false)
+  x.exchange(shop.root(), caution: :full)
   shop.root().rename("b", "c")
-  expect switch(shop.root(), move, nobody_working: false) fails Trouble.changed
+  expect switch(shop.root(), move, caution: :full) fails Trouble.changed
   expect without_spares() == ["a/x c/x c/y=wool"]
 }
 
@@ -72,7 +72,7 @@ test "the first name goes back if the second can't be switched" {
   move = staged()
   root = shop.root()
   Fs.failing_changes = [1]
-  expect switch(root, move, nobody_working: false) fails Trouble.failed(_)
+  expect switch(root, move, caution: :full) fails Trouble.failed(_)
   expect without_spares() == ["a/x b/x b/y=wool"]
 }
 
@@ -80,6 +80,6 @@ test "the first name goes back if the second can't be switched" {
 test "a name isn't turned back from a copy that has only gained a link" {
   move = staged()
   file_details.make_hard_link_in(shop.root(), x.spare(), "b/w")
-  expect turn(shop.root(), x, move.original, move.duplicate, nobody_working: false, is_fresh: true)
+  expect turn(shop.root(), x, move.original, move.duplicate, caution: :full, is_fresh: true)
   expect shop.metadata("b/x").inode == shop.metadata("b/w").inode
 }

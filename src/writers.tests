@@ -26,11 +26,11 @@ Unsure is FileInfo {
 // Settles and separates as `apply` does, and returns what it has to report.
 fn apply_unsure(nobody_working: Bool) -> Text {
   (root, shows) = (shop.root(), shop.top_level_shows())
+  how = Apply { nobody_working }
   var progress = Progress {}
   with FileInfo = Unsure {} {
-    recovery.recover(root, shows, :every_show, false, nobody_working, edit progress.warnings)
+    recovery.recover(root, shows, :every_show, false, how.caution(), edit progress.warnings)
     var plan = Plan.of(Survey.of(root, shows).files, :every_show)
-    how = Apply { nobody_working }
     left = attempts.separate_all(root, "shop", shows, :every_show, edit plan, how, edit progress)
     (progress.warnings + left).map(problem => problem.line()).join("\n")
   } catch refusal {
