@@ -29,6 +29,16 @@ pub fn has_turned(root: io.Folder, slot: Slot, from: Stamp, to: Stamp) -> Bool {
   leads_to(root, slot.spare(), from.version.inode) or leads_to(root, slot.name, to.version.inode)
 }
 
+pub fn Move.has_begun(self, root: io.Folder) -> Bool {
+  @slots.any(slot => has_turned(root, slot, @original, @duplicate))
+}
+
+pub fn Move.is_half_done(self, root: io.Folder) -> Bool {
+  has_begun = @has_begun(root)
+  is_unfinished = @slots.any(slot => has_turned(root, slot, @duplicate, @original))
+  has_begun and is_unfinished
+}
+
 // Whether some of its names have gone with their spares, so that nothing tells how far it got.
 pub fn Move.may_be_apart(self, root: io.Folder, lost_folders: Set<Text>) -> Bool {
   if @slots.size < 2 { return false }

@@ -2,7 +2,7 @@
 import io
 import ./caution { Caution }
 import ./lookup { leads_to, look }
-import ./moves { Move, has_turned }
+import ./moves { Move }
 import ./problems { Trouble }
 import ./slots { Slot }
 import ./stamps { Stamp }
@@ -14,7 +14,7 @@ import ./switching
 // A spare that's neither the original nor the copy may be a save that `switching` was about to give
 // back. But it may be anyone's file, so it stays where it is.
 pub fn resume(root: io.Folder, move: Move, caution: Caution, may_finish: fn(Move) -> Bool) {
-  if is_half_done(root, move) {
+  if move.is_half_done(root) {
     // A new file can have the inode number of one that has gone since the crash.
     if not [move.original, move.duplicate].all(stamp => is_known(root, move.slots, stamp)) {
       fail Trouble.diverged
@@ -32,18 +32,12 @@ pub fn resume(root: io.Folder, move: Move, caution: Caution, may_finish: fn(Move
 
 // Whether settling a move that was interrupted may give one of its names another file.
 pub fn may_switch(root: io.Folder, move: Move) -> Bool {
-  move.slots.any(slot => slot.needs_mending(root)) or is_half_done(root, move)
+  move.slots.any(slot => slot.needs_mending(root)) or move.is_half_done(root)
 }
 
 // Whether the file is as it was stamped, or one of the user's names vouches for it as it is now.
 fn is_known(root: io.Folder, among: [Slot], stamp: Stamp) -> Bool {
   stamp.is_in_use(root, among) or stamp.is_intact(root, among)
-}
-
-fn is_half_done(root: io.Folder, move: Move) -> Bool {
-  has_begun = move.slots.any(slot => has_turned(root, slot, move.original, move.duplicate))
-  is_unfinished = move.slots.any(slot => has_turned(root, slot, move.duplicate, move.original))
-  has_begun and is_unfinished
 }
 
 // Undoes a move only if all of the copy's names can go back, so that it unlinks no two names.

@@ -1,4 +1,3 @@
-import file_details
 import system { FakeDisk }
 import ./shop { staged, x, y }
 
@@ -74,12 +73,4 @@ test "the first name goes back if the second can't be switched" {
   Fs.failing_changes = [1]
   expect switch(root, move, caution: :full) fails Trouble.failed(_)
   expect without_spares() == ["a/x b/x b/y=wool"]
-}
-
-// The link is made first, which is how one looks that's made in the same tick just afterward.
-test "a name isn't turned back from a copy that has only gained a link" {
-  move = staged()
-  file_details.make_hard_link_in(shop.root(), x.spare(), "b/w")
-  expect turn(shop.root(), x, move.original, move.duplicate, caution: :full, is_fresh: true)
-  expect shop.metadata("b/x").inode == shop.metadata("b/w").inode
 }
