@@ -53,12 +53,11 @@ claim before bytes.try_decode<Journal>(saved) {
 // make a pipe, a socket or a device, whose ACL a copy would lose.
 //
 // They're listed one by one, since package.stet has to allow reading and editing anything. Only the
-// first seven take a Path, and none of those changes or reads a file, or lists a folder. The rest
+// first six take a Path, and none of those changes or reads a file, or lists a folder. The rest
 // need an open file or folder, and no name can lead out of that.
 claim never uses files except [
   nesting.lock,
-  nesting.check_no_list_above,
-  nesting.check_none_unfinished_above,
+  nesting.check_none_above,
   space.needs,
   file_details.resolve_inside_text,
   io.Folder.open_to_read,
@@ -109,8 +108,8 @@ fn print_plan(options: Options, path: Path) -> u8 {
   claim before io.Folder.open_to_read(opened) { identical(opened, path) }
 
   root = io.Folder.open_to_read(path)
-  nesting.check_no_list_above(path)
-  nesting.check_none_unfinished_above(path)
+  nesting.check_none_above(path, :list)
+  nesting.check_none_above(path, :journal)
   list = boundary_list.load(root)
   if journal.exists(root) {
     Log.line("unpick: a run is unfinished, so this plan may count its temporary files")
@@ -159,7 +158,7 @@ spec fn is_chosen(used: Scope, options: Options) -> Bool {
 
 // Whether no list was found above the root, and `used` keeps to the root's own, if it has one.
 spec fn obeys_the_list(used: Boundaries) -> Bool {
-  nesting.check_no_list_above returned _
+  nesting.check_none_above(marker: :list) returned _
     and (last boundary_list.load returned list
       and if list is some(saved) { used.only_adds_common_to(saved.with_default()) })
 }
@@ -204,8 +203,8 @@ fn apply(options: Options, path: Path, how: Apply) -> u8 {
 
   root = io.Folder.open_to_edit(path)
   _locks = nesting.lock(root, path)
-  nesting.check_no_list_above(path)
-  nesting.check_none_unfinished_above(path)
+  nesting.check_none_above(path, :list)
+  nesting.check_none_above(path, :journal)
 
   var progress = Progress {}
   list = boundary_list.load(root)

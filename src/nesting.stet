@@ -1,7 +1,7 @@
 // Keeps a run apart from those on the folders above its root and below it. Each would take the
 // other's spares for the user's files. It keeps a run away from their saved boundaries too.
 import file_details
-import file_trees
+import file_trees { WalkEntry }
 import io
 import system
 import ./boundaries { Boundaries }
@@ -9,6 +9,18 @@ import ./boundary_list
 import ./journal
 import ./lookup
 import ./names
+
+// A file whose folder has to be the root of any run in it or around it.
+pub table Marker | file_name: Str {
+  list           | boundary_list.file_name  // Another run would miss the shop's common folders.
+  journal        | journal.file_name        // Only the run that it belongs to can settle it.
+}
+
+fn Marker.path_in(self, folder: Path) -> Path { "{folder}/{@file_name}" }
+
+fn Marker.is_below_root(self, path: Str) -> Bool {
+  names.last_of(path) == @file_name and path != @file_name
+}
 
 // `owner` is that of the folder's journal.
 pub type Overlap =
@@ -57,44 +69,35 @@ pub fn lock(root: io.Folder, path: Path) -> List<io.Lock> {
   locks
 }
 
-// Only the run that a journal belongs to can settle it. The survey finds any that's below the root.
-pub fn check_none_unfinished_above(path: Path) {
-  // It opens nothing, and asks about no name in those folders but the journal's.
+pub fn check_none_above(path: Path, marker: Marker) {
+  // It opens nothing, and asks about no name in those folders but the marker's.
   claim never uses files except [folders_above, file_details.metadata, io.real_path]
   claim before file_details.metadata(asked, _) {
     last folders_above returned folders
-      and any above in folders { identical(asked, journal_in(above)) }
+      and any above in folders { identical(asked, marker.path_in(above)) }
   }
 
   for above in folders_above(path) {
-    found = file_details.metadata(journal_in(above), follow: false) else continue
-    fail Overlap.unfinished(io.real_path(above), found.user)
-  }
-}
-
-fn journal_in(folder: Path) -> Path { "{folder}/{journal.file_name}" }
-
-// A run on part of a shop would take the shop's common folders for the outside.
-pub fn check_no_list_above(path: Path) {
-  // It opens nothing, and asks about no name in those folders but the list's.
-  claim never uses files except [folders_above, file_details.metadata, io.real_path]
-  claim before file_details.metadata(asked, _) {
-    last folders_above returned folders
-      and any above in folders { identical(asked, list_in(above)) }
-  }
-
-  for above in folders_above(path) {
-    if file_details.metadata(list_in(above), follow: false) is not none {
-      fail Overlap.other_list(io.real_path(above))
+    found = file_details.metadata(marker.path_in(above), follow: false) else continue
+    folder = io.real_path(above)
+    fail match marker {
+      :list => Overlap.other_list(folder)
+      :journal => Overlap.unfinished(folder, found.user)
     }
   }
 }
 
-fn list_in(folder: Path) -> Path { "{folder}/{boundary_list.file_name}" }
+// Fails if a walk of the root has come to another folder's list or journal, at `path`.
+pub fn check_entry(root: io.Folder, entry: WalkEntry, path: Str) {
+  check_not_list(root, path)
+  if entry.event is :found(kind) and kind is not :folder and Marker.journal.is_below_root(path) {
+    found = file_trees.metadata_of(entry) else return
+    fail Overlap.unfinished(root.name_of(names.folder_of(path)), found.user)
+  }
+}
 
-// `path` is an entry that a walk of the root has found.
-pub fn check_not_other_list(root: io.Folder, path: Str) {
-  if names.last_of(path) == boundary_list.file_name and path != boundary_list.file_name {
+fn check_not_list(root: io.Folder, path: Str) {
+  if Marker.list.is_below_root(path) {
     fail Overlap.other_list(root.name_of(names.folder_of(path)))
   }
 }
@@ -110,7 +113,7 @@ pub fn check_no_list_below(root: io.Folder, boundaries: Boundaries, worked_in: [
 
   file_trees.walk_in(root, entry => {
     path = system.decode_file_name(entry.relative_path)
-    check_not_other_list(root, path)
+    check_not_list(root, path)
     if entry.event is :found(:folder) and boundaries.needs_reading(path) { :enter } else { :skip }
   })
 }

@@ -41,7 +41,7 @@ pub fn remember(options: Options, path: Path) -> Boundaries {
   root = io.Folder.open_to_edit(path)
   _locks = nesting.lock(root, path)
   saved = boundary_list.load(root) else Boundaries {}
-  nesting.check_no_list_above(path)
+  nesting.check_none_above(path, :list)
 
   // The saved folders aren't checked, so that a renamed one can be added before it's forgotten.
   typed = options.typed(path)

@@ -8,9 +8,8 @@ import ./boundaries { Boundaries }
 import ./boundary_list
 import ./division { Name }
 import ./hidden_names
-import ./journal
 import ./names
-import ./nesting { Overlap }
+import ./nesting
 
 pub data FileKey { device: Int, inode: Int }
 
@@ -106,7 +105,7 @@ fn walk(
     invariant every _, file in files { has_right_areas(file, boundaries) }
 
     path = system.decode_file_name(entry.relative_path)
-    nesting.check_not_other_list(root, path)
+    nesting.check_entry(root, entry, path)
     match entry.event {
       :failed(reason) => if boundaries.needs_reading(path) { fail root.error(path, reason) }
       :found(:folder) => {
@@ -116,11 +115,6 @@ fn walk(
       }
       :found(_) => {
         if path == boundary_list.file_name { return :skip }
-        if names.last_of(path) == journal.file_name and path != journal.file_name {
-          found = file_trees.metadata_of(entry) else return :skip
-          fail Overlap.unfinished(root.name_of(names.folder_of(path)), found.user)
-        }
-
         area = boundaries.area_of(names.folder_of(path)) else return :skip
         metadata = file_trees.metadata_of(entry) else return :skip
         if metadata.links > 1 and metadata.kind is not :folder {
