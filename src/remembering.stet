@@ -5,7 +5,7 @@ import ./boundary_list
 import ./names
 import ./nesting
 import ./options { Options, resolve, tidy }
-import ./survey
+import ./presence
 
 pub type Refusal =
   | has_other_role(folder: Text)
@@ -45,7 +45,7 @@ pub fn remember(options: Options, path: Path) -> Boundaries {
 
   // The saved folders aren't checked, so that a renamed one can be added before it's forgotten.
   typed = options.typed(path)
-  survey.check_present(root, typed)
+  presence.check_declared(root, typed)
 
   list = combined(saved, typed)
   boundary_list.save(root, list)
@@ -99,13 +99,13 @@ fn without(saved: Boundaries, folders: [Text]) -> Boundaries {
 pub fn for_run(root: io.Folder, path: Path, options: Options, list: Boundaries?) -> Boundaries {
   claim if succeeds and list is some(saved) { result.only_adds_common_to(saved.with_default()) }
 
-  if list is some(saved) and survey.missing_folder(root, saved) is some(folder) {
+  if list is some(saved) and presence.missing_declared(root, saved) is some(folder) {
     fail Refusal.missing(folder)
   }
 
   typed = options.typed(path)
   used = if list is some(saved) { with_typed(saved, typed) } else { typed.with_default() }
-  survey.check_present(root, typed)
+  presence.check_declared(root, typed)
   used
 }
 

@@ -1,8 +1,8 @@
 // The shows that a run separates.
 import io
-import ./boundaries { Area, Boundaries, Role }
+import ./boundaries { Area, Boundaries }
 import ./options { resolve }
-import ./survey
+import ./presence
 
 pub type Scope = every_show | only(folders: Set<Text>)
 
@@ -53,7 +53,5 @@ pub fn choose(root: io.Folder, path: Path, arguments: [Text], boundaries: Bounda
 
 // A survey finds nothing to split in a chosen show that has gone, so call this after each one.
 pub fn Scope.check_present(self, root: io.Folder) {
-  :only(folders) = self else return
-  shows = Boundaries { roles: Map.of(folders.keys(), folder => (folder, Role.show)) }
-  survey.check_present(root, shows)
+  if self is :only(folders) { presence.check(root, folders.keys()) }
 }

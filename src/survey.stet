@@ -136,26 +136,3 @@ fn walk(
   if unseen.keys().first() is some(folder) { fail root.error(folder, :missing) }
   files
 }
-
-pub fn check_present(root: io.Folder, boundaries: Boundaries) {
-  if missing_folder(root, boundaries) is some(folder) { fail root.error(folder, :missing) }
-}
-
-// A declared folder that a survey wouldn't find. This reads only those folders and the ways to
-// them.
-pub fn missing_folder(root: io.Folder, boundaries: Boundaries) -> Text? {
-  var unseen = boundaries.declared().filter(folder => not folder.is_empty())
-  if unseen.is_empty() { return none }
-
-  ways = names.with_folders_above(unseen)
-  file_trees.walk_in(root, entry => {
-    path = system.decode_file_name(entry.relative_path)
-    if not ways.has(path) { return :skip }
-    if entry.event is :found(:folder) { unseen.retain(folder => folder != path) }
-    if not boundaries.needs_reading(path) { return :skip }
-    if entry.event is :failed(reason) { fail root.error(path, reason) }
-    :enter
-  })
-
-  unseen.first()
-}
